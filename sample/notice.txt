@@ -1,0 +1,1 @@
+Hillside School is closing at noon today because the heating has failed.

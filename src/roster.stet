@@ -1,0 +1,89 @@
+// Reads the office's roster, and refuses one with which some child could never be confirmed.
+import json { Json }
+
+pub type Name = Text where not it.is_blank(), "can't be blank"
+pub type Phone = Text where is_phone(it), "must be + and then 7 to 15 digits, as in +15555550100"
+
+// One way to reach one guardian. Guardians may share a phone, so the number alone isn't enough.
+pub data Contact { guardian: Name, phone: Phone }
+
+// `guardians` names those in the child's household who are authorized to confirm for the child.
+pub data Child { name: Name, guardians: List<Name> }
+
+// `contacts` is in the order in which to try them.
+pub data Household { id: Name, children: List<Child>, contacts: List<Contact> }
+  where every child in children { can_be_confirmed(child, contacts) }
+
+// Everything that's wrong with a roster, so that the office can mend it in one go.
+pub data Invalid { problems: List<Text> }
+
+data RosterFile { households: List<Entry> }
+data Entry { id: Name, guardians: List<Guardian>, children: List<Child> }
+data Guardian { name: Name, phones: List<Phone> }
+RosterFile is Json
+
+// International form only, because a number is compared with the services' by how it's spelled.
+fn is_phone(text: Str) -> Bool {
+  digits = text.strip_prefix("+") else return false
+  7 <= digits.size <= 15 and not digits.starts_with("0") and digits.bytes.all(c => c.is_digit())
+}
+
+pub fn can_be_confirmed(child: Child, contacts: [Contact]) -> Bool {
+  contacts.any(contact => child.guardians.has(contact.guardian))
+}
+
+pub fn parse(source: [u8]) -> List<Household> {
+  file = json.decode_strict<RosterFile>(source) catch e { fail Invalid { problems: [e.text()] } }
+
+  var problems = List<Text>(), ids = Set<Text>()
+  if file.households.is_empty() { problems.push("there are no households") }
+  for entry in file.households {
+    if not ids.add(entry.id) { problems.push("household {entry.id}: it's listed twice") }
+    for problem in entry.problems() { problems.push("household {entry.id}: {problem}") }
+  }
+
+  if not problems.is_empty() { fail Invalid { problems } }
+
+  file.households.map(entry => Household {
+    id: entry.id,
+    children: entry.children,
+    contacts: entry.contacts(),
+  })
+}
+
+// Every guardian's first number comes before anyone's second, so that a guardian who has many
+// phones doesn't hold up the others.
+fn Entry.contacts(self) -> List<Contact> {
+  var ranked = List<(Int, Contact)>()
+  for guardian in @guardians {
+    for rank, phone in guardian.phones {
+      ranked.push((rank, Contact { guardian: guardian.name, phone }))
+    }
+  }
+
+  ranked.sorted_by(((rank, _)) => rank).map(((_, contact)) => contact)
+}
+
+fn Entry.problems(self) -> List<Text> {
+  var problems = List<Text>(), guardians = Set<Text>(), children = Set<Text>()
+  for guardian in @guardians {
+    if not guardians.add(guardian.name) { problems.push("two guardians are named {guardian.name}") }
+  }
+
+  if @children.is_empty() { problems.push("it has no children") }
+  contacts = @contacts()
+  for child in @children {
+    if not children.add(child.name) { problems.push("two children are named {child.name}") }
+    for name in child.guardians {
+      if not guardians.has(name) {
+        problems.push("{child.name}'s guardian {name} isn't among its guardians")
+      }
+    }
+
+    if not can_be_confirmed(child, contacts) {
+      problems.push("{child.name} has no authorized guardian with a phone")
+    }
+  }
+
+  problems
+}
