@@ -1,0 +1,60 @@
+import ./samples { maria, maria_at_work, tom }
+
+const start = MonotonicTime.distant_past()
+
+fn elm_street() -> Outreach { Outreach.new(samples.households()[0], start) }
+
+fn Outreach.names_left(self) -> List<Text> { @unconfirmed().map(child => child.name) }
+
+// Makes a try on whichever channel has the turn, and says where it went.
+fn Outreach.retry(edit self) -> Text {
+  :waiting(due, channel) = @phase else panic("it's waiting")
+  contact = @begin_try(channel)
+  @end_try(channel, due + 2m)
+  "{channel.name} {contact.phone}"
+}
+
+test "retries go through both channels and every number, and then start over" {
+  var outreach = elm_street()
+  for phone in [maria, tom, maria_at_work, maria] {
+    expect outreach.retry() == "text {phone}"
+    expect outreach.retry() == "voice {phone}"
+  }
+}
+
+test "a parent who answers for one stepsibling leaves the other outstanding" {
+  var outreach = elm_street()
+  outreach.confirm("Maria Lopez")
+  expect outreach.names_left() == ["Ben Reed"]
+  for channel in ["text", "voice", "text", "voice"] { expect outreach.retry() == "{channel} {tom}" }
+
+  outreach.confirm("Tom Reed")
+  expect outreach.names_left() == [] and outreach.phase is :done
+}
+
+test "someone who is authorized for nobody confirms nothing" {
+  var outreach = elm_street()
+  outreach.confirm("Priya Shah")
+  expect outreach.names_left() == ["Ana Lopez", "Ben Reed", "Cleo Reed"]
+}
+
+test "a household is in no line during a try or its wait, and the other channel comes later" {
+  var outreach = elm_street()
+  _ = outreach.begin_try(:text)
+  expect outreach.place_in_line(each(Channel.all), start + 1h) is none
+
+  outreach.end_try(:text, start + 2m)
+  expect outreach.place_in_line(:voice, start + 119s) is none
+  expect outreach.place_in_line(:voice, start + 120s) is not none
+  expect outreach.place_in_line(:text, start + 149s) is none
+  expect outreach.place_in_line(:text, start + 150s) is not none
+}
+
+test "confirming during a try ends the retries" {
+  var outreach = elm_street()
+  _ = outreach.begin_try(:text)
+  outreach.confirm("Maria Lopez")
+  outreach.confirm("Tom Reed")
+  outreach.end_try(:text, start)
+  expect outreach.place_in_line(each(Channel.all), start + 1h) is none
+}
