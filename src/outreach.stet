@@ -57,14 +57,13 @@ pub fn Outreach.confirm(edit self, guardian: Name) {
   if @household.children.all(child => is_covered(child, @confirmers)) { @phase = :done }
 }
 
-// Returns the household's place in this channel's line, where the lowest goes first, or none if
-// it's not to be contacted on the channel now. Counting tries puts first notices ahead of retries,
-// and gives every household its share of a slow channel.
-pub fn Outreach.place_in_line(
-  self,
-  channel: Channel,
-  now: MonotonicTime,
-) -> (Int, Int, MonotonicTime)? {
+// A place in a channel's line, where the lowest goes first: the tries on that channel, those on the
+// other, and when the household fell due. Counting tries puts first notices ahead of retries, and
+// gives every household its share of a slow channel.
+pub type Place = (Int, Int, MonotonicTime)
+
+// Returns none if the household isn't to be contacted on this channel now.
+pub fn Outreach.place_in_line(self, channel: Channel, now: MonotonicTime) -> Place? {
   :waiting(due, turn) = @phase else return none
   if now < (if channel == turn { due } else { due + takeover_delay }) { return none }
   (@tries.on(channel), @tries.on(channel.other()), due)

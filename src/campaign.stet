@@ -1,0 +1,91 @@
+// One notice on its way to every household: what to send next, and what the answers mean.
+import ./outreach { Channel, Outreach, Place }
+import ./roster { Contact, Household, Name, Phone }
+import ./wording
+
+// The wait after a message that certainly didn't go out. It's short, since nobody is answering it.
+const unsent_wait = 10s
+
+pub data Message { id: Text, household: Name, to: Phone, text: Text }
+
+// `sent` includes a message that may have gone out, such as one whose request timed out.
+pub type Fate = sent | unsent
+
+// What a service reports. A receipt is anything but a confirmation, such as "delivered".
+pub type Event = confirmation(message_id: Text, from: Text) | receipt
+
+// A confirmation that counted, and how many children in its household are still unconfirmed.
+pub data Progress { household: Name, guardian: Name, children_left: Size }
+
+// Where a message went. `household` is a position in `outreaches`.
+data Addressee { household: Size, contact: Contact, channel: Channel }
+
+pub type Campaign {
+  // No other run has this id, so a reply to an earlier notice can't confirm this one.
+  id: Text,
+  notice: Text,
+  retry_wait: Duration,
+  pub readonly outreaches: List<Outreach>,
+  addressees: Map<Text, Addressee> = Map(),
+}
+
+pub fn Campaign.new(
+  id: Str,
+  notice: Str,
+  households: [Household],
+  retry_wait: Duration,
+  now: MonotonicTime,
+) -> Campaign {
+  outreaches = households.map(household => Outreach.new(household, now))
+  Campaign { id, notice, retry_wait, outreaches }
+}
+
+pub fn Campaign.is_complete(self) -> Bool { @outreaches.all(outreach => outreach.phase is :done) }
+
+fn Campaign.first_in_line(self, channel: Channel, now: MonotonicTime) -> Size? {
+  var first: (Place, Size)? = none
+  for at, candidate in @outreaches {
+    place = candidate.place_in_line(channel, now) else continue
+    if first is some((best, _)) and best <= place { continue }
+    first = (place, at)
+  }
+
+  first?.1
+}
+
+// Returns the message to send on this channel now. Its household gets no other until `finish`.
+pub fn Campaign.next_message(edit self, channel: Channel, now: MonotonicTime) -> Message? {
+  at = try @first_in_line(channel, now)
+  contact = @outreaches[at].begin_try(channel)
+
+  // The addressee is recorded first, since a message can be confirmed though its request fails.
+  id = "{@id}-{@addressees.size + 1}"
+  @addressees[id] = Addressee { household: at, contact, channel }
+
+  text = wording.message(@notice, @outreaches[at], contact.guardian)
+  Message { id, household: @outreaches[at].household.id, to: contact.phone, text }
+}
+
+// Starts the wait that follows a message from `next_message`.
+pub fn Campaign.finish(edit self, message_id: Str, fate: Fate, now: MonotonicTime) {
+  addressee = @addressees.get(message_id) else panic("the message came from next_message")
+  wait = match fate {
+    :sent => @retry_wait
+    :unsent => unsent_wait
+  }
+
+  @outreaches[addressee.household].end_try(addressee.channel, now + wait)
+}
+
+// A confirmation counts only if it's of one of this run's messages, and comes from the phone that
+// the message went to. It's then the word of the guardian to whom the message was addressed.
+pub fn Campaign.hear(edit self, event: Event) -> Progress? {
+  :confirmation(message_id, from) = event else return none
+  addressee = try @addressees.get(message_id)
+  Contact { guardian, phone } = addressee.contact
+  edit reached = @outreaches[addressee.household]
+  if from != phone or not reached.needs(guardian) { return none }
+
+  reached.confirm(guardian)
+  Progress { household: reached.household.id, guardian, children_left: reached.unconfirmed().size }
+}
