@@ -1,0 +1,66 @@
+// The client for the text service and for the voice service, which have the same API (SERVICES.md).
+// Each call here makes at most one request, so that its caller can count them.
+import json { Json }
+import web
+import ./campaign { Event, Message }
+import ./outreach { Channel }
+
+const timeout = 10s
+
+// How long to leave a service alone after a 429 that has no Retry-After.
+const default_pause = 5s
+
+// `run_id` names this run's messages and events at the service.
+pub type Service { pub readonly channel: Channel, api: web.Client, run_id: Text }
+
+// A request that didn't succeed. If it's `in_doubt`, the service may have acted on it, or may yet.
+// `pause` is how long the service asked to be left alone.
+pub data Trouble { reason: Text, in_doubt: Bool, pause: Duration = 0s }
+
+// Pass `cursor` to the next poll, to get the events that follow these.
+pub data Page { events: List<Event>, cursor: Text, has_more: Bool }
+
+data MessageBody is Json { id: Text, to: Text, text: Text }
+data PageBody is Json { events: List<EventBody>, cursor: Text, more: Bool = false }
+data EventBody is Json { kind: Text, message: Text?, from: Text? }
+
+pub fn Service.new(channel: Channel, api: web.Client, run_id: Str) -> Service {
+  // The client resends a request that's lost on a reused connection, and nobody would count that.
+  network = web.Network { reuse: :never }
+  Service { channel, api: web.Client { ..api, timeout, network, retry: none }, run_id }
+}
+
+pub fn Service.send(self, message: Message) {
+  body = json.encode(MessageBody { id: message.id, to: message.to, text: message.text })
+  request = web.Request { method: "POST", body: :json(body) }
+  result = @api.send("/runs/{@run_id}/messages", request)
+  if result.status() is not some(200..=299) { fail trouble_in(result) }
+}
+
+pub fn Service.poll(self, cursor: Str) -> Page {
+  result = @api.send("/runs/{@run_id}/events?after={cursor}", web.Request {})
+  :response(response) = result else fail trouble_in(result)
+  if not response.ok() { fail trouble_in(result) }
+
+  page = json.decode<PageBody>(response.body) catch e {
+    fail Trouble { reason: "its events can't be read: {e.text()}", in_doubt: false }
+  }
+
+  Page { events: page.events.map(meaning_of), cursor: page.cursor, has_more: page.more }
+}
+
+fn meaning_of(event: EventBody) -> Event {
+  if event.kind == "confirmed" and event.message is some(id) and event.from is some(phone) {
+    return :confirmation(id, phone)
+  }
+
+  :receipt
+}
+
+fn trouble_in(result: web.SendResult) -> Trouble {
+  in_doubt = not result.shows_not_done()
+  :response(response) = result else return Trouble { reason: result.describe(), in_doubt }
+  usual_pause = if response.status == 429 { default_pause } else { 0s }
+  pause = response.retry_after(Clock.now()) else usual_pause
+  Trouble { reason: "it answered with status {response.status}", in_doubt, pause }
+}
