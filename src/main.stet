@@ -1,16 +1,31 @@
 // closure-notice NOTICE ROSTER
 //
-// Reads and checks a school closure notice and the roster of those who are to get it.
+// Sends a school closure notice to every household by text and voice, until an authorized guardian
+// has confirmed for every child. TEXT_URL and VOICE_URL say where the two services are, and
+// TEXT_TOKEN and VOICE_TOKEN are their tokens.
 import cli
+import client
 import io
 import system
+import uuid
+import web
+import ./campaign { Campaign }
 import ./roster
+import ./service { Service }
+import ./worker { Rate }
 
-// Checks a school closure notice and a roster.
+// Sends a school closure notice by text and voice, until a guardian has confirmed for every child.
+// Set TEXT_URL, TEXT_TOKEN, VOICE_URL and VOICE_TOKEN first.
 data Options {
-  notice: cli.File,  // the notice, as plain text
-  roster: cli.File,  // the households, as JSON
+  notice: cli.File,            // the notice, as plain text
+  roster: cli.File,            // the households, as JSON
+  text_rate: Rate = 10,        // the text service's limit, in requests a second
+  voice_rate: Rate = 2,        // the voice service's limit, in requests a second
+  retry_wait: RetryWait = 2m,  // how long a household has to answer before it's tried again
+  check: Bool,                 // check the notice and the roster, and send nothing
 }
+
+type RetryWait = Duration where it > 0s, "must be more than 0s"
 
 Options is cli.Cli { notice as "NOTICE", roster as "ROSTER" }
 
@@ -30,11 +45,34 @@ fn read_roster(file: Path) -> List<roster.Household> {
   }
 }
 
+fn connect(options: Options, run_id: Str) -> List<(Service, Rate)> {
+  texts = web.from_env(url: "TEXT_URL", bearer: "TEXT_TOKEN")
+  calls = web.from_env(url: "VOICE_URL", bearer: "VOICE_TOKEN")
+  [
+    (Service.new(:text, texts, run_id), options.text_rate),
+    (Service.new(:voice, calls, run_id), options.voice_rate),
+  ]
+}
+
 fn run(options: Options) -> u8 {
-  _ = read_notice(options.notice.path())
+  notice = read_notice(options.notice.path())
   households = read_roster(options.roster.path())
   children = households.sum(household => household.children.size).with_noun("child", "children")
-  Console.print("Ready for {children} in {households.size.with_noun("household", "households")}.")
+  everyone = "{children} in {households.size.with_noun("household", "households")}"
+  if options.check {
+    Console.print("Ready for {everyone}. Nothing was sent.")
+    return 0
+  }
+
+  run_id = "{uuid.v4(Random.bytes(16))}"
+  services = connect(options, run_id) catch e { fail CannotStart { problems: ["{e}"] } }
+  Log.line(system.unquoted_line("Sending the notice for {everyone}."))
+  campaign = Campaign.new(run_id, notice, households, options.retry_wait, Clock.monotonic())
+
+  // The worker logs failed requests itself, and says whose message each was.
+  with Http = client.new_pool(quiet: true) { worker.run(campaign, services) }
+
+  Console.print("Every child is confirmed.")
   0
 }
 

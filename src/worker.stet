@@ -1,0 +1,102 @@
+// Carries out a campaign, within each service's rate limit.
+//
+// A service that allows n requests a second gets n lanes. A lane makes one request at a time, and
+// rests for a second after each has ended. So no second has two arrivals from one lane, however
+// unevenly the network delays them. A limiter that counts requests as they leave can't promise
+// that.
+import system
+import tasks
+import ./campaign { Campaign, Fate, Message }
+import ./schedule { Schedule }
+import ./service { Service, Trouble }
+
+// The services' one second, and a margin for a clock that runs at another speed.
+const usual_rest = 1050ms
+
+// How long after it was sent a request can still reach a service (SERVICES.md).
+const max_lateness = 10s
+
+// Requests a second. Each is a task and a connection, so there has to be some bound.
+pub type Rate = Int where 1 <= it <= 1000
+
+const progressed = tasks.Notify.new()
+
+shared port Notices = Campaign { next_message, finish, hear, is_complete }
+shared port Timing = Schedule { pause, is_paused, begin_poll, end_poll, fail_poll }
+
+// Returns when every child is confirmed.
+pub fn run(take campaign: Campaign, services: [(Service, Rate)]) {
+  with Notices = take campaign {
+    tasks.cancel_when(
+      () => {
+        _ = progressed.wait_until(forever, () => Notices.is_complete())
+      },
+      () => tasks.each_index(services.size, at => run_lanes(services[at].0, services[at].1)),
+    )
+  }
+}
+
+fn run_lanes(service: Service, rate: Rate) {
+  with Timing = Schedule.new(Clock.monotonic()) { tasks.each_index(rate, _ => run_lane(service)) }
+}
+
+// A lane begins with a rest, since an earlier run may have only just stopped.
+fn run_lane(service: Service) {
+  var rest = usual_rest
+  while tasks.sleep(rest) is :woke {
+    rest = usual_rest
+    take_turn(service) catch trouble {
+      Timing.pause(Clock.monotonic() + trouble.pause)
+      rest = rest_after(trouble)
+    }
+  }
+}
+
+fn rest_after(trouble: Trouble) -> Duration {
+  if trouble.in_doubt { max_lateness + usual_rest } else { usual_rest }
+}
+
+// Makes at most one request. Polls go first, so that a long line of messages can't hold them up.
+fn take_turn(service: Service) {
+  now = Clock.monotonic()
+  if Timing.is_paused(now) { return }
+  if Timing.begin_poll(now) is some(cursor) { return poll(service, cursor) }
+  if Notices.next_message(service.channel, now) is some(message) { send(service, message) }
+}
+
+fn send(service: Service, message: Message) {
+  service.send(message) catch trouble {
+    fate: Fate = if trouble.in_doubt { :sent } else { :unsent }
+    Notices.finish(message.id, fate, Clock.monotonic())
+    warn(service, "the message to {message.to} ({message.household})", trouble)
+    fail trouble
+  }
+
+  Notices.finish(message.id, :sent, Clock.monotonic())
+}
+
+fn poll(service: Service, cursor: Str) {
+  page = service.poll(cursor) catch trouble {
+    Timing.fail_poll(Clock.monotonic() + rest_after(trouble))
+    warn(service, "a poll", trouble)
+    fail trouble
+  }
+
+  for event in page.events {
+    progress = Notices.hear(event) else continue
+    left = progress.children_left.with_noun("child", "children")
+    log("{progress.household}: {progress.guardian} confirmed, which leaves {left} there")
+  }
+
+  Timing.end_poll(page.cursor, page.has_more, Clock.monotonic())
+  progressed.wake_all()
+}
+
+// A request that was cut off because the run is ending isn't the service's fault.
+fn warn(service: Service, request: Str, trouble: Trouble) {
+  if not tasks.is_canceled() {
+    log("{service.channel.name} service: {request} failed: {trouble.reason}")
+  }
+}
+
+fn log(line: Str) { Log.line(system.unquoted_line(line)) }
