@@ -1,5 +1,6 @@
 // One notice on its way to every household: what to send next, and what the answers mean.
 import ./outreach { Channel, Outreach, Place }
+import ./report { Outstanding }
 import ./roster { Contact, Household, Name, Phone }
 import ./wording
 
@@ -41,6 +42,8 @@ pub fn Campaign.new(
 }
 
 pub fn Campaign.is_complete(self) -> Bool { @outreaches.all(outreach => outreach.phase is :done) }
+
+pub fn Campaign.outstanding(self) -> List<Outstanding> { report.outstanding(@outreaches) }
 
 fn Campaign.first_in_line(self, channel: Channel, now: MonotonicTime) -> Size? {
   var first: (Place, Size)? = none

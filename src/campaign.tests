@@ -13,9 +13,7 @@ fn Campaign.send(edit self, channel: Channel, at: Duration, fate: Fate = :sent) 
   message.to
 }
 
-fn Campaign.names_left(self) -> List<Text> {
-  @outreaches.flat_map(each => each.unconfirmed().map(child => child.name))
-}
+fn Campaign.names_left(self) -> List<Text> { @outstanding().map(each => each.child.name) }
 
 test "each household gets one message, which names all its children" {
   var campaign = sample()

@@ -6,13 +6,17 @@
 import cli
 import client
 import io
+import sockets
 import system
 import uuid
 import web
 import ./campaign { Campaign }
+import ./report { Outstanding }
 import ./roster
 import ./service { Service }
 import ./worker { Rate }
+
+const stop_grace = 5s
 
 // Sends a school closure notice by text and voice, until a guardian has confirmed for every child.
 // Set TEXT_URL, TEXT_TOKEN, VOICE_URL and VOICE_TOKEN first.
@@ -70,10 +74,23 @@ fn run(options: Options) -> u8 {
   campaign = Campaign.new(run_id, notice, households, options.retry_wait, Clock.monotonic())
 
   // The worker logs failed requests itself, and says whose message each was.
-  with Http = client.new_pool(quiet: true) { worker.run(campaign, services) }
+  with Http = client.new_pool(quiet: true) {
+    (outstanding, _) =
+      sockets.until_signal([:int, :term, :hup], stop_grace, () => worker.run(campaign, services))
+    conclude(outstanding)
+  }
+}
 
-  Console.print("Every child is confirmed.")
-  0
+// Prints the report, and returns the exit code.
+fn conclude(outstanding: [Outstanding]) -> u8 {
+  summary = report.text(outstanding)
+  io.write_stdout(summary) catch e {
+    // Ctrl-C also ends the reader of a pipe, such as tee, and the office still needs its list.
+    io.print_error(summary.trim_end())
+    return io.report(3, "closure-notice: can't write to standard output: {e}")
+  }
+
+  if outstanding.is_empty() { 0 } else { 1 }
 }
 
 fn main() -> u8 {

@@ -7,6 +7,7 @@
 import system
 import tasks
 import ./campaign { Campaign, Fate, Message }
+import ./report { Outstanding }
 import ./schedule { Schedule }
 import ./service { Service, Trouble }
 
@@ -21,11 +22,11 @@ pub type Rate = Int where 1 <= it <= 1000
 
 const progressed = tasks.Notify.new()
 
-shared port Notices = Campaign { next_message, finish, hear, is_complete }
+shared port Notices = Campaign { next_message, finish, hear, is_complete, outstanding }
 shared port Timing = Schedule { pause, is_paused, begin_poll, end_poll, fail_poll }
 
-// Returns when every child is confirmed.
-pub fn run(take campaign: Campaign, services: [(Service, Rate)]) {
+// Runs until every child is confirmed or the task is canceled, and returns those who aren't.
+pub fn run(take campaign: Campaign, services: [(Service, Rate)]) -> List<Outstanding> {
   with Notices = take campaign {
     tasks.cancel_when(
       () => {
@@ -33,6 +34,8 @@ pub fn run(take campaign: Campaign, services: [(Service, Rate)]) {
       },
       () => tasks.each_index(services.size, at => run_lanes(services[at].0, services[at].1)),
     )
+
+    Notices.outstanding()
   }
 }
 

@@ -1,0 +1,38 @@
+// What the office is told when the run ends.
+import printf
+import ./outreach { Outreach }
+import ./roster { Child, Contact, Name }
+
+// A child who is still unconfirmed, and whom the office could call.
+pub data Outstanding { household: Name, child: Child, contacts: List<Contact> }
+
+pub fn outstanding(outreaches: [Outreach]) -> List<Outstanding> {
+  var found = List<Outstanding>()
+  for outreach in outreaches {
+    for child in outreach.unconfirmed() {
+      contacts = outreach.household.contacts.filter(each => child.guardians.has(each.guardian))
+      found.push(Outstanding { household: outreach.household.id, child, contacts })
+    }
+  }
+
+  found
+}
+
+pub fn text(children: [Outstanding]) -> Text {
+  if children.is_empty() { return "Every child is confirmed.\n" }
+
+  var report = "Stopped with {children.size.with_noun("child", "children")} still unconfirmed:\n"
+  for each in children {
+    phones = each.contacts.map(contact => "{contact.guardian} {contact.phone}").join(", ")
+    report += printf.replace_control_chars("{each.child.name} ({each.household}): {phones}") + "\n"
+  }
+
+  report
+}
+
+test "a name can't add a line to the report" {
+  child = Child { name: "Ana\nBen", guardians: ["Maria"] }
+  contact = Contact { guardian: "Maria", phone: "+15555550101" }
+  expect text([Outstanding { household: "a", child, contacts: [contact] }])
+    == "Stopped with 1 child still unconfirmed:\nAna\u{fffd}Ben (a): Maria +15555550101\n"
+}
