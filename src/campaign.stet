@@ -1,16 +1,10 @@
 // One notice on its way to every household: what to send next, and what the answers mean.
-import ./outreach { Channel, Outreach, Place }
+import ./outreach { Channel, Fate, Outreach, Place }
 import ./report { Outstanding }
 import ./roster { Contact, Household, Name, Phone }
 import ./wording
 
-// The wait after a message that certainly didn't go out. It's short, since nobody is answering it.
-const unsent_wait = 10s
-
 pub data Message { id: Text, household: Name, to: Phone, text: Text }
-
-// `sent` includes a message that may have gone out, such as one whose request timed out.
-pub type Fate = sent | unsent
 
 // What a service reports. A receipt is anything but a confirmation, such as "delivered".
 pub type Event = confirmation(message_id: Text, from: Text) | receipt
@@ -25,7 +19,6 @@ pub type Campaign {
   // No other run has this id, so a reply to an earlier notice can't confirm this one.
   id: Text,
   notice: Text,
-  retry_wait: Duration,
   pub readonly outreaches: List<Outreach>,
   addressees: Map<Text, Addressee> = Map(),
 }
@@ -37,8 +30,8 @@ pub fn Campaign.new(
   retry_wait: Duration,
   now: MonotonicTime,
 ) -> Campaign {
-  outreaches = households.map(household => Outreach.new(household, now))
-  Campaign { id, notice, retry_wait, outreaches }
+  outreaches = households.map(household => Outreach.new(household, retry_wait, now))
+  Campaign { id, notice, outreaches }
 }
 
 pub fn Campaign.is_complete(self) -> Bool { @outreaches.all(outreach => outreach.phase is :done) }
@@ -72,12 +65,7 @@ pub fn Campaign.next_message(edit self, channel: Channel, now: MonotonicTime) ->
 // Starts the wait that follows a message from `next_message`.
 pub fn Campaign.finish(edit self, message_id: Str, fate: Fate, now: MonotonicTime) {
   addressee = @addressees.get(message_id) else panic("the message came from next_message")
-  wait = match fate {
-    :sent => @retry_wait
-    :unsent => unsent_wait
-  }
-
-  @outreaches[addressee.household].end_try(addressee.channel, now + wait)
+  @outreaches[addressee.household].end_try(addressee.channel, fate, now)
 }
 
 // A confirmation counts only if it's of one of this run's messages, and comes from the phone that

@@ -5,7 +5,7 @@ import server/scenarios { FakeResponse, PeerRequest, Peers }
 const page_size = 20
 
 // A message that went out. `channel` is "text" or "voice".
-pub data Sent { channel: Text, run: Text, id: Text, to: Text, text: Text, at: Moment }
+pub data Sent { channel: Text, run: Text, id: Text, to: Text, text: Text, at: MonotonicTime }
 
 data Event is Json { kind: Text, message: Text, from: Text }
 data Page is Json { events: List<Event>, cursor: Text, more: Bool }
@@ -13,22 +13,24 @@ data Page is Json { events: List<Event>, cursor: Text, more: Bool }
 pub shared data FakeServices {
   // Those who confirm at once, each a channel and a phone. Other messages only get a receipt.
   answering: Set<(Text, Text)> = Set(),
+  polls_fail: Bool = false,
   sent: List<Sent> = [],
   // When each channel acted on each request.
-  request_times: Map<Text, List<Moment>> = Map(),
+  request_times: Map<Text, List<MonotonicTime>> = Map(),
   // The events of each channel and run.
   feeds: Map<(Text, Text), List<Event>> = Map(),
 }
 
 pub FakeServices is Peers {
   fn respond(edit self, request: PeerRequest) -> FakeResponse {
-    @request_times.get_or_insert(request.peer, []).push(request.at)
+    @request_times.get_or_insert(request.peer, []).push(Clock.monotonic())
     if request.header("authorization") != "Bearer {request.peer}-token" {
       return FakeResponse { status: 401 }
     }
 
     match request.route {
       ["POST", "runs", run, "messages"] => @accept(request, run)
+      ["GET", "runs", _, "events"] if @polls_fail => FakeResponse { status: 500 }
       ["GET", "runs", run, "events"] => @page(request, run)
       else => FakeResponse { status: 404 }
     }
@@ -40,7 +42,15 @@ fn FakeServices.accept(edit self, request: PeerRequest, run: Str) -> FakeRespons
   expect not @sent.any(earlier => earlier.id == id)  // No message is sent twice.
 
   to = request.text_at("to")
-  sent = Sent { channel: request.peer, run, id, to, text: request.text_at("text"), at: request.at }
+  sent = Sent {
+    channel: request.peer,
+    run,
+    id,
+    to,
+    text: request.text_at("text"),
+    at: Clock.monotonic(),
+  }
+
   @sent.push(sent)
   @report(sent, "delivered", to)
   if @answering.has((sent.channel, sent.to)) { @report(sent, "confirmed", to) }

@@ -1,7 +1,7 @@
 // These tests run the real main against fake services, on a simulated network and clock.
 import server/scenarios {
-  CommandResult, HostProcess, Peers, peer_address, run_command, set_peer, start_command, wait,
-  write_file,
+  Behavior, Checkpoint, CommandResult, HostProcess, Peers, checkpoint, peer_address, run_command,
+  set_peer, set_peer_behavior, set_peer_deadline, start_command, wait, write_file,
 }
 import ./fakes { FakeServices }
 import ./samples { maria, maria_at_work, priya, tom }
@@ -15,6 +15,7 @@ fn at_the_office(story: fn()) {
     "VOICE_URL={peer_address("voice")}",
     "VOICE_TOKEN=voice-token",
   ]
+  for service in ["text", "voice"] { set_peer_deadline(service, 10s) }
   files: [(Str, [u8])] = [("notice", "School closes at noon.\n"), ("roster", samples.roster_json)]
   scenarios.run(main, autostart: false, settings: settings, files: files, story)
 }
@@ -159,5 +160,155 @@ test "if standard output has gone, the list goes to standard error" {
     process.signal(:int)
     expect process.wait_for_exit(1s) == 3
     expect process.stderr().contains("Dev Shah (9 Oak Ave)")
+  })
+}
+
+// ## Rate limits
+
+// Replaces the roster with households of one child and one guardian, and returns their phones.
+fn enroll(count: Int) -> List<Text> {
+  phones = List.filled_by(count, n => "+1555555{n.zero_pad(4)}")
+  entries = phones.map(
+    phone => `{"id": "#", "guardians": [{"name": "g", "phones": ["#"]}],`.replace("#", phone)
+      + ` "children": [{"name": "c", "guardians": ["g"]}]}`
+  )
+  write_file("roster", `{"households": [` + entries.join(",") + "]}")
+  phones
+}
+
+fn most_in_a_second(times: [MonotonicTime]) -> Int {
+  times.map(first => times.count(time => first <= time <= first + 1s)).max() else 0
+}
+
+// The most requests that reached this service in a second, or that it acted on in a second.
+fn peak_rate(service: Str, since: Checkpoint) -> Int {
+  arrivals = since.outgoing_calls("").filter(call => call.peer == service)
+  max(
+    most_in_a_second(arrivals.map(call => MonotonicTime.distant_past() + 1ms * call.at)),
+    most_in_a_second(Peers.request_times.get(service) else []),
+  )
+}
+
+test "many households are contacted at once, at the limit and not above it" {
+  at_the_office(() => {
+    answer("voice", enroll(50))
+    since = checkpoint()
+    expect run_command("notice roster --voice-rate 5 --retry-wait 10s").exit_code == 0
+    expect Peers.sent.size == 100 and Peers.sent[49].at - Peers.sent[0].at < 6s
+    expect peak_rate("text", since) == 10 and peak_rate("voice", since) == 5
+  })
+}
+
+test "the limits hold while the services fail, stall and act late" {
+  at_the_office(() => {
+    _ = enroll(20)
+    trouble: scenarios.PeerResponse = each(:flaky(30), :drop, :stall, :late(9s), :status(400))
+    since = checkpoint()
+    process = start_command("notice roster --text-rate 3 --retry-wait 1s")
+    wait(8s)
+    for service in ["text", "voice"] { set_peer(service, trouble) }
+    wait(40s)
+    for service in ["text", "voice"] { set_peer(service, :ok) }
+    wait(30s)
+    expect stop(process).size == 20
+    expect peak_rate("text", since) == 3 and peak_rate("voice", since) == 2
+  })
+}
+
+test "the limit holds when a run is stopped and started again at once" {
+  at_the_office(() => {
+    _ = enroll(30)
+    since = checkpoint()
+    for _ in 0..3 {
+      process = start_command("notice roster")
+      wait(1200ms)
+      process.signal(:kill)
+    }
+
+    expect peak_rate("text", since) == 10
+  })
+}
+
+test "a service that asks for a wait gets no requests until it's over" {
+  at_the_office(() => {
+    _ = enroll(30)
+    set_peer_behavior("text", Behavior { response: :status(429), headers: [("retry-after", "60")] })
+    process = start_command("notice roster")
+    wait(2s)
+    set_peer("text", :ok)
+    wait(58s)
+    expect not Peers.request_times.has("text")
+
+    wait(5s)
+    expect Peers.request_times.has("text")
+    _ = stop(process)
+  })
+}
+
+// ## Failures
+
+test "either service gets the notice to everyone while the other is out" {
+  at_the_office(() => {
+    (broken, working) = each(("text", "voice"), ("voice", "text"))
+    set_peer(broken, each(:down, :stall, :drop, :status(500), :status(401)))
+    answer(working, [maria_at_work, tom, priya])
+    process = start_command("notice roster --retry-wait 20s")
+    expect process.wait_for_exit(5m) == 0
+    expect process.stderr().contains("{broken} service: ")
+  })
+}
+
+test "a stalled text service doesn't hold up a long line of first notices" {
+  at_the_office(() => {
+    answer("voice", enroll(60))
+    set_peer("text", :stall)
+    process = start_command("notice roster --text-rate 1 --voice-rate 5")
+    wait(50s)
+    expect Peers.sent.size >= 57  // Text has tried the other three, which may have gone out.
+    expect process.wait_for_exit(3m) == 0
+  })
+}
+
+test "polls that keep failing don't stop the sending, and lose no confirmation" {
+  at_the_office(() => {
+    answer("text", enroll(12))
+    Peers.polls_fail = true
+    set_peer("voice", :down)
+    process = start_command("notice roster --text-rate 1")
+    wait(50s)
+    expect Peers.sent.size == 12 and process.exit_code() is none
+
+    Peers.polls_fail = false
+    expect process.wait_for_exit(30s) == 0
+  })
+}
+
+test "a message that goes out despite an error isn't followed early, and can still be confirmed" {
+  at_the_office(() => {
+    answer("text", [priya])
+    set_peer("text", :late(5s))
+    process = start_command("notice roster")
+    wait(3s)
+    set_peer("text", :ok)
+    wait(110s)
+    expect stop(process) == ["Ana Lopez", "Ben Reed", "Cleo Reed"]
+    expect Peers.sent.size == 2
+  })
+}
+
+test "whatever the network does, only the right parent confirms and nobody is rushed" {
+  at_the_office(() => {
+    for channel in ["text", "voice"] { answer(channel, [maria, maria_at_work, priya]) }
+    since = checkpoint()
+    process = start_command("notice roster --text-rate 1 --voice-rate 1 --retry-wait 30s")
+    wait(500ms)  // The faults begin once it has set up its signals, before its first request.
+    simulate(except: [:crash, :process_crash, :power_loss, :torn_power_loss], () => wait(45s))
+    wait(100s)
+    expect stop(process) == ["Ben Reed"]
+    expect peak_rate("text", since) == 1 and peak_rate("voice", since) == 1
+
+    // A message that goes out late can be up to 10 s closer to the next.
+    times = Peers.sent.filter(sent => sent.to != priya).map(sent => sent.at)
+    for at in 1..times.size { expect times[at] - times[at - 1] >= 20s }
   })
 }

@@ -5,6 +5,9 @@ import ./roster { Child, Contact, Household, Name }
 // what gets the notice past a service that's stalled, or that has a long line.
 const takeover_delay = 30s
 
+// The wait after a message that certainly didn't go out. It's short, since nobody is answering it.
+const unsent_wait = 10s
+
 pub type Channel = text | voice
 
 table Channel.other(self) -> Channel {
@@ -12,7 +15,10 @@ table Channel.other(self) -> Channel {
   :voice => :text
 }
 
-pub type Phase = waiting(due: MonotonicTime, turn: Channel) | sending | done
+// `sent` includes a message that may have gone out, such as one whose request timed out.
+pub type Fate = sent | unsent
+
+pub type Phase = waiting(due: MonotonicTime, turn: Channel) | sending(turn: Channel) | done
 
 // How many messages have been tried on each channel.
 data Tries { text: Int = 0, voice: Int = 0 }
@@ -29,12 +35,13 @@ pub type Outreach {
   pub readonly household: Household,
   pub readonly confirmers: Set<Text> = Set(),
   pub readonly phase: Phase,
+  retry_wait: Duration,
   tries: Tries = Tries {},
   tries_by_contact: Map<Contact, Tries> = Map(),
 }
 
-pub fn Outreach.new(household: Household, now: MonotonicTime) -> Outreach {
-  Outreach { household, phase: :waiting(now, :text) }
+pub fn Outreach.new(household: Household, retry_wait: Duration, now: MonotonicTime) -> Outreach {
+  Outreach { household, phase: :waiting(now, :text), retry_wait }
 }
 
 fn is_covered(child: Child, confirmers: Set<Text>) -> Bool {
@@ -75,18 +82,24 @@ fn Outreach.tries_of(self, contact: Contact, channel: Channel) -> Int {
 
 // Starts a message to whichever needed contact this channel has tried least.
 pub fn Outreach.begin_try(edit self, channel: Channel) -> Contact {
-  require @phase is :waiting(_, _)
-
+  :waiting(_, turn) = @phase else panic("only a household that's in line is tried")
   needed = @household.contacts.filter(contact => @needs(contact.guardian))
   contact = needed.min_by(contact => @tries_of(contact, channel))
     else panic("every child has a guardian with a phone")
   @tries.add(channel)
   @tries_by_contact.get_or_insert(contact, Tries {}).add(channel)
-  @phase = :sending
+  @phase = :sending(turn)
   contact
 }
 
 // Gives the next turn to the other channel, unless the household confirmed during the try.
-pub fn Outreach.end_try(edit self, channel: Channel, due: MonotonicTime) {
-  if @phase is :sending { @phase = :waiting(due, channel.other()) }
+pub fn Outreach.end_try(edit self, channel: Channel, fate: Fate, now: MonotonicTime) {
+  :sending(turn) = @phase else return
+  wait = match fate {
+    :sent => @retry_wait
+    // A broken service that takes over mustn't delay the one whose turn it was.
+    :unsent => if channel == turn { unsent_wait } else { 0s }
+  }
+
+  @phase = :waiting(now + wait, channel.other())
 }

@@ -2,7 +2,7 @@ import ./samples { maria, maria_at_work, tom }
 
 const start = MonotonicTime.distant_past()
 
-fn elm_street() -> Outreach { Outreach.new(samples.households()[0], start) }
+fn elm_street() -> Outreach { Outreach.new(samples.households()[0], 2m, start) }
 
 fn Outreach.names_left(self) -> List<Text> { @unconfirmed().map(child => child.name) }
 
@@ -10,7 +10,7 @@ fn Outreach.names_left(self) -> List<Text> { @unconfirmed().map(child => child.n
 fn Outreach.retry(edit self) -> Text {
   :waiting(due, channel) = @phase else panic("it's waiting")
   contact = @begin_try(channel)
-  @end_try(channel, due + 2m)
+  @end_try(channel, :sent, due)
   "{channel.name} {contact.phone}"
 }
 
@@ -43,7 +43,7 @@ test "a household is in no line during a try or its wait, and the other channel 
   _ = outreach.begin_try(:text)
   expect outreach.place_in_line(each(Channel.all), start + 1h) is none
 
-  outreach.end_try(:text, start + 2m)
+  outreach.end_try(:text, :sent, start)
   expect outreach.place_in_line(:voice, start + 119s) is none
   expect outreach.place_in_line(:voice, start + 120s) is not none
   expect outreach.place_in_line(:text, start + 149s) is none
@@ -55,6 +55,14 @@ test "confirming during a try ends the retries" {
   _ = outreach.begin_try(:text)
   outreach.confirm("Maria Lopez")
   outreach.confirm("Tom Reed")
-  outreach.end_try(:text, start)
+  outreach.end_try(:text, :sent, start)
   expect outreach.place_in_line(each(Channel.all), start + 1h) is none
+}
+
+test "a takeover that sends nothing hands the turn straight back" {
+  var outreach = elm_street()
+  _ = outreach.begin_try(:voice)
+  outreach.end_try(:voice, :unsent, start + 30s)
+  expect outreach.place_in_line(:text, start + 30s) is not none
+  expect outreach.place_in_line(:voice, start + 59s) is none
 }

@@ -6,7 +6,8 @@
 // that.
 import system
 import tasks
-import ./campaign { Campaign, Fate, Message }
+import ./campaign { Campaign, Message }
+import ./outreach { Fate }
 import ./report { Outstanding }
 import ./schedule { Schedule }
 import ./service { Service, Trouble }
