@@ -1,0 +1,104 @@
+#!/usr/bin/env python3
+# Runs the built program, $PROGRAM, on a whole district over real sockets, against a stand-in for each
+# service. One stepsibling's parent never answers, so the run has to be stopped with Ctrl-C.
+import asyncio
+import bisect
+import json
+import os
+import signal
+import time
+
+HOUSEHOLDS = int(os.environ.get("HOUSEHOLDS", 2000))
+RATES = {"text": int(os.environ.get("TEXT_RATE", 200)), "voice": 20}
+SILENT = "+15559999999"
+
+
+class Service:
+    def __init__(self, name):
+        self.name, self.arrivals, self.messages, self.events = name, [], [], []
+
+    async def serve(self, reader, writer):
+        try:
+            line, *headers = (await reader.readuntil(b"\r\n\r\n")).decode().strip().split("\r\n")
+            self.arrivals.append(time.monotonic())
+            headers = dict(header.lower().split(": ", 1) for header in headers)
+            assert headers["authorization"] == f"bearer {self.name}-token"
+            body = await reader.readexactly(int(headers.get("content-length", 0)))
+            reply = self.accept(json.loads(body)) if body else self.page(line.split()[1])
+            text = json.dumps(reply).encode()
+            writer.write(b"HTTP/1.1 200 OK\r\nContent-Length: %d\r\n\r\n%s" % (len(text), text))
+        except (asyncio.IncompleteReadError, ConnectionError):
+            pass  # The program was stopped in the middle of this request.
+        writer.close()
+
+    def accept(self, message):
+        self.messages.append(message)
+        for kind in ["delivered"] if message["to"] == SILENT else ["delivered", "confirmed"]:
+            self.events.append({"kind": kind, "message": message["id"], "from": message["to"]})
+        return {}
+
+    def page(self, path):
+        after = int(path.split("after=")[1])
+        end = min(after + 5000, len(self.events))
+        return {"events": self.events[after:end], "cursor": str(end), "more": end < len(self.events)}
+
+    def peak_rate(self):
+        times = self.arrivals
+        return max(bisect.bisect_right(times, first + 1) - at for at, first in enumerate(times))
+
+
+def write_inputs():
+    households = [
+        {
+            "id": f"home {n}",
+            "guardians": [{"name": "Maria", "phones": [f"+1555{n:07}"]}],
+            "children": [{"name": name, "guardians": ["Maria"]} for name in ["Ana", "Cleo"]],
+        }
+        for n in range(HOUSEHOLDS)
+    ]
+    households[0]["guardians"].append({"name": "Tom", "phones": [SILENT]})
+    households[0]["children"].append({"name": "Ben", "guardians": ["Tom"]})
+    with open("roster.json", "w") as roster, open("notice.txt", "w") as notice:
+        json.dump({"households": households}, roster)
+        notice.write("School closes at noon.\n")
+
+
+async def wait_for_confirmations(program):
+    confirmed = 0
+    while confirmed < HOUSEHOLDS:
+        line = await program.stderr.readline()
+        assert line, "the program ended early"
+        confirmed += b"Maria confirmed" in line
+
+
+async def main():
+    write_inputs()
+    services = [Service(name) for name in RATES]
+    env, options = dict(os.environ), []
+    for service in services:
+        server = await asyncio.start_server(service.serve, "127.0.0.1", 0, backlog=1024)
+        env[f"{service.name.upper()}_URL"] = f"http://127.0.0.1:{server.sockets[0].getsockname()[1]}"
+        env[f"{service.name.upper()}_TOKEN"] = f"{service.name}-token"
+        options += [f"--{service.name}-rate", str(RATES[service.name])]
+
+    program = await asyncio.create_subprocess_exec(
+        env["PROGRAM"], "notice.txt", "roster.json", *options,
+        env=env, stdout=asyncio.subprocess.PIPE, stderr=asyncio.subprocess.PIPE,
+    )
+    try:
+        await asyncio.wait_for(wait_for_confirmations(program), 100)
+        program.send_signal(signal.SIGINT)
+        report, _ = await asyncio.wait_for(program.communicate(), 10)
+    finally:
+        if program.returncode is None:
+            program.kill()
+
+    assert program.returncode == 1, program.returncode
+    assert report.decode() == f"Stopped with 1 child still unconfirmed:\nBen (home 0): Tom {SILENT}\n"
+    phones = [message["to"] for service in services for message in service.messages]
+    assert len(phones) == len(set(phones)) == HOUSEHOLDS, "each household gets one message"
+    for service in services:
+        assert service.peak_rate() <= RATES[service.name], (service.name, service.peak_rate())
+
+
+asyncio.run(main())
