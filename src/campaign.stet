@@ -1,7 +1,7 @@
 // One notice on its way to every household: what to send next, and what the answers mean.
-import ./outreach { Channel, Fate, Outreach, Place }
+import ./outreach { Channel, Fate, Outreach, Place, is_confirmed }
 import ./report { Outstanding }
-import ./roster { Contact, Household, Name, Phone }
+import ./roster { Child, Contact, Household, Name, Phone }
 import ./wording
 
 pub data Message { id: Text, household: Name, to: Phone, text: Text }
@@ -22,6 +22,27 @@ pub type Campaign {
   pub readonly outreaches: List<Outreach>,
   addressees: Map<Text, Addressee> = Map(),
 }
+  // A message only ever goes to a number that the roster gives for its guardian and household.
+  claim every _, addressee in @addressees {
+    addressee.household < @outreaches.size
+      and @outreaches[addressee.household].household.contacts.has(addressee.contact)
+  }
+
+// The event confirms a message of this run, which went to a guardian who is authorized for this
+// child of this household, and it came from the phone that the message went to.
+spec fn Campaign.speaks_for(self, event: Event, household: Int, child: Child) -> Bool {
+  event is :confirmation(message_id, from)
+    and @addressees.get(message_id) is some(addressee)
+    and addressee.household == household
+    and addressee.contact.phone == from
+    and child.guardians.has(addressee.contact.guardian)
+}
+
+spec fn has_same_confirmations(before: [Outreach], after: [Outreach]) -> Bool {
+  after.size == before.size and every at in 0..before.size {
+    after[at].household == before[at].household and after[at].confirmers == before[at].confirmers
+  }
+}
 
 pub fn Campaign.new(
   id: Str,
@@ -34,7 +55,13 @@ pub fn Campaign.new(
   Campaign { id, notice, outreaches }
 }
 
-pub fn Campaign.is_complete(self) -> Bool { @outreaches.all(outreach => outreach.phase is :done) }
+pub fn Campaign.is_complete(self) -> Bool {
+  claim result == every each in @outreaches {
+    every child in each.household.children { is_confirmed(child, each.confirmers) }
+  }
+
+  @outreaches.all(outreach => outreach.phase is :done)
+}
 
 pub fn Campaign.outstanding(self) -> List<Outstanding> { report.outstanding(@outreaches) }
 
@@ -51,6 +78,8 @@ fn Campaign.first_in_line(self, channel: Channel, now: MonotonicTime) -> Size? {
 
 // Returns the message to send on this channel now. Its household gets no other until `finish`.
 pub fn Campaign.next_message(edit self, channel: Channel, now: MonotonicTime) -> Message? {
+  claim has_same_confirmations(old @outreaches, @outreaches)
+
   at = try @first_in_line(channel, now)
   contact = @outreaches[at].begin_try(channel)
 
@@ -64,6 +93,8 @@ pub fn Campaign.next_message(edit self, channel: Channel, now: MonotonicTime) ->
 
 // Starts the wait that follows a message from `next_message`.
 pub fn Campaign.finish(edit self, message_id: Str, fate: Fate, now: MonotonicTime) {
+  claim has_same_confirmations(old @outreaches, @outreaches)
+
   addressee = @addressees.get(message_id) else panic("the message came from next_message")
   @outreaches[addressee.household].end_try(addressee.channel, fate, now)
 }
@@ -71,6 +102,15 @@ pub fn Campaign.finish(edit self, message_id: Str, fate: Fate, now: MonotonicTim
 // A confirmation counts only if it's of one of this run's messages, and comes from the phone that
 // the message went to. It's then the word of the guardian to whom the message was addressed.
 pub fn Campaign.hear(edit self, event: Event) -> Progress? {
+  // An event confirms exactly the children for whom it speaks.
+  claim @outreaches.size == old @outreaches.size
+  claim every at, before in old @outreaches {
+    @outreaches[at].household == before.household and every child in before.household.children {
+      is_confirmed(child, @outreaches[at].confirmers)
+        == (is_confirmed(child, before.confirmers) or (old self).speaks_for(event, at, child))
+    }
+  }
+
   :confirmation(message_id, from) = event else return none
   addressee = try @addressees.get(message_id)
   Contact { guardian, phone } = addressee.contact

@@ -39,12 +39,30 @@ pub type Outreach {
   tries: Tries = Tries {},
   tries_by_contact: Map<Contact, Tries> = Map(),
 }
+  // Retries end when, and only when, every child is confirmed.
+  claim (@phase is :done) == every child in @household.children { is_confirmed(child, @confirmers) }
+
+// Someone who is authorized for this child has confirmed.
+pub spec fn is_confirmed(child: Child, confirmers: Set<Text>) -> Bool {
+  any guardian in child.guardians { confirmers.has(guardian) }
+}
+
+// This contact's guardian is authorized for a child who isn't confirmed yet.
+pub spec fn Outreach.could_help(self, contact: Contact) -> Bool {
+  any child in @household.children {
+    child.guardians.has(contact.guardian) and not is_confirmed(child, @confirmers)
+  }
+}
 
 pub fn Outreach.new(household: Household, retry_wait: Duration, now: MonotonicTime) -> Outreach {
+  claim result.household == household and result.confirmers.is_empty()
+
   Outreach { household, phase: :waiting(now, :text), retry_wait }
 }
 
 fn is_covered(child: Child, confirmers: Set<Text>) -> Bool {
+  claim result == is_confirmed(child, confirmers)
+
   child.guardians.any(guardian => confirmers.has(guardian))
 }
 
@@ -60,6 +78,13 @@ pub fn Outreach.needs(self, guardian: Name) -> Bool {
 }
 
 pub fn Outreach.confirm(edit self, guardian: Name) {
+  // It confirms the children for whom this guardian is authorized, and no others.
+  claim @household == old @household
+  claim every child in @household.children {
+    is_confirmed(child, @confirmers)
+      == (is_confirmed(child, old @confirmers) or child.guardians.has(guardian))
+  }
+
   @confirmers.add(guardian)
   if @household.children.all(child => is_covered(child, @confirmers)) { @phase = :done }
 }
@@ -71,6 +96,12 @@ pub type Place = (Int, Int, MonotonicTime)
 
 // Returns none if the household isn't to be contacted on this channel now.
 pub fn Outreach.place_in_line(self, channel: Channel, now: MonotonicTime) -> Place? {
+  // A household is left alone during a try, during its wait and once it's done.
+  claim if result is not none { @phase is :waiting(due, _) and due <= now }
+
+  // Either channel can reach a household that has been due for 30 s.
+  claim if @phase is :waiting(due, _) and now >= due + 30s { result is not none }
+
   :waiting(due, turn) = @phase else return none
   if now < (if channel == turn { due } else { due + takeover_delay }) { return none }
   (@tries.on(channel), @tries.on(channel.other()), due)
@@ -82,6 +113,18 @@ fn Outreach.tries_of(self, contact: Contact, channel: Channel) -> Int {
 
 // Starts a message to whichever needed contact this channel has tried least.
 pub fn Outreach.begin_try(edit self, channel: Channel) -> Contact {
+  claim @household.contacts.has(result) and (old self).could_help(result)
+
+  // Nobody who could help is passed over for someone who has been tried more.
+  claim every other in @household.contacts {
+    if (old self).could_help(other) {
+      (old self).tries_of(result, channel) <= (old self).tries_of(other, channel)
+    }
+  }
+
+  claim @tries_of(result, channel) == (old self).tries_of(result, channel) + 1
+  claim @phase is :sending(_)
+
   :waiting(_, turn) = @phase else panic("only a household that's in line is tried")
   needed = @household.contacts.filter(contact => @needs(contact.guardian))
   contact = needed.min_by(contact => @tries_of(contact, channel))
@@ -94,6 +137,13 @@ pub fn Outreach.begin_try(edit self, channel: Channel) -> Contact {
 
 // Gives the next turn to the other channel, unless the household confirmed during the try.
 pub fn Outreach.end_try(edit self, channel: Channel, fate: Fate, now: MonotonicTime) {
+  // A household that may have got a message has the whole wait in which to answer it.
+  claim if old @phase is :sending(_) {
+    @phase is :waiting(due, next)
+      and next != channel
+      and (fate is :unsent or due == now + @retry_wait)
+  }
+
   :sending(turn) = @phase else return
   wait = match fate {
     :sent => @retry_wait

@@ -1,12 +1,21 @@
 // What the office is told when the run ends.
 import printf
-import ./outreach { Outreach }
+import ./outreach { Outreach, is_confirmed }
 import ./roster { Child, Contact, Name }
 
 // A child who is still unconfirmed, and whom the office could call.
 pub data Outstanding { household: Name, child: Child, contacts: List<Contact> }
 
 pub fn outstanding(outreaches: [Outreach]) -> List<Outstanding> {
+  // No unconfirmed child is left off the list.
+  claim every each in outreaches {
+    every child in each.household.children {
+      is_confirmed(child, each.confirmers) or any listed in result {
+        listed.household == each.household.id and listed.child == child
+      }
+    }
+  }
+
   var found = List<Outstanding>()
   for outreach in outreaches {
     for child in outreach.unconfirmed() {

@@ -12,7 +12,7 @@ pub data Child { name: Name, guardians: List<Name> }
 
 // `contacts` is in the order in which to try them.
 pub data Household { id: Name, children: List<Child>, contacts: List<Contact> }
-  where every child in children { can_be_confirmed(child, contacts) }
+  where not children.is_empty() and every child in children { can_be_confirmed(child, contacts) }
 
 // Everything that's wrong with a roster, so that the office can mend it in one go.
 pub data Invalid { problems: List<Text> }

@@ -50,6 +50,8 @@ pub fn Service.poll(self, cursor: Str) -> Page {
 }
 
 fn meaning_of(event: EventBody) -> Event {
+  claim if result is :confirmation(_, _) { event.kind == "confirmed" }
+
   if event.kind == "confirmed" and event.message is some(id) and event.from is some(phone) {
     return :confirmation(id, phone)
   }
