@@ -51,6 +51,11 @@ pub fn Campaign.new(
   retry_wait: Duration,
   now: MonotonicTime,
 ) -> Campaign {
+  claim result.outreaches.size == households.size
+  claim every at, each in result.outreaches {
+    each.household == households[at] and each.confirmers.is_empty()
+  }
+
   outreaches = households.map(household => Outreach.new(household, retry_wait, now))
   Campaign { id, notice, outreaches }
 }
@@ -79,6 +84,15 @@ fn Campaign.first_in_line(self, channel: Channel, now: MonotonicTime) -> Size? {
 // Returns the message to send on this channel now. Its household gets no other until `finish`.
 pub fn Campaign.next_message(edit self, channel: Channel, now: MonotonicTime) -> Message? {
   claim has_same_confirmations(old @outreaches, @outreaches)
+
+  // There's a message whenever a household is in line, and it goes to one that is.
+  claim (result is none)
+    == every each in old @outreaches { each.place_in_line(channel, now) is none }
+  claim if result is some(message) {
+    @addressees.get(message.id) is some(addressee)
+      and addressee.contact.phone == message.to
+      and (old @outreaches)[addressee.household].place_in_line(channel, now) is not none
+  }
 
   at = try @first_in_line(channel, now)
   contact = @outreaches[at].begin_try(channel)

@@ -3,6 +3,8 @@
 // Sends a school closure notice to every household by text and voice, until an authorized guardian
 // has confirmed for every child. TEXT_URL and VOICE_URL say where the two services are, and
 // TEXT_TOKEN and VOICE_TOKEN are their tokens.
+must only panic explicitly
+
 import cli
 import client
 import io
@@ -15,6 +17,9 @@ import ./report { Outstanding }
 import ./roster
 import ./service { Service }
 import ./worker { Rate }
+
+// Only a lane makes requests, so none escapes the rate limits.
+claim never uses network except [worker.rest_and_work]
 
 const stop_grace = 5s
 
@@ -61,7 +66,7 @@ fn connect(options: Options, run_id: Str) -> List<(Service, Rate)> {
 fn run(options: Options) -> u8 {
   notice = read_notice(options.notice.path())
   households = read_roster(options.roster.path())
-  children = households.sum(household => household.children.size).with_noun("child", "children")
+  children = households.flat_map(home => home.children).size.with_noun("child", "children")
   everyone = "{children} in {households.size.with_noun("household", "households")}"
   if options.check {
     Console.print("Ready for {everyone}. Nothing was sent.")

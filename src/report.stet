@@ -16,6 +16,9 @@ pub fn outstanding(outreaches: [Outreach]) -> List<Outstanding> {
     }
   }
 
+  // The list is empty if every child is confirmed.
+  claim result.is_empty() or any each in outreaches { each.phase is not :done }
+
   var found = List<Outstanding>()
   for outreach in outreaches {
     for child in outreach.unconfirmed() {

@@ -44,11 +44,16 @@ pub fn parse(source: [u8]) -> List<Household> {
 
   if not problems.is_empty() { fail Invalid { problems } }
 
-  file.households.map(entry => Household {
-    id: entry.id,
-    children: entry.children,
-    contacts: entry.contacts(),
-  })
+  file.households.map(entry => entry.household() else panic("it has no problems"))
+}
+
+fn Entry.household(self) -> Household? {
+  contacts = @contacts()
+  if @children.is_empty() or not @children.all(child => can_be_confirmed(child, contacts)) {
+    return none
+  }
+
+  Household { id: @id, children: @children, contacts }
 }
 
 // Every guardian's first number comes before anyone's second, so that a guardian who has many

@@ -6,6 +6,7 @@
 // that.
 import system
 import tasks
+import web
 import ./campaign { Campaign, Message }
 import ./outreach { Fate }
 import ./report { Outstanding }
@@ -47,14 +48,29 @@ fn run_lanes(service: Service, rate: Rate) {
 // A lane begins with a rest, since an earlier run may have only just stopped.
 fn run_lane(service: Service) {
   var rest = usual_rest
-  while tasks.sleep(rest) is :woke {
-    rest = usual_rest
-    take_turn(service) catch trouble {
-      Timing.pause(Clock.monotonic() + trouble.pause)
-      rest = rest_after(trouble)
-    }
-  }
+  loop { rest = rest_and_work(service, rest) else return }
 }
+
+// Returns how long the next rest has to be, or none if the lane was canceled.
+fn rest_and_work(service: Service, rest: Duration) -> Duration? {
+  proved require rest > 1s
+  claim if result is some(next) { next > 1s }
+
+  // Every request has a whole rest of its own before it.
+  claim before web.Client.send(_, _, _) { has_rested(rest) returned true }
+  claim web.Client.send.calls.size <= 1
+  claim never uses network except [web.Client.send]
+
+  if not has_rested(rest) { return none }
+  take_turn(service) catch trouble {
+    Timing.pause(Clock.monotonic() + trouble.pause)
+    return rest_after(trouble)
+  }
+
+  usual_rest
+}
+
+fn has_rested(rest: Duration) -> Bool { tasks.sleep(rest) is :woke }
 
 fn rest_after(trouble: Trouble) -> Duration {
   if trouble.in_doubt { max_lateness + usual_rest } else { usual_rest }
