@@ -215,6 +215,18 @@ test "the limits hold while the services fail, stall and act late" {
   })
 }
 
+test "a poll whose connection is dropped isn't resent behind the limit's back" {
+  at_the_office(() => {
+    since = checkpoint()
+    process = start_command("notice roster --text-rate 1")
+    wait(8s)
+    set_peer("text", :drop)
+    wait(10s)
+    _ = stop(process)
+    expect peak_rate("text", since) == 1
+  })
+}
+
 test "the limit holds when a run is stopped and started again at once" {
   at_the_office(() => {
     _ = enroll(30)
