@@ -21,3 +21,25 @@
 4. Neither service is ever sent more requests than its rate limit allows, counting retries and polls.
 5. A service that stalls or fails doesn't keep the other from reaching us.
 6. When the office stops the run, it's told of every child who is still unconfirmed.
+
+## Other rules
+- A confirmation counts only from the number that its message went to. One from any other number is
+  ignored, even another guardian's.
+- A confirmation of any message of this run counts, however late. One of an earlier run's doesn't.
+- Nothing is saved, so a run that's started again contacts everyone again.
+- A guardian of children in two households gets a message for each, and confirms each separately.
+- Guardians are tried in the roster's order, with everyone's first number before anyone's second.
+- When there's a line, the households that a channel has tried least go first.
+- A message that may have gone out, as after a timeout or a 500, is followed by the whole retry
+  wait. One that certainly didn't is followed by the other channel after 10 seconds, or at once if
+  it was that channel's turn anyway.
+- No failure ends the run, not even a wrong token, since the other service may still get through.
+- Each service is polled about every 5 seconds, and not again at a stop. So the report can list a
+  child who was confirmed since the last poll that succeeded.
+- A request may take 10 seconds. One that ends in doubt counts against the rate limit for 10 more,
+  so a failing service is sent less. `Retry-After` is obeyed for up to a day, and a 429 without one
+  pauses that service for 5 seconds.
+- The first request waits a second, so that a quick restart stays within the limits. A new run
+  can't know of a request from the last one that's delayed by more than that.
+- A roster is refused if it's empty, has an unknown field, repeats a household's id or the name of a
+  guardian or of a child within a household, or has a household with no children.
