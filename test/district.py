@@ -16,6 +16,7 @@ SILENT = "+15559999999"
 class Service:
     def __init__(self, name):
         self.name, self.arrivals, self.messages, self.events = name, [], [], []
+        self.was_reused = False
 
     async def serve(self, reader, writer):
         try:
@@ -27,6 +28,8 @@ class Service:
             reply = self.accept(json.loads(body)) if body else self.page(line.split()[1])
             text = json.dumps(reply).encode()
             writer.write(b"HTTP/1.1 200 OK\r\nContent-Length: %d\r\n\r\n%s" % (len(text), text))
+            if await reader.read(1):
+                self.was_reused = True
         except (asyncio.IncompleteReadError, ConnectionError):
             pass  # The program was stopped in the middle of this request.
         writer.close()
@@ -99,6 +102,7 @@ async def main():
     assert len(phones) == len(set(phones)) == HOUSEHOLDS, "each household gets one message"
     for service in services:
         assert service.peak_rate() <= RATES[service.name], (service.name, service.peak_rate())
+        assert not service.was_reused, "a request on a reused connection may be resent uncounted"
 
 
 asyncio.run(main())
