@@ -26,6 +26,7 @@
 - A confirmation counts only from the number that its message went to. One from any other number is
   ignored, even another guardian's.
 - A confirmation of any message of this run counts, however late. One of an earlier run's doesn't.
+- An event that can't be read is logged and skipped, and confirms nobody. The rest of its page counts.
 - Nothing is saved, so a run that's started again contacts everyone again.
 - A guardian of children in two households gets a message for each, and confirms each separately.
 - Guardians are tried in the roster's order, with everyone's first number before anyone's second.

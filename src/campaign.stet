@@ -6,8 +6,8 @@ import ./wording
 
 pub data Message { id: Text, household: Name, to: Phone, text: Text }
 
-// What a service reports. A receipt is anything but a confirmation, such as "delivered".
-pub type Event = confirmation(message_id: Text, from: Text) | receipt
+// What a service reports. A receipt is any other event that can be read, such as "delivered".
+pub type Event = confirmation(message_id: Text, from: Text) | receipt | unreadable
 
 // A confirmation that counted, and how many children in its household are still unconfirmed.
 pub data Progress { household: Name, guardian: Name, children_left: Size }

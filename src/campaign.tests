@@ -43,6 +43,7 @@ test "receipts, other phones and other runs confirm nobody" {
   expect campaign.send(:text, 0s) == maria
   event: Event = each(
     :receipt,
+    :unreadable,
     :confirmation("run-1", tom),
     :confirmation("run-1", "+15555550199"),
     :confirmation("run-2", priya),

@@ -8,7 +8,7 @@ const page_size = 20
 pub data Sent { channel: Text, run: Text, id: Text, to: Text, text: Text, at: MonotonicTime }
 
 data Event is Json { kind: Text, message: Text, from: Text }
-data Page is Json { events: List<Event>, cursor: Text, more: Bool }
+data Page is Json { events: List<json.RawJson>, cursor: Text, more: Bool }
 
 pub shared data FakeServices {
   // Those who confirm at once, each a channel and a phone. Other messages only get a receipt.
@@ -18,7 +18,7 @@ pub shared data FakeServices {
   // When each channel acted on each request.
   request_times: Map<Text, List<MonotonicTime>> = Map(),
   // The events of each channel and run.
-  feeds: Map<(Text, Text), List<Event>> = Map(),
+  feeds: Map<(Text, Text), List<json.RawJson>> = Map(),
 }
 
 pub FakeServices is Peers {
@@ -58,7 +58,13 @@ fn FakeServices.accept(edit self, request: PeerRequest, run: Str) -> FakeRespons
 }
 
 pub fn FakeServices.report(edit self, sent: Sent, kind: Str, from: Str) {
-  @feeds.get_or_insert((sent.channel, sent.run), []).push(Event { kind, message: sent.id, from })
+  @publish(sent, json.encode(Event { kind, message: sent.id, from }))
+}
+
+// Adds any JSON at all to the events of this message's channel and run.
+pub fn FakeServices.publish(edit self, sent: Sent, event: Str) {
+  raw = json.RawJson.read_json(event) else panic("an event is JSON")
+  @feeds.get_or_insert((sent.channel, sent.run), []).push(raw)
 }
 
 fn FakeServices.page(edit self, request: PeerRequest, run: Str) -> FakeResponse {

@@ -130,6 +130,19 @@ test "a message that a neighbor confirms, or one of an earlier run, confirms nob
   })
 }
 
+test "an event that can't be read is skipped, and the confirmations around it are heard" {
+  at_the_office(() => {
+    answer("text", [maria])
+    process = start_command("notice roster")
+    wait(3s)
+    Peers.publish(Peers.sent[0], `{"kind": 7}`)
+    Peers.report(Peers.sent[1], "confirmed", priya)
+    wait(20s)
+    expect stop(process) == ["Ben Reed"]
+    expect process.stderr().count("text service: skipped 1 unreadable event\n") == 1
+  })
+}
+
 // ## Stopping
 
 test "a stop lists the unconfirmed children at once, even while requests hang" {

@@ -21,7 +21,9 @@ pub data Trouble { reason: Text, in_doubt: Bool, pause: Duration = 0s }
 pub data Page { events: List<Event>, cursor: Text, has_more: Bool }
 
 data MessageBody is Json { id: Text, to: Text, text: Text }
-data PageBody is Json { events: List<EventBody>, cursor: Text, more: Bool = false }
+
+// Each event is read by itself. One that failed its page would fail it at every later poll too.
+data PageBody is Json { events: List<json.RawJson>, cursor: Text, more: Bool = false }
 data EventBody is Json { kind: Text, message: Text?, from: Text? }
 
 pub fn Service.new(channel: Channel, api: web.Client, run_id: Str) -> Service {
@@ -42,11 +44,16 @@ pub fn Service.poll(self, cursor: Str) -> Page {
   :response(response) = result else fail trouble_in(result)
   if not response.ok() { fail trouble_in(result) }
 
-  page = json.decode<PageBody>(response.body) catch e {
+  // One event may quote a reply that isn't UTF-8, which mustn't spoil the rest.
+  page = json.decode<PageBody>(response.lossy_text()) catch e {
     fail Trouble { reason: "its events can't be read: {e.text()}", in_doubt: false }
   }
 
-  Page { events: page.events.map(meaning_of), cursor: page.cursor, has_more: page.more }
+  Page { events: page.events.map(read_event), cursor: page.cursor, has_more: page.more }
+}
+
+fn read_event(source: json.RawJson) -> Event {
+  meaning_of(source.decode<EventBody>() catch _ { return :unreadable })
 }
 
 fn meaning_of(event: EventBody) -> Event {

@@ -1,4 +1,6 @@
 const message = Message { id: "r-1", household: "a", to: "+15555550101", text: "Closed." }
+const confirmed = `{"kind": "confirmed", "message": "r-1", "from": "+15555550101"}`
+const confirmation: Event = :confirmation("r-1", "+15555550101")
 
 fn texts() -> Service {
   site = web.site("https://texts.example") catch _ { panic("that's a valid address") }
@@ -52,6 +54,36 @@ test "only a whole event of the kind confirmed is a confirmation" {
   }
 
   expect http.sent[0].url == "https://texts.example/runs/r/events?after=c%205"
+}
+
+fn poll_of(body: [u8]) -> Page {
+  :response(response) = web.reply(200) else panic("a reply is a response")
+  with Http = web.FakeHttp { replies: [:response(web.Response { ..response, body })] } {
+    texts().poll("0")
+  }
+}
+
+test "an event that can't be read doesn't hide the others on its page" {
+  odd = each(
+    `{"kind": 7}`,
+    `{"kind": null}`,
+    `{"message": "r-1", "from": "+15555550101"}`,
+    `{"kind": "confirmed", "message": 1, "from": "+15555550101"}`,
+    `{"kind": "confirmed", "message": "r-1", "from": 15555550101}`,
+    `{"kind": "delivered", "kind": "confirmed", "message": "r-1", "from": "+15555550101"}`,
+    `"confirmed"`,
+    "null",
+    "[".repeat(500) + "]".repeat(500),
+  )
+  page = poll_of(`{"cursor": "c3", "events": [` + [confirmed, odd, confirmed].join(",") + "]}")
+  expect page.events == [confirmation, :unreadable, confirmation] and page.cursor == "c3"
+}
+
+test "nor does a reply in another encoding, which an event quotes" {
+  latin1: [u8] = [0x53, 0xed]
+  quoting = concat([`{"kind": "replied", "text": "`, latin1, `"}`])
+  page = poll_of(concat([`{"cursor": "c2", "events": [`, quoting, ",", confirmed, "]}"]))
+  expect page.events == [:receipt, confirmation]
 }
 
 test "a page that can't be read is trouble" {

@@ -108,6 +108,11 @@ fn poll(service: Service, cursor: Str) {
     log("{progress.household}: {progress.guardian} confirmed, which leaves {left} there")
   }
 
+  unreadable = page.events.count(event => event is :unreadable)
+  if unreadable > 0 {
+    log("{service.channel.name} service: skipped {unreadable.with_noun("unreadable event")}")
+  }
+
   Timing.end_poll(page.cursor, page.has_more, Clock.monotonic())
   progressed.wake_all()
 }
