@@ -13,7 +13,8 @@ data Page is Json { events: List<json.RawJson>, cursor: Text, more: Bool }
 pub shared data FakeServices {
   // Those who confirm at once, each a channel and a phone. Other messages only get a receipt.
   answering: Set<(Text, Text)> = Set(),
-  polls_fail: Bool = false,
+  // If this is set, it's the answer to every poll.
+  poll_failure: FakeResponse? = none,
   sent: List<Sent> = [],
   // When each channel acted on each request.
   request_times: Map<Text, List<MonotonicTime>> = Map(),
@@ -30,8 +31,7 @@ pub FakeServices is Peers {
 
     match request.route {
       ["POST", "runs", run, "messages"] => @accept(request, run)
-      ["GET", "runs", _, "events"] if @polls_fail => FakeResponse { status: 500 }
-      ["GET", "runs", run, "events"] => @page(request, run)
+      ["GET", "runs", run, "events"] => @poll_failure else @page(request, run)
       else => FakeResponse { status: 404 }
     }
   }

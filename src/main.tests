@@ -1,7 +1,7 @@
 // These tests run the real main against fake services, on a simulated network and clock.
 import server/scenarios {
-  Behavior, Checkpoint, CommandResult, HostProcess, Peers, checkpoint, peer_address, run_command,
-  set_peer, set_peer_behavior, set_peer_deadline, start_command, wait, write_file,
+  Behavior, Checkpoint, CommandResult, FakeResponse, HostProcess, Peers, checkpoint, peer_address,
+  run_command, set_peer, set_peer_behavior, set_peer_deadline, start_command, wait, write_file,
 }
 import ./fakes { FakeServices }
 import ./samples { maria, maria_at_work, priya, tom }
@@ -270,6 +270,68 @@ test "a service that asks for a wait gets no requests until it's over" {
   })
 }
 
+type RequestKind = message | poll
+
+// Has the text service answer one request in this way, and returns how long it then goes without
+// another. A message or a poll is always due by then, so only a rest or a pause holds it back.
+fn quiet_after(kind: RequestKind, behavior: Behavior) -> Duration {
+  _ = enroll(8)
+  process = start_command("notice roster --text-rate 1")
+  wait(if kind is :poll { 5s } else { 500ms })
+  since = checkpoint()
+  set_peer_behavior("text", behavior)
+  wait(1s)
+  set_peer("text", :ok)
+  wait(62s)
+  _ = stop(process)
+
+  calls = since.outgoing_calls("").filter(call => call.peer == "text")
+  expect calls[0].text.starts_with(if kind is :poll { "GET" } else { "POST" })
+  1ms * (calls[1].at - calls[0].at)
+}
+
+test "a failed poll is followed by the same rest or pause as a failed message" {
+  at_the_office(() => {
+    (behavior, least) = each(
+      (Behavior { response: :status(400) }, 1s),
+      (Behavior { response: :status(429) }, 5s),
+      (Behavior { response: :status(500) }, 11s),
+      (Behavior { response: :drop }, 11s),
+      (Behavior { response: :stall }, 21s),  // That's the 10 s timeout, and then the long rest.
+      (Behavior { response: :status(429), headers: [("retry-after", "60")] }, 60s),
+      (Behavior { response: :status(503), headers: [("retry-after", "60")] }, 60s),
+    )
+    expect least < quiet_after(each(RequestKind.all), behavior) < least + 1200ms
+  })
+}
+
+test "a wait that a poll is asked for holds back every lane" {
+  at_the_office(() => {
+    _ = enroll(100)
+    Peers.poll_failure = FakeResponse { status: 429, headers: [("retry-after", "60")] }
+    process = start_command("notice roster")
+    wait(6s)
+    requests = Peers.request_times["text"].size
+    wait(59s)
+    expect Peers.request_times["text"].size == requests
+
+    wait(2s)
+    expect Peers.request_times["text"].size > requests
+    _ = stop(process)
+  })
+}
+
+test "a request may take up to 10 s" {
+  at_the_office(() => {
+    answer("text", [maria, priya])
+    set_peer("text", :slow(9900ms))
+    process = start_command("notice roster")
+    wait(30s)
+    expect stop(process) == ["Ben Reed"]
+    expect not process.stderr().contains("failed")
+  })
+}
+
 // ## Failures
 
 test "either service gets the notice to everyone while the other is out" {
@@ -297,13 +359,13 @@ test "a stalled text service doesn't hold up a long line of first notices" {
 test "polls that keep failing don't stop the sending, and lose no confirmation" {
   at_the_office(() => {
     answer("text", enroll(12))
-    Peers.polls_fail = true
+    Peers.poll_failure = FakeResponse { status: 500 }
     set_peer("voice", :down)
     process = start_command("notice roster --text-rate 1")
     wait(50s)
     expect Peers.sent.size == 12 and process.exit_code() is none
 
-    Peers.polls_fail = false
+    Peers.poll_failure = none
     expect process.wait_for_exit(30s) == 0
   })
 }
