@@ -305,6 +305,20 @@ test "a failed poll is followed by the same rest or pause as a failed message" {
   })
 }
 
+test "a 429 is obeyed even if its body never arrives in full" {
+  at_the_office(() => {
+    trickle = Behavior {
+      response: :status(429),
+      headers: [("retry-after", "40")],
+      body: "Slow down. ".repeat(100),
+      send_duration: 30s,
+    }
+
+    // The wait runs from when the request gives up on the body.
+    expect 50s < quiet_after(each(RequestKind.all), trickle) < 51200ms
+  })
+}
+
 test "a wait that a poll is asked for holds back every lane" {
   at_the_office(() => {
     _ = enroll(100)

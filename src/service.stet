@@ -34,13 +34,13 @@ pub fn Service.new(channel: Channel, api: web.Client, run_id: Str) -> Service {
 
 pub fn Service.send(self, message: Message) {
   body = json.encode(MessageBody { id: message.id, to: message.to, text: message.text })
-  request = web.Request { method: "POST", body: :json(body) }
+  request = web.Request { method: "POST", body: :json(body), truncate_body: true }
   result = @api.send("/runs/{@run_id}/messages", request)
   if result.status() is not some(200..=299) { fail trouble_in(result) }
 }
 
 pub fn Service.poll(self, cursor: Str) -> Page {
-  result = @api.send("/runs/{@run_id}/events?after={cursor}", web.Request {})
+  result = @api.send("/runs/{@run_id}/events?after={cursor}", web.Request { truncate_body: true })
   :response(response) = result else fail trouble_in(result)
   if not response.ok() { fail trouble_in(result) }
 
@@ -66,10 +66,13 @@ fn meaning_of(event: EventBody) -> Event {
   :receipt
 }
 
+// Requests set `truncate_body`, so that an error whose body breaks off still has its Retry-After.
 fn trouble_in(result: web.SendResult) -> Trouble {
   in_doubt = not result.shows_not_done()
-  :response(response) = result else return Trouble { reason: result.describe(), in_doubt }
-  usual_pause = if response.status == 429 { default_pause } else { 0s }
+  usual_pause = if result.status() == 429 { default_pause } else { 0s }
+  :response(response) = result
+    else return Trouble { reason: result.describe(), in_doubt, pause: usual_pause }
+
   pause = response.retry_after(Clock.now()) else usual_pause
   Trouble { reason: "it answered with status {response.status}", in_doubt, pause }
 }

@@ -32,7 +32,13 @@ test "a refusal is certain, and a server's error or silence isn't" {
 
 test "a 429 asks for a pause" {
   expect trouble_after(web.reply(429))?.pause == 5s
+  expect trouble_after(:too_large(429, :headers))?.pause == 5s
   expect trouble_after(web.reply(422))?.pause == 0s
+}
+
+test "Retry-After is obeyed for up to a day" {
+  (asked, pause) = each(("0", 0s), ("90", 90s), ("86400", 24h), ("999999", 24h), ("soon", 5s))
+  expect trouble_after(web.reply(429, headers: [("retry-after", asked)]))?.pause == pause
 }
 
 test "only a whole event of the kind confirmed is a confirmation" {
