@@ -2,8 +2,6 @@
 import json { Json }
 import server/scenarios { FakeResponse, PeerRequest, Peers }
 
-const page_size = 20
-
 // A message that went out. `channel` is "text" or "voice".
 pub data Sent { channel: Text, run: Text, id: Text, to: Text, text: Text, at: MonotonicTime }
 
@@ -15,6 +13,7 @@ pub shared data FakeServices {
   answering: Set<(Text, Text)> = Set(),
   // If this is set, it's the answer to every poll.
   poll_failure: FakeResponse? = none,
+  page_size: Size = 20,
   sent: List<Sent> = [],
   // When each channel acted on each request.
   request_times: Map<Text, List<MonotonicTime>> = Map(),
@@ -70,7 +69,7 @@ pub fn FakeServices.publish(edit self, sent: Sent, event: Str) {
 fn FakeServices.page(edit self, request: PeerRequest, run: Str) -> FakeResponse {
   after = request.query.get("after")?.to_int() else return FakeResponse { status: 400 }
   feed = @feeds.get_or_insert((request.peer, run), [])
-  end = min(after + page_size, feed.size)
+  end = min(after + @page_size, feed.size)
   page = Page { events: feed[after..end], cursor: "{end}", more: end < feed.size }
   FakeResponse { body: json.encode(page) }
 }

@@ -143,6 +143,16 @@ test "an event that can't be read is skipped, and the confirmations around it ar
   })
 }
 
+test "every confirmation is heard before any retry, whatever the size of the pages" {
+  at_the_office(() => {
+    answer("text", enroll(30))
+    Peers.page_size = each(1, 7, 1000)
+    process = start_command("notice roster --text-rate 40")
+    expect process.wait_for_exit(100s) == 0
+    expect Peers.sent.size == 30
+  })
+}
+
 // ## Stopping
 
 test "a stop lists the unconfirmed children at once, even while requests hang" {

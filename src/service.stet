@@ -40,6 +40,14 @@ pub fn Service.send(self, message: Message) {
 }
 
 pub fn Service.poll(self, cursor: Str) -> Page {
+  // The page has every event of the reply, in order.
+  claim if succeeds {
+    last json.decode<PageBody>(_, _) returned body
+      and result.cursor == body.cursor
+      and result.events.size == body.events.size
+      and every at, event in body.events { result.events[at] == read_event(event) }
+  }
+
   result = @api.send("/runs/{@run_id}/events?after={cursor}", web.Request { truncate_body: true })
   :response(response) = result else fail trouble_in(result)
   if not response.ok() { fail trouble_in(result) }
@@ -57,7 +65,11 @@ fn read_event(source: json.RawJson) -> Event {
 }
 
 fn meaning_of(event: EventBody) -> Event {
-  claim if result is :confirmation(_, _) { event.kind == "confirmed" }
+  claim if result is :confirmation(id, phone) {
+    event.kind == "confirmed" and event.message == id and event.from == phone
+  } else {
+    event.kind != "confirmed" or event.message is none or event.from is none
+  }
 
   if event.kind == "confirmed" and event.message is some(id) and event.from is some(phone) {
     return :confirmation(id, phone)

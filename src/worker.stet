@@ -96,13 +96,24 @@ fn send(service: Service, message: Message) {
 }
 
 fn poll(service: Service, cursor: Str) {
+  // The campaign hears exactly the page's events, and only then does the cursor move past them.
+  claim before Timing.end_poll(next, _, _) {
+    last Service.poll(_, from) returned page
+      and from == cursor
+      and next == page.cursor
+      and Notices.hear.calls.map(call => call.args.event) == page.events
+  }
+
+  claim if succeeds { Timing.end_poll called } else { Timing.fail_poll called }
+
   page = service.poll(cursor) catch trouble {
     Timing.fail_poll(Clock.monotonic() + rest_after(trouble))
     warn(service, "a poll", trouble)
     fail trouble
   }
 
-  for event in page.events {
+  for at, event in page.events {
+    invariant Notices.hear.calls.map(call => call.args.event) == page.events[..at]
     progress = Notices.hear(event) else continue
     left = progress.children_left.with_noun("child", "children")
     log("{progress.household}: {progress.guardian} confirmed, which leaves {left} there")
