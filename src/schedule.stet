@@ -7,12 +7,20 @@ pub type Schedule {
   poll_due: MonotonicTime?,  // none while a poll is under way
   paused_until: MonotonicTime,
 }
+  // Nothing cuts a pause short.
+  claim every method { @paused_until >= old @paused_until }
 
 pub fn Schedule.new(now: MonotonicTime) -> Schedule {
   Schedule { poll_due: now + poll_interval, paused_until: now }
 }
 
-pub fn Schedule.pause(edit self, until: MonotonicTime) { @paused_until = max(@paused_until, until) }
+pub fn Schedule.pause(edit self, wait: Duration, now: MonotonicTime) {
+  claim every time: MonotonicTime {
+    @is_paused(time) == ((old self).is_paused(time) or time < now + wait)
+  }
+
+  @paused_until = max(@paused_until, now + wait)
+}
 
 pub fn Schedule.is_paused(self, now: MonotonicTime) -> Bool { now < @paused_until }
 

@@ -12,6 +12,7 @@ const default_pause = 5s
 
 // `run_id` names this run's messages and events at the service.
 pub type Service { pub readonly channel: Channel, api: web.Client, run_id: Text }
+  claim @api.retry is none and @api.network?.reuse == :never and @api.timeout == timeout
 
 // A request that didn't succeed. If it's `in_doubt`, the service may have acted on it, or may yet.
 // `pause` is how long the service asked to be left alone.
@@ -36,7 +37,7 @@ pub fn Service.send(self, message: Message) {
   body = json.encode(MessageBody { id: message.id, to: message.to, text: message.text })
   request = web.Request { method: "POST", body: :json(body), truncate_body: true }
   result = @api.send("/runs/{@run_id}/messages", request)
-  if result.status() is not some(200..=299) { fail trouble_in(result) }
+  if result.status() is not some(200..=299) { fail Trouble.from_answer(result) }
 }
 
 pub fn Service.poll(self, cursor: Str) -> Page {
@@ -49,8 +50,8 @@ pub fn Service.poll(self, cursor: Str) -> Page {
   }
 
   result = @api.send("/runs/{@run_id}/events?after={cursor}", web.Request { truncate_body: true })
-  :response(response) = result else fail trouble_in(result)
-  if not response.ok() { fail trouble_in(result) }
+  :response(response) = result else fail Trouble.from_answer(result)
+  if not response.ok() { fail Trouble.from_answer(result) }
 
   // One event may quote a reply that isn't UTF-8, which mustn't spoil the rest.
   page = json.decode<PageBody>(response.lossy_text()) catch e {
@@ -79,11 +80,17 @@ fn meaning_of(event: EventBody) -> Event {
 }
 
 // Requests set `truncate_body`, so that an error whose body breaks off still has its Retry-After.
-fn trouble_in(result: web.SendResult) -> Trouble {
-  in_doubt = not result.shows_not_done()
-  usual_pause = if result.status() == 429 { default_pause } else { 0s }
-  :response(response) = result
-    else return Trouble { reason: result.describe(), in_doubt, pause: usual_pause }
+fn Trouble.from_answer(answer: web.SendResult) -> Trouble {
+  claim if answer is :response(response) {
+    last web.Response.retry_after(refusal, _, _) returned asked
+      and identical(refusal, response)
+      and (asked is none or asked == result.pause)
+  }
+
+  in_doubt = not answer.shows_not_done()
+  usual_pause = if answer.status() == 429 { default_pause } else { 0s }
+  :response(response) = answer
+    else return Trouble { reason: answer.describe(), in_doubt, pause: usual_pause }
 
   pause = response.retry_after(Clock.now()) else usual_pause
   Trouble { reason: "it answered with status {response.status}", in_doubt, pause }

@@ -42,11 +42,17 @@ pub fn run(take campaign: Campaign, services: [(Service, Rate)]) -> List<Outstan
 }
 
 fn run_lanes(service: Service, rate: Rate) {
+  claim run_lane.calls.size <= rate
+
   with Timing = Schedule.new(Clock.monotonic()) { tasks.each_index(rate, _ => run_lane(service)) }
 }
 
 // A lane begins with a rest, since an earlier run may have only just stopped.
 fn run_lane(service: Service) {
+  claim before rest_and_work(_, rest) {
+    rest_and_work never called or last rest_and_work returned some(asked) and rest == asked
+  }
+
   var rest = usual_rest
   loop { rest = rest_and_work(service, rest) else return }
 }
@@ -61,9 +67,34 @@ fn rest_and_work(service: Service, rest: Duration) -> Duration? {
   claim web.Client.send.calls.size <= 1
   claim never uses network except [web.Client.send]
 
+  // The client doesn't add requests of its own, and gives up on one after 10 s.
+  claim before web.Client.send(api, _, request) {
+    api.retry is none
+      and api.network?.reuse == :never
+      and request.max_redirects == 0
+      and api.timeout == 10s
+      and request.timeout is none
+  }
+
+  // A request that may yet reach the service has its 10 s to do so, and then a second of its own.
+  claim every web.Client.send(_, _, _) returned answer {
+    answer.status() is some(200..=299)
+      or answer.shows_not_done()
+      or result is some(next) and next > 11s
+  }
+
+  // The wait that a failure asks for becomes a pause, and no lane begins a request during one.
+  claim after web.Client.send(_, _, _) returned answer {
+    answer.status() is some(200..=299)
+      or any Trouble.from_answer(failure) returned _ { identical(failure, answer) }
+  }
+
+  claim after Trouble.from_answer(_) returned trouble { Timing.pause(wait: trouble.pause) called }
+  claim before web.Client.send(_, _, _) { last Timing.is_paused returned false }
+
   if not has_rested(rest) { return none }
   take_turn(service) catch trouble {
-    Timing.pause(Clock.monotonic() + trouble.pause)
+    Timing.pause(trouble.pause, Clock.monotonic())
     return rest_after(trouble)
   }
 
@@ -114,6 +145,7 @@ fn poll(service: Service, cursor: Str) {
 
   for at, event in page.events {
     invariant Notices.hear.calls.map(call => call.args.event) == page.events[..at]
+
     progress = Notices.hear(event) else continue
     left = progress.children_left.with_noun("child", "children")
     log("{progress.household}: {progress.guardian} confirmed, which leaves {left} there")
