@@ -28,6 +28,16 @@ pub type Campaign {
       and @outreaches[addressee.household].household.contacts.has(addressee.contact)
   }
 
+  // Messages are numbered from 1, so the next one's id is always new.
+  claim every at, entry in @addressees.entry_list() { entry.key.bytes == numbered_id(@id, at + 1) }
+
+  // Once a message has an addressee, it keeps it.
+  claim every method {
+    every id, addressee in old @addressees { @addressees.get(id) == addressee }
+  }
+
+spec fn numbered_id(run_id: [u8], number: Int) -> [u8] { run_id + "-" + signed_decimal(number) }
+
 // The event confirms a message of this run, which went to a guardian who is authorized for this
 // child of this household, and it came from the phone that the message went to.
 spec fn Campaign.speaks_for(self, event: Event, household: Int, child: Child) -> Bool {
@@ -92,6 +102,18 @@ pub fn Campaign.next_message(edit self, channel: Channel, now: MonotonicTime) ->
     @addressees.get(message.id) is some(addressee)
       and addressee.contact.phone == message.to
       and (old @outreaches)[addressee.household].place_in_line(channel, now) is not none
+  }
+
+  // The guardian who is recorded is the one whom the message names, and nobody else is recorded.
+  claim if result is some(message) {
+    not (old @addressees).has(message.id)
+      and @addressees.size == old @addressees.size + 1
+      and @addressees.get(message.id) is some(addressee)
+      and message.household == @outreaches[addressee.household].household.id
+      and wording.asks(message.text, addressee.contact.guardian)
+      and wording.names_all(message.text, @outreaches[addressee.household].household.children)
+  } else {
+    identical(self, old self)
   }
 
   at = try @first_in_line(channel, now)

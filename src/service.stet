@@ -34,6 +34,12 @@ pub fn Service.new(channel: Channel, api: web.Client, run_id: Str) -> Service {
 }
 
 pub fn Service.send(self, message: Message) {
+  // What's posted is this message's own id, number and text.
+  claim before web.Client.send(_, _, request) {
+    request.body is :json(posted)
+      and json.spells(posted, MessageBody { id: message.id, to: message.to, text: message.text })
+  }
+
   body = json.encode(MessageBody { id: message.id, to: message.to, text: message.text })
   request = web.Request { method: "POST", body: :json(body), truncate_body: true }
   result = @api.send("/runs/{@run_id}/messages", request)

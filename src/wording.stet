@@ -2,7 +2,18 @@
 import ./outreach { Outreach }
 import ./roster { Child, Name }
 
+// The text addresses this guardian by their whole name.
+pub spec fn asks(text: [u8], guardian: [u8]) -> Bool { text.contains(salutation(guardian)) }
+
+spec fn salutation(guardian: [u8]) -> [u8] { ". " + guardian + ", please confirm for " }
+
+pub spec fn names_all(text: [u8], children: [Child]) -> Bool {
+  every child in children { text.contains(child.name) }
+}
+
 fn list_names(children: [Child]) -> Text {
+  claim names_all(result, children)
+
   names = children.map(child => child.name)
   if names.size <= 2 { return names.join(" and ") }
   "{names[..names.size - 1].join(", ")} and {names[names.size - 1]}"
@@ -10,8 +21,16 @@ fn list_names(children: [Child]) -> Text {
 
 // Names all the siblings, and then those for whom this guardian can confirm. The service adds how.
 pub fn message(notice: Str, outreach: Outreach, guardian: Name) -> Text {
+  claim result.starts_with(notice)
+  claim asks(result, guardian)
+  claim names_all(result, outreach.household.children)
+
   siblings = outreach.household.children
   theirs = siblings.filter(child => child.guardians.has(guardian))
-  "{notice}\nThis notice is for {list_names(siblings)}. "
-    + "{guardian}, please confirm for {list_names(theirs)}. Nobody else should confirm this message."
+  opening = "{notice}\nThis notice is for {list_names(siblings)}"
+  address = ". {guardian}, please confirm for "
+  text = opening + address + "{list_names(theirs)}. Nobody else should confirm this message."
+  prove address == salutation(guardian)
+  prove appears_at(text, address, opening.size)
+  text
 }
