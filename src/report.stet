@@ -6,6 +6,17 @@ import ./roster { Child, Contact, Name }
 // A child who is still unconfirmed, and whom the office could call.
 pub data Outstanding { household: Name, child: Child, contacts: List<Contact> }
 
+spec fn is_outstanding_in(outreach: Outreach, listed: Outstanding) -> Bool {
+  listed.household == outreach.household.id
+    and outreach.household.children.has(listed.child)
+    and not is_confirmed(listed.child, outreach.confirmers)
+    and every contact: Contact {
+      listed.contacts.has(contact)
+        == (outreach.household.contacts.has(contact)
+          and listed.child.guardians.has(contact.guardian))
+    }
+}
+
 pub fn outstanding(outreaches: [Outreach]) -> List<Outstanding> {
   // No unconfirmed child is left off the list.
   claim every each in outreaches {
@@ -15,6 +26,16 @@ pub fn outstanding(outreaches: [Outreach]) -> List<Outstanding> {
       }
     }
   }
+
+  // Everyone on it is an unconfirmed child, with the numbers of exactly those who could confirm.
+  claim every listed in result {
+    any each in outreaches { is_outstanding_in(each, listed) }
+  }
+
+  // It has one entry for each of them.
+  claim result.size == outreaches.sum(
+    each => each.household.children.count(child => not is_confirmed(child, each.confirmers))
+  )
 
   // The list is empty if every child is confirmed.
   claim result.is_empty() or any each in outreaches { each.phase is not :done }
