@@ -88,6 +88,12 @@ fn run(options: Options) -> u8 {
 
 // Prints the report, and returns the exit code.
 fn conclude(outstanding: [Outstanding]) -> u8 {
+  claim if result == 3 {
+    io.print_error(report.text(outstanding).trim_end()) called
+  } else {
+    io.printed() == report.text(outstanding).bytes and (result == 0) == outstanding.is_empty()
+  }
+
   summary = report.text(outstanding)
   io.write_stdout(summary) catch e {
     // Ctrl-C also ends the reader of a pipe, such as tee, and the office still needs its list.

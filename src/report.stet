@@ -1,5 +1,5 @@
 // What the office is told when the run ends.
-import printf
+import printf { replace_control_chars }
 import ./outreach { Outreach, is_confirmed }
 import ./roster { Child, Contact, Name }
 
@@ -52,15 +52,33 @@ pub fn outstanding(outreaches: [Outreach]) -> List<Outstanding> {
 }
 
 pub fn text(children: [Outstanding]) -> Text {
-  if children.is_empty() { return "Every child is confirmed.\n" }
-
-  var report = "Stopped with {children.size.with_noun("child", "children")} still unconfirmed:\n"
-  for each in children {
-    phones = each.contacts.map(contact => "{contact.guardian} {contact.phone}").join(", ")
-    report += printf.replace_control_chars("{each.child.name} ({each.household}): {phones}") + "\n"
+  // Only an empty list is called confirmed. Any other is a heading, and then a line for each child.
+  claim if children.is_empty() {
+    result == "Every child is confirmed.\n"
+  } else {
+    result.bytes == heading(children.size).bytes + children.flat_map(each => line(each).bytes)
   }
 
+  if children.is_empty() { return "Every child is confirmed.\n" }
+
+  var report = heading(children.size)
+  for each in children { report += line(each) }
   report
+}
+
+fn heading(count: Size) -> Text {
+  "Stopped with {count.with_noun("child", "children")} still unconfirmed:\n"
+}
+
+fn line(listed: Outstanding) -> Text {
+  // It's one line, whatever the names hold, and it begins with the child and the household.
+  claim result.ends_with("\n") and not result.bytes[..result.size - 1].has('\n')
+  claim result.starts_with(
+    replace_control_chars(listed.child.name) + " (" + replace_control_chars(listed.household) + ")"
+  )
+
+  phones = listed.contacts.map(contact => "{contact.guardian} {contact.phone}").join(", ")
+  "{replace_control_chars(listed.child.name)} ({replace_control_chars(listed.household)}): {replace_control_chars(phones)}\n"
 }
 
 test "a name can't add a line to the report" {
