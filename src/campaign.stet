@@ -36,6 +36,13 @@ pub type Campaign {
     every id, addressee in old @addressees { @addressees.get(id) == addressee }
   }
 
+  // No household or child ever leaves the campaign, and only an event can confirm one.
+  claim every method {
+    @outreaches.map(each => each.household) == (old @outreaches).map(each => each.household)
+  }
+
+  claim every method except [hear] { has_same_confirmations(old @outreaches, @outreaches) }
+
 spec fn numbered_id(run_id: [u8], number: Int) -> [u8] { run_id + "-" + signed_decimal(number) }
 
 // The event confirms a message of this run, which went to a guardian who is authorized for this
@@ -78,7 +85,12 @@ pub fn Campaign.is_complete(self) -> Bool {
   @outreaches.all(outreach => outreach.phase is :done)
 }
 
-pub fn Campaign.outstanding(self) -> List<Outstanding> { report.outstanding(@outreaches) }
+pub fn Campaign.outstanding(self) -> List<Outstanding> {
+  claim report.omits_nobody(result, @outreaches)
+  claim report.has_only_unconfirmed(result, @outreaches)
+
+  report.outstanding(@outreaches)
+}
 
 fn Campaign.first_in_line(self, channel: Channel, now: MonotonicTime) -> Size? {
   var first: (Place, Size)? = none
@@ -93,8 +105,6 @@ fn Campaign.first_in_line(self, channel: Channel, now: MonotonicTime) -> Size? {
 
 // Returns the message to send on this channel now. Its household gets no other until `finish`.
 pub fn Campaign.next_message(edit self, channel: Channel, now: MonotonicTime) -> Message? {
-  claim has_same_confirmations(old @outreaches, @outreaches)
-
   // There's a message whenever a household is in line, and it goes to one that is.
   claim (result is none)
     == every each in old @outreaches { each.place_in_line(channel, now) is none }
@@ -129,8 +139,6 @@ pub fn Campaign.next_message(edit self, channel: Channel, now: MonotonicTime) ->
 
 // Starts the wait that follows a message from `next_message`.
 pub fn Campaign.finish(edit self, message_id: Str, fate: Fate, now: MonotonicTime) {
-  claim has_same_confirmations(old @outreaches, @outreaches)
-
   addressee = @addressees.get(message_id) else panic("the message came from next_message")
   @outreaches[addressee.household].end_try(addressee.channel, fate, now)
 }

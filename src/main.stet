@@ -64,6 +64,16 @@ fn connect(options: Options, run_id: Str) -> List<(Service, Rate)> {
 }
 
 fn run(options: Options) -> u8 {
+  // The campaign is for the whole roster, and the report is of what the worker returns.
+  claim before worker.run(campaign, _) {
+    last roster.parse(_) returned households
+      and campaign.outreaches.map(each => each.household) == households
+      and every each in campaign.outreaches { each.confirmers.is_empty() }
+  }
+
+  claim before conclude(outstanding) { last worker.run(_, _) returned left and outstanding == left }
+  claim if succeeds and not options.check { last conclude(_) returned code and result == code }
+
   notice = read_notice(options.notice.path())
   households = read_roster(options.roster.path())
   children = households.flat_map(home => home.children).size.with_noun("child", "children")

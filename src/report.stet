@@ -6,6 +6,24 @@ import ./roster { Child, Contact, Name }
 // A child who is still unconfirmed, and whom the office could call.
 pub data Outstanding { household: Name, child: Child, contacts: List<Contact> }
 
+// No unconfirmed child is left off the list.
+pub spec fn omits_nobody(list: [Outstanding], outreaches: [Outreach]) -> Bool {
+  every each in outreaches {
+    every child in each.household.children {
+      is_confirmed(child, each.confirmers) or any listed in list {
+        listed.household == each.household.id and listed.child == child
+      }
+    }
+  }
+}
+
+// Everyone on it is an unconfirmed child, with the numbers of exactly those who could confirm.
+pub spec fn has_only_unconfirmed(list: [Outstanding], outreaches: [Outreach]) -> Bool {
+  every listed in list {
+    any each in outreaches { is_outstanding_in(each, listed) }
+  }
+}
+
 spec fn is_outstanding_in(outreach: Outreach, listed: Outstanding) -> Bool {
   listed.household == outreach.household.id
     and outreach.household.children.has(listed.child)
@@ -18,21 +36,10 @@ spec fn is_outstanding_in(outreach: Outreach, listed: Outstanding) -> Bool {
 }
 
 pub fn outstanding(outreaches: [Outreach]) -> List<Outstanding> {
-  // No unconfirmed child is left off the list.
-  claim every each in outreaches {
-    every child in each.household.children {
-      is_confirmed(child, each.confirmers) or any listed in result {
-        listed.household == each.household.id and listed.child == child
-      }
-    }
-  }
+  claim omits_nobody(result, outreaches)
+  claim has_only_unconfirmed(result, outreaches)
 
-  // Everyone on it is an unconfirmed child, with the numbers of exactly those who could confirm.
-  claim every listed in result {
-    any each in outreaches { is_outstanding_in(each, listed) }
-  }
-
-  // It has one entry for each of them.
+  // It has one entry for each unconfirmed child.
   claim result.size == outreaches.sum(
     each => each.household.children.count(child => not is_confirmed(child, each.confirmers))
   )

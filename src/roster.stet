@@ -32,7 +32,30 @@ pub fn can_be_confirmed(child: Child, contacts: [Contact]) -> Bool {
   contacts.any(contact => child.guardians.has(contact.guardian))
 }
 
+// This is one of the numbers that the entry gives for this guardian.
+spec fn Entry.lists(self, contact: Contact) -> Bool {
+  any guardian in @guardians {
+    guardian.name == contact.guardian and guardian.phones.has(contact.phone)
+  }
+}
+
+spec fn Entry.matches(self, household: Household) -> Bool {
+  household.id == @id
+    and household.children == @children
+    and every contact: Contact { household.contacts.has(contact) == @lists(contact) }
+}
+
 pub fn parse(source: [u8]) -> List<Household> {
+  // Every household in the file is returned, with all its children and just its guardians' numbers.
+  claim if succeeds {
+    last json.decode_strict<RosterFile>(decoded, _, _) returned file
+      and decoded == source
+      and result.size == file.households.size
+      and every at, entry in file.households { entry.matches(result[at]) }
+  }
+
+  claim if succeeds { not result.is_empty() }
+
   file = json.decode_strict<RosterFile>(source) catch e { fail Invalid { problems: [e.text()] } }
 
   var problems = List<Text>(), ids = Set<Text>()
@@ -48,6 +71,8 @@ pub fn parse(source: [u8]) -> List<Household> {
 }
 
 fn Entry.household(self) -> Household? {
+  claim if result is some(household) { @matches(household) }
+
   contacts = @contacts()
   if @children.is_empty() or not @children.all(child => can_be_confirmed(child, contacts)) {
     return none
@@ -59,14 +84,29 @@ fn Entry.household(self) -> Household? {
 // Every guardian's first number comes before anyone's second, so that a guardian who has many
 // phones doesn't hold up the others.
 fn Entry.contacts(self) -> List<Contact> {
+  claim every contact: Contact { result.has(contact) == @lists(contact) }
+
   var ranked = List<(Int, Contact)>()
-  for guardian in @guardians {
+  for at, guardian in @guardians {
+    invariant every done in @guardians[..at] { has_ranked(ranked, done.name, done.phones) }
+    invariant every (_, contact) in ranked { @lists(contact) }
+
     for rank, phone in guardian.phones {
+      invariant every done in @guardians[..at] { has_ranked(ranked, done.name, done.phones) }
+      invariant every (_, contact) in ranked { @lists(contact) }
+      invariant has_ranked(ranked, guardian.name, guardian.phones[..rank])
+
       ranked.push((rank, Contact { guardian: guardian.name, phone }))
     }
   }
 
   ranked.sorted_by(((rank, _)) => rank).map(((_, contact)) => contact)
+}
+
+spec fn has_ranked(ranked: [(Int, Contact)], guardian: Name, phones: [Phone]) -> Bool {
+  every phone in phones {
+    any (_, each) in ranked { each.guardian == guardian and each.phone == phone }
+  }
 }
 
 fn Entry.problems(self) -> List<Text> {

@@ -41,6 +41,13 @@ test "nothing may be listed twice" {
   expect problems_after("Cleo", "Ben") == ["household 14 Elm St: two children are named Ben Reed"]
 }
 
+test "a misspelled or repeated field is refused, since it could hide a child" {
+  field = each("childern", "children")
+  extra = `"#": [{"name": "Eli Shah", "guardians": ["Priya Shah"]}],`.replace("#", field)
+  problems = problems_after(`"9 Oak Ave",`, `"9 Oak Ave", ` + extra)
+  expect problems.size == 1 and problems[0].contains(field)
+}
+
 test "an empty roster or household is refused, since it would pass for confirmed" {
   expect problems_in(`{"households": []}`) == ["there are no households"]
   expect problems_in(`{"households": [{"id": "a", "guardians": [], "children": []}]}`)

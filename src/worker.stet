@@ -29,6 +29,8 @@ shared port Timing = Schedule { pause, is_paused, begin_poll, end_poll, fail_pol
 
 // Runs until every child is confirmed or the task is canceled, and returns those who aren't.
 pub fn run(take campaign: Campaign, services: [(Service, Rate)]) -> List<Outstanding> {
+  claim last Campaign.outstanding(_) returned left and result == left
+
   with Notices = take campaign {
     tasks.cancel_when(
       () => {
