@@ -41,6 +41,10 @@ pub type Campaign {
     @outreaches.map(each => each.household) == (old @outreaches).map(each => each.household)
   }
 
+  claim every method {
+    every at, before in old @outreaches { @outreaches[at].retry_wait == before.retry_wait }
+  }
+
   claim every method except [hear] { has_same_confirmations(old @outreaches, @outreaches) }
 
 spec fn numbered_id(run_id: [u8], number: Int) -> [u8] { run_id + "-" + signed_decimal(number) }
@@ -61,6 +65,11 @@ spec fn has_same_confirmations(before: [Outreach], after: [Outreach]) -> Bool {
   }
 }
 
+spec fn only_changes(household: Int, before: [Outreach], after: [Outreach]) -> Bool {
+  after.size == before.size
+    and every at in 0..before.size { at == household or identical(after[at], before[at]) }
+}
+
 pub fn Campaign.new(
   id: Str,
   notice: Str,
@@ -72,6 +81,8 @@ pub fn Campaign.new(
   claim every at, each in result.outreaches {
     each.household == households[at] and each.confirmers.is_empty()
   }
+
+  claim every each in result.outreaches { each.retry_wait == retry_wait }
 
   outreaches = households.map(household => Outreach.new(household, retry_wait, now))
   Campaign { id, notice, outreaches }
@@ -126,6 +137,13 @@ pub fn Campaign.next_message(edit self, channel: Channel, now: MonotonicTime) ->
     identical(self, old self)
   }
 
+  // That household is now out of both channels' lines, and no other has lost its place.
+  claim if result is some(message) and @addressees.get(message.id) is some(addressee) {
+    @outreaches[addressee.household].phase is :sending(_)
+      and addressee.channel == channel
+      and only_changes(addressee.household, old @outreaches, @outreaches)
+  }
+
   at = try @first_in_line(channel, now)
   contact = @outreaches[at].begin_try(channel)
 
@@ -139,6 +157,17 @@ pub fn Campaign.next_message(edit self, channel: Channel, now: MonotonicTime) ->
 
 // Starts the wait that follows a message from `next_message`.
 pub fn Campaign.finish(edit self, message_id: Str, fate: Fate, now: MonotonicTime) {
+  claim @addressees.get(message_id) is some(addressee)
+    and only_changes(addressee.household, old @outreaches, @outreaches)
+
+  // Its household falls due again: after the whole wait, or within 10 s if nothing went out.
+  claim every at, before in old @outreaches {
+    if @addressees.get(message_id)?.household == at and before.phase is :sending(_) {
+      @outreaches[at].phase is :waiting(due, _)
+        and if fate is :sent { due == now + before.retry_wait } else { due <= now + 10s }
+    }
+  }
+
   addressee = @addressees.get(message_id) else panic("the message came from next_message")
   @outreaches[addressee.household].end_try(addressee.channel, fate, now)
 }
@@ -153,6 +182,11 @@ pub fn Campaign.hear(edit self, event: Event) -> Progress? {
       is_confirmed(child, @outreaches[at].confirmers)
         == (is_confirmed(child, before.confirmers) or (old self).speaks_for(event, at, child))
     }
+  }
+
+  // It doesn't hasten or put off any household's next message, unless that household is done.
+  claim every at, before in old @outreaches {
+    @outreaches[at].phase is :done or @outreaches[at].phase == before.phase
   }
 
   :confirmation(message_id, from) = event else return none

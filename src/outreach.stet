@@ -35,7 +35,7 @@ pub type Outreach {
   pub readonly household: Household,
   pub readonly confirmers: Set<Text> = Set(),
   pub readonly phase: Phase,
-  retry_wait: Duration,
+  pub readonly retry_wait: Duration,
   tries: Tries = Tries {},
   tries_by_contact: Map<Contact, Tries> = Map(),
 }
@@ -56,6 +56,7 @@ pub spec fn Outreach.could_help(self, contact: Contact) -> Bool {
 
 pub fn Outreach.new(household: Household, retry_wait: Duration, now: MonotonicTime) -> Outreach {
   claim result.household == household and result.confirmers.is_empty()
+  claim result.retry_wait == retry_wait and result.phase == :waiting(now, :text)
 
   Outreach { household, phase: :waiting(now, :text), retry_wait }
 }

@@ -111,6 +111,16 @@ fn rest_after(trouble: Trouble) -> Duration {
 
 // Makes at most one request. Polls go first, so that a long line of messages can't hold them up.
 fn take_turn(service: Service) {
+  // A message that's handed out is posted and then finished, or its household would wait for ever.
+  claim after Notices.next_message(_, _) returned some(message) {
+    Service.send(_, message) called and Notices.finish(message.id, _, _) called
+  }
+
+  // It's only taken to be unsent if the answer shows that.
+  claim before Notices.finish(_, fate, _) {
+    last web.Client.send(_, _, _) returned answer and (fate is :sent or answer.shows_not_done())
+  }
+
   now = Clock.monotonic()
   if Timing.is_paused(now) { return }
   if Timing.begin_poll(now) is some(cursor) { return poll(service, cursor) }
