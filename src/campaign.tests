@@ -95,3 +95,107 @@ test "one channel reaches every number when the other sends nothing" {
   expect campaign.send(channel, 10m) == tom and campaign.send(channel, 10m) == priya
   expect campaign.send(channel, 15m) == maria_at_work
 }
+
+// ## Any order of events
+
+// Two homes that are easy to mix up. Ana lives in both, each has a Maria and a Tom with different
+// children, and one phone serves three of those guardians.
+const tangled_roster = """
+  \{"households": [
+    \{"id": "north",
+     "guardians": [\{"name": "Maria", "phones": ["+15555550101", "+15555550102"]},
+                   \{"name": "Tom", "phones": ["+15555550101"]}],
+     "children": [\{"name": "Ana", "guardians": ["Maria"]}, \{"name": "Ben", "guardians": ["Tom"]}]},
+    \{"id": "south",
+     "guardians": [\{"name": "Maria", "phones": ["+15555550101"]},
+                   \{"name": "Tom", "phones": ["+15555550103"]}],
+     "children": [\{"name": "Ana", "guardians": ["Tom"]}, \{"name": "Dev", "guardians": ["Maria"]}]}
+  ]}
+  """
+
+type Pause = short | takeover | retry
+
+type Step =
+  | send(Channel)
+  | finish(which: u8, Fate)
+  | confirm(which: u8, from_its_phone: Bool)
+  | wait(Pause)
+
+// What the families know, which is only what their messages say.
+data Families {
+  received: List<Message> = [],
+  under_way: List<Message> = [],
+  quiet_until: Map<Text, MonotonicTime> = Map(),
+  unconfirmed: List<Text> = ["north Ana", "north Ben", "south Ana", "south Dev"],
+}
+
+// The child for whom this message asks its reader to confirm.
+fn asked_for(message: Message) -> Text {
+  is_to_maria = message.text.contains(". Maria, please")
+  if message.household == "north" {
+    return if is_to_maria { "north Ana" } else { "north Ben" }
+  }
+
+  if is_to_maria { "south Dev" } else { "south Ana" }
+}
+
+fn Families.receive(edit self, message: Message, now: MonotonicTime) {
+  expect @unconfirmed.has(asked_for(message))
+  expect not @under_way.any(other => other.household == message.household)
+  expect now >= (@quiet_until.get(message.household) else start)
+  @received.push(message)
+  @under_way.push(message)
+}
+
+fn Families.confirm(edit self, message: Message) {
+  @unconfirmed.retain(child => child != asked_for(message))
+}
+
+test "in any order of events, the right children are confirmed and nobody is rushed or forgotten" (
+  steps: List<Step>,
+  working: Channel,
+) {
+  var campaign = Campaign.new("run", "Closed.", roster.parse(tangled_roster), 2m, start)
+  var families = Families {}, now = start
+  for step in steps {
+    match step {
+      :send(channel) => if campaign.next_message(channel, now) is some(message) {
+        families.receive(message, now)
+      }
+      :finish(which, fate) => if not families.under_way.is_empty() {
+        message = families.under_way.remove(Int(which) % families.under_way.size)
+        campaign.finish(message.id, fate, now)
+        if fate is :sent { families.quiet_until[message.household] = now + 2m }
+      }
+      :confirm(which, from_its_phone) => if not families.received.is_empty() {
+        message = families.received[Int(which) % families.received.size]
+        other_phone = if message.to == maria { tom } else { maria }
+        _ = campaign.hear(
+          :confirmation(message.id, if from_its_phone { message.to } else { other_phone })
+        )
+        if from_its_phone { families.confirm(message) }
+      }
+      :wait(pause) => now += match pause {
+        :short => 10s
+        :takeover => 30s
+        :retry => 2m
+      }
+    }
+
+    expect campaign.outstanding().map(each => "{each.household} {each.child.name}")
+      == families.unconfirmed
+    expect campaign.is_complete() == families.unconfirmed.is_empty()
+  }
+
+  // From here on everyone answers, and one channel is enough to reach each child in two rounds.
+  for message in families.under_way { campaign.finish(message.id, :sent, now) }
+  for _ in 0..2 {
+    now += 150s
+    while campaign.next_message(working, now) is some(message) {
+      campaign.finish(message.id, :sent, now)
+      _ = campaign.hear(:confirmation(message.id, message.to))
+    }
+  }
+
+  expect campaign.is_complete()
+}
