@@ -114,6 +114,18 @@ test "receipts don't end the retries, which go through both channels and every n
   })
 }
 
+test "a family that takes hours to answer is still being tried" {
+  at_the_office(() => {
+    answer("text", [maria, priya])
+    process = start_command("notice roster --text-rate 1 --voice-rate 1 --retry-wait 10m")
+    wait(4h, jumps: 20_000)  // With fewer, the lanes would miss turns.
+    expect Peers.sent.count(sent => sent.to == tom) == 23  // That's one every 10 minutes or so.
+
+    answer("voice", [tom])
+    expect process.wait_for_exit(21m) == 0
+  })
+}
+
 test "a message that a neighbor confirms, or one of an earlier run, confirms nobody" {
   at_the_office(() => {
     earlier = start_command("notice roster")
@@ -391,6 +403,23 @@ test "polls that keep failing don't stop the sending, and lose no confirmation" 
 
     Peers.poll_failure = none
     expect process.wait_for_exit(30s) == 0
+  })
+}
+
+test "a poll that fails is made again 5 s after its lane has rested" {
+  at_the_office(() => {
+    (failure, least) = each(
+      (FakeResponse { status: 401 }, 6s),
+      (FakeResponse { body: "<html>" }, 6s),
+      (FakeResponse { status: 500 }, 16s),
+    )
+    Peers.poll_failure = failure
+    process = start_command("notice roster")
+    wait(25s)
+    _ = stop(process)
+
+    polls = Peers.request_times["voice"]  // It has no messages to send yet.
+    expect least < polls[1] - polls[0] < least + 1200ms
   })
 }
 

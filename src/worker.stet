@@ -55,6 +55,9 @@ fn run_lane(service: Service) {
     rest_and_work never called or last rest_and_work returned some(asked) and rest == asked
   }
 
+  // It never gives up by itself.
+  claim last rest_and_work returned none
+
   var rest = usual_rest
   loop { rest = rest_and_work(service, rest) else return }
 }
@@ -62,7 +65,7 @@ fn run_lane(service: Service) {
 // Returns how long the next rest has to be, or none if the lane was canceled.
 fn rest_and_work(service: Service, rest: Duration) -> Duration? {
   proved require rest > 1s
-  claim if result is some(next) { next > 1s }
+  claim if result is some(next) { next > 1s } else { has_rested(rest) returned false }
 
   // Every request has a whole rest of its own before it.
   claim before web.Client.send(_, _, _) { has_rested(rest) returned true }
