@@ -88,6 +88,23 @@ test "a first notice goes ahead of a retry" {
   expect campaign.send(each(Channel.all), 1h) == priya
 }
 
+test "a channel's line goes by its own tries, then the other's, then who fell due first" {
+  var campaign = sample()
+  expect campaign.send(:text, 0s, :sent) == maria and campaign.send(:text, 0s, :unsent) == priya
+  expect campaign.send(:voice, 1h) == priya  // The tries are equal, and she fell due first.
+
+  campaign = sample()
+  expect campaign.send(:text, 0s, :unsent) == maria and campaign.send(:text, 0s, :sent) == priya
+  expect campaign.send(:text, 40s, :unsent) == tom
+  expect campaign.send(:voice, 1h) == priya  // Elm St fell due first, but has had more texts.
+
+  campaign = sample()
+  expect campaign.send(:text, 0s, :unsent) == maria and campaign.send(:text, 0s, :sent) == priya
+  expect campaign.send(:text, 40s, :unsent) == tom and campaign.send(:text, 70s) == maria_at_work
+  expect campaign.send(:voice, 120s) == priya
+  expect campaign.send(:voice, 1h) == maria  // Elm St has had more tries in all, but no call.
+}
+
 test "one channel reaches every number when the other sends nothing" {
   var campaign = sample()
   channel = each(Channel.all)

@@ -187,6 +187,22 @@ test "a stop lists the unconfirmed children at once, even while requests hang" {
   })
 }
 
+test "the report gives every number that could confirm for each child" {
+  at_the_office(() => {
+    answer("text", [priya])
+    process = start_command("notice roster")
+    wait(10s)
+    _ = stop(process)
+    expect process.stdout() == """
+      Stopped with 3 children still unconfirmed:
+      Ana Lopez (14 Elm St): Maria Lopez {maria}, Maria Lopez {maria_at_work}
+      Ben Reed (14 Elm St): Tom Reed {tom}
+      Cleo Reed (14 Elm St): Maria Lopez {maria}, Tom Reed {tom}, Maria Lopez {maria_at_work}
+
+      """
+  })
+}
+
 test "if standard output has gone, the list goes to standard error" {
   at_the_office(() => {
     process = start_command("notice roster")
