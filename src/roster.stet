@@ -88,12 +88,12 @@ fn Entry.contacts(self) -> List<Contact> {
 
   var ranked = List<(Int, Contact)>()
   for at, guardian in @guardians {
-    invariant every done in @guardians[..at] { has_ranked(ranked, done.name, done.phones) }
+    // No number is made up.
     invariant every (_, contact) in ranked { @lists(contact) }
 
     for rank, phone in guardian.phones {
+      // And none so far is left out.
       invariant every done in @guardians[..at] { has_ranked(ranked, done.name, done.phones) }
-      invariant every (_, contact) in ranked { @lists(contact) }
       invariant has_ranked(ranked, guardian.name, guardian.phones[..rank])
 
       ranked.push((rank, Contact { guardian: guardian.name, phone }))

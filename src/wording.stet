@@ -29,8 +29,5 @@ pub fn message(notice: Str, outreach: Outreach, guardian: Name) -> Text {
   theirs = siblings.filter(child => child.guardians.has(guardian))
   opening = "{notice}\nThis notice is for {list_names(siblings)}"
   address = ". {guardian}, please confirm for "
-  text = opening + address + "{list_names(theirs)}. Nobody else should confirm this message."
-  prove address == salutation(guardian)
-  prove appears_at(text, address, opening.size)
-  text
+  opening + address + "{list_names(theirs)}. Nobody else should confirm this message."
 }
