@@ -123,6 +123,7 @@ pub fn Campaign.next_message(edit self, channel: Channel, now: MonotonicTime) ->
     @addressees.get(message.id) is some(addressee)
       and addressee.contact.phone == message.to
       and (old @outreaches)[addressee.household].place_in_line(channel, now) is not none
+      and (old @outreaches)[addressee.household].could_help(addressee.contact)
   }
 
   // The guardian who is recorded is the one whom the message names, and nobody else is recorded.

@@ -20,6 +20,10 @@ import ./worker { Rate }
 
 // Only a lane makes requests, so none escapes the rate limits.
 claim never uses network except [worker.rest_and_work]
+claim never uses worker.rest_and_work except [worker.run_lane]
+
+// Only a poll passes on events, so nothing else can confirm a child.
+claim never uses Campaign.hear except [worker.poll]
 
 const stop_grace = 5s
 
