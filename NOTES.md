@@ -39,8 +39,10 @@
   child who was confirmed since the last poll that succeeded.
 - A request may take 10 seconds. One that ends in doubt counts against the rate limit for 10 more,
   so a failing service is sent less. `Retry-After` is obeyed for up to a day, and a 429 without one
-  pauses that service for 5 seconds.
+  pauses that service for 5 seconds. Both hold for polls too, and even if the reply's body breaks off.
 - The first request waits a second, so that a quick restart stays within the limits. A new run
   can't know of a request from the last one that's delayed by more than that.
-- A roster is refused if it's empty, has an unknown field, repeats a household's id or the name of a
-  guardian or of a child within a household, or has a household with no children.
+- If the log goes to a pipe that has filled up, as with a pager, the run waits until it's read. A stop
+  then takes some seconds, and still lists the children.
+- A roster is refused if it's empty, has an unknown or repeated field, repeats a household's id or
+  the name of a guardian or of a child within a household, or has a household with no children.

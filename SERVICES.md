@@ -29,9 +29,11 @@ first CURSOR is `0`, and each later one is the `cursor` of the page before. `mor
 events are waiting. Reading removes nothing, so a poll that fails can be made again.
 
 An event of the kind `confirmed` says that someone at the number `from` confirmed that message. Any
-other kind, such as `delivered`, `answered` or `voicemail`, is only a receipt.
+other kind, such as `delivered`, `answered` or `voicemail`, is only a receipt. The sender skips an
+event that it can't read.
 
 ## Limits
 
 - Each service takes a set number of requests in any one second, counting sends and polls together.
 - A service gets and acts on a request within 10 seconds of its being sent, or never.
+- A page of events is under 16 MB, which is the most that the sender reads.
