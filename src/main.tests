@@ -422,6 +422,18 @@ test "polls that keep failing don't stop the sending, and lose no confirmation" 
   })
 }
 
+test "polls that keep asking for a wait don't stop the sending" {
+  at_the_office(() => {
+    _ = enroll(12)
+    Peers.poll_failure = FakeResponse { status: 503, headers: [("retry-after", "10")] }
+    set_peer("voice", :down)
+    process = start_command("notice roster --text-rate 1")
+    wait(60s)
+    expect Peers.sent.size == 12
+    _ = stop(process)
+  })
+}
+
 test "a poll that fails is made again 5 s after its lane has rested" {
   at_the_office(() => {
     (failure, least) = each(
