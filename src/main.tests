@@ -434,6 +434,44 @@ test "polls that keep asking for a wait don't stop the sending" {
   })
 }
 
+type Seconds = Int where 0 <= it <= 40
+type FewLanes = Int where 1 <= it <= 3
+
+table FailingStatus | code: u16 {
+  unreadable        | 200
+  unauthorized      | 401
+  too_many          | 429
+  broken            | 500
+  unavailable       | 503
+}
+
+test "however polls fail, messages get a turn between one and the next" (
+  status: FailingStatus,
+  retry_after: Seconds?,
+  rate: FewLanes,
+) {
+  at_the_office(() => {
+    _ = enroll(100)
+    headers: List<(Text, Text)> = if retry_after is some(seconds) {
+      [("retry-after", "{seconds}")]
+    } else {
+      []
+    }
+
+    Peers.poll_failure = FakeResponse { status: status.code, headers }
+    set_peer("voice", :down)
+    since = checkpoint()
+    process = start_command("notice roster --text-rate {rate} --retry-wait 1s")
+    wait(55s)
+    _ = stop(process)
+
+    calls = since.outgoing_calls("").filter(call => call.peer == "text")
+    is_poll = calls.map(call => call.text.starts_with("GET"))
+    expect is_poll.count(each => each) >= 2
+    for at in 1..calls.size { expect not (is_poll[at - 1] and is_poll[at]) }
+  })
+}
+
 test "a poll that fails is made again 5 s after its lane has rested" {
   at_the_office(() => {
     (failure, least) = each(
