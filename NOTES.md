@@ -37,6 +37,7 @@
 - No failure ends the run, not even a wrong token, since the other service may still get through.
 - Each service is polled about every 5 seconds, and not again at a stop. So the report can list a
   child who was confirmed since the last poll that succeeded.
+- A poll that fails is made again 5 seconds after any wait that it brought, so messages go out between.
 - A request may take 10 seconds. One that ends in doubt counts against the rate limit for 10 more,
   so a failing service is sent less. `Retry-After` is obeyed for up to a day, and a 429 without one
   pauses that service for 5 seconds. Both hold for polls too, and even if the reply's body breaks off.

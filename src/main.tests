@@ -311,9 +311,9 @@ test "a service that asks for a wait gets no requests until it's over" {
 type RequestKind = message | poll
 
 // Has the text service answer one request in this way, and returns how long it then goes without
-// another. A message or a poll is always due by then, so only a rest or a pause holds it back.
+// another. A message is always due by then, so only a rest or a pause holds it back.
 fn quiet_after(kind: RequestKind, behavior: Behavior) -> Duration {
-  _ = enroll(8)
+  _ = enroll(100)  // That's more than the voice service can take over meanwhile.
   process = start_command("notice roster --text-rate 1")
   wait(if kind is :poll { 5s } else { 500ms })
   since = checkpoint()

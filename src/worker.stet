@@ -153,7 +153,7 @@ fn poll(service: Service, cursor: Str) {
   claim if succeeds { Timing.end_poll called } else { Timing.fail_poll called }
 
   page = service.poll(cursor) catch trouble {
-    Timing.fail_poll(Clock.monotonic() + rest_after(trouble))
+    Timing.fail_poll(Clock.monotonic() + max(rest_after(trouble), trouble.pause))
     warn(service, "a poll", trouble)
     fail trouble
   }
