@@ -11,6 +11,8 @@ data Page is Json { events: List<json.RawJson>, cursor: Text, more: Bool }
 pub shared data FakeServices {
   // Those who confirm at once, each a channel and a phone. Other messages only get a receipt.
   answering: Set<(Text, Text)> = Set(),
+  // The numbers that the text service refuses.
+  landlines: Set<Text> = Set(),
   // If this is set, it's the answer to every poll.
   poll_failure: FakeResponse? = none,
   page_size: Size = 20,
@@ -41,6 +43,8 @@ fn FakeServices.accept(edit self, request: PeerRequest, run: Str) -> FakeRespons
   expect not @sent.any(earlier => earlier.id == id)  // No message is sent twice.
 
   to = request.text_at("to")
+  if request.peer == "text" and @landlines.has(to) { return FakeResponse { status: 422 } }
+
   sent = Sent {
     channel: request.peer,
     run,

@@ -408,6 +408,17 @@ test "a stalled text service doesn't hold up a long line of first notices" {
   })
 }
 
+test "a family that can't get texts is called ahead of those who have had one" {
+  at_the_office(() => {
+    landline = enroll(100)[99]
+    Peers.landlines.add(landline)
+    process = start_command("notice roster --voice-rate 1 --retry-wait 10s")
+    wait(25s)  // Its text is refused after 12 s, and its call is due 10 s later.
+    expect tries().has("voice {landline}")
+    _ = stop(process)
+  })
+}
+
 test "polls that keep failing don't stop the sending, and lose no confirmation" {
   at_the_office(() => {
     answer("text", enroll(12))
