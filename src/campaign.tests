@@ -168,6 +168,24 @@ fn Families.confirm(edit self, message: Message) {
   @unconfirmed.retain(child => child != asked_for(message))
 }
 
+test "a household with no notice yet gets its first try on a channel before anyone's repeat" (
+  fates: List<Fate>,
+  line: Channel,
+) {
+  // The other channel goes first, and `fates` says which of its tries go out.
+  other: Channel = if line is :text { :voice } else { :text }
+  var campaign = sample(), now = start, told = Set<Text>()
+  for fate in fates {
+    now += 1h
+    message = campaign.next_message(other, now) else panic("both households are due")
+    campaign.finish(message.id, fate, now)
+    if fate is :sent { told.add(message.household) }
+  }
+
+  message = campaign.next_message(line, now + 1h) else panic("both households are due")
+  expect told.size == 2 or not told.has(message.household)
+}
+
 test "in any order of events, the right children are confirmed and nobody is rushed or forgotten" (
   steps: List<Step>,
   working: Channel,
