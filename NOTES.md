@@ -30,7 +30,8 @@
 - Nothing is saved, so a run that's started again contacts everyone again.
 - A guardian of children in two households gets a message for each, and confirms each separately.
 - Guardians are tried in the roster's order, with everyone's first number before anyone's second.
-- When there's a line, the households that a channel has tried least go first.
+- When there's a line, the households that a channel has tried least go first, and among them those
+  that have had the fewest messages. One that certainly didn't go out isn't counted as had.
 - A message that may have gone out, as after a timeout or a 500, is followed by the whole retry
   wait. One that certainly didn't is followed by the other channel after 10 seconds, or at once if
   it was that channel's turn anyway.

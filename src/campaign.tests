@@ -88,15 +88,25 @@ test "a first notice goes ahead of a retry" {
   expect campaign.send(each(Channel.all), 1h) == priya
 }
 
-test "a channel's line goes by its own tries, then the other's, then who fell due first" {
+test "a channel's line goes by its own tries, then the messages that went out, then who fell due first" {
   var campaign = sample()
+  expect campaign.next_message(:text, start)?.id == "run-1" and campaign.send(:text, 0s) == priya
+  campaign.finish("run-1", :sent, start + 5s)
+  expect campaign.send(:voice, 1h) == priya  // Each has had one text, and she fell due first.
+
+  campaign = sample()
+  expect campaign.send(:text, 0s) == maria and campaign.send(:text, 0s) == priya
+  expect campaign.send(:text, 5m) == tom and campaign.send(:text, 10m, :unsent) == priya
+  expect campaign.send(:voice, 1h) == priya  // Elm St fell due first, but has had more texts.
+
+  campaign = sample()
   expect campaign.send(:text, 0s, :sent) == maria and campaign.send(:text, 0s, :unsent) == priya
-  expect campaign.send(:voice, 1h) == priya  // The tries are equal, and she fell due first.
+  expect campaign.send(:voice, 1h) == priya  // She has had nothing yet.
 
   campaign = sample()
   expect campaign.send(:text, 0s, :unsent) == maria and campaign.send(:text, 0s, :sent) == priya
   expect campaign.send(:text, 40s, :unsent) == tom
-  expect campaign.send(:voice, 1h) == priya  // Elm St fell due first, but has had more texts.
+  expect campaign.send(:voice, 1h) == maria  // Elm St has had more tries, but none went out.
 
   campaign = sample()
   expect campaign.send(:text, 0s, :unsent) == maria and campaign.send(:text, 0s, :sent) == priya

@@ -38,6 +38,8 @@ pub type Outreach {
   pub readonly retry_wait: Duration,
   tries: Tries = Tries {},
   tries_by_contact: Map<Contact, Tries> = Map(),
+  // The tries, on either channel, that may have gone out.
+  sent_count: Int = 0,
 }
   // Retries end when, and only when, every child is confirmed.
   claim (@phase is :done) == every child in @household.children { is_confirmed(child, @confirmers) }
@@ -90,9 +92,9 @@ pub fn Outreach.confirm(edit self, guardian: Name) {
   if @household.children.all(child => is_covered(child, @confirmers)) { @phase = :done }
 }
 
-// A place in a channel's line, where the lowest goes first: the tries on that channel, those on the
-// other, and when the household fell due. Counting tries puts first notices ahead of retries, and
-// gives every household its share of a slow channel.
+// A place in a channel's line, where the lowest goes first: the tries on that channel, the messages
+// that the household may have got, and when it fell due. Counting tries gives every household its
+// share of a slow channel, and counting messages puts first notices ahead of repeats.
 pub type Place = (Int, Int, MonotonicTime)
 
 // Returns none if the household isn't to be contacted on this channel now.
@@ -105,7 +107,7 @@ pub fn Outreach.place_in_line(self, channel: Channel, now: MonotonicTime) -> Pla
 
   :waiting(due, turn) = @phase else return none
   if now < (if channel == turn { due } else { due + takeover_delay }) { return none }
-  (@tries.on(channel), @tries.on(channel.other()), due)
+  (@tries.on(channel), @sent_count, due)
 }
 
 fn Outreach.tries_of(self, contact: Contact, channel: Channel) -> Int {
@@ -146,6 +148,7 @@ pub fn Outreach.end_try(edit self, channel: Channel, fate: Fate, now: MonotonicT
   }
 
   :sending(turn) = @phase else return
+  if fate is :sent { @sent_count += 1 }
   wait = match fate {
     :sent => @retry_wait
     // A broken service that takes over mustn't delay the one whose turn it was.
