@@ -3,6 +3,7 @@
 # service. One stepsibling's parent never answers, so the run has to be stopped with Ctrl-C.
 import asyncio
 import bisect
+import contextlib
 import json
 import os
 import signal
@@ -74,8 +75,7 @@ async def wait_for_confirmations(program):
         confirmed += b"Maria confirmed" in line
 
 
-async def main():
-    write_inputs()
+async def start(log):
     services = [Service(name) for name in RATES]
     env, options = dict(os.environ), []
     for service in services:
@@ -86,8 +86,13 @@ async def main():
 
     program = await asyncio.create_subprocess_exec(
         env["PROGRAM"], "notice.txt", "roster.json", *options,
-        env=env, stdout=asyncio.subprocess.PIPE, stderr=asyncio.subprocess.PIPE,
+        env=env, stdout=asyncio.subprocess.PIPE, stderr=log,
     )
+    return program, services
+
+
+async def check_whole_district():
+    program, services = await start(asyncio.subprocess.PIPE)
     try:
         await asyncio.wait_for(wait_for_confirmations(program), 100)
         program.send_signal(signal.SIGINT)
@@ -105,4 +110,36 @@ async def main():
         assert not service.was_reused, "a request on a reused connection may be resent uncounted"
 
 
-asyncio.run(main())
+# Returns the writing end of a pipe that nobody reads, as behind a pager.
+def full_pipe():
+    _, pipe = os.pipe()
+    os.set_blocking(pipe, False)
+    with contextlib.suppress(BlockingIOError):
+        while True:
+            os.write(pipe, b"." * 4096)
+    os.set_blocking(pipe, True)
+    return pipe
+
+
+async def wait_for_messages(services):
+    while sum(len(service.messages) for service in services) < HOUSEHOLDS:
+        await asyncio.sleep(0.1)
+
+
+async def check_unread_log():
+    program, services = await start(full_pipe())
+    try:
+        await asyncio.wait_for(wait_for_messages(services), 60)
+        program.send_signal(signal.SIGINT)
+        report, _ = await asyncio.wait_for(program.communicate(), 4)
+    finally:
+        if program.returncode is None:
+            program.kill()
+
+    assert program.returncode == 1, program.returncode
+    assert f"\nBen (home 0): Tom {SILENT}\n" in report.decode()
+
+
+write_inputs()
+asyncio.run(check_whole_district())
+asyncio.run(check_unread_log())
