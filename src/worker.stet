@@ -31,6 +31,12 @@ shared port Timing = Schedule { pause, is_paused, begin_poll, end_poll, fail_pol
 pub fn run(take campaign: Campaign, services: [(Service, Rate)]) -> List<Outstanding> {
   claim last Campaign.outstanding(_) returned left and result == left
 
+  // Printing blocks every lane until someone reads it. Main tells the client to log nothing.
+  claim never uses Log except [web.Client.send]
+  claim never uses Console
+  claim never uses Stdout
+  claim never uses Stderr
+
   with Notices = take campaign {
     tasks.cancel_when(
       () => {
