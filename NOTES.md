@@ -44,7 +44,7 @@
   pauses that service for 5 seconds. Both hold for polls too, and even if the reply's body breaks off.
 - The first request waits a second, so that a quick restart stays within the limits. A new run
   can't know of a request from the last one that's delayed by more than that.
-- If the log goes to a pipe that has filled up, as with a pager, the run waits until it's read. A stop
-  then takes some seconds, and still lists the children.
+- The run doesn't wait for its log to be read, as by a pager or a paused terminal. Lines are kept
+  until they can be written, and those still waiting half a second after the run ends are dropped.
 - A roster is refused if it's empty, has an unknown or repeated field, repeats a household's id or
   the name of a guardian or of a child within a household, or has a household with no children.

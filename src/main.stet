@@ -13,13 +13,15 @@ import system
 import uuid
 import web
 import ./campaign { Campaign }
+import ./logbook { Logbook }
 import ./report { Outstanding }
 import ./roster
 import ./service { Service }
 import ./worker { Rate }
 
-// Only a lane makes requests, so none escapes the rate limits.
-claim never uses network except [worker.rest_and_work]
+// Only a lane makes requests, so none escapes the rate limits. The logbook's one
+// connection is standard error.
+claim never uses network except [worker.rest_and_work, logbook.write]
 claim never uses worker.rest_and_work except [worker.run_lane]
 
 // Only a poll passes on events, so nothing else can confirm a child.
@@ -89,13 +91,15 @@ fn run(options: Options) -> u8 {
 
   run_id = "{uuid.v4(Random.bytes(16))}"
   services = connect(options, run_id) catch e { fail CannotStart { problems: ["{e}"] } }
-  Log.line(system.unquoted_line("Sending the notice for {everyone}."))
   campaign = Campaign.new(run_id, notice, households, options.retry_wait, Clock.monotonic())
 
   // The worker logs failed requests itself, and says whose message each was.
-  with Http = client.new_pool(quiet: true) {
-    (outstanding, _) =
-      sockets.until_signal([:int, :term, :hup], stop_grace, () => worker.run(campaign, services))
+  with Http = client.new_pool(quiet: true), Logbook = logbook.Backlog.new() {
+    Logbook.add("Sending the notice for {everyone}.")
+    (outstanding, _) = sockets.until_signal([:int, :term, :hup], stop_grace, () => {
+      logbook.write_during(() => worker.run(campaign, services))
+    })
+
     conclude(outstanding)
   }
 }

@@ -4,10 +4,10 @@
 // rests for a second after each has ended. So no second has two arrivals from one lane, however
 // unevenly the network delays them. A limiter that counts requests as they leave can't promise
 // that.
-import system
 import tasks
 import web
 import ./campaign { Campaign, Message }
+import ./logbook { Logbook }
 import ./outreach { Fate }
 import ./report { Outstanding }
 import ./schedule { Schedule }
@@ -169,12 +169,14 @@ fn poll(service: Service, cursor: Str) {
 
     progress = Notices.hear(event) else continue
     left = progress.children_left.with_noun("child", "children")
-    log("{progress.household}: {progress.guardian} confirmed, which leaves {left} there")
+    Logbook.add("{progress.household}: {progress.guardian} confirmed, which leaves {left} there")
   }
 
   unreadable = page.events.count(event => event is :unreadable)
   if unreadable > 0 {
-    log("{service.channel.name} service: skipped {unreadable.with_noun("unreadable event")}")
+    Logbook.add(
+      "{service.channel.name} service: skipped {unreadable.with_noun("unreadable event")}"
+    )
   }
 
   Timing.end_poll(page.cursor, page.has_more, Clock.monotonic())
@@ -184,8 +186,6 @@ fn poll(service: Service, cursor: Str) {
 // A request that was cut off because the run is ending isn't the service's fault.
 fn warn(service: Service, request: Str, trouble: Trouble) {
   if not tasks.is_canceled() {
-    log("{service.channel.name} service: {request} failed: {trouble.reason}")
+    Logbook.add("{service.channel.name} service: {request} failed: {trouble.reason}")
   }
 }
-
-fn log(line: Str) { Log.line(system.unquoted_line(line)) }

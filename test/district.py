@@ -1,6 +1,7 @@
 #!/usr/bin/env python3
 # Runs the built program, $PROGRAM, on a whole district over real sockets, against a stand-in for each
-# service. One stepsibling's parent never answers, so the run has to be stopped with Ctrl-C.
+# service. One stepsibling's parent never answers, so the run has to be stopped with Ctrl-C. It also
+# tries the log on real pipes, which a simulated machine doesn't have.
 import asyncio
 import bisect
 import contextlib
@@ -51,7 +52,7 @@ class Service:
         return max(bisect.bisect_right(times, first + 1) - at for at, first in enumerate(times))
 
 
-def write_inputs():
+def district():
     households = [
         {
             "id": f"home {n}",
@@ -62,6 +63,10 @@ def write_inputs():
     ]
     households[0]["guardians"].append({"name": "Tom", "phones": [SILENT]})
     households[0]["children"].append({"name": "Ben", "guardians": ["Tom"]})
+    return households
+
+
+def write_inputs(households):
     with open("roster.json", "w") as roster, open("notice.txt", "w") as notice:
         json.dump({"households": households}, roster)
         notice.write("School closes at noon.\n")
@@ -75,7 +80,8 @@ async def wait_for_confirmations(program):
         confirmed += b"Maria confirmed" in line
 
 
-async def start(log):
+async def start(households, log):
+    write_inputs(households)
     services = [Service(name) for name in RATES]
     env, options = dict(os.environ), []
     for service in services:
@@ -92,7 +98,7 @@ async def start(log):
 
 
 async def check_whole_district():
-    program, services = await start(asyncio.subprocess.PIPE)
+    program, services = await start(district(), asyncio.subprocess.PIPE)
     try:
         await asyncio.wait_for(wait_for_confirmations(program), 100)
         program.send_signal(signal.SIGINT)
@@ -127,7 +133,7 @@ async def wait_for_messages(services):
 
 
 async def check_unread_log():
-    program, services = await start(full_pipe())
+    program, services = await start(district(), full_pipe())
     try:
         await asyncio.wait_for(wait_for_messages(services), 60)
         program.send_signal(signal.SIGINT)
@@ -140,6 +146,18 @@ async def check_unread_log():
     assert f"\nBen (home 0): Tom {SILENT}\n" in report.decode()
 
 
-write_inputs()
-asyncio.run(check_whole_district())
-asyncio.run(check_unread_log())
+# The last lines are logged just as the run ends.
+async def check_whole_log():
+    program, _ = await start(district()[1:301], asyncio.subprocess.PIPE)
+    try:
+        report, log = await asyncio.wait_for(program.communicate(), 60)
+    finally:
+        if program.returncode is None:
+            program.kill()
+
+    assert program.returncode == 0 and report == b"Every child is confirmed.\n", report
+    assert log.count(b"Maria confirmed") == 300, log
+
+
+for check in [check_whole_district, check_unread_log, check_whole_log]:
+    asyncio.run(check())
