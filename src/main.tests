@@ -155,6 +155,18 @@ test "an event that can't be read is skipped, and the confirmations around it ar
   })
 }
 
+test "a confirmation that doesn't say who it's from is logged, and confirms nobody" {
+  at_the_office(() => {
+    process = start_command("notice roster")
+    wait(3s)
+    sent = Peers.sent[1]
+    Peers.publish(sent, `{"kind": "confirmed", "message": "#", "from": null}`.replace("#", sent.id))
+    wait(20s)
+    expect stop(process).size == 4
+    expect process.stderr().count("text service: skipped 1 unreadable event\n") == 1
+  })
+}
+
 test "every confirmation is heard before any retry, whatever the size of the pages" {
   at_the_office(() => {
     answer("text", enroll(30))
