@@ -78,6 +78,9 @@ fn meaning_of(event: EventBody) -> Event {
     event.kind != "confirmed" or event.message is none or event.from is none
   }
 
+  // Nothing that a service calls a confirmation is passed over in silence.
+  claim (result is :receipt) == (event.kind != "confirmed")
+
   if event.kind == "confirmed" and event.message is some(id) and event.from is some(phone) {
     return :confirmation(id, phone)
   }
