@@ -81,11 +81,9 @@ fn meaning_of(event: EventBody) -> Event {
   // Nothing that a service calls a confirmation is passed over in silence.
   claim (result is :receipt) == (event.kind != "confirmed")
 
-  if event.kind == "confirmed" and event.message is some(id) and event.from is some(phone) {
-    return :confirmation(id, phone)
-  }
-
-  :receipt
+  if event.kind != "confirmed" { return :receipt }
+  (some(id), some(phone)) = (event.message, event.from) else return :unreadable
+  :confirmation(id, phone)
 }
 
 // Requests set `truncate_body`, so that an error whose body breaks off still has its Retry-After.

@@ -53,7 +53,7 @@ test "only a whole event of the kind confirmed is a confirmation" {
   var http = web.FakeHttp { replies: [web.reply(200, body)] }
   with Http = edit http {
     expect texts().poll("c 5") == Page {
-      events: [:receipt, :receipt, :receipt, :confirmation("r-1", "+15555550101")],
+      events: [:receipt, :receipt, :unreadable, :confirmation("r-1", "+15555550101")],
       cursor: "c9",
       has_more: true,
     }
