@@ -63,6 +63,16 @@ test "bad input is refused before anything is sent" {
   })
 }
 
+test "a notice's byte-order mark isn't sent" {
+  at_the_office(() => {
+    write_file("notice", "\u{feff}Closed.\r\n")
+    process = start_command("notice roster")
+    wait(3s)
+    expect Peers.sent[0].text.starts_with("Closed.\nThis notice")
+    _ = stop(process)
+  })
+}
+
 test "both services have to be set up" {
   files: [(Str, [u8])] = [("notice", "Closed."), ("roster", samples.roster_json)]
   scenarios.run(main, autostart: false, files: files, () => {
