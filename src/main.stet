@@ -50,7 +50,7 @@ data CannotStart { problems: List<Text> }
 fn read_notice(file: Path) -> Text {
   notice = io.read_text(file) catch e { fail CannotStart { problems: ["{e.text()}"] } }
   if notice.is_blank() { fail CannotStart { problems: ["the notice is empty"] } }
-  notice.trim()
+  notice.trim_prefix("\u{feff}").trim()  // Some editors begin a file with a byte-order mark.
 }
 
 fn read_roster(file: Path) -> List<roster.Household> {
