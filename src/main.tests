@@ -314,6 +314,24 @@ test "the limit holds when a run is stopped and started again at once" {
   })
 }
 
+test "the limit holds when a run is stopped beside a slow service, and started again as it exits" {
+  at_the_office(() => {
+    _ = enroll(200)
+    set_peer("text", :slow(3s))
+    since = checkpoint()
+    first = start_command("notice roster")
+    wait(2s)
+    first.signal(:int)
+    expect first.wait_for_exit(12s) == 1
+
+    set_peer("text", :ok)
+    second = start_command("notice roster")
+    wait(5s)
+    _ = stop(second)
+    expect peak_rate("text", since) == 10
+  })
+}
+
 test "a service that asks for a wait gets no requests until it's over" {
   at_the_office(() => {
     _ = enroll(30)
