@@ -332,6 +332,44 @@ test "the limit holds when a run is stopped beside a slow service, and started a
   })
 }
 
+type Tenths = Int where 0 <= it <= 99
+type Ending = signal(after: Tenths) | by_itself
+
+// A service that takes up to 10 s to act may answer then, or may answer at once with an error.
+test "however a run ends and however late a service acts, the next run keeps both limits" (
+  ending: Ending,
+  is_voice_late: Bool,
+  answers_first: Bool,
+  lateness: Tenths,
+) {
+  at_the_office(() => {
+    phones = enroll(3)
+    (late, quick) = if is_voice_late { ("voice", "text") } else { ("text", "voice") }
+    set_peer(late, if answers_first { :late(100ms * lateness) } else { :slow(100ms * lateness) })
+    if ending is :by_itself { answer(quick, phones) }
+    command = "notice roster --text-rate 3 --voice-rate 3 --retry-wait 1ms"
+    since = checkpoint()
+    first = start_command(command)
+    match ending {
+      :signal(after) => {
+        wait(500ms + 100ms * after)
+        first.signal(:int)
+        expect first.wait_for_exit(12s) == 1
+      }
+      :by_itself => expect first.wait_for_exit(1m) == 0
+    }
+
+    // The next run takes every turn that it has, so one more request would break a limit.
+    for service in [late, quick] { set_peer(service, :ok) }
+    Peers.answering.clear()
+    _ = enroll(12)
+    second = start_command(command)
+    wait(11s)
+    _ = stop(second)
+    expect peak_rate("text", since) == 3 and peak_rate("voice", since) == 3
+  })
+}
+
 test "a service that asks for a wait gets no requests until it's over" {
   at_the_office(() => {
     _ = enroll(30)
