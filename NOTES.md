@@ -45,10 +45,14 @@ None.
 - A request may take 10 seconds. One that ends in doubt counts against the rate limit for 10 more,
   so a failing service is sent less. `Retry-After` is obeyed for up to a day, and a 429 without one
   pauses that service for 5 seconds. Both hold for polls too, and even if the reply's body breaks off.
-- The first request waits a second, so that a quick restart stays within the limits unless the
-  service is slow.
+- The first request waits a second, since an earlier run may have only just exited.
+- When a run ends, the requests under way get a second to be answered, and are then cut off and in
+  doubt. The command exits no sooner than 10 seconds after any request ended in doubt. A confirmation
+  that's read in that last second is logged, but doesn't change the list or the exit code.
+- Only a second Ctrl-C or a kill ends the command sooner. A further SIGTERM or SIGHUP doesn't.
 - The run doesn't wait for its log to be read, as by a pager or a paused terminal. Lines are kept
-  until they can be written, and those still waiting half a second after the run ends are dropped.
+  until they can be written, but they hold up the list, and then the exit, for only half a second
+  each. Any that are left then are dropped.
 - A roster is refused if it's empty, has an unknown or repeated field, repeats a household's id or
   the name of a guardian or of a child within a household, or has a household with no children.
 - A roster's slips don't hold up the notice: a phone string in the wrong form, a child's guardian

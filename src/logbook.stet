@@ -5,7 +5,7 @@ import net
 import system
 import tasks
 
-// How long the last lines may hold up the report. Any that are left then are dropped.
+// How long the last lines may hold up the report, or the exit. Any left at the exit are dropped.
 const last_chance = 500ms
 
 const added = tasks.Notify.new()

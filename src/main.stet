@@ -10,6 +10,7 @@ import client
 import io
 import sockets
 import system
+import tasks
 import uuid
 import web
 import ./campaign { Campaign }
@@ -17,7 +18,8 @@ import ./logbook { Logbook }
 import ./report { Outstanding }
 import ./roster
 import ./service { Service }
-import ./worker { Rate }
+import ./shutdown { Shutdown }
+import ./worker { Notices, Rate }
 
 // Only a lane makes requests, so none escapes the rate limits. The logbook's one
 // connection is standard error.
@@ -26,8 +28,6 @@ claim never uses worker.rest_and_work except [worker.run_lane]
 
 // Only a poll passes on events, so nothing else can confirm a child.
 claim never uses Campaign.hear except [worker.poll]
-
-const stop_grace = 5s
 
 // Sends a school closure notice by text and voice, until a guardian has confirmed for every child.
 // Set TEXT_URL, TEXT_TOKEN, VOICE_URL and VOICE_TOKEN first.
@@ -70,15 +70,14 @@ fn connect(options: Options, run_id: Str) -> List<(Service, Rate)> {
 }
 
 fn run(options: Options) -> u8 {
-  // The campaign is for the whole roster, and the report is of what the worker returns.
-  claim before worker.run(campaign, _) {
+  // The campaign is for the whole roster.
+  claim before carry_out(campaign, _) {
     last roster.parse(_) returned households
       and campaign.outreaches.map(each => each.household) == households
       and every each in campaign.outreaches { each.confirmers.is_empty() }
   }
 
-  claim before conclude(outstanding) { last worker.run(_, _) returned left and outstanding == left }
-  claim if succeeds and not options.check { last conclude(_) returned code and result == code }
+  claim if succeeds and not options.check { last carry_out(_, _) returned code and result == code }
 
   notice = read_notice(options.notice.path())
   households = read_roster(options.roster.path())
@@ -96,11 +95,36 @@ fn run(options: Options) -> u8 {
   // The worker logs failed requests itself, and says whose message each was.
   with Http = client.new_pool(quiet: true), Logbook = logbook.Backlog.new() {
     Logbook.add("Sending the notice for {everyone}.")
-    (outstanding, _) = sockets.until_signal([:int, :term, :hup], stop_grace, () => {
-      logbook.write_during(() => worker.run(campaign, services))
-    })
 
-    conclude(outstanding)
+    // There's no limit on the grace, since the list's reader may be as slow as a pager.
+    (exit_code, _) =
+      sockets.until_signal([:int, :term, :hup], forever, () => carry_out(campaign, services))
+
+    exit_code
+  }
+}
+
+// Reports as soon as the run ends, but returns only once a restart would keep the rate limits.
+fn carry_out(take campaign: Campaign, services: [(Service, Rate)]) -> u8 {
+  claim before conclude(outstanding) {
+    last worker.outstanding_at_stop returned left and outstanding == left
+  }
+
+  claim last conclude(_) returned code and result == code
+  claim before shutdown.wait_out_doubt() { worker.run returned _ }
+  claim shutdown.wait_out_doubt called
+
+  with Notices = take campaign, Shutdown = shutdown.State.new() {
+    shutdown.begin_at_cancel(() => {
+      // The log isn't written during the report, so that no line of it lands in the list.
+      (exit_code, _) = tasks.all(
+        () => conclude(logbook.write_during(() => worker.outstanding_at_stop())),
+        () => worker.run(services),
+      )
+
+      logbook.write_during(() => shutdown.wait_out_doubt())
+      exit_code
+    })
   }
 }
 

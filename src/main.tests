@@ -27,11 +27,15 @@ fn answer(channel: Str, phones: [Str]) {
 // Says where each message went, in order.
 fn tries() -> List<Text> { Peers.sent.map(sent => "{sent.channel} {sent.to}") }
 
-// Presses Ctrl-C, and returns the names in the report.
-fn stop(process: HostProcess) -> List<Text> {
+// Presses Ctrl-C, and returns the names in the report. The exit may be later than the report if a
+// request is in doubt.
+fn stop(process: HostProcess, is_in_doubt: Bool = false) -> List<Text> {
   process.signal(:int)
-  expect process.wait_for_exit(1s) == 1
-  process.stdout().lines()[1..].map(line => line.cut_text(" (").0)
+  wait(10ms)
+  report = process.stdout()
+  expect process.wait_for_exit(if is_in_doubt { 11990ms } else { 990ms }) == 1
+  expect process.stdout() == report
+  report.lines()[1..].map(line => line.cut_text(" (").0)
 }
 
 fn refused(problem: Str) -> CommandResult {
@@ -197,15 +201,67 @@ test "a stop lists the unconfirmed children at once, even while requests hang" {
     set_peer("text", :stall)
     set_peer("voice", :stall)
     wait(8s)
+    since = checkpoint()
     process.signal(each(:int, :term, :hup))
-    expect process.wait_for_exit(1s) == 1
+    wait(10ms)
     expect process.stdout() == """
       Stopped with 2 children still unconfirmed:
       Ben Reed (14 Elm St): Tom Reed +15555550103
       Dev Shah (9 Oak Ave): Priya Shah +15555550104
 
       """
-    expect not process.stderr().contains("failed")
+    expect process.wait_for_exit(10s) is none
+    expect process.stderr().ends_with(
+      "Waiting 10 s to exit, since a request may still reach a service, and a restart before then "
+        + "could exceed its rate limit.\n"
+    )
+    expect process.wait_for_exit(1990ms) == 1
+    expect since.outgoing_calls("").is_empty() and not process.stderr().contains("failed")
+  })
+}
+
+test "a stop lets the requests under way be answered, and then exits without a wait" {
+  at_the_office(() => {
+    _ = enroll(30)
+    set_peer("text", :slow(900ms))
+    since = checkpoint()
+    process = start_command("notice roster")
+    wait(1100ms)
+    expect stop(process).size == 30
+    expect since.outgoing_calls("").size == 10 and not process.stderr().contains("Waiting")
+  })
+}
+
+test "a run that ends by itself reports at once and then waits, which takes two Ctrl-Cs to end" {
+  at_the_office(() => {
+    answer("text", enroll(1))
+
+    // Its first poll hangs, as the text service's brings the confirmation.
+    set_peer("voice", :stall)
+    process = start_command("notice roster")
+    wait(5500ms)
+    expect process.stdout() == "Every child is confirmed.\n"
+
+    process.signal(:int)
+    expect process.wait_for_exit(5s) is none and process.stderr().contains("Waiting 10 s")
+    if each(false, true) {
+      process.signal(:int)
+      expect process.wait_for_exit(10ms) is not none
+    } else {
+      expect process.wait_for_exit(5s) is none and process.wait_for_exit(1s) == 0
+    }
+  })
+}
+
+test "the exit waits only for what's left of a request's 10 s" {
+  at_the_office(() => {
+    set_peer("text", :status(500))
+    process = start_command("notice roster")
+    wait(2s)
+    set_peer("text", :ok)
+    wait(6s)
+    process.signal(:int)
+    expect process.wait_for_exit(3s) is none and process.wait_for_exit(100ms) == 1
   })
 }
 
@@ -295,7 +351,7 @@ test "a poll whose connection is dropped isn't resent behind the limit's back" {
     wait(8s)
     set_peer("text", :drop)
     wait(10s)
-    _ = stop(process)
+    _ = stop(process, is_in_doubt: true)
     expect peak_rate("text", since) == 1
   })
 }
@@ -321,8 +377,7 @@ test "the limit holds when a run is stopped beside a slow service, and started a
     since = checkpoint()
     first = start_command("notice roster")
     wait(2s)
-    first.signal(:int)
-    expect first.wait_for_exit(12s) == 1
+    expect stop(first, is_in_doubt: true).size == 200
 
     set_peer("text", :ok)
     second = start_command("notice roster")
@@ -353,8 +408,7 @@ test "however a run ends and however late a service acts, the next run keeps bot
     match ending {
       :signal(after) => {
         wait(500ms + 100ms * after)
-        first.signal(:int)
-        expect first.wait_for_exit(12s) == 1
+        _ = stop(first, is_in_doubt: true)
       }
       :by_itself => expect first.wait_for_exit(1m) == 0
     }
@@ -552,7 +606,10 @@ test "however polls fail, messages get a turn between one and the next" (
     since = checkpoint()
     process = start_command("notice roster --text-rate {rate} --retry-wait 1s")
     wait(55s)
-    _ = stop(process)
+    _ = stop(
+      process,
+      is_in_doubt: status is :broken or status is :unavailable and headers.is_empty(),
+    )
 
     calls = since.outgoing_calls("").filter(call => call.peer == "text")
     is_poll = calls.map(call => call.text.starts_with("GET"))
@@ -571,7 +628,7 @@ test "a poll that fails is made again 5 s after its lane has rested" {
     Peers.poll_failure = failure
     process = start_command("notice roster")
     wait(25s)
-    _ = stop(process)
+    _ = stop(process, is_in_doubt: failure.status == 500)
 
     polls = Peers.request_times["voice"]  // It has no messages to send yet.
     expect least < polls[1] - polls[0] < least + 1200ms

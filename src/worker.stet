@@ -12,6 +12,7 @@ import ./outreach { Fate }
 import ./report { Outstanding }
 import ./schedule { Schedule }
 import ./service { Service, Trouble }
+import ./shutdown { Shutdown }
 
 // The services' one second, and a margin for a clock that runs at another speed.
 const usual_rest = 1050ms
@@ -19,34 +20,39 @@ const usual_rest = 1050ms
 // How long after it was sent a request can still reach a service (SERVICES.md).
 const max_lateness = 10s
 
+// How long a shutdown lets the requests that are under way finish. Cutting one off leaves it in
+// doubt, so the exit can be this and `max_lateness` after a stop, which has to be within 12 s.
+const answer_grace = 1s
+
 // Requests a second. Each is a task and a connection, so there has to be some bound.
 pub type Rate = Int where 1 <= it <= 1000
 
-const progressed = tasks.Notify.new()
-
-shared port Notices = Campaign { next_message, finish, hear, is_complete, outstanding }
+pub shared port Notices = Campaign { next_message, finish, hear, is_complete, outstanding }
 shared port Timing = Schedule { pause, is_paused, begin_poll, end_poll, fail_poll }
 
-// Runs until every child is confirmed or the task is canceled, and returns those who aren't.
-pub fn run(take campaign: Campaign, services: [(Service, Rate)]) -> List<Outstanding> {
-  claim last Campaign.outstanding(_) returned left and result == left
-
+// Runs until the shutdown has begun and every request has ended. The last confirmation begins it.
+pub fn run(services: [(Service, Rate)]) {
   // Printing blocks every lane until someone reads it. Main tells the client to log nothing.
   claim never uses Log except [web.Client.send]
   claim never uses Console
   claim never uses Stdout
   claim never uses Stderr
 
-  with Notices = take campaign {
-    tasks.cancel_when(
-      () => {
-        _ = progressed.wait_until(forever, () => Notices.is_complete())
-      },
-      () => tasks.each_index(services.size, at => run_lanes(services[at].0, services[at].1)),
-    )
+  tasks.cancel_when(
+    () => tasks.each_index(services.size, at => run_lanes(services[at].0, services[at].1)),
+    () => {
+      shutdown.wait(forever)
+      _ = tasks.sleep(answer_grace)
+    },
+  )
+}
 
-    Notices.outstanding()
-  }
+// Waits for the shutdown to begin, and returns the children who are unconfirmed then.
+pub fn outstanding_at_stop() -> List<Outstanding> {
+  claim last Notices.outstanding returned left and result == left
+
+  shutdown.wait(forever)
+  Notices.outstanding()
 }
 
 fn run_lanes(service: Service, rate: Rate) {
@@ -55,7 +61,7 @@ fn run_lanes(service: Service, rate: Rate) {
   with Timing = Schedule.new(Clock.monotonic()) { tasks.each_index(rate, _ => run_lane(service)) }
 }
 
-// A lane begins with a rest, since an earlier run may have only just stopped.
+// A lane begins with a rest, since an earlier run may have only just exited.
 fn run_lane(service: Service) {
   claim before rest_and_work(_, rest) {
     rest_and_work never called or last rest_and_work returned some(asked) and rest == asked
@@ -68,7 +74,7 @@ fn run_lane(service: Service) {
   loop { rest = rest_and_work(service, rest) else return }
 }
 
-// Returns how long the next rest has to be, or none if the lane was canceled.
+// Returns how long the next rest has to be, or none if the run is ending.
 fn rest_and_work(service: Service, rest: Duration) -> Duration? {
   proved require rest > 1s
   claim if result is some(next) { next > 1s } else { has_rested(rest) returned false }
@@ -94,6 +100,15 @@ fn rest_and_work(service: Service, rest: Duration) -> Duration? {
       or result is some(next) and next > 11s
   }
 
+  // The exit allows it those 10 s too, and no request begins once the shutdown has.
+  claim after web.Client.send(_, _, _) returned answer {
+    answer.status() is some(200..=299)
+      or answer.shows_not_done()
+      or any Clock.monotonic() returned ended { Shutdown.allow_for_arrival(ended + 10s) called }
+  }
+
+  claim before web.Client.send(_, _, _) { last Shutdown.has_begun returned false }
+
   // The wait that a failure asks for becomes a pause, and no lane begins a request during one.
   claim after web.Client.send(_, _, _) returned answer {
     answer.status() is some(200..=299)
@@ -105,14 +120,19 @@ fn rest_and_work(service: Service, rest: Duration) -> Duration? {
 
   if not has_rested(rest) { return none }
   take_turn(service) catch trouble {
-    Timing.pause(trouble.pause, Clock.monotonic())
+    now = Clock.monotonic()
+    Timing.pause(trouble.pause, now)
+    if trouble.in_doubt { Shutdown.allow_for_arrival(now + max_lateness) }
     return rest_after(trouble)
   }
 
   usual_rest
 }
 
-fn has_rested(rest: Duration) -> Bool { tasks.sleep(rest) is :woke }
+fn has_rested(rest: Duration) -> Bool {
+  shutdown.wait(rest)
+  not Shutdown.has_begun() and not tasks.is_canceled()
+}
 
 fn rest_after(trouble: Trouble) -> Duration {
   if trouble.in_doubt { max_lateness + usual_rest } else { usual_rest }
@@ -180,7 +200,7 @@ fn poll(service: Service, cursor: Str) {
   }
 
   Timing.end_poll(page.cursor, page.has_more, Clock.monotonic())
-  progressed.wake_all()
+  if Notices.is_complete() { Shutdown.begin() }
 }
 
 // A request that was cut off because the run is ending isn't the service's fault.

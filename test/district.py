@@ -19,10 +19,12 @@ class Service:
     def __init__(self, name):
         self.name, self.arrivals, self.messages, self.events = name, [], [], []
         self.was_reused = False
+        self.lateness = 0  # How many seconds a request takes to arrive.
 
     async def serve(self, reader, writer):
         try:
             line, *headers = (await reader.readuntil(b"\r\n\r\n")).decode().strip().split("\r\n")
+            await asyncio.sleep(self.lateness)
             self.arrivals.append(time.monotonic())
             headers = dict(header.lower().split(": ", 1) for header in headers)
             assert headers["authorization"] == f"bearer {self.name}-token"
@@ -80,21 +82,30 @@ async def wait_for_confirmations(program):
         confirmed += b"Maria confirmed" in line
 
 
-async def start(households, log):
-    write_inputs(households)
+async def listen():
     services = [Service(name) for name in RATES]
-    env, options = dict(os.environ), []
     for service in services:
         server = await asyncio.start_server(service.serve, "127.0.0.1", 0, backlog=1024)
-        env[f"{service.name.upper()}_URL"] = f"http://127.0.0.1:{server.sockets[0].getsockname()[1]}"
+        service.url = f"http://127.0.0.1:{server.sockets[0].getsockname()[1]}"
+    return services
+
+
+async def launch(services, log, report=asyncio.subprocess.PIPE):
+    env, options = dict(os.environ), []
+    for service in services:
+        env[f"{service.name.upper()}_URL"] = service.url
         env[f"{service.name.upper()}_TOKEN"] = f"{service.name}-token"
         options += [f"--{service.name}-rate", str(RATES[service.name])]
 
-    program = await asyncio.create_subprocess_exec(
-        env["PROGRAM"], "notice.txt", "roster.json", *options,
-        env=env, stdout=asyncio.subprocess.PIPE, stderr=log,
+    return await asyncio.create_subprocess_exec(
+        env["PROGRAM"], "notice.txt", "roster.json", *options, env=env, stdout=report, stderr=log
     )
-    return program, services
+
+
+async def start(households, log):
+    write_inputs(households)
+    services = await listen()
+    return await launch(services, log), services
 
 
 async def check_whole_district():
@@ -159,5 +170,6 @@ async def check_whole_log():
     assert log.count(b"Maria confirmed") == 300, log
 
 
-for check in [check_whole_district, check_unread_log, check_whole_log]:
-    asyncio.run(check())
+if __name__ == "__main__":
+    for check in [check_whole_district, check_unread_log, check_whole_log]:
+        asyncio.run(check())

@@ -1,0 +1,35 @@
+#!/usr/bin/env python3
+# Stops the built program, $PROGRAM, beside a slow text service, and starts it again as it exits.
+import asyncio
+import os
+import signal
+
+from district import RATES, district, launch, listen, write_inputs
+
+
+# Ctrl-C also ends the reader of both streams, as with `2>&1 | tee log`. That mustn't end the wait.
+async def check_restart():
+    write_inputs(district())
+    texts, _ = services = await listen()
+    texts.lateness = 4
+    reader, pipe = os.pipe()
+    program = await launch(services, pipe, pipe)
+    try:
+        await asyncio.sleep(2.5)
+        os.close(reader)
+        program.send_signal(signal.SIGINT)
+        assert await asyncio.wait_for(program.wait(), 12) == 3, program.returncode
+        assert len(texts.arrivals) == RATES["text"], "its requests arrive before it exits"
+
+        texts.lateness = 0
+        program = await launch(services, asyncio.subprocess.DEVNULL)
+        await asyncio.sleep(4)
+    finally:
+        if program.returncode is None:
+            program.kill()
+            await program.wait()
+
+    assert len(texts.arrivals) > RATES["text"] >= texts.peak_rate(), texts.peak_rate()
+
+
+asyncio.run(check_restart())
