@@ -67,6 +67,16 @@ test "bad input is refused before anything is sent" {
   })
 }
 
+test "the roster isn't sent as the notice" {
+  at_the_office(() => {
+    process = start_command("roster roster")
+    wait(3s)
+    expect Peers.sent.is_empty()
+    expect process.exit_code() == 2 and process.stdout() == ""
+    expect process.stderr() == "closure-notice: the notice looks like JSON\n"
+  })
+}
+
 test "a notice's byte-order mark isn't sent" {
   at_the_office(() => {
     write_file("notice", "\u{feff}Closed.\r\n")
