@@ -77,6 +77,25 @@ test "the roster isn't sent as the notice" {
   })
 }
 
+table Padding | text: Str {
+  mark        | "\u{feff}"
+  space       | " "
+  tab         | "\t"
+  line_feed   | "\n"
+  return_char | "\r"
+}
+
+test "however it's saved, no file that passes as the roster passes as the notice" (
+  before: List<Padding>,
+  after: List<Padding>,
+) {
+  at_the_office(() => {
+    (start, end) = (before.map(each => each.text).join(""), after.map(each => each.text).join(""))
+    write_file("saved", concat([start, samples.roster_json, end]))
+    expect run_command("saved saved --check").exit_code == 2
+  })
+}
+
 test "a notice's byte-order mark isn't sent" {
   at_the_office(() => {
     write_file("notice", "\u{feff}Closed.\r\n")
