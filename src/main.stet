@@ -48,9 +48,16 @@ Options is cli.Cli { notice as "NOTICE", roster as "ROSTER" }
 data CannotStart { problems: List<Text> }
 
 fn read_notice(file: Path) -> Text {
-  notice = io.read_text(file) catch e { fail CannotStart { problems: ["{e.text()}"] } }
-  if notice.is_blank() { fail CannotStart { problems: ["the notice is empty"] } }
-  notice.trim_prefix("\u{feff}").trim()  // Some editors begin a file with a byte-order mark.
+  source = io.read_text(file) catch e { fail CannotStart { problems: ["{e.text()}"] } }
+  if source.is_blank() { fail CannotStart { problems: ["the notice is empty"] } }
+  notice = source.trim_prefix("\u{feff}").trim()  // Some editors begin with a byte-order mark.
+
+  // It may be the roster, which would give every family everyone's numbers.
+  if notice.starts_with("\{") {
+    fail CannotStart { problems: ["the notice looks like JSON"] }
+  }
+
+  notice
 }
 
 fn read_roster(file: Path) -> List<roster.Household> {

@@ -57,6 +57,8 @@ test "bad input is refused before anything is sent" {
     write_file("blank", " \n")
     write_file("nobody", `{"households": []}`)
     expect run_command("blank roster") == refused("the notice is empty")
+    write_file("padded", "\u{feff}\n  " + `{"households": []}` + "\n")
+    expect run_command("padded roster --check") == refused("the notice looks like JSON")
     expect run_command("notice nobody") == refused("roster: there are no households")
     expect run_command("notice lost") == refused(`"lost": no such file or folder`)
     for option in ["--text-rate 0", "--voice-rate 1001", "--retry-wait 0s"] {
