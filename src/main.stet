@@ -37,7 +37,7 @@ data Options {
   text_rate: Rate = 10,        // the text service's limit, in requests a second
   voice_rate: Rate = 2,        // the voice service's limit, in requests a second
   retry_wait: RetryWait = 2m,  // how long a household has to answer before it's tried again
-  check: Bool,                 // check the notice and the roster, and send nothing
+  check: Bool,                 // show the notice and check the roster, and send nothing
 }
 
 type RetryWait = Duration where it > 0s, "must be more than 0s"
@@ -91,6 +91,7 @@ fn run(options: Options) -> u8 {
   children = households.flat_map(home => home.children).size.with_noun("child", "children")
   everyone = "{children} in {households.size.with_noun("household", "households")}"
   if options.check {
+    Console.print("Notice: {notice}")
     Console.print("Ready for {everyone}. Nothing was sent.")
     return 0
   }

@@ -44,10 +44,14 @@ fn refused(problem: Str) -> CommandResult {
 
 // ## Starting
 
-test "--check sends nothing" {
+test "--check shows the notice as it would be sent, and sends nothing" {
   at_the_office(() => {
-    expect run_command("notice roster --check")
-      == CommandResult { stdout: "Ready for 4 children in 2 households. Nothing was sent.\n" }
+    notice = "School closes at noon.\nUse the east gate \{not the main one}."
+    write_file("notice", "\u{feff} {notice}\n\n")
+    expect run_command("notice roster --check") == CommandResult {
+      stdout: "Notice: {notice}\nReady for 4 children in 2 households. Nothing was sent.\n",
+    }
+
     expect Peers.request_times.is_empty()
   })
 }
