@@ -12,6 +12,10 @@ pub type Event = confirmation(message_id: Text, from: Text) | receipt | unreadab
 // A confirmation that counted, and how many children in its household are still unconfirmed.
 pub data Progress { household: Name, guardian: Name, children_left: Size }
 
+// What an event meant, if the office should know of it. `wrong_number` is a confirmation of one of
+// this run's messages that didn't count.
+pub type Heard = progress(Progress) | wrong_number(household: Name, sent_to: Phone, from: Text)
+
 // Where a message went. `household` is a position in `outreaches`.
 data Addressee { household: Size, contact: Contact, channel: Channel }
 
@@ -175,7 +179,7 @@ pub fn Campaign.finish(edit self, message_id: Str, fate: Fate, now: MonotonicTim
 
 // A confirmation counts only if it's of one of this run's messages, and comes from the phone that
 // the message went to. It's then the word of the guardian to whom the message was addressed.
-pub fn Campaign.hear(edit self, event: Event) -> Progress? {
+pub fn Campaign.hear(edit self, event: Event) -> Heard? {
   // An event confirms exactly the children for whom it speaks.
   claim @outreaches.size == old @outreaches.size
   claim every at, before in old @outreaches {
@@ -190,12 +194,26 @@ pub fn Campaign.hear(edit self, event: Event) -> Progress? {
     @outreaches[at].phase is :done or @outreaches[at].phase == before.phase
   }
 
+  // Every confirmation from another number is reported, even once its household is done.
+  claim if event is :confirmation(id, from)
+      and @addressees.get(id) is some(addressee)
+      and addressee.contact.phone != from {
+    result is some(:wrong_number(household, sent_to, sender))
+      and household == @outreaches[addressee.household].household.id
+      and sent_to == addressee.contact.phone
+      and sender == from
+  } else {
+    result is not some(:wrong_number(_, _, _))
+  }
+
   :confirmation(message_id, from) = event else return none
   addressee = try @addressees.get(message_id)
   Contact { guardian, phone } = addressee.contact
   edit reached = @outreaches[addressee.household]
-  if from != phone or not reached.needs(guardian) { return none }
+  household = reached.household.id
+  if from != phone { return :wrong_number(household, phone, from) }
+  if not reached.needs(guardian) { return none }
 
   reached.confirm(guardian)
-  Progress { household: reached.household.id, guardian, children_left: reached.unconfirmed().size }
+  :progress(Progress { household, guardian, children_left: reached.unconfirmed().size })
 }

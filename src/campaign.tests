@@ -33,7 +33,7 @@ test "a confirmation covers its guardian's children, once" {
   var campaign = sample()
   expect campaign.send(:text, 0s) == maria
   expect campaign.hear(:confirmation("run-1", maria))
-    == Progress { household: "14 Elm St", guardian: "Maria Lopez", children_left: 1 }
+    == :progress(Progress { household: "14 Elm St", guardian: "Maria Lopez", children_left: 1 })
   expect campaign.hear(:confirmation("run-1", maria)) is none
   expect campaign.names_left() == ["Ben Reed", "Dev Shah"]
 }
@@ -41,15 +41,15 @@ test "a confirmation covers its guardian's children, once" {
 test "receipts, other phones and other runs confirm nobody" {
   var campaign = sample()
   expect campaign.send(:text, 0s) == maria
-  event: Event = each(
-    :receipt,
-    :unreadable,
-    :confirmation("run-1", tom),
-    :confirmation("run-1", "+15555550199"),
-    :confirmation("run-2", priya),
-    :confirmation("yesterday-1", maria),
+  (event, heard): (Event, Heard?) = each(
+    (:receipt, none),
+    (:unreadable, none),
+    (:confirmation("run-1", tom), :wrong_number("14 Elm St", maria, tom)),
+    (:confirmation("run-1", "+15555550199"), :wrong_number("14 Elm St", maria, "+15555550199")),
+    (:confirmation("run-2", priya), none),
+    (:confirmation("yesterday-1", maria), none),
   )
-  expect campaign.hear(event) is none
+  expect campaign.hear(event) == heard
   expect campaign.names_left().size == 4
 }
 

@@ -186,8 +186,13 @@ test "a message that a neighbor confirms, or one of an earlier run, confirms nob
     (old_message, message) = (Peers.sent[1], Peers.sent[3])
     Peers.report(message, "confirmed", "+15555550199")
     Peers.report(fakes.Sent { ..old_message, run: message.run }, "confirmed", priya)
+    Peers.report(message, "confirmed", "555\n0104")
     wait(20s)
     expect stop(process).has("Dev Shah")
+    expect process.stderr().lines()[1..] == [
+      "9 Oak Ave: ignored a confirmation from +15555550199, since its message went to {priya}",
+      "9 Oak Ave: ignored a confirmation from 555\\x0a0104, since its message went to {priya}",
+    ]
   })
 }
 

@@ -6,7 +6,7 @@
 // that.
 import tasks
 import web
-import ./campaign { Campaign, Message }
+import ./campaign { Campaign, Heard, Message }
 import ./logbook { Logbook }
 import ./outreach { Fate }
 import ./report { Outstanding }
@@ -187,9 +187,7 @@ fn poll(service: Service, cursor: Str) {
   for at, event in page.events {
     invariant Notices.hear.calls.map(call => call.args.event) == page.events[..at]
 
-    progress = Notices.hear(event) else continue
-    left = progress.children_left.with_noun("child", "children")
-    Logbook.add("{progress.household}: {progress.guardian} confirmed, which leaves {left} there")
+    if Notices.hear(event) is some(heard) { Logbook.add(describe(heard)) }
   }
 
   unreadable = page.events.count(event => event is :unreadable)
@@ -201,6 +199,17 @@ fn poll(service: Service, cursor: Str) {
 
   Timing.end_poll(page.cursor, page.has_more, Clock.monotonic())
   if Notices.is_complete() { Shutdown.begin() }
+}
+
+fn describe(heard: Heard) -> Text {
+  match heard {
+    :progress(progress) => {
+      left = progress.children_left.with_noun("child", "children")
+      "{progress.household}: {progress.guardian} confirmed, which leaves {left} there"
+    }
+    :wrong_number(household, sent_to, from) =>
+      "{household}: ignored a confirmation from {from}, since its message went to {sent_to}"
+  }
 }
 
 // A request that was cut off because the run is ending isn't the service's fault.
