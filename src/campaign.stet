@@ -1,5 +1,5 @@
 // One notice on its way to every household: what to send next, and what the answers mean.
-import ./outreach { Channel, Fate, Outreach, Place, is_confirmed }
+import ./outreach { Channel, Fate, Outreach, Place, is_confirmed, is_settled, is_unreachable }
 import ./report { Outstanding }
 import ./roster { Child, Contact, Household, Name, Phone }
 import ./wording
@@ -30,6 +30,13 @@ pub type Campaign {
   claim every _, addressee in @addressees {
     addressee.household < @outreaches.size
       and @outreaches[addressee.household].household.contacts.has(addressee.contact)
+  }
+
+  // A child whom nobody can confirm for is never confirmed.
+  claim every each in @outreaches {
+    every child in each.household.children {
+      not (is_unreachable(child, each.household) and is_confirmed(child, each.confirmers))
+    }
   }
 
   // Messages are numbered from 1, so the next one's id is always new.
@@ -92,10 +99,9 @@ pub fn Campaign.new(
   Campaign { id, notice, outreaches }
 }
 
+// Whether there's nobody left to contact. Unreachable children are outstanding even then.
 pub fn Campaign.is_complete(self) -> Bool {
-  claim result == every each in @outreaches {
-    every child in each.household.children { is_confirmed(child, each.confirmers) }
-  }
+  claim result == every each in @outreaches { is_settled(each.household, each.confirmers) }
 
   @outreaches.all(outreach => outreach.phase is :done)
 }
@@ -103,6 +109,15 @@ pub fn Campaign.is_complete(self) -> Bool {
 pub fn Campaign.outstanding(self) -> List<Outstanding> {
   claim report.omits_nobody(result, @outreaches)
   claim report.has_only_unconfirmed(result, @outreaches)
+
+  // A child whom nobody can confirm for is always on the list.
+  claim every each in @outreaches {
+    every child in each.household.children {
+      not is_unreachable(child, each.household) or any listed in result {
+        listed.household == each.household.id and listed.child == child
+      }
+    }
+  }
 
   report.outstanding(@outreaches)
 }

@@ -123,6 +123,39 @@ test "one channel reaches every number when the other sends nothing" {
   expect campaign.send(channel, 15m) == maria_at_work
 }
 
+// ## Unreachable children
+
+// The sample, with these numbers gone.
+fn without(phones: [Str]) -> Campaign {
+  households = samples.households().map(home => Household {
+    ..home,
+    contacts: home.contacts.filter(contact => not phones.any(phone => phone == contact.phone)),
+  })
+
+  Campaign.new("run", "Closed.", households, 2m, start)
+}
+
+test "an unreachable child is named, isn't waited for, and stays on the list" {
+  var campaign = without([tom])
+  expect campaign.next_message(:text, start)?.text
+    == "Closed.\nThis notice is for Ana Lopez, Ben Reed and Cleo Reed. Maria Lopez, "
+      + "please confirm for Ana Lopez and Cleo Reed. Nobody else should confirm this message."
+  campaign.finish("run-1", :sent, start)
+  _ = campaign.hear(:confirmation("run-1", maria))
+  expect campaign.send(:text, 1h) == priya and campaign.send(each(Channel.all), 1h) is none
+
+  _ = campaign.hear(:confirmation("run-2", priya))
+  expect campaign.is_complete()
+  expect report.text(campaign.outstanding())
+    == "Stopped with 1 child still unconfirmed:\nBen Reed (14 Elm St): no number to call\n"
+}
+
+test "a household with only unreachable children takes nobody's turn" {
+  var campaign = without([maria, maria_at_work, tom])
+  expect campaign.send(:text, 0s) == priya and campaign.send(each(Channel.all), 1h) == priya
+  expect campaign.names_left() == ["Ana Lopez", "Ben Reed", "Cleo Reed", "Dev Shah"]
+}
+
 // ## Any order of events
 
 // Two homes that are easy to mix up. Ana lives in both, each has a Maria and a Tom with different

@@ -1,5 +1,5 @@
 // The effort to reach one household: who has confirmed, whom to try next, and when.
-import ./roster { Child, Contact, Household, Name }
+import ./roster { Child, Contact, Household, Name, can_be_confirmed }
 
 // How long a household that's due waits for one channel before the other may take its turn. This is
 // what gets the notice past a service that's stalled, or that has a long line.
@@ -41,8 +41,19 @@ pub type Outreach {
   // The tries, on either channel, that may have gone out.
   sent_count: Int = 0,
 }
-  // Retries end when, and only when, every child is confirmed.
-  claim (@phase is :done) == every child in @household.children { is_confirmed(child, @confirmers) }
+  // Retries end when, and only when, every child is confirmed or unreachable.
+  claim (@phase is :done) == is_settled(@household, @confirmers)
+
+// No child is left for whom a guardian with a number could confirm.
+pub spec fn is_settled(household: Household, confirmers: Set<Text>) -> Bool {
+  every child in household.children {
+    is_confirmed(child, confirmers) or is_unreachable(child, household)
+  }
+}
+
+pub spec fn is_unreachable(child: Child, household: Household) -> Bool {
+  every contact in household.contacts { not child.guardians.has(contact.guardian) }
+}
 
 // Someone who is authorized for this child has confirmed.
 pub spec fn is_confirmed(child: Child, confirmers: Set<Text>) -> Bool {
@@ -58,9 +69,19 @@ pub spec fn Outreach.could_help(self, contact: Contact) -> Bool {
 
 pub fn Outreach.new(household: Household, retry_wait: Duration, now: MonotonicTime) -> Outreach {
   claim result.household == household and result.confirmers.is_empty()
-  claim result.retry_wait == retry_wait and result.phase == :waiting(now, :text)
+  claim result.retry_wait == retry_wait
+  claim result.phase is :done or result.phase == :waiting(now, :text)
 
-  Outreach { household, phase: :waiting(now, :text), retry_wait }
+  phase: Phase = if awaits_nobody(household, Set()) { :done } else { :waiting(now, :text) }
+  Outreach { household, phase, retry_wait }
+}
+
+fn awaits_nobody(household: Household, confirmers: Set<Text>) -> Bool {
+  claim result == is_settled(household, confirmers)
+
+  household.children.all(
+    child => is_covered(child, confirmers) or not can_be_confirmed(child, household.contacts)
+  )
 }
 
 fn is_covered(child: Child, confirmers: Set<Text>) -> Bool {
@@ -89,7 +110,7 @@ pub fn Outreach.confirm(edit self, guardian: Name) {
   }
 
   @confirmers.add(guardian)
-  if @household.children.all(child => is_covered(child, @confirmers)) { @phase = :done }
+  if awaits_nobody(@household, @confirmers) { @phase = :done }
 }
 
 // A place in a channel's line, where the lowest goes first: the tries on that channel, the messages
@@ -131,7 +152,7 @@ pub fn Outreach.begin_try(edit self, channel: Channel) -> Contact {
   :waiting(_, turn) = @phase else panic("only a household that's in line is tried")
   needed = @household.contacts.filter(contact => @needs(contact.guardian))
   contact = needed.min_by(contact => @tries_of(contact, channel))
-    else panic("every child has a guardian with a phone")
+    else panic("a household that isn't done has someone to try")
   @tries.add(channel)
   @tries_by_contact.get_or_insert(contact, Tries {}).add(channel)
   @phase = :sending(turn)

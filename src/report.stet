@@ -45,7 +45,9 @@ pub fn outstanding(outreaches: [Outreach]) -> List<Outstanding> {
   )
 
   // The list is empty if every child is confirmed.
-  claim result.is_empty() or any each in outreaches { each.phase is not :done }
+  claim result.is_empty() or any each in outreaches {
+    any child in each.household.children { not is_confirmed(child, each.confirmers) }
+  }
 
   var found = List<Outstanding>()
   for outreach in outreaches {
@@ -84,7 +86,12 @@ fn line(listed: Outstanding) -> Text {
     replace_control_chars(listed.child.name) + " (" + replace_control_chars(listed.household) + ")"
   )
 
-  phones = listed.contacts.map(contact => "{contact.guardian} {contact.phone}").join(", ")
+  phones = if listed.contacts.is_empty() {
+    "no number to call"
+  } else {
+    listed.contacts.map(contact => "{contact.guardian} {contact.phone}").join(", ")
+  }
+
   "{replace_control_chars(listed.child.name)} ({replace_control_chars(listed.household)}): {replace_control_chars(phones)}\n"
 }
 

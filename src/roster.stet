@@ -12,7 +12,7 @@ pub data Child { name: Name, guardians: List<Name> }
 
 // `contacts` is in the order in which to try them.
 pub data Household { id: Name, children: List<Child>, contacts: List<Contact> }
-  where not children.is_empty() and every child in children { can_be_confirmed(child, contacts) }
+  where not children.is_empty()
 
 // Everything that's wrong with a roster, so that the office can mend it in one go.
 pub data Invalid { problems: List<Text> }
@@ -28,6 +28,7 @@ fn is_phone(text: Str) -> Bool {
   7 <= digits.size <= 15 and not digits.starts_with("0") and digits.bytes.all(c => c.is_digit())
 }
 
+// A child for whom this is false is unreachable.
 pub fn can_be_confirmed(child: Child, contacts: [Contact]) -> Bool {
   contacts.any(contact => child.guardians.has(contact.guardian))
 }
