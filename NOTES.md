@@ -32,7 +32,7 @@ None.
 - A stop doesn't poll again, so its list can have children whose guardians have just confirmed.
 - The list is only printed, and isn't saved to a file.
 - A guardian of children in two households gets a message for each, and confirms each separately.
-- Guardians are tried in the roster's order, with everyone's first number before anyone's second.
+- Guardians are tried in the roster's order, with everyone's first usable number before anyone's second.
 - When there's a line, the households that a channel has tried least go first, and among them those
   that have had the fewest messages. One that certainly didn't go out isn't counted as had.
 - A message that may have gone out, as after a timeout or a 500, is followed by the whole retry
@@ -55,8 +55,5 @@ None.
   each. Any that are left then are dropped.
 - A roster is refused if it's empty, has an unknown or repeated field, repeats a household's id or
   the name of a guardian or of a child within a household, or has a household with no children.
-- A roster's slips don't hold up the notice: a phone string in the wrong form, a child's guardian
-  who isn't among the household's, and a child who is left unreachable. Each gets a line on standard
-  error, even if the roster is refused for something else. A roster in which every child is
-  unreachable is refused.
+- A roster's slips are reported even if it's refused for something else, so long as it can be decoded.
 - A blank name or a phone that isn't a JSON string is still refused, and isn't a slip.

@@ -54,7 +54,7 @@ test "receipts, other phones and other runs confirm nobody" {
 }
 
 test "on a shared phone, a confirmation is only the addressed guardian's" {
-  households = roster.parse(samples.roster_json.replace(tom, maria))
+  households = roster.parse(samples.roster_json.replace(tom, maria)).households
   var campaign = Campaign.new("run", "School is closed.", households, 2m, start)
   expect campaign.send(:text, 0s) == maria
   _ = campaign.hear(:confirmation("run-1", maria))
@@ -233,7 +233,7 @@ test "in any order of events, the right children are confirmed and nobody is rus
   steps: List<Step>,
   working: Channel,
 ) {
-  var campaign = Campaign.new("run", "Closed.", roster.parse(tangled_roster), 2m, start)
+  var campaign = Campaign.new("run", "Closed.", roster.parse(tangled_roster).households, 2m, start)
   var families = Families {}, now = start
   for step in steps {
     match step {

@@ -10,7 +10,7 @@ const last_chance = 500ms
 
 const added = tasks.Notify.new()
 
-// It grows by at most a line for each request and each event.
+// It grows by at most a line for each slip in the roster, each request and each event.
 pub type Backlog { lines: Deque<Text> = Deque() }
 
 pub shared port Logbook = Backlog { add, first, remove_first }

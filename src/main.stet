@@ -60,7 +60,7 @@ fn read_notice(file: Path) -> Text {
   notice
 }
 
-fn read_roster(file: Path) -> List<roster.Household> {
+fn read_roster(file: Path) -> roster.Roster {
   source = io.read(file) catch e { fail CannotStart { problems: ["{e.text()}"] } }
   roster.parse(source) catch invalid {
     fail CannotStart { problems: invalid.problems.map(problem => "roster: {problem}") }
@@ -79,21 +79,23 @@ fn connect(options: Options, run_id: Str) -> List<(Service, Rate)> {
 fn run(options: Options) -> u8 {
   // The campaign is for the whole roster.
   claim before carry_out(campaign, _) {
-    last roster.parse(_) returned households
-      and campaign.outreaches.map(each => each.household) == households
+    last roster.parse(_) returned parsed
+      and campaign.outreaches.map(each => each.household) == parsed.households
       and every each in campaign.outreaches { each.confirmers.is_empty() }
   }
 
   claim if succeeds and not options.check { last carry_out(_, _) returned code and result == code }
 
   notice = read_notice(options.notice.path())
-  households = read_roster(options.roster.path())
+  roster.Roster { households, slips } = read_roster(options.roster.path())
+  warnings = slips.map(slip => "closure-notice: roster: {slip}")
   children = households.flat_map(home => home.children).size.with_noun("child", "children")
   everyone = "{children} in {households.size.with_noun("household", "households")}"
   if options.check {
+    for warning in warnings { Log.line(system.unquoted_line(warning)) }
     Console.print("Notice: {notice}")
     Console.print("Ready for {everyone}. Nothing was sent.")
-    return 0
+    return if slips.is_empty() { 0 } else { 1 }
   }
 
   run_id = "{uuid.v4(Random.bytes(16))}"
@@ -102,6 +104,7 @@ fn run(options: Options) -> u8 {
 
   // The worker logs failed requests itself, and says whose message each was.
   with Http = client.new_pool(quiet: true), Logbook = logbook.Backlog.new() {
+    for warning in warnings { Logbook.add(warning) }  // Printing them could hold up the notice.
     Logbook.add("Sending the notice for {everyone}.")
 
     // There's no limit on the grace, since the list's reader may be as slow as a pager.

@@ -1,8 +1,9 @@
-// Reads the office's roster, and refuses one with which some child could never be confirmed.
+// Reads the office's roster. A slip in it, such as a mistyped number, is reported but isn't
+// refused.
 import json { Json }
 
 pub type Name = Text where not it.is_blank(), "can't be blank"
-pub type Phone = Text where is_phone(it), "must be + and then 7 to 15 digits, as in +15555550100"
+pub type Phone = Text where is_phone(it)
 
 // One way to reach one guardian. Guardians may share a phone, so the number alone isn't enough.
 pub data Contact { guardian: Name, phone: Phone }
@@ -14,12 +15,15 @@ pub data Child { name: Name, guardians: List<Name> }
 pub data Household { id: Name, children: List<Child>, contacts: List<Contact> }
   where not children.is_empty()
 
-// Everything that's wrong with a roster, so that the office can mend it in one go.
+// `slips` has a line for each mistake that doesn't hold up the notice.
+pub data Roster { households: List<Household>, slips: List<Text> }
+
+// Everything that's wrong with a roster, slips included, so that the office can mend it in one go.
 pub data Invalid { problems: List<Text> }
 
 data RosterFile { households: List<Entry> }
 data Entry { id: Name, guardians: List<Guardian>, children: List<Child> }
-data Guardian { name: Name, phones: List<Phone> }
+data Guardian { name: Name, phones: List<Text> }
 RosterFile is Json
 
 // International form only, because a number is compared with the services' by how it's spelled.
@@ -46,44 +50,54 @@ spec fn Entry.matches(self, household: Household) -> Bool {
     and every contact: Contact { household.contacts.has(contact) == @lists(contact) }
 }
 
-pub fn parse(source: [u8]) -> List<Household> {
+pub fn parse(source: [u8]) -> Roster {
   // Every household in the file is returned, with all its children and just its guardians' numbers.
   claim if succeeds {
     last json.decode_strict<RosterFile>(decoded, _, _) returned file
       and decoded == source
-      and result.size == file.households.size
-      and every at, entry in file.households { entry.matches(result[at]) }
+      and result.households.size == file.households.size
+      and every at, entry in file.households { entry.matches(result.households[at]) }
   }
 
-  claim if succeeds { not result.is_empty() }
+  // There's someone to contact.
+  claim if succeeds {
+    any home in result.households {
+      any child in home.children { can_be_confirmed(child, home.contacts) }
+    }
+  }
 
   file = json.decode_strict<RosterFile>(source) catch e { fail Invalid { problems: [e.text()] } }
 
-  var problems = List<Text>(), ids = Set<Text>()
+  var problems = List<Text>(), slips = List<Text>(), ids = Set<Text>()
   if file.households.is_empty() { problems.push("there are no households") }
   for entry in file.households {
     if not ids.add(entry.id) { problems.push("household {entry.id}: it's listed twice") }
     for problem in entry.problems() { problems.push("household {entry.id}: {problem}") }
+    for slip in entry.slips() { slips.push("household {entry.id}: {slip}") }
   }
 
-  if not problems.is_empty() { fail Invalid { problems } }
+  if not problems.is_empty() { fail Invalid { problems: problems + slips } }
 
-  file.households.map(entry => entry.household() else panic("it has no problems"))
+  households = file.households.map(entry => entry.household() else panic("it has no problems"))
+  if not households.any(
+    home => home.children.any(child => can_be_confirmed(child, home.contacts))
+  ) {
+    problems.push("nobody can be contacted for any child")
+    fail Invalid { problems: problems + slips }
+  }
+
+  Roster { households, slips }
 }
 
 fn Entry.household(self) -> Household? {
   claim if result is some(household) { @matches(household) }
 
-  contacts = @contacts()
-  if @children.is_empty() or not @children.all(child => can_be_confirmed(child, contacts)) {
-    return none
-  }
-
-  Household { id: @id, children: @children, contacts }
+  if @children.is_empty() { return none }
+  Household { id: @id, children: @children, contacts: @contacts() }
 }
 
-// Every guardian's first number comes before anyone's second, so that a guardian who has many
-// phones doesn't hold up the others.
+// Every guardian's first usable number comes before anyone's second, so that a guardian who has
+// many phones doesn't hold up the others.
 fn Entry.contacts(self) -> List<Contact> {
   claim every contact: Contact { result.has(contact) == @lists(contact) }
 
@@ -92,21 +106,25 @@ fn Entry.contacts(self) -> List<Contact> {
     // No number is made up.
     invariant every (_, contact) in ranked { @lists(contact) }
 
-    for rank, phone in guardian.phones {
+    var rank = 0
+    for position, written in guardian.phones {
       // And none so far is left out.
       invariant every done in @guardians[..at] { has_ranked(ranked, done.name, done.phones) }
-      invariant has_ranked(ranked, guardian.name, guardian.phones[..rank])
+      invariant has_ranked(ranked, guardian.name, guardian.phones[..position])
 
+      phone = Phone.of(written) else continue
       ranked.push((rank, Contact { guardian: guardian.name, phone }))
+      rank += 1
     }
   }
 
   ranked.sorted_by(((rank, _)) => rank).map(((_, contact)) => contact)
 }
 
-spec fn has_ranked(ranked: [(Int, Contact)], guardian: Name, phones: [Phone]) -> Bool {
+spec fn has_ranked(ranked: [(Int, Contact)], guardian: Name, phones: [Text]) -> Bool {
   every phone in phones {
-    any (_, each) in ranked { each.guardian == guardian and each.phone == phone }
+    not is_phone(phone)
+      or any (_, each) in ranked { each.guardian == guardian and each.phone == phone }
   }
 }
 
@@ -117,19 +135,39 @@ fn Entry.problems(self) -> List<Text> {
   }
 
   if @children.is_empty() { problems.push("it has no children") }
-  contacts = @contacts()
   for child in @children {
     if not children.add(child.name) { problems.push("two children are named {child.name}") }
+  }
+
+  problems
+}
+
+fn Entry.slips(self) -> List<Text> {
+  var slips = List<Text>(), guardians = Set<Text>()
+  for guardian in @guardians {
+    guardians.add(guardian.name)
+    for phone in guardian.phones {
+      if not is_phone(phone) {
+        slips.push(
+          "{guardian.name}'s number \"{phone}\" won't be used: it must be + and then 7 to 15 "
+            + "digits, as in +15555550100"
+        )
+      }
+    }
+  }
+
+  contacts = @contacts()
+  for child in @children {
     for name in child.guardians {
       if not guardians.has(name) {
-        problems.push("{child.name}'s guardian {name} isn't among its guardians")
+        slips.push("{child.name}'s guardian {name} isn't among its guardians")
       }
     }
 
     if not can_be_confirmed(child, contacts) {
-      problems.push("{child.name} has no authorized guardian with a phone")
+      slips.push("{child.name} has no authorized guardian with a phone")
     }
   }
 
-  problems
+  slips
 }

@@ -9,6 +9,10 @@ fn problems_after(before: Str, after: Str) -> List<Text> {
   problems_in(samples.roster_json.utf8_lossy().replace(before, after))
 }
 
+fn parse_after(before: Str, after: Str) -> Roster {
+  parse(samples.roster_json.utf8_lossy().replace(before, after))
+}
+
 test "everyone's first number comes before anyone's second" {
   expect samples.households()[0].contacts == [
     Contact { guardian: "Maria Lopez", phone: samples.maria },
@@ -17,14 +21,33 @@ test "everyone's first number comes before anyone's second" {
   ]
 }
 
-test "a child whom nobody could confirm for is refused" {
-  refusal: List<Text> = ["household 9 Oak Ave: Dev Shah has no authorized guardian with a phone"]
-  expect problems_after(`["Priya Shah"]`, "[]") == refusal
-  expect problems_after(`["+15555550104"]`, "[]") == refusal
+test "a child whom nobody could confirm for is a slip" {
+  slips: List<Text> = ["household 9 Oak Ave: Dev Shah has no authorized guardian with a phone"]
+  expect parse_after(`["Priya Shah"]`, "[]").slips == slips
+  expect parse_after(`["+15555550104"]`, "[]").slips == slips
+}
+
+test "a guardian who isn't among the household's is a slip, even one of another household" {
+  name = each("Tom Read", "Priya Shah")
+  expect parse_after(`"Maria Lopez", "Tom Reed"`, `"Maria Lopez", "#"`.replace("#", name)).slips
+    == ["household 14 Elm St: Cleo Reed's guardian {name} isn't among its guardians"]
+}
+
+test "a roster in which every child is unreachable is refused, with its slips" {
+  problems = problems_after("+1555555", "555-")
+  expect problems[0] == "nobody can be contacted for any child"
+  expect problems.size == 9 and problems[7].contains("555-0104")  // 4 numbers and 4 children
+}
+
+test "a blank name, or a phone that isn't a string, is refused" {
+  (before, after) =
+    each((`["Priya Shah"]`, `["Priya Shah", " "]`), (`"+15555550104"`, "5555550104"))
+  expect problems_after(before, after).size == 1
 }
 
 test "a guardian may have no phone if another can answer for the child" {
-  expect problems_after(`{"name": "Priya`, `{"name": "Raj", "phones": []}, {"name": "Priya`) == []
+  expect parse_after(`{"name": "Priya`, `{"name": "Raj", "phones": []}, {"name": "Priya`).slips
+    == []
 }
 
 test "every problem is listed" {
@@ -54,10 +77,14 @@ test "an empty roster or household is refused, since it would pass for confirmed
     == ["household a: it has no children"]
 }
 
-test "a phone number has to be in international form" {
+test "a number that isn't in international form is a slip, and is passed over" {
   wrong = each("", "+", "5555550104", "+1 555 555 0104", "+05555550104", "+1234567890123456")
-  expect problems_after(samples.priya, wrong) == [
-    `"households[1].guardians[0].phones[0]": must be + and then 7 to 15 digits, as in +15555550100`,
+  parsed = parse_after(samples.maria, wrong)
+  expect parsed.households[0].contacts.map(each => each.phone)
+    == [samples.maria_at_work, samples.tom]
+  expect parsed.slips == [
+    "household 14 Elm St: Maria Lopez's number \"{wrong}\" won't be used: it must be + and then 7 "
+      + "to 15 digits, as in +15555550100",
   ]
 }
 

@@ -10,5 +10,5 @@ pub const tom = "+15555550103"
 pub const priya = "+15555550104"
 
 pub fn households() -> List<roster.Household> {
-  roster.parse(roster_json) catch _ { panic("the sample roster is valid") }
+  (roster.parse(roster_json).households) catch _ { panic("the sample roster is valid") }
 }

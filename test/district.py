@@ -144,7 +144,11 @@ async def wait_for_messages(services):
 
 
 async def check_unread_log():
-    program, services = await start(district(), full_pipe())
+    households = district()
+    for household in households:
+        household["guardians"][0]["phones"].append("555-0100")  # Each is logged before the first text.
+
+    program, services = await start(households, full_pipe())
     try:
         await asyncio.wait_for(wait_for_messages(services), 60)
         program.send_signal(signal.SIGINT)
