@@ -95,6 +95,7 @@ fn run(options: Options) -> u8 {
     for warning in warnings { Log.line(system.unquoted_line(warning)) }
     Console.print("Notice: {notice}")
     Console.print("Ready for {everyone}. Nothing was sent.")
+    for line in report.unreachable(households).lines() { Console.print(line) }
     return if slips.is_empty() { 0 } else { 1 }
   }
 

@@ -264,6 +264,22 @@ test "--check reports each slip, and exits with 1" {
   })
 }
 
+test "--check counts the whole roster, and lists the unreachable children" {
+  at_the_office(() => {
+    ben = "Ben Reed (14 Elm St): no number to call\n"
+    mistype([(tom, "555-0103")])
+    expect run_command("notice roster --check").stdout
+      == "{ready}Nobody can be contacted for 1 child:\n{ben}"
+
+    mistype([(tom, "555-0103"), (`["Priya Shah"]`, `["Pria Shah"]`)])
+    checked = run_command("notice roster --check")
+    expect checked.stdout
+      == "{ready}Nobody can be contacted for 2 children:\n{ben}Dev Shah (9 Oak Ave): no number to call\n"
+    expect checked.exit_code == 1 and checked.stderr.lines().size == 4
+    expect checked.stderr.contains("555-0103") and checked.stderr.contains("Pria Shah")
+  })
+}
+
 test "a roster with slips is still refused if nobody can be contacted, or for another reason" {
   at_the_office(() => {
     (change, reason) = each(

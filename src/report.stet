@@ -1,7 +1,7 @@
-// What the office is told when the run ends.
+// What the office is told when a run or a check ends.
 import printf { replace_control_chars }
 import ./outreach { Outreach, is_confirmed }
-import ./roster { Child, Contact, Name }
+import ./roster { Child, Contact, Household, Name, can_be_confirmed }
 
 // A child who is still unconfirmed, and whom the office could call.
 pub data Outstanding { household: Name, child: Child, contacts: List<Contact> }
@@ -73,6 +73,21 @@ pub fn text(children: [Outstanding]) -> Text {
   var report = heading(children.size)
   for each in children { report += line(each) }
   report
+}
+
+// What a check says of the children who are unreachable, which is nothing if there are none.
+pub fn unreachable(households: [Household]) -> Text {
+  var lines = List<Text>()
+  for home in households {
+    for child in home.children {
+      if not can_be_confirmed(child, home.contacts) {
+        lines.push(line(Outstanding { household: home.id, child, contacts: [] }))
+      }
+    }
+  }
+
+  if lines.is_empty() { return "" }
+  "Nobody can be contacted for {lines.size.with_noun("child", "children")}:\n" + lines.join("")
 }
 
 fn heading(count: Size) -> Text {
