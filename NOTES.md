@@ -32,7 +32,8 @@ None.
 - A stop doesn't poll again, so its list can have children whose guardians have just confirmed.
 - The list is only printed, and isn't saved to a file.
 - A guardian of children in two households gets a message for each, and confirms each separately.
-- Guardians are tried in the roster's order, with everyone's first usable number before anyone's second.
+- Guardians are tried in the roster's order, with everyone's first usable number before anyone's
+  second.
 - When there's a line, the households that a channel has tried least go first, and among them those
   that have had the fewest messages. One that certainly didn't go out isn't counted as had.
 - A message that may have gone out, as after a timeout or a 500, is followed by the whole retry
@@ -41,10 +42,12 @@ None.
 - No failure ends the run, not even a wrong token, since the other service may still get through.
 - Each service is polled about every 5 seconds, a page at a time. A household is retried until its
   confirmation has been read.
-- A poll that fails is made again 5 seconds after any wait that it brought, so messages go out between.
+- A poll that fails is made again 5 seconds after any wait that it brought, so messages go out
+  between.
 - A request may take 10 seconds. One that ends in doubt counts against the rate limit for 10 more,
   so a failing service is sent less. `Retry-After` is obeyed for up to a day, and a 429 without one
-  pauses that service for 5 seconds. Both hold for polls too, and even if the reply's body breaks off.
+  pauses that service for 5 seconds. Both hold for polls too, and even if the reply's body breaks
+  off.
 - The first request waits a second, since an earlier run may have only just exited.
 - When a run ends, the requests under way get a second to be answered, and are then cut off and in
   doubt. The command exits no sooner than 10 seconds after any request ended in doubt. A confirmation
@@ -55,5 +58,6 @@ None.
   each. Any that are left then are dropped.
 - A roster is refused if it's empty, has an unknown or repeated field, repeats a household's id or
   the name of a guardian or of a child within a household, or has a household with no children.
-- A roster's slips are reported even if it's refused for something else, so long as it can be decoded.
+- A roster's slips are reported even if it's refused for something else, so long as it can be
+  decoded.
 - A blank name or a phone that isn't a JSON string is still refused, and isn't a slip.

@@ -1,5 +1,4 @@
-// Reads the office's roster. A slip in it, such as a mistyped number, is reported but isn't
-// refused.
+// Reads the office's roster. A slip in it, such as a mistyped number, is only reported.
 import json { Json }
 
 pub type Name = Text where not it.is_blank(), "can't be blank"
@@ -35,6 +34,10 @@ fn is_phone(text: Str) -> Bool {
 // A child for whom this is false is unreachable.
 pub fn can_be_confirmed(child: Child, contacts: [Contact]) -> Bool {
   contacts.any(contact => child.guardians.has(contact.guardian))
+}
+
+fn has_reachable_child(household: Household) -> Bool {
+  household.children.any(child => can_be_confirmed(child, household.contacts))
 }
 
 // This is one of the numbers that the entry gives for this guardian.
@@ -79,9 +82,7 @@ pub fn parse(source: [u8]) -> Roster {
   if not problems.is_empty() { fail Invalid { problems: problems + slips } }
 
   households = file.households.map(entry => entry.household() else panic("it has no problems"))
-  if not households.any(
-    home => home.children.any(child => can_be_confirmed(child, home.contacts))
-  ) {
+  if not households.any(has_reachable_child) {
     problems.push("nobody can be contacted for any child")
     fail Invalid { problems: problems + slips }
   }

@@ -146,7 +146,7 @@ async def wait_for_messages(services):
 async def check_unread_log():
     households = district()
     for household in households:
-        household["guardians"][0]["phones"].append("555-0100")  # Each is logged before the first text.
+        household["guardians"][0]["phones"].append("555-0100")  # A slip, which is logged first.
 
     program, services = await start(households, full_pipe())
     try:
