@@ -20,10 +20,12 @@ class Service:
         self.name, self.arrivals, self.messages, self.events = name, [], [], []
         self.was_reused = False
         self.lateness = 0  # How many seconds a request takes to arrive.
+        self.sent = []  # Every request, even one that hasn't arrived yet.
 
     async def serve(self, reader, writer):
         try:
             line, *headers = (await reader.readuntil(b"\r\n\r\n")).decode().strip().split("\r\n")
+            self.sent.append(line)
             await asyncio.sleep(self.lateness)
             self.arrivals.append(time.monotonic())
             headers = dict(header.lower().split(": ", 1) for header in headers)

@@ -7,6 +7,11 @@ import signal
 from district import RATES, district, launch, listen, write_inputs
 
 
+async def wait_for_size(requests, size):
+    while len(requests) < size:
+        await asyncio.sleep(0.05)
+
+
 # Ctrl-C also ends the reader of both streams, as with `2>&1 | tee log`. That mustn't end the wait.
 async def check_restart():
     write_inputs(district())
@@ -15,7 +20,7 @@ async def check_restart():
     reader, pipe = os.pipe()
     program = await launch(services, pipe, pipe)
     try:
-        await asyncio.sleep(2.5)
+        await asyncio.wait_for(wait_for_size(texts.sent, RATES["text"]), 60)
         os.close(reader)
         program.send_signal(signal.SIGINT)
         assert await asyncio.wait_for(program.wait(), 12) == 3, program.returncode
@@ -23,13 +28,13 @@ async def check_restart():
 
         texts.lateness = 0
         program = await launch(services, asyncio.subprocess.DEVNULL)
-        await asyncio.sleep(4)
+        await asyncio.wait_for(wait_for_size(texts.arrivals, 4 * RATES["text"]), 60)
     finally:
         if program.returncode is None:
             program.kill()
             await program.wait()
 
-    assert len(texts.arrivals) > RATES["text"] >= texts.peak_rate(), texts.peak_rate()
+    assert texts.peak_rate() <= RATES["text"], texts.peak_rate()
 
 
 asyncio.run(check_restart())
