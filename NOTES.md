@@ -1,7 +1,11 @@
 # Notes
 
 ## Open questions
-None.
+1. Does "a reply also needs its number to be that guardian's still" cover a reply that's already
+   saved? It's taken to, since a stranger at a mistyped number may have sent it. So correcting a
+   number undoes the confirmations that came from it, and putting it back restores them.
+2. After a kill, do the 15 seconds for reading replies include the wait for the rate limits? They're
+   taken not to, since nothing can be read in that wait. So a retry can then be held for 25 seconds.
 
 ## Rules that must always hold
 1. My child counts as confirmed only when someone authorized for that child has confirmed. A
@@ -14,20 +18,27 @@ None.
 5. A service that stalls or fails doesn't keep the other from reaching us.
 6. When the office stops the run, it's told of every child who is still unconfirmed.
 7. Stopping and starting again never exceeds either rate limit, if I let the command exit.
-8. A child whom nobody can confirm for is always on the final list, and delays nobody else's notice.
+8. An unreachable child is on the final list unless confirmed at the office, and delays nobody else's
+   notice.
+9. Once a confirmation has been shown or logged, no kill, restart or simultaneous command loses it
+   from the record, unless I was told that saving failed.
+10. Whatever was resumed or corrected, my child is confirmed only by someone authorized, who
+    confirmed for that child.
+11. Resuming never exceeds either rate limit.
 
 ## Other rules
 - A confirmation counts only from the number that its message went to. One from any other number,
   even another guardian's, confirms nobody, and is logged with the household and both numbers.
 - On a shared phone, a confirmation is taken to be that of the guardian whom the message names.
 - A child with two homes is listed in both households, and is confirmed in each.
-- A confirmation of any message of this run counts, however late. One of an earlier run's doesn't.
+- A confirmation of any message of this run, or of its record, counts, however late. One of any
+  other run's doesn't.
 - An event that can't be read is logged and skipped, and confirms nobody. So is a confirmation that
   lacks its message or its number. The rest of its page counts.
 - A page of events that isn't JSON, or is too large, is logged and asked for again. Until the service
   mends it, no later confirmation on that channel is heard.
-- Nothing is saved, so a run that's started again contacts everyone again, and forgets any
-  `Retry-After`.
+- Without `--record` nothing is saved, so a run that's started again contacts everyone again, and
+  forgets any `Retry-After`.
 - Each run counts only its own requests, so two at once have to be given a share of each rate.
 - A stop doesn't poll again, so its list can have children whose guardians have just confirmed.
 - The list is only printed, and isn't saved to a file.
@@ -61,3 +72,18 @@ None.
 - A roster's slips are reported even if it's refused for something else, so long as it can be
   decoded.
 - A blank name or a phone that isn't a JSON string is still refused, and isn't a slip.
+- A message is saved before it's posted. If a stop or a `Retry-After` comes in between, it isn't
+  posted, and counts as one that certainly didn't go out. One that a kill interrupted may have.
+- A save that takes over 2 seconds counts as failed. What couldn't be saved is kept and tried again,
+  and the log says if that works.
+- `--resume` is refused if it can't save that it has started, since a kill would then go unnoticed.
+- A line of the record that can't be read, as after a kill, is reported and skipped.
+- A wait that has begun keeps its length, even if `--resume` is given another `--retry-wait`.
+- Time between runs is told by the machine's date. Setting that back never lengthens a wait or a
+  `Retry-After` beyond its whole length, but setting it forward shortens them.
+- While a resumed run reads replies, it holds only the households that may have had a message.
+- A resumed run with nobody left to contact changes nothing, and needs no service settings.
+- A live run judges an office entry by the roster that it started with.
+- `--status` counts a message as sent even if it went to a number that has since been corrected.
+- A roster that a run would refuse is refused by `--prepare`, `--status` and `--confirm` too. They
+  don't report its slips.
