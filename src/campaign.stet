@@ -1,4 +1,5 @@
 // One notice on its way to every household: what to send next, and what the answers mean.
+import ./confirmation { Ask, Confirmation, counts_for }
 import ./outreach { Channel, Fate, Outreach, Place, is_confirmed, is_settled, is_unreachable }
 import ./report { Outstanding }
 import ./roster { Child, Contact, Household, Name, Phone }
@@ -24,18 +25,25 @@ pub type Campaign {
   id: Text,
   notice: Text,
   pub readonly outreaches: List<Outreach>,
+  // Where each household is in `outreaches`, by its id.
+  positions: Map<Text, Size>,
   addressees: Map<Text, Addressee> = Map(),
 }
+  claim every _, at in @positions { at < @outreaches.size }
+  claim every id, at in @positions { @outreaches[at].household.id == id }
+  claim every at, each in @outreaches { @positions.get(each.household.id) == at }
+
   // A message only ever goes to a number that the roster gives for its guardian and household.
   claim every _, addressee in @addressees {
     addressee.household < @outreaches.size
       and @outreaches[addressee.household].household.contacts.has(addressee.contact)
   }
 
-  // A child whom nobody can confirm for is never confirmed.
+  // A child is only confirmed by a confirmation that counts for that child under this roster.
   claim every each in @outreaches {
     every child in each.household.children {
-      not (is_unreachable(child, each.household) and is_confirmed(child, each.confirmers))
+      not is_confirmed(child, each.confirmations)
+        or any given in each.confirmations { counts_for(given, each.household, child) }
     }
   }
 
@@ -47,7 +55,7 @@ pub type Campaign {
     every id, addressee in old @addressees { @addressees.get(id) == addressee }
   }
 
-  // No household or child ever leaves the campaign, and only an event can confirm one.
+  // No household or child ever leaves the campaign, and only a confirmation can confirm one.
   claim every method {
     @outreaches.map(each => each.household) == (old @outreaches).map(each => each.household)
   }
@@ -56,7 +64,7 @@ pub type Campaign {
     every at, before in old @outreaches { @outreaches[at].retry_wait == before.retry_wait }
   }
 
-  claim every method except [hear] { has_same_confirmations(old @outreaches, @outreaches) }
+  claim every method except [hear, accept] { has_same_confirmations(old @outreaches, @outreaches) }
 
 spec fn numbered_id(run_id: [u8], number: Int) -> [u8] { run_id + "-" + signed_decimal(number) }
 
@@ -72,7 +80,8 @@ spec fn Campaign.speaks_for(self, event: Event, household: Int, child: Child) ->
 
 spec fn has_same_confirmations(before: [Outreach], after: [Outreach]) -> Bool {
   after.size == before.size and every at in 0..before.size {
-    after[at].household == before[at].household and after[at].confirmers == before[at].confirmers
+    after[at].household == before[at].household
+      and after[at].confirmations == before[at].confirmations
   }
 }
 
@@ -88,20 +97,23 @@ pub fn Campaign.new(
   retry_wait: Duration,
   now: MonotonicTime,
 ) -> Campaign {
+  proved require roster.has_unique_ids(households)
   claim result.outreaches.size == households.size
   claim every at, each in result.outreaches {
-    each.household == households[at] and each.confirmers.is_empty()
+    each.household == households[at] and each.confirmations.is_empty()
   }
 
   claim every each in result.outreaches { each.retry_wait == retry_wait }
 
   outreaches = households.map(household => Outreach.new(household, retry_wait, now))
-  Campaign { id, notice, outreaches }
+  var positions = Map<Text, Size>()
+  for at, household in households { positions[household.id] = at }
+  Campaign { id, notice, outreaches, positions }
 }
 
 // Whether there's nobody left to contact. Unreachable children are outstanding even then.
 pub fn Campaign.is_complete(self) -> Bool {
-  claim result == every each in @outreaches { is_settled(each.household, each.confirmers) }
+  claim result == every each in @outreaches { is_settled(each.household, each.confirmations) }
 
   @outreaches.all(outreach => outreach.phase is :done)
 }
@@ -110,12 +122,16 @@ pub fn Campaign.outstanding(self) -> List<Outstanding> {
   claim report.omits_nobody(result, @outreaches)
   claim report.has_only_unconfirmed(result, @outreaches)
 
-  // A child whom nobody can confirm for is always on the list.
+  // An unreachable child is always on the list, unless confirmed at the office.
   claim every each in @outreaches {
     every child in each.household.children {
-      not is_unreachable(child, each.household) or any listed in result {
-        listed.household == each.household.id and listed.child == child
-      }
+      not is_unreachable(child, each.household)
+        or (any given in each.confirmations {
+          given.by is :office and counts_for(given, each.household, child)
+        })
+        or any listed in result {
+          listed.household == each.household.id and listed.child == child
+        }
     }
   }
 
@@ -192,6 +208,13 @@ pub fn Campaign.finish(edit self, message_id: Str, fate: Fate, now: MonotonicTim
   @outreaches[addressee.household].end_try(addressee.channel, fate, now)
 }
 
+// Returns none if no such message was sent.
+pub fn Campaign.ask(self, message_id: Str) -> Ask? {
+  Addressee { household, contact, channel } = try @addressees.get(message_id)
+  home = @outreaches[household].household
+  Ask { household: home.id, contact, channel, children: home.children_of(contact.guardian) }
+}
+
 // A confirmation counts only if it's of one of this run's messages, and comes from the phone that
 // the message went to. It's then the word of the guardian to whom the message was addressed.
 pub fn Campaign.hear(edit self, event: Event) -> Heard? {
@@ -199,8 +222,8 @@ pub fn Campaign.hear(edit self, event: Event) -> Heard? {
   claim @outreaches.size == old @outreaches.size
   claim every at, before in old @outreaches {
     @outreaches[at].household == before.household and every child in before.household.children {
-      is_confirmed(child, @outreaches[at].confirmers)
-        == (is_confirmed(child, before.confirmers) or (old self).speaks_for(event, at, child))
+      is_confirmed(child, @outreaches[at].confirmations)
+        == (is_confirmed(child, before.confirmations) or (old self).speaks_for(event, at, child))
     }
   }
 
@@ -222,13 +245,30 @@ pub fn Campaign.hear(edit self, event: Event) -> Heard? {
   }
 
   :confirmation(message_id, from) = event else return none
-  addressee = try @addressees.get(message_id)
-  Contact { guardian, phone } = addressee.contact
-  edit reached = @outreaches[addressee.household]
-  household = reached.household.id
-  if from != phone { return :wrong_number(household, phone, from) }
-  if not reached.needs(guardian) { return none }
+  ask = try @ask(message_id)
+  if from != ask.contact.phone { return :wrong_number(ask.household, ask.contact.phone, from) }
+  :progress(try @accept(ask.reply()))
+}
 
-  reached.confirm(guardian)
-  :progress(Progress { household, guardian, children_left: reached.unconfirmed().size })
+// Returns none if it covers no child who wasn't covered yet.
+pub fn Campaign.accept(edit self, given: Confirmation) -> Progress? {
+  // It confirms exactly the children for whom it counts.
+  claim @outreaches.size == old @outreaches.size
+  claim every at, before in old @outreaches {
+    @outreaches[at].household == before.household and every child in before.household.children {
+      is_confirmed(child, @outreaches[at].confirmations)
+        == (is_confirmed(child, before.confirmations) or counts_for(given, before.household, child))
+    }
+  }
+
+  claim every at, before in old @outreaches {
+    @outreaches[at].phase is :done or @outreaches[at].phase == before.phase
+  }
+
+  at = try @positions.get(given.household)
+  edit reached = @outreaches[at]
+  if not reached.confirm(given) { return none }
+
+  children_left = reached.unconfirmed().size
+  Progress { household: given.household, guardian: given.guardian, children_left }
 }

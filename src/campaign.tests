@@ -156,6 +156,42 @@ test "a household with only unreachable children takes nobody's turn" {
   expect campaign.names_left() == ["Ana Lopez", "Ben Reed", "Cleo Reed", "Dev Shah"]
 }
 
+// ## Confirmations that were given under another roster
+
+const toms = Confirmation {
+  household: "14 Elm St",
+  guardian: "Tom Reed",
+  children: ["Ben Reed"],
+  by: :reply(:text, tom),
+}
+
+test "a confirmation covers only the children that it was given for" {
+  var campaign = sample()
+  expect campaign.accept(toms)?.children_left == 2
+  expect campaign.names_left() == ["Ana Lopez", "Cleo Reed", "Dev Shah"]
+}
+
+test "one that the roster doesn't bear out covers nobody" {
+  var campaign = sample()
+  given = each(
+    Confirmation { ..toms, household: "9 Oak Ave" },
+    Confirmation { ..toms, household: "gone" },
+    Confirmation { ..toms, children: ["Ana Lopez", "Dev Shah"] },
+    Confirmation { ..toms, by: :reply(:text, maria) },
+  )
+  expect campaign.accept(given) is none and campaign.names_left().size == 4
+}
+
+test "the office needs no number for a guardian, but only one of the household's counts" {
+  var campaign = without([tom])
+  expect campaign.accept(toms) is none
+  expect campaign.accept(Confirmation { ..toms, by: :office }) is not none
+
+  source = samples.roster_json.replace(`"name": "Tom Reed"`, `"name": "Thomas Reed"`)
+  campaign = Campaign.new("run", "Closed.", roster.parse(source).households, 2m, start)
+  expect campaign.accept(Confirmation { ..toms, by: :office }) is none
+}
+
 // ## Any order of events
 
 // Two homes that are easy to mix up. Ana lives in both, each has a Maria and a Tom with different

@@ -81,7 +81,7 @@ fn run(options: Options) -> u8 {
   claim before carry_out(campaign, _) {
     last roster.parse(_) returned parsed
       and campaign.outreaches.map(each => each.household) == parsed.households
-      and every each in campaign.outreaches { each.confirmers.is_empty() }
+      and every each in campaign.outreaches { each.confirmations.is_empty() }
   }
 
   claim if succeeds and not options.check { last carry_out(_, _) returned code and result == code }

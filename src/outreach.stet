@@ -1,4 +1,5 @@
 // The effort to reach one household: who has confirmed, whom to try next, and when.
+import ./confirmation { Confirmation, counts_for }
 import ./roster { Child, Contact, Household, Name, can_be_confirmed }
 
 // How long a household that's due waits for one channel before the other may take its turn. This is
@@ -33,7 +34,8 @@ fn Tries.add(edit self, channel: Channel) {
 
 pub type Outreach {
   pub readonly household: Household,
-  pub readonly confirmers: Set<Text> = Set(),
+  // Those that covered a child who wasn't covered yet, in the order that they came.
+  pub readonly confirmations: List<Confirmation> = [],
   pub readonly phase: Phase,
   pub readonly retry_wait: Duration,
   tries: Tries = Tries {},
@@ -42,12 +44,14 @@ pub type Outreach {
   sent_count: Int = 0,
 }
   // Retries end when, and only when, every child is confirmed or unreachable.
-  claim (@phase is :done) == is_settled(@household, @confirmers)
+  claim (@phase is :done) == is_settled(@household, @confirmations)
+
+  claim every each in @confirmations { each.stands_in(@household) }
 
 // No child is left for whom a guardian with a number could confirm.
-pub spec fn is_settled(household: Household, confirmers: Set<Text>) -> Bool {
+pub spec fn is_settled(household: Household, confirmations: [Confirmation]) -> Bool {
   every child in household.children {
-    is_confirmed(child, confirmers) or is_unreachable(child, household)
+    is_confirmed(child, confirmations) or is_unreachable(child, household)
   }
 }
 
@@ -55,62 +59,69 @@ pub spec fn is_unreachable(child: Child, household: Household) -> Bool {
   every contact in household.contacts { not child.guardians.has(contact.guardian) }
 }
 
-// Someone who is authorized for this child has confirmed.
-pub spec fn is_confirmed(child: Child, confirmers: Set<Text>) -> Bool {
-  any guardian in child.guardians { confirmers.has(guardian) }
+// Someone who is authorized for this child has confirmed for this child.
+pub spec fn is_confirmed(child: Child, confirmations: [Confirmation]) -> Bool {
+  any each in confirmations {
+    child.guardians.has(each.guardian) and each.children.has(child.name)
+  }
 }
 
 // This contact's guardian is authorized for a child who isn't confirmed yet.
 pub spec fn Outreach.could_help(self, contact: Contact) -> Bool {
   any child in @household.children {
-    child.guardians.has(contact.guardian) and not is_confirmed(child, @confirmers)
+    child.guardians.has(contact.guardian) and not is_confirmed(child, @confirmations)
   }
 }
 
 pub fn Outreach.new(household: Household, retry_wait: Duration, now: MonotonicTime) -> Outreach {
-  claim result.household == household and result.confirmers.is_empty()
+  claim result.household == household and result.confirmations.is_empty()
   claim result.retry_wait == retry_wait
   claim result.phase is :done or result.phase == :waiting(now, :text)
 
-  phase: Phase = if awaits_nobody(household, Set()) { :done } else { :waiting(now, :text) }
+  phase: Phase = if awaits_nobody(household, []) { :done } else { :waiting(now, :text) }
   Outreach { household, phase, retry_wait }
 }
 
-fn awaits_nobody(household: Household, confirmers: Set<Text>) -> Bool {
-  claim result == is_settled(household, confirmers)
+fn awaits_nobody(household: Household, confirmations: [Confirmation]) -> Bool {
+  claim result == is_settled(household, confirmations)
 
   household.children.all(
-    child => is_covered(child, confirmers) or not can_be_confirmed(child, household.contacts)
+    child => is_covered(child, confirmations) or not can_be_confirmed(child, household.contacts)
   )
 }
 
-fn is_covered(child: Child, confirmers: Set<Text>) -> Bool {
-  claim result == is_confirmed(child, confirmers)
+fn is_covered(child: Child, confirmations: [Confirmation]) -> Bool {
+  claim result == is_confirmed(child, confirmations)
 
-  child.guardians.any(guardian => confirmers.has(guardian))
+  confirmations.any(each => each.covers(child))
 }
 
 pub fn Outreach.unconfirmed(self) -> List<Child> {
-  @household.children.filter(child => not is_covered(child, @confirmers))
+  @household.children.filter(child => not is_covered(child, @confirmations))
 }
 
 // Whether a confirmation from this guardian would cover a child who isn't covered yet.
-pub fn Outreach.needs(self, guardian: Name) -> Bool {
+fn Outreach.needs(self, guardian: Name) -> Bool {
   @household.children.any(
-    child => child.guardians.has(guardian) and not is_covered(child, @confirmers)
+    child => child.guardians.has(guardian) and not is_covered(child, @confirmations)
   )
 }
 
-pub fn Outreach.confirm(edit self, guardian: Name) {
-  // It confirms the children for whom this guardian is authorized, and no others.
+// Returns whether it covered a child who wasn't covered yet.
+pub fn Outreach.confirm(edit self, confirmation: Confirmation) -> Bool {
+  // It confirms the children for whom it counts, and no others.
   claim @household == old @household
   claim every child in @household.children {
-    is_confirmed(child, @confirmers)
-      == (is_confirmed(child, old @confirmers) or child.guardians.has(guardian))
+    is_confirmed(child, @confirmations)
+      == (is_confirmed(child, old @confirmations) or counts_for(confirmation, @household, child))
   }
 
-  @confirmers.add(guardian)
-  if awaits_nobody(@household, @confirmers) { @phase = :done }
+  if not confirmation.stands_in(@household) { return false }
+  if not @unconfirmed().any(child => confirmation.covers(child)) { return false }
+
+  @confirmations.push(confirmation)
+  if awaits_nobody(@household, @confirmations) { @phase = :done }
+  true
 }
 
 // A place in a channel's line, where the lowest goes first: the tries on that channel, the messages

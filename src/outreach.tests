@@ -6,6 +6,12 @@ fn elm_street() -> Outreach { Outreach.new(samples.households()[0], 2m, start) }
 
 fn Outreach.names_left(self) -> List<Text> { @unconfirmed().map(child => child.name) }
 
+// This guardian says at the office that they confirm for everyone.
+fn Outreach.confirm_all(edit self, guardian: Name) {
+  children = @household.children.map(child => child.name)
+  _ = @confirm(Confirmation { household: @household.id, guardian, children, by: :office })
+}
+
 // Makes a try on whichever channel has the turn, and says where it went.
 fn Outreach.retry(edit self) -> Text {
   :waiting(due, channel) = @phase else panic("it's waiting")
@@ -24,17 +30,17 @@ test "retries go through both channels and every number, and then start over" {
 
 test "a parent who answers for one stepsibling leaves the other outstanding" {
   var outreach = elm_street()
-  outreach.confirm("Maria Lopez")
+  outreach.confirm_all("Maria Lopez")
   expect outreach.names_left() == ["Ben Reed"]
   for channel in ["text", "voice", "text", "voice"] { expect outreach.retry() == "{channel} {tom}" }
 
-  outreach.confirm("Tom Reed")
+  outreach.confirm_all("Tom Reed")
   expect outreach.names_left() == [] and outreach.phase is :done
 }
 
 test "someone who is authorized for nobody confirms nothing" {
   var outreach = elm_street()
-  outreach.confirm("Priya Shah")
+  outreach.confirm_all("Priya Shah")
   expect outreach.names_left() == ["Ana Lopez", "Ben Reed", "Cleo Reed"]
 }
 
@@ -53,8 +59,8 @@ test "a household is in no line during a try or its wait, and the other channel 
 test "confirming during a try ends the retries" {
   var outreach = elm_street()
   _ = outreach.begin_try(:text)
-  outreach.confirm("Maria Lopez")
-  outreach.confirm("Tom Reed")
+  outreach.confirm_all("Maria Lopez")
+  outreach.confirm_all("Tom Reed")
   outreach.end_try(:text, :sent, start)
   expect outreach.place_in_line(each(Channel.all), start + 1h) is none
 }

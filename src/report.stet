@@ -10,7 +10,7 @@ pub data Outstanding { household: Name, child: Child, contacts: List<Contact> }
 pub spec fn omits_nobody(list: [Outstanding], outreaches: [Outreach]) -> Bool {
   every each in outreaches {
     every child in each.household.children {
-      is_confirmed(child, each.confirmers) or any listed in list {
+      is_confirmed(child, each.confirmations) or any listed in list {
         listed.household == each.household.id and listed.child == child
       }
     }
@@ -27,7 +27,7 @@ pub spec fn has_only_unconfirmed(list: [Outstanding], outreaches: [Outreach]) ->
 spec fn is_outstanding_in(outreach: Outreach, listed: Outstanding) -> Bool {
   listed.household == outreach.household.id
     and outreach.household.children.has(listed.child)
-    and not is_confirmed(listed.child, outreach.confirmers)
+    and not is_confirmed(listed.child, outreach.confirmations)
     and every contact: Contact {
       listed.contacts.has(contact)
         == (outreach.household.contacts.has(contact)
@@ -41,12 +41,12 @@ pub fn outstanding(outreaches: [Outreach]) -> List<Outstanding> {
 
   // It has one entry for each unconfirmed child.
   claim result.size == outreaches.sum(
-    each => each.household.children.count(child => not is_confirmed(child, each.confirmers))
+    each => each.household.children.count(child => not is_confirmed(child, each.confirmations))
   )
 
   // The list is empty if every child is confirmed.
   claim result.is_empty() or any each in outreaches {
-    any child in each.household.children { not is_confirmed(child, each.confirmers) }
+    any child in each.household.children { not is_confirmed(child, each.confirmations) }
   }
 
   var found = List<Outstanding>()

@@ -11,8 +11,17 @@ pub data Contact { guardian: Name, phone: Phone }
 pub data Child { name: Name, guardians: List<Name> }
 
 // `contacts` is in the order in which to try them.
-pub data Household { id: Name, children: List<Child>, contacts: List<Contact> }
-  where not children.is_empty()
+pub data Household {
+  id: Name,
+  guardians: List<Name>,
+  children: List<Child>,
+  contacts: List<Contact>,
+} where not children.is_empty()
+
+// The names of the children who list this guardian as authorized.
+pub fn Household.children_of(self, guardian: Name) -> List<Name> {
+  @children.filter(child => child.guardians.has(guardian)).map(child => child.name)
+}
 
 // `slips` has a line for each mistake that doesn't hold up the notice.
 pub data Roster { households: List<Household>, slips: List<Text> }
@@ -49,8 +58,15 @@ spec fn Entry.lists(self, contact: Contact) -> Bool {
 
 spec fn Entry.matches(self, household: Household) -> Bool {
   household.id == @id
+    and household.guardians == @guardians.map(guardian => guardian.name)
     and household.children == @children
     and every contact: Contact { household.contacts.has(contact) == @lists(contact) }
+}
+
+pub spec fn has_unique_ids(households: [Household]) -> Bool {
+  every at, home in households {
+    every other in households[..at] { other.id != home.id }
+  }
 }
 
 pub fn parse(source: [u8]) -> Roster {
@@ -61,6 +77,8 @@ pub fn parse(source: [u8]) -> Roster {
       and result.households.size == file.households.size
       and every at, entry in file.households { entry.matches(result.households[at]) }
   }
+
+  claim if succeeds { has_unique_ids(result.households) }
 
   // There's someone to contact.
   claim if succeeds {
@@ -94,7 +112,8 @@ fn Entry.household(self) -> Household? {
   claim if result is some(household) { @matches(household) }
 
   if @children.is_empty() { return none }
-  Household { id: @id, children: @children, contacts: @contacts() }
+  guardians = @guardians.map(guardian => guardian.name)
+  Household { id: @id, guardians, children: @children, contacts: @contacts() }
 }
 
 // Every guardian's first usable number comes before anyone's second, so that a guardian who has

@@ -8,7 +8,7 @@ fn to_maria(names: [Name], hers: Size) -> Text {
   }
 
   contacts: List<Contact> = [Contact { guardian: "Tom", phone: "+15555550103" }]
-  household = Household { id: "a", children, contacts }
+  household = Household { id: "a", guardians: ["Tom", "Maria"], children, contacts }
   text = message("Closed.", Outreach.new(household, 2m, MonotonicTime.distant_past()), "Maria")
   text.trim_prefix("Closed.\nThis notice is for ")
     .trim_suffix(". Nobody else should confirm this message.")

@@ -1,0 +1,48 @@
+// A guardian's word for some children. It holds names, so that it can be judged by any roster.
+import ./outreach { Channel }
+import ./roster { Child, Contact, Household, Name, Phone }
+
+pub type Means = reply(channel: Channel, phone: Phone) | office
+
+// `children` are those that it was asked or entered for.
+pub data Confirmation { household: Name, guardian: Name, children: List<Name>, by: Means }
+
+// What a message asks, and of whom.
+pub data Ask { household: Name, contact: Contact, channel: Channel, children: List<Name> }
+
+// What a reply from the number that the message went to amounts to.
+pub fn Ask.reply(self) -> Confirmation {
+  Confirmation {
+    household: @household,
+    guardian: @contact.guardian,
+    children: @children,
+    by: :reply(@channel, @contact.phone),
+  }
+}
+
+// It was given for this child of this household, by someone whom the roster authorizes for the
+// child, and either at the office or from a number that the roster gives for them.
+pub spec fn counts_for(given: Confirmation, household: Household, child: Child) -> Bool {
+  given.household == household.id
+    and given.children.has(child.name)
+    and child.guardians.has(given.guardian)
+    and if given.by is :reply(_, phone) {
+      any contact in household.contacts {
+        contact.guardian == given.guardian and contact.phone == phone
+      }
+    } else {
+      household.guardians.has(given.guardian)
+    }
+}
+
+// Whether it's from one of this household's guardians, as the roster now has them.
+pub fn Confirmation.stands_in(self, household: Household) -> Bool {
+  @household == household.id and match @by {
+    :reply(_, phone) => household.contacts.has(Contact { guardian: @guardian, phone })
+    :office => household.guardians.has(@guardian)
+  }
+}
+
+pub fn Confirmation.covers(self, child: Child) -> Bool {
+  @children.has(child.name) and child.guardians.has(@guardian)
+}
