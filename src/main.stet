@@ -14,7 +14,9 @@ import tasks
 import uuid
 import web
 import ./campaign { Campaign }
+import ./history { Header }
 import ./logbook { Logbook }
+import ./record
 import ./report { Outstanding }
 import ./roster
 import ./service { Service }
@@ -38,7 +40,11 @@ data Options {
   voice_rate: Rate = 2,        // the voice service's limit, in requests a second
   retry_wait: RetryWait = 2m,  // how long a household has to answer before it's tried again
   check: Bool,                 // show the notice and check the roster, and send nothing
+  record: cli.File?,           // save every message and confirmation in this new file
+  prepare: Bool,               // only make the empty record
 }
+  where record is none or not check, "--record can't be used with --check",
+    (record is not none) == prepare, "--prepare and --record need each other"
 
 type RetryWait = Duration where it > 0s, "must be more than 0s"
 
@@ -84,7 +90,9 @@ fn run(options: Options) -> u8 {
       and every each in campaign.outreaches { each.confirmations.is_empty() }
   }
 
-  claim if succeeds and not options.check { last carry_out(_, _) returned code and result == code }
+  claim if succeeds and not options.check and not options.prepare {
+    last carry_out(_, _) returned code and result == code
+  }
 
   notice = read_notice(options.notice.path())
   roster.Roster { households, slips } = read_roster(options.roster.path())
@@ -100,6 +108,11 @@ fn run(options: Options) -> u8 {
   }
 
   run_id = "{uuid.v4(Random.bytes(16))}"
+  if options.record is some(file) {
+    record.create(file.path(), Header { made: Clock.now(), run_id, notice })
+    return print_report("The record is ready. Nothing was sent.\n", 0)
+  }
+
   services = connect(options, run_id) catch e { fail CannotStart { problems: ["{e}"] } }
   campaign = Campaign.new(run_id, notice, households, options.retry_wait, Clock.monotonic())
 
@@ -148,20 +161,29 @@ fn conclude(outstanding: [Outstanding]) -> u8 {
     io.printed() == report.text(outstanding).bytes and (result == 0) == outstanding.is_empty()
   }
 
-  summary = report.text(outstanding)
+  print_report(report.text(outstanding), if outstanding.is_empty() { 0 } else { 1 })
+}
+
+// Returns `exit_code`, unless standard output can't be written.
+fn print_report(summary: Str, exit_code: u8) -> u8 {
   io.write_stdout(summary) catch e {
     // Ctrl-C also ends the reader of a pipe, such as tee, and the office still needs its list.
     io.print_error(summary.trim_end())
     return io.report(3, "closure-notice: can't write to standard output: {e}")
   }
 
-  if outstanding.is_empty() { 0 } else { 1 }
+  exit_code
 }
 
 fn main() -> u8 {
   options = cli.read<Options>("closure-notice") catch e { return cli.report(e) }
   run(options) catch failure {
-    for problem in failure.problems { Log.line("closure-notice: {system.unquoted_line(problem)}") }
+    problems: List<Text> = match failure {
+      CannotStart(refusal) => refusal.problems
+      record.Problem(problem) => [problem.reason]
+    }
+
+    for problem in problems { Log.line("closure-notice: {system.unquoted_line(problem)}") }
     2
   }
 }

@@ -1,7 +1,8 @@
 // These tests run the real main against fake services, on a simulated network and clock.
 import server/scenarios {
   Behavior, Checkpoint, CommandResult, FakeResponse, HostProcess, Peers, checkpoint, peer_address,
-  run_command, set_peer, set_peer_behavior, set_peer_deadline, start_command, wait, write_file,
+  read_file, run_command, set_peer, set_peer_behavior, set_peer_deadline, start_command, wait,
+  write_file,
 }
 import ./fakes { FakeServices }
 import ./samples { maria, maria_at_work, priya, tom }
@@ -845,5 +846,49 @@ test "whatever the network does, only the right parent confirms and nobody is ru
     // A message that goes out late can be up to 10 s closer to the next.
     times = Peers.sent.filter(sent => sent.to != priya).map(sent => sent.at)
     for at in 1..times.size { expect times[at] - times[at - 1] >= 20s }
+  })
+}
+
+// ## Making a record
+
+const recorded = "notice roster --record today"
+
+fn prepare() {
+  expect run_command("{recorded} --prepare")
+    == CommandResult { stdout: "The record is ready. Nothing was sent.\n" }
+}
+
+// For the commands that need no service settings.
+fn at_the_door(story: fn()) {
+  files: [(Str, [u8])] = [("notice", "School closes at noon.\n"), ("roster", samples.roster_json)]
+  scenarios.run(main, autostart: false, files: files, story)
+}
+
+// Expects the command to be refused in words that include these, with nothing sent or changed.
+fn expect_refusal(command: Str, words: Str) {
+  (saved, sent) = (read_file("today"), Peers.sent.size)
+  result = run_command(command)
+  expect result.exit_code == 2 and result.stdout == "" and result.stderr.contains(words)
+  expect read_file("today") == saved and Peers.sent.size == sent
+}
+
+test "a new record never takes the place of a file" {
+  at_the_door(() => {
+    if each(true, false) { prepare() } else { write_file("today", "") }
+    expect_refusal("{recorded} --prepare", "--resume")
+  })
+}
+
+test "options that don't go together are refused" {
+  at_the_office(() => {
+    expect_refusal("{recorded} --prepare --check", "--check")
+    expect_refusal("notice roster --prepare", "--record")
+  })
+}
+
+test "a record isn't sent as the notice" {
+  at_the_office(() => {
+    prepare()
+    expect_refusal("today roster", "looks like JSON")
   })
 }
