@@ -1,6 +1,10 @@
 // What a record says, and how that's spelled. It's a line of JSON for each thing that happened.
 // Beginning with a brace also keeps a record from being sent as the notice.
+//
+// No part of a line is valid JSON, so one that a kill cut short can't be taken for another.
+import format { Flat }
 import json { Json }
+import ./confirmation { Confirmation }
 
 // The first line. `run_id` names all of the record's messages and events at the services.
 pub data Header { made: Moment, run_id: Text, notice: Text }
@@ -11,4 +15,52 @@ Header is Json {
   run_id as "run"
 }
 
+pub type Entry = confirmed(Confirmation)
+
+Entry is Json { tag = :member("kind") }
+
+data Line { at: Moment, entry: Flat<Entry> }
+
+Line is Json { is_saved = true }
+
 pub fn Header.line(self) -> Text { "{json.encode(self)}\n" }
+
+pub fn Entry.line(self, at: Moment) -> Text { "{json.encode(Line { at, entry: Flat(self) })}\n" }
+
+// All that a record says. It doesn't depend on the roster.
+pub data History {
+  confirmations: List<Confirmation> = [],  // in the order that they were saved
+  unreadable_lines: Int = 0,
+}
+
+pub fn read_header(line: [u8]) -> Header? {
+  json.decode_saved<Header>(line) catch _ { return none }
+}
+
+// Reads lines that follow the header.
+pub fn read(lines: [u8]) -> History {
+  var history = History {}
+  for source in lines.split('\n') {
+    if source.trim().is_empty() { continue }
+    line = json.decode_saved<Line>(source) catch _ {
+      history.unreadable_lines += 1
+      continue
+    }
+
+    history.add(line.entry.value, line.at)
+  }
+
+  history
+}
+
+fn History.add(edit self, entry: Entry, _at: Moment) {
+  match entry {
+    :confirmed(confirmation) => @confirmations.push(confirmation)
+  }
+}
+
+test "a line that's cut short says nothing" (confirmation: Confirmation, length: u8) {
+  line = Entry.confirmed(confirmation).line(Moment.epoch())
+  expect read(line).confirmations == [confirmation]
+  expect read(line.bytes.first_items(min(Int(length), line.size - 2))).confirmations == []
+}

@@ -14,11 +14,13 @@ import tasks
 import uuid
 import web
 import ./campaign { Campaign }
-import ./history { Header }
+import ./confirmation { Confirmation }
+import ./history { Entry, Header }
 import ./logbook { Logbook }
+import ./office
 import ./record
 import ./report { Outstanding }
-import ./roster
+import ./roster { Household, Roster }
 import ./service { Service }
 import ./shutdown { Shutdown }
 import ./worker { Notices, Rate }
@@ -42,13 +44,24 @@ data Options {
   check: Bool,                 // show the notice and check the roster, and send nothing
   record: cli.File?,           // save every message and confirmation in this new file
   prepare: Bool,               // only make the empty record
+  confirm: Text?,              // only save in the record that this guardian confirmed at the office
+  household: Text?,            // the id of that guardian's household
 }
   where record is none or not check, "--record can't be used with --check",
-    (record is not none) == prepare, "--prepare and --record need each other"
+    record is not none or not (prepare or confirm is not none),
+    "--prepare and --confirm need --record",
+    record is none or prepare != (confirm is not none),
+    "--record takes one of --prepare and --confirm",
+    (confirm is none) == (household is none), "--confirm and --household need each other"
 
 type RetryWait = Duration where it > 0s, "must be more than 0s"
 
-Options is cli.Cli { notice as "NOTICE", roster as "ROSTER" }
+Options is cli.Cli {
+  notice as "NOTICE",
+  roster as "ROSTER",
+  confirm as "--confirm GUARDIAN",
+  household as "--household ID"
+}
 
 // Why the run couldn't start. Nothing has been sent.
 data CannotStart { problems: List<Text> }
@@ -66,7 +79,7 @@ fn read_notice(file: Path) -> Text {
   notice
 }
 
-fn read_roster(file: Path) -> roster.Roster {
+fn read_roster(file: Path) -> Roster {
   source = io.read(file) catch e { fail CannotStart { problems: ["{e.text()}"] } }
   roster.parse(source) catch invalid {
     fail CannotStart { problems: invalid.problems.map(problem => "roster: {problem}") }
@@ -83,43 +96,75 @@ fn connect(options: Options, run_id: Str) -> List<(Service, Rate)> {
 }
 
 fn run(options: Options) -> u8 {
+  // Every command is given the whole roster.
+  claim before send(_, _, given) { last roster.parse(_) returned parsed and given == parsed }
+
+  notice = read_notice(options.notice.path())
+  parsed = read_roster(options.roster.path())
+  if options.check { return check(notice, parsed) }
+  if options.record is some(file) {
+    if options.prepare { return prepare(file.path(), notice) }
+    if (options.confirm, options.household) is (some(guardian), some(id)) {
+      return confirm(file.path(), notice, office.entry(parsed.households, id, guardian))
+    }
+  }
+
+  send(options, notice, parsed)
+}
+
+fn slip_warnings(parsed: Roster) -> List<Text> {
+  parsed.slips.map(slip => "closure-notice: roster: {slip}")
+}
+
+fn head_count(households: [Household]) -> Text {
+  children = households.flat_map(home => home.children).size.with_noun("child", "children")
+  "{children} in {households.size.with_noun("household", "households")}"
+}
+
+fn check(notice: Str, parsed: Roster) -> u8 {
+  for warning in slip_warnings(parsed) { Log.line(system.unquoted_line(warning)) }
+  Console.print("Notice: {notice}")
+  Console.print("Ready for {head_count(parsed.households)}. Nothing was sent.")
+  for line in report.unreachable(parsed.households).lines() { Console.print(line) }
+  if parsed.slips.is_empty() { 0 } else { 1 }
+}
+
+fn new_run_id() -> Text { "{uuid.v4(Random.bytes(16))}" }
+
+fn prepare(path: Path, notice: Str) -> u8 {
+  record.create(path, Header { made: Clock.now(), run_id: new_run_id(), notice })
+  print_report("The record is ready. Nothing was sent.\n", 0)
+}
+
+fn confirm(path: Path, notice: Str, entered: Confirmation) -> u8 {
+  // The clerk is only told of a confirmation that has been saved.
+  claim before print_report(_, _) { record.Record.add returned _ }
+
+  (kept, _) = record.open(path, notice)
+  kept.add(Entry.confirmed(entered).line(Clock.now()))
+  print_report(office.receipt(entered), 0)
+}
+
+fn send(options: Options, notice: Str, parsed: Roster) -> u8 {
+  proved require roster.has_unique_ids(parsed.households)
+
   // The campaign is for the whole roster.
   claim before carry_out(campaign, _) {
-    last roster.parse(_) returned parsed
-      and campaign.outreaches.map(each => each.household) == parsed.households
+    campaign.outreaches.map(each => each.household) == parsed.households
       and every each in campaign.outreaches { each.confirmations.is_empty() }
   }
 
-  claim if succeeds and not options.check and not options.prepare {
-    last carry_out(_, _) returned code and result == code
-  }
+  claim if succeeds { last carry_out(_, _) returned code and result == code }
 
-  notice = read_notice(options.notice.path())
-  roster.Roster { households, slips } = read_roster(options.roster.path())
-  warnings = slips.map(slip => "closure-notice: roster: {slip}")
-  children = households.flat_map(home => home.children).size.with_noun("child", "children")
-  everyone = "{children} in {households.size.with_noun("household", "households")}"
-  if options.check {
-    for warning in warnings { Log.line(system.unquoted_line(warning)) }
-    Console.print("Notice: {notice}")
-    Console.print("Ready for {everyone}. Nothing was sent.")
-    for line in report.unreachable(households).lines() { Console.print(line) }
-    return if slips.is_empty() { 0 } else { 1 }
-  }
-
-  run_id = "{uuid.v4(Random.bytes(16))}"
-  if options.record is some(file) {
-    record.create(file.path(), Header { made: Clock.now(), run_id, notice })
-    return print_report("The record is ready. Nothing was sent.\n", 0)
-  }
-
+  run_id = new_run_id()
   services = connect(options, run_id) catch e { fail CannotStart { problems: ["{e}"] } }
-  campaign = Campaign.new(run_id, notice, households, options.retry_wait, Clock.monotonic())
+  campaign = Campaign.new(run_id, notice, parsed.households, options.retry_wait, Clock.monotonic())
 
   // The worker logs failed requests itself, and says whose message each was.
   with Http = client.new_pool(quiet: true), Logbook = logbook.Backlog.new() {
-    for warning in warnings { Logbook.add(warning) }  // Printing them could hold up the notice.
-    Logbook.add("Sending the notice for {everyone}.")
+    // Printing them could hold up the notice.
+    for warning in slip_warnings(parsed) { Logbook.add(warning) }
+    Logbook.add("Sending the notice for {head_count(parsed.households)}.")
 
     // There's no limit on the grace, since the list's reader may be as slow as a pager.
     (exit_code, _) =
@@ -181,6 +226,7 @@ fn main() -> u8 {
     problems: List<Text> = match failure {
       CannotStart(refusal) => refusal.problems
       record.Problem(problem) => [problem.reason]
+      office.Refused(refusal) => [refusal.reason]
     }
 
     for problem in problems { Log.line("closure-notice: {system.unquoted_line(problem)}") }

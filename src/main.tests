@@ -1,8 +1,8 @@
 // These tests run the real main against fake services, on a simulated network and clock.
 import server/scenarios {
   Behavior, Checkpoint, CommandResult, FakeResponse, HostProcess, Peers, checkpoint, peer_address,
-  read_file, run_command, set_peer, set_peer_behavior, set_peer_deadline, start_command, wait,
-  write_file,
+  read_file, set_disk_fault, run_command, set_peer, set_peer_behavior, set_peer_deadline,
+  start_command, wait, write_file,
 }
 import ./fakes { FakeServices }
 import ./samples { maria, maria_at_work, priya, tom }
@@ -853,7 +853,7 @@ test "whatever the network does, only the right parent confirms and nobody is ru
 
 const recorded = "notice roster --record today"
 
-fn prepare() {
+fn make_record() {
   expect run_command("{recorded} --prepare")
     == CommandResult { stdout: "The record is ready. Nothing was sent.\n" }
 }
@@ -874,7 +874,7 @@ fn expect_refusal(command: Str, words: Str) {
 
 test "a new record never takes the place of a file" {
   at_the_door(() => {
-    if each(true, false) { prepare() } else { write_file("today", "") }
+    if each(true, false) { make_record() } else { write_file("today", "") }
     expect_refusal("{recorded} --prepare", "--resume")
   })
 }
@@ -883,12 +883,76 @@ test "options that don't go together are refused" {
   at_the_office(() => {
     expect_refusal("{recorded} --prepare --check", "--check")
     expect_refusal("notice roster --prepare", "--record")
+    expect_refusal("notice roster --confirm Tom --household a", "--record")
+    expect_refusal("{recorded} --prepare --confirm Tom --household a", "one of")
+    expect_refusal("{recorded} --confirm Tom", "--household")
+    expect_refusal("{recorded} --prepare --household a", "--confirm")
   })
 }
 
 test "a record isn't sent as the notice" {
   at_the_office(() => {
-    prepare()
+    make_record()
     expect_refusal("today roster", "looks like JSON")
+  })
+}
+
+// ## Confirming at the office
+
+const elm = "14 Elm St"
+const oak = "9 Oak Ave"
+
+fn entering(guardian: Str, household: Str) -> Text {
+  "{recorded} --confirm '{guardian}' --household '{household}'"
+}
+
+fn enter(guardian: Str, household: Str) {
+  expect run_command(entering(guardian, household)).exit_code == 0
+}
+
+test "the office can enter a guardian's confirmation, and repeat it" {
+  at_the_door(() => {
+    make_record()
+    for _ in 0..2 {
+      expect run_command(entering("Maria Lopez", elm))
+        == CommandResult { stdout: "Confirmed for Ana Lopez and Cleo Reed.\n" }
+    }
+  })
+}
+
+test "an entry that would confirm nobody is refused, by name" {
+  at_the_door(() => {
+    make_record()
+    mistype([(`["Priya Shah"]`, `["Pria Shah"]`)])
+    expect_refusal(entering("Tom Reed", "1 Ash Rd"), "no household 1 Ash Rd")
+    expect_refusal(entering("Tom Reed", oak), "no guardian Tom Reed")
+    expect_refusal(entering("Pria Shah", oak), "no guardian Pria Shah")
+    expect_refusal(entering("Priya Shah", oak), "Priya Shah is authorized for no child")
+  })
+}
+
+test "an entry that can't be saved is refused" {
+  at_the_door(() => {
+    make_record()
+    set_disk_fault(each(:full, :error))
+    expect_refusal(entering("Tom Reed", elm), "can't be saved")
+  })
+}
+
+test "only a record of this notice, as it's sent, can be used" {
+  at_the_door(() => {
+    command = entering("Tom Reed", elm)
+    expect_refusal(command, "no such file")
+    for contents in ["", "School closes at noon.\n", "\{}\n"] {
+      write_file("today", contents)
+      expect_refusal(command, "is no record")
+    }
+
+    scenarios.remove_file("today")
+    make_record()
+    write_file("notice", "School closes at ten.\n")
+    expect_refusal(command, "for another notice")
+    write_file("notice", "\u{feff}  School closes at noon.")
+    expect run_command(command).stderr == ""
   })
 }

@@ -14,7 +14,12 @@ pub spec fn names_all(text: [u8], children: [Child]) -> Bool {
 fn list_names(children: [Child]) -> Text {
   claim names_all(result, children)
 
-  names = children.map(child => child.name)
+  join_names(children.map(child => child.name))
+}
+
+pub fn join_names(names: [Name]) -> Text {
+  claim every name in names { result.contains(name) }
+
   if names.size <= 2 { return names.join(" and ") }
   "{names[..names.size - 1].join(", ")} and {names[names.size - 1]}"
 }
