@@ -215,6 +215,14 @@ pub fn Campaign.ask(self, message_id: Str) -> Ask? {
   Ask { household: home.id, contact, channel, children: home.children_of(contact.guardian) }
 }
 
+// The confirmation that `hear` would judge for this event. It's worth saving even if it covers
+// nobody new, since a corrected roster may need it.
+pub fn Campaign.reply_in(self, event: Event) -> Confirmation? {
+  :confirmation(message_id, from) = event else return none
+  ask = try @ask(message_id)
+  if from == ask.contact.phone { ask.reply() } else { none }
+}
+
 // A confirmation counts only if it's of one of this run's messages, and comes from the phone that
 // the message went to. It's then the word of the guardian to whom the message was addressed.
 pub fn Campaign.hear(edit self, event: Event) -> Heard? {

@@ -4,7 +4,8 @@
 // No part of a line is valid JSON, so one that a kill cut short can't be taken for another.
 import format { Flat }
 import json { Json }
-import ./confirmation { Confirmation }
+import ./confirmation { Ask, Confirmation }
+import ./outreach { Fate }
 
 // The first line. `run_id` names all of the record's messages and events at the services.
 pub data Header { made: Moment, run_id: Text, notice: Text }
@@ -15,7 +16,13 @@ Header is Json {
   run_id as "run"
 }
 
-pub type Entry = confirmed(Confirmation)
+pub type Entry =
+  | message(Posting)  // saved before the message is posted
+  | outcome(Outcome)
+  | confirmed(Confirmation)
+
+pub data Posting { id: Text, ask: Flat<Ask> }
+pub data Outcome { id: Text, fate: Fate }
 
 Entry is Json { tag = :member("kind") }
 
@@ -27,8 +34,12 @@ pub fn Header.line(self) -> Text { "{json.encode(self)}\n" }
 
 pub fn Entry.line(self, at: Moment) -> Text { "{json.encode(Line { at, entry: Flat(self) })}\n" }
 
+// A message, and how its request ended, unless a kill came first.
+pub data Attempt { ask: Ask, began: Moment, ending: (Fate, Moment)? = none }
+
 // All that a record says. It doesn't depend on the roster.
 pub data History {
+  attempts: Map<Text, Attempt> = Map(),    // by id, in the order that they began
   confirmations: List<Confirmation> = [],  // in the order that they were saved
   unreadable_lines: Int = 0,
 }
@@ -53,8 +64,12 @@ pub fn read(lines: [u8]) -> History {
   history
 }
 
-fn History.add(edit self, entry: Entry, _at: Moment) {
+fn History.add(edit self, entry: Entry, at: Moment) {
   match entry {
+    :message(posting) => @attempts[posting.id] = Attempt { ask: posting.ask.value, began: at }
+    :outcome(outcome) => if edit @attempts.get(outcome.id) is some(attempt) {
+      attempt.ending = (outcome.fate, at)
+    }
     :confirmed(confirmation) => @confirmations.push(confirmation)
   }
 }

@@ -16,9 +16,10 @@ import web
 import ./campaign { Campaign }
 import ./confirmation { Confirmation }
 import ./history { Entry, Header }
+import ./journal { Journal }
 import ./logbook { Logbook }
 import ./office
-import ./record
+import ./record { Record }
 import ./report { Outstanding }
 import ./roster { Household, Roster }
 import ./service { Service }
@@ -50,8 +51,7 @@ data Options {
   where record is none or not check, "--record can't be used with --check",
     record is not none or not (prepare or confirm is not none),
     "--prepare and --confirm need --record",
-    record is none or prepare != (confirm is not none),
-    "--record takes one of --prepare and --confirm",
+    not prepare or confirm is none, "--record takes at most one of --prepare and --confirm",
     (confirm is none) == (household is none), "--confirm and --household need each other"
 
 type RetryWait = Duration where it > 0s, "must be more than 0s"
@@ -132,7 +132,7 @@ fn check(notice: Str, parsed: Roster) -> u8 {
 fn new_run_id() -> Text { "{uuid.v4(Random.bytes(16))}" }
 
 fn prepare(path: Path, notice: Str) -> u8 {
-  record.create(path, Header { made: Clock.now(), run_id: new_run_id(), notice })
+  _ = record.create(path, Header { made: Clock.now(), run_id: new_run_id(), notice })
   print_report("The record is ready. Nothing was sent.\n", 0)
 }
 
@@ -149,15 +149,22 @@ fn send(options: Options, notice: Str, parsed: Roster) -> u8 {
   proved require roster.has_unique_ids(parsed.households)
 
   // The campaign is for the whole roster.
-  claim before carry_out(campaign, _) {
+  claim before carry_out(campaign, _, _) {
     campaign.outreaches.map(each => each.household) == parsed.households
       and every each in campaign.outreaches { each.confirmations.is_empty() }
   }
 
-  claim if succeeds { last carry_out(_, _) returned code and result == code }
+  claim if succeeds { last carry_out(_, _, _) returned code and result == code }
 
+  if options.record is some(file) { record.refuse_if_exists(file.path()) }
   run_id = new_run_id()
   services = connect(options, run_id) catch e { fail CannotStart { problems: ["{e}"] } }
+  kept: Record? = if options.record is some(file) {
+    record.create(file.path(), Header { made: Clock.now(), run_id, notice })
+  } else {
+    none
+  }
+
   campaign = Campaign.new(run_id, notice, parsed.households, options.retry_wait, Clock.monotonic())
 
   // The worker logs failed requests itself, and says whose message each was.
@@ -168,14 +175,14 @@ fn send(options: Options, notice: Str, parsed: Roster) -> u8 {
 
     // There's no limit on the grace, since the list's reader may be as slow as a pager.
     (exit_code, _) =
-      sockets.until_signal([:int, :term, :hup], forever, () => carry_out(campaign, services))
+      sockets.until_signal([:int, :term, :hup], forever, () => carry_out(campaign, services, kept))
 
     exit_code
   }
 }
 
 // Reports as soon as the run ends, but returns only once a restart would keep the rate limits.
-fn carry_out(take campaign: Campaign, services: [(Service, Rate)]) -> u8 {
+fn carry_out(take campaign: Campaign, services: [(Service, Rate)], kept: Record?) -> u8 {
   claim before conclude(outstanding) {
     last worker.outstanding_at_stop returned left and outstanding == left
   }
@@ -184,17 +191,23 @@ fn carry_out(take campaign: Campaign, services: [(Service, Rate)]) -> u8 {
   claim before shutdown.wait_out_doubt() { worker.run returned _ }
   claim shutdown.wait_out_doubt called
 
-  with Notices = take campaign, Shutdown = shutdown.State.new() {
-    shutdown.begin_at_cancel(() => {
+  with Notices = take campaign,
+      Shutdown = shutdown.State.new(),
+      Journal = journal.State.new(kept is not none) {
+    shutdown.begin_at_cancel(() => journal.keep_during(kept, () => {
       // The log isn't written during the report, so that no line of it lands in the list.
       (exit_code, _) = tasks.all(
         () => conclude(logbook.write_during(() => worker.outstanding_at_stop())),
         () => worker.run(services),
       )
 
-      logbook.write_during(() => shutdown.wait_out_doubt())
+      logbook.write_during(() => {
+        shutdown.wait_out_doubt()
+        journal.close()
+      })
+
       exit_code
-    })
+    }))
   }
 }
 

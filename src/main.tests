@@ -875,7 +875,7 @@ fn expect_refusal(command: Str, words: Str) {
 test "a new record never takes the place of a file" {
   at_the_door(() => {
     if each(true, false) { make_record() } else { write_file("today", "") }
-    expect_refusal("{recorded} --prepare", "--resume")
+    expect_refusal(each("{recorded} --prepare", recorded), "--resume")
   })
 }
 
@@ -954,5 +954,69 @@ test "only a record of this notice, as it's sent, can be used" {
     expect_refusal(command, "for another notice")
     write_file("notice", "\u{feff}  School closes at noon.")
     expect run_command(command).stderr == ""
+  })
+}
+
+// ## Saving a run
+
+fn saved() -> history.History {
+  contents = read_file("today") else panic("there's a record")
+  history.read(contents.cut('\n').1 else "")
+}
+
+fn saved_confirmers() -> List<Text> { saved().confirmations.map(each => each.guardian) }
+
+test "a run with a record sends as any other, and saves each message and confirmation" {
+  at_the_office(() => {
+    answer("text", [maria, priya])
+    answer("voice", [tom])
+    expect run_command(recorded).stdout == "Every child is confirmed.\n"
+
+    // The two texts are under way at once, so either may arrive first.
+    expect tries().sorted() == ["text {maria}", "text {priya}", "voice {tom}"]
+    expect saved().attempts.keys() == Peers.sent.map(sent => sent.id).sorted()
+    expect saved().attempts.all((_, attempt) => attempt.ending?.0 == :sent)
+    expect saved_confirmers().sorted() == ["Maria Lopez", "Priya Shah", "Tom Reed"]
+  })
+}
+
+test "a run that can't start makes no record" {
+  at_the_door(() => expect_refusal(recorded, "TEXT_URL"))
+}
+
+test "a message is in the record before its service answers" {
+  at_the_office(() => {
+    set_peer("text", :stall)
+    process = start_command(recorded)
+    wait(2s)
+    process.signal(:kill)
+    expect saved().attempts.values().map(attempt => attempt.ask.contact.phone) == [maria, priya]
+  })
+}
+
+test "a disk that fails or hangs is logged once, holds nobody up, and gets everything later" {
+  at_the_office(() => {
+    answer("text", enroll(50))
+    process = start_command(recorded)
+    wait(500ms)
+    set_disk_fault(each(:full, :error, :stalled("today")))
+    wait(9s)
+    expect Peers.sent.size == 50 and process.stderr().count("Saving failed") == 1
+    expect not process.stderr().cut_text("Saving failed").0.contains("confirmed")
+
+    set_disk_fault(:ok)
+    expect process.wait_for_exit(1m) == 0 and process.stderr().contains("Saving works again")
+    expect saved().attempts.size == 50 and saved().confirmations.size == 50
+  })
+}
+
+test "a disk that never recovers doesn't keep the run from ending" {
+  at_the_office(() => {
+    answer("text", enroll(3))
+    process = start_command(recorded)
+    wait(500ms)
+    set_disk_fault(each(:full, :stalled("today")))
+    expect process.wait_for_exit(10s) == 0 and process.stderr().contains("Saving failed")
+    set_disk_fault(:ok)
   })
 }

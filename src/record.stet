@@ -27,11 +27,18 @@ fn already_exists(path: Path) -> Problem {
   problem(path, "already exists: carry on with --resume, or name a new file for a new notice")
 }
 
-pub fn create(path: Path, header: Header) {
+pub fn refuse_if_exists(path: Path) {
+  is_taken = io.exists(path) catch e { fail problem(path, "can't be made: {e.reason}") }
+  if is_taken { fail already_exists(path) }
+}
+
+pub fn create(path: Path, header: Header) -> Record {
   io.save_new(path, header.line()) catch e {
     if e.reason is :exists { fail already_exists(path) }
     fail problem(path, "can't be made: {e.reason}")
   }
+
+  Record { path, first_line: header.line().bytes.trim_end() }
 }
 
 pub fn open(path: Path, notice: Str) -> (Record, History) {

@@ -4,9 +4,12 @@
 // rests for a second after each has ended. So no second has two arrivals from one lane, however
 // unevenly the network delays them. A limiter that counts requests as they leave can't promise
 // that.
+import format { Flat }
 import tasks
 import web
 import ./campaign { Campaign, Heard, Message }
+import ./history { Outcome, Posting }
+import ./journal
 import ./logbook { Logbook }
 import ./outreach { Fate }
 import ./report { Outstanding }
@@ -27,7 +30,16 @@ const answer_grace = 1s
 // Requests a second. Each is a task and a connection, so there has to be some bound.
 pub type Rate = Int where 1 <= it <= 1000
 
-pub shared port Notices = Campaign { next_message, finish, hear, is_complete, outstanding }
+pub shared port Notices = Campaign {
+  next_message,
+  ask,
+  finish,
+  reply_in,
+  hear,
+  is_complete,
+  outstanding,
+}
+
 shared port Timing = Schedule { pause, is_paused, begin_poll, end_poll, fail_poll }
 
 // Runs until the shutdown has begun and every request has ended. The last confirmation begins it.
@@ -140,14 +152,22 @@ fn rest_after(trouble: Trouble) -> Duration {
 
 // Makes at most one request. Polls go first, so that a long line of messages can't hold them up.
 fn take_turn(service: Service) {
-  // A message that's handed out is posted and then finished, or its household would wait for ever.
+  // A message that's handed out is posted, unless a stop or a pause has come since. Either way it's
+  // finished, or its household would wait for ever.
   claim after Notices.next_message(_, _) returned some(message) {
-    Service.send(_, message) called and Notices.finish(message.id, _, _) called
+    Notices.finish(message.id, _, _) called
+      and (Service.send(_, message) called
+        or Shutdown.has_begun returned true
+        or Timing.is_paused returned true)
   }
 
-  // It's only taken to be unsent if the answer shows that.
+  // It's only taken to be unsent if it wasn't posted, or the answer shows that.
   claim before Notices.finish(_, fate, _) {
-    last web.Client.send(_, _, _) returned answer and (fate is :sent or answer.shows_not_done())
+    if web.Client.send never called {
+      fate is :unsent
+    } else {
+      last web.Client.send(_, _, _) returned answer and (fate is :sent or answer.shows_not_done())
+    }
   }
 
   now = Clock.monotonic()
@@ -157,14 +177,24 @@ fn take_turn(service: Service) {
 }
 
 fn send(service: Service, message: Message) {
+  // It's saved first, so that a reply counts even if a kill comes before the service's answer.
+  ask = Notices.ask(message.id) else panic("the message came from next_message")
+  journal.add(:message(Posting { id: message.id, ask: Flat(ask) }))
+  journal.wait_for_save()
+  if Shutdown.has_begun() or Timing.is_paused(Clock.monotonic()) { return finish(message, :unsent) }
+
   service.send(message) catch trouble {
-    fate: Fate = if trouble.in_doubt { :sent } else { :unsent }
-    Notices.finish(message.id, fate, Clock.monotonic())
+    finish(message, if trouble.in_doubt { :sent } else { :unsent })
     warn(service, "the message to {message.to} ({message.household})", trouble)
     fail trouble
   }
 
-  Notices.finish(message.id, :sent, Clock.monotonic())
+  finish(message, :sent)
+}
+
+fn finish(message: Message, fate: Fate) {
+  Notices.finish(message.id, fate, Clock.monotonic())
+  journal.add(:outcome(Outcome { id: message.id, fate }))
 }
 
 fn poll(service: Service, cursor: Str) {
@@ -184,6 +214,12 @@ fn poll(service: Service, cursor: Str) {
     fail trouble
   }
 
+  // Whatever the campaign has heard may be shown, so it's saved first.
+  for event in page.events {
+    if Notices.reply_in(event) is some(reply) { journal.add(:confirmed(reply)) }
+  }
+
+  journal.wait_for_save()
   for at, event in page.events {
     invariant Notices.hear.calls.map(call => call.args.event) == page.events[..at]
 
