@@ -37,6 +37,9 @@ pub fn Entry.line(self, at: Moment) -> Text { "{json.encode(Line { at, entry: Fl
 // A message, and how its request ended, unless a kill came first.
 pub data Attempt { ask: Ask, began: Moment, ending: (Fate, Moment)? = none }
 
+// One that a kill interrupted may have gone out.
+pub fn Attempt.fate(self) -> Fate { @ending?.0 else :sent }
+
 // All that a record says. It doesn't depend on the roster.
 pub data History {
   attempts: Map<Text, Attempt> = Map(),    // by id, in the order that they began

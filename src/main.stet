@@ -15,15 +15,17 @@ import uuid
 import web
 import ./campaign { Campaign }
 import ./confirmation { Confirmation }
-import ./history { Entry, Header }
+import ./history { Entry, Header, History }
 import ./journal { Journal }
 import ./logbook { Logbook }
 import ./office
 import ./record { Record }
 import ./report { Outstanding }
+import ./resume
 import ./roster { Household, Roster }
 import ./service { Service }
 import ./shutdown { Shutdown }
+import ./status
 import ./worker { Notices, Rate }
 
 // Only a lane makes requests, so none escapes the rate limits. The logbook's one
@@ -45,13 +47,15 @@ data Options {
   check: Bool,                 // show the notice and check the roster, and send nothing
   record: cli.File?,           // save every message and confirmation in this new file
   prepare: Bool,               // only make the empty record
+  status: Bool,                // only show who the record has as confirmed, and who not
   confirm: Text?,              // only save in the record that this guardian confirmed at the office
   household: Text?,            // the id of that guardian's household
 }
   where record is none or not check, "--record can't be used with --check",
-    record is not none or not (prepare or confirm is not none),
-    "--prepare and --confirm need --record",
-    not prepare or confirm is none, "--record takes at most one of --prepare and --confirm",
+    record is not none or not (prepare or status or confirm is not none),
+    "--prepare, --status and --confirm need --record",
+    [prepare, status, confirm is not none].count(given => given) <= 1,
+    "--record takes at most one of --prepare, --status and --confirm",
     (confirm is none) == (household is none), "--confirm and --household need each other"
 
 type RetryWait = Duration where it > 0s, "must be more than 0s"
@@ -104,6 +108,10 @@ fn run(options: Options) -> u8 {
   if options.check { return check(notice, parsed) }
   if options.record is some(file) {
     if options.prepare { return prepare(file.path(), notice) }
+    if options.status {
+      return show_status(options, file.path(), notice, parsed.households)
+    }
+
     if (options.confirm, options.household) is (some(guardian), some(id)) {
       return confirm(file.path(), notice, office.entry(parsed.households, id, guardian))
     }
@@ -134,6 +142,21 @@ fn new_run_id() -> Text { "{uuid.v4(Random.bytes(16))}" }
 fn prepare(path: Path, notice: Str) -> u8 {
   _ = record.create(path, Header { made: Clock.now(), run_id: new_run_id(), notice })
   print_report("The record is ready. Nothing was sent.\n", 0)
+}
+
+fn show_status(options: Options, path: Path, notice: Str, households: [Household]) -> u8 {
+  proved require roster.has_unique_ids(households)
+
+  (_, saved) = record.open(path, notice)
+  if damage_warning(saved) is some(warning) { Log.line(system.unquoted_line(warning)) }
+  var campaign = Campaign.new("", notice, households, options.retry_wait, Clock.monotonic())
+  resume.restore_confirmations(edit campaign, saved)
+  print_report(status.text(campaign, saved), if campaign.outstanding().is_empty() { 0 } else { 1 })
+}
+
+fn damage_warning(saved: History) -> Text? {
+  if saved.unreadable_lines == 0 { return none }
+  "closure-notice: skipped {saved.unreadable_lines.with_noun("unreadable line")} of the record"
 }
 
 fn confirm(path: Path, notice: Str, entered: Confirmation) -> u8 {

@@ -852,6 +852,7 @@ test "whatever the network does, only the right parent confirms and nobody is ru
 // ## Making a record
 
 const recorded = "notice roster --record today"
+const asking = "notice roster --record today --status"
 
 fn make_record() {
   expect run_command("{recorded} --prepare")
@@ -882,7 +883,8 @@ test "a new record never takes the place of a file" {
 test "options that don't go together are refused" {
   at_the_office(() => {
     expect_refusal("{recorded} --prepare --check", "--check")
-    expect_refusal("notice roster --prepare", "--record")
+    expect_refusal("notice roster {each("--prepare", "--status")}", "--record")
+    expect_refusal("{recorded} --prepare --status", "one of")
     expect_refusal("notice roster --confirm Tom --household a", "--record")
     expect_refusal("{recorded} --prepare --confirm Tom --household a", "one of")
     expect_refusal("{recorded} --confirm Tom", "--household")
@@ -941,7 +943,7 @@ test "an entry that can't be saved is refused" {
 
 test "only a record of this notice, as it's sent, can be used" {
   at_the_door(() => {
-    command = entering("Tom Reed", elm)
+    command = each(entering("Tom Reed", elm), asking)
     expect_refusal(command, "no such file")
     for contents in ["", "School closes at noon.\n", "\{}\n"] {
       write_file("today", contents)
@@ -1018,5 +1020,120 @@ test "a disk that never recovers doesn't keep the run from ending" {
     set_disk_fault(each(:full, :stalled("today")))
     expect process.wait_for_exit(10s) == 0 and process.stderr().contains("Saving failed")
     set_disk_fault(:ok)
+  })
+}
+
+// ## Status
+
+fn status_lines() -> List<Text> { run_command(asking).stdout.lines().map(line => "{line}") }
+
+test "the office's entries show in the status, which follows a corrected roster" {
+  at_the_door(() => {
+    mistype([(`, "+15555550102"`, ""), (priya, "555-0104")])
+    make_record()
+    enter("Maria Lopez", elm)
+    before = read_file("today")
+    expect run_command(asking) == CommandResult {
+      exit_code: 1,
+      stdout: """
+        Unconfirmed: 2
+        Ben Reed (14 Elm St): Tom Reed +15555550103 (0 sent)
+        Dev Shah (9 Oak Ave): no number to call (0 sent)
+        Confirmed: 2
+        Ana Lopez (14 Elm St): Maria Lopez, by office
+        Cleo Reed (14 Elm St): Maria Lopez, by office
+
+        """,
+    }
+
+    expect read_file("today") == before
+    expect run_command(entering("Priya Shah", oak)).stdout == "Confirmed for Dev Shah.\n"
+
+    // Ana is now Tom's to answer for, and Maria has a child who wasn't there when she confirmed.
+    eli = `{"name": "Eli Lopez", "guardians": ["Maria Lopez"]}`
+    mistype([
+      (`, "+15555550102"`, ""),
+      (priya, "555-0104"),
+      (`["Maria Lopez"]`, `["Tom Reed"]`),
+      (`"Maria Lopez", "Tom Reed"]}`, `"Maria Lopez", "Tom Reed"]}, ` + eli),
+    ])
+    expect run_command(asking) == CommandResult {
+      exit_code: 1,
+      stdout: """
+        Unconfirmed: 3
+        Ana Lopez (14 Elm St): Tom Reed +15555550103 (0 sent)
+        Ben Reed (14 Elm St): Tom Reed +15555550103 (0 sent)
+        Eli Lopez (14 Elm St): Maria Lopez +15555550101 (0 sent)
+        Confirmed: 2
+        Cleo Reed (14 Elm St): Maria Lopez, by office
+        Dev Shah (9 Oak Ave): Priya Shah, by office
+
+        """,
+    }
+  })
+}
+
+test "the status of a live run counts what may have gone out, and gives each first confirmation" {
+  at_the_office(() => {
+    Peers.landlines.add(priya)
+    answer("text", [maria])
+    answer("voice", [tom, priya])
+    process = start_command("{recorded} --retry-wait 20s")
+    wait(2s)
+    expect status_lines().map(line => line.cut_last('(').1 else line)
+      == ["Unconfirmed: 4", "1 sent)", "0 sent)", "1 sent)", "0 sent)", "Confirmed: 0"]
+
+    expect process.wait_for_exit(1m) == 0
+    expect run_command(asking) == CommandResult {
+      stdout: """
+        Unconfirmed: 0
+        Confirmed: 4
+        Ana Lopez (14 Elm St): Maria Lopez, by text
+        Ben Reed (14 Elm St): Tom Reed, by voice
+        Cleo Reed (14 Elm St): Maria Lopez, by text
+        Dev Shah (9 Oak Ave): Priya Shah, by voice
+
+        """,
+    }
+
+    // Maria's reply may have been a stranger's, but Tom's was saved for Cleo too.
+    mistype([(maria, "+15555550109")])
+    expect status_lines()[0] == "Unconfirmed: 1"
+    expect status_lines().has("Cleo Reed (14 Elm St): Tom Reed, by voice")
+  })
+}
+
+test "a line that a kill cut short is reported, and spoils no other" {
+  at_the_door(() => {
+    make_record()
+    enter("Maria Lopez", elm)
+    enter("Tom Reed", elm)
+    contents = read_file("today") else ""
+    write_file("today", contents[..contents.size - 20])
+    enter("Priya Shah", oak)
+    expect saved_confirmers() == ["Maria Lopez", "Priya Shah"]
+    expect run_command(asking).stderr == "closure-notice: skipped 1 unreadable line of the record\n"
+  })
+}
+
+test "of two commands that make the same record at once, one is refused" {
+  at_the_door(() => {
+    scenarios.check_concurrent("{recorded} --prepare", "{recorded} --prepare", reads: [asking])
+  })
+}
+
+test "two clerks at once lose nothing, and a status sees all of an entry or none" {
+  at_the_door(() => {
+    make_record()
+    other = each(entering("Tom Reed", elm), asking)
+    scenarios.check_concurrent(entering("Maria Lopez", elm), other, reads: [asking], busy: ["busy"])
+  })
+}
+
+test "an entry is saved whole or not at all, whatever fails" {
+  at_the_door(() => {
+    make_record()
+    enter("Priya Shah", oak)
+    scenarios.check_all_or_nothing(entering("Tom Reed", elm), reads: [asking])
   })
 }

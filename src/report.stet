@@ -94,7 +94,7 @@ fn heading(count: Size) -> Text {
   "Stopped with {count.with_noun("child", "children")} still unconfirmed:\n"
 }
 
-fn line(listed: Outstanding) -> Text {
+pub fn line(listed: Outstanding) -> Text {
   // It's one line, whatever the names hold, and it begins with the child and the household.
   claim result.ends_with("\n") and not result.bytes[..result.size - 1].has('\n')
   claim result.starts_with(
