@@ -33,8 +33,9 @@ import ./worker { Notices, Rate }
 claim never uses network except [worker.rest_and_work, logbook.write]
 claim never uses worker.rest_and_work except [worker.run_lane]
 
-// Only a poll passes on events, so nothing else can confirm a child.
+// Only a poll passes on events, and nothing but those and the record can confirm a child.
 claim never uses Campaign.hear except [worker.poll]
+claim never uses Campaign.accept except [Campaign.hear, office.watch, resume.restore_confirmations]
 
 // Sends a school closure notice by text and voice, until a guardian has confirmed for every child.
 // Set TEXT_URL, TEXT_TOKEN, VOICE_URL and VOICE_TOKEN first.
@@ -221,7 +222,7 @@ fn carry_out(take campaign: Campaign, services: [(Service, Rate)], kept: Record?
       // The log isn't written during the report, so that no line of it lands in the list.
       (exit_code, _) = tasks.all(
         () => conclude(logbook.write_during(() => worker.outstanding_at_stop())),
-        () => worker.run(services),
+        () => office.heed_during(kept, () => worker.run(services)),
       )
 
       logbook.write_during(() => {

@@ -4,6 +4,7 @@ import server/scenarios {
   read_file, set_disk_fault, run_command, set_peer, set_peer_behavior, set_peer_deadline,
   start_command, wait, write_file,
 }
+import tasks
 import ./fakes { FakeServices }
 import ./samples { maria, maria_at_work, priya, tom }
 
@@ -1135,5 +1136,48 @@ test "an entry is saved whole or not at all, whatever fails" {
     make_record()
     enter("Priya Shah", oak)
     scenarios.check_all_or_nothing(entering("Tom Reed", elm), reads: [asking])
+  })
+}
+
+// ## Entries during a run
+
+test "a live run heeds several clerks at once within 2 s, even while its requests hang" {
+  at_the_office(() => {
+    mistype([(priya, "555-0104")])
+    if each(false, true) { set_peer("text", :stall) }
+    process = start_command(recorded)
+    wait(2s)
+    clerks = [("Maria Lopez", elm), ("Tom Reed", elm), ("Priya Shah", oak)]
+    tasks.each_index(clerks.size, at => enter(clerks[at].0, clerks[at].1))
+    wait(2s)
+    expect process.stdout() == "Every child is confirmed.\n" and process.wait_for_exit(12s) == 0
+    expect process.stderr().count("confirmed at the office") == 3
+    expect saved().confirmations.size == 3 and saved().unreadable_lines == 0
+  })
+}
+
+test "a household that has confirmed at the office is left alone" {
+  at_the_office(() => {
+    process = start_command("{recorded} --retry-wait 10s")
+    wait(9s)
+    enter("Priya Shah", oak)
+    wait(30s)
+    expect stop(process) == ["Ana Lopez", "Ben Reed", "Cleo Reed"]
+    expect Peers.sent.count(sent => sent.to == priya) == 1
+  })
+}
+
+test "a run neither heeds nor adds to another record that takes its record's name" {
+  at_the_office(() => {
+    process = start_command("{recorded} --retry-wait 10s")
+    wait(2s)
+    scenarios.remove_file("today")
+    make_record()
+    enter("Priya Shah", oak)
+    wait(12s)
+    process.signal(:int)
+    expect process.wait_for_exit(3s) == 1 and process.stdout().contains("Dev Shah")
+    expect process.stderr().contains("Saving failed") and saved().attempts.is_empty()
+    expect process.stderr().count("aren't being heeded") == 1
   })
 }

@@ -1,8 +1,18 @@
-// A guardian who confirms in person.
+// A guardian who confirms in person: what the clerk enters, and how a live run learns of it.
+import cores
 import printf { replace_control_chars }
+import tasks
 import ./confirmation { Confirmation, counts_for }
+import ./history
+import ./logbook { Logbook }
+import ./record { Record }
 import ./roster { Household }
+import ./shutdown { Shutdown }
 import ./wording
+import ./worker { Notices }
+
+// A live run has to heed an entry within 2 s.
+const watch_interval = 500ms
 
 pub data Refused { reason: Text }
 
@@ -45,4 +55,40 @@ pub fn entry(households: [Household], id: Str, guardian: Str) -> Confirmation {
 
 pub fn receipt(entered: Confirmation) -> Text {
   "Confirmed for {replace_control_chars(wording.join_names(entered.children))}.\n"
+}
+
+// Runs `work`, and meanwhile passes on what the clerks add to the record.
+pub fn heed_during(kept: Record?, work: fn()) {
+  some(file) = kept else return work()
+  tasks.cancel_when(work, () => watch(file))
+}
+
+fn watch(file: Record) {
+  var seen = file.size_at_open, is_failing = false
+  while tasks.sleep(watch_interval) is :woke {
+    since = seen
+    (lines, size) = cores.without_blocking(() => file.lines_since(since)) catch failure {
+      record.Problem(problem) = failure else return  // The run is over.
+      if not is_failing {
+        Logbook.add("Entries at the office aren't being heeded: {problem.reason}")
+      }
+
+      is_failing = true
+      continue
+    }
+
+    (seen, is_failing) = (size, false)
+    for given in history.read(lines).confirmations {
+      if given.by is :office { heed(given) }
+    }
+  }
+}
+
+fn heed(given: Confirmation) {
+  progress = Notices.accept(given) else return
+  left = progress.children_left.with_noun("child", "children")
+  Logbook.add(
+    "{given.household}: {given.guardian} confirmed at the office, which leaves {left} there"
+  )
+  if Notices.is_complete() { Shutdown.begin() }
 }

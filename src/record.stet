@@ -16,8 +16,12 @@ const turn_wait = 10s
 // Why the record can't be used. Nothing has been changed.
 pub data Problem { reason: Text }
 
-// `first_line` tells this record from another that has since been given its name.
-pub type Record { path: Path, first_line: List<u8> }
+pub type Record {
+  path: Path,
+  // This tells the record from another that has since been given its name.
+  first_line: List<u8>,
+  pub readonly size_at_open: Size,
+}
 
 fn problem(path: Path, reason: Str) -> Problem {
   Problem { reason: "the record \"{path.display()}\" {reason}" }
@@ -33,12 +37,13 @@ pub fn refuse_if_exists(path: Path) {
 }
 
 pub fn create(path: Path, header: Header) -> Record {
-  io.save_new(path, header.line()) catch e {
+  contents = header.line()
+  io.save_new(path, contents) catch e {
     if e.reason is :exists { fail already_exists(path) }
     fail problem(path, "can't be made: {e.reason}")
   }
 
-  Record { path, first_line: header.line().bytes.trim_end() }
+  Record { path, first_line: contents.bytes.cut('\n').0, size_at_open: contents.size }
 }
 
 pub fn open(path: Path, notice: Str) -> (Record, History) {
@@ -46,19 +51,40 @@ pub fn open(path: Path, notice: Str) -> (Record, History) {
   (first_line, rest) = contents.cut('\n')
   header = history.read_header(first_line) else fail problem(path, "is no record of a notice")
   if header.notice != notice { fail problem(path, "is for another notice") }
-  (Record { path, first_line }, history.read(rest else []))
+  (Record { path, first_line, size_at_open: contents.size }, history.read(rest else []))
 }
 
 fn read_all(path: Path) -> List<u8> {
   // Opening a named pipe would wait for ever.
   if io.stat(path) is some(found) and found.kind is not :file { fail io.error(path, :not_file) }
 
+  open_to_read(path).read_all()
+}
+
+// Returns the lines that have been added since the record had this size, and its size now.
+pub fn Record.lines_since(self, size: Size) -> (List<u8>, Size) {
+  {
+    file = open_to_read(@path)
+    @check_identity(file)
+    end = file.size()
+    start = if size <= end { size } else { 0 }  // Someone has edited it, so read it all again.
+    (file.read_exact(start, end - start) else fail file.error(:changed), end)
+  } catch e {
+    fail problem(@path, "can't be read: {e.reason}")
+  }
+}
+
+fn open_to_read(path: Path) -> io.File {
   file = io.open(path)
   take_turn(file, :shared)
 
   // A writer may have been killed before its sync. A disk that can't sync can still be read.
   file.sync() catch _ {}
-  file.read_all()
+  file
+}
+
+fn Record.check_identity(self, file: io.File) {
+  if file.read_exact(0, @first_line.size) != @first_line { fail file.error(:changed) }
 }
 
 // The lines are on the disk when this returns.
@@ -71,7 +97,7 @@ fn Record.append(self, lines: [u8]) {
   turn = io.open_to_write(@path, create: false)
   take_turn(turn, :exclusive)
   file = io.open_to_write(@path, create: false)
-  if file.read_exact(0, @first_line.size) != @first_line { fail file.error(:changed) }
+  @check_identity(file)
 
   end = file.size()
   was_cut_short = file.read_exact(end - 1, 1) != "\n".bytes

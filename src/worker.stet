@@ -36,6 +36,7 @@ pub shared port Notices = Campaign {
   finish,
   reply_in,
   hear,
+  accept,
   is_complete,
   outstanding,
 }
