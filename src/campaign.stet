@@ -1,6 +1,8 @@
 // One notice on its way to every household: what to send next, and what the answers mean.
 import ./confirmation { Ask, Confirmation, counts_for }
-import ./outreach { Channel, Fate, Outreach, Place, is_confirmed, is_settled, is_unreachable }
+import ./outreach {
+  Channel, Fate, Outreach, PastTry, Place, is_confirmed, is_settled, is_unreachable,
+}
 import ./report { Outstanding }
 import ./roster { Child, Contact, Household, Name, Phone }
 import ./wording
@@ -13,9 +15,13 @@ pub type Event = confirmation(message_id: Text, from: Text) | receipt | unreadab
 // A confirmation that counted, and how many children in its household are still unconfirmed.
 pub data Progress { household: Name, guardian: Name, children_left: Size }
 
-// What an event meant, if the office should know of it. `wrong_number` is a confirmation of one of
-// this run's messages that didn't count.
-pub type Heard = progress(Progress) | wrong_number(household: Name, sent_to: Phone, from: Text)
+// What an event meant, if the office should know of it. `wrong_number` is a confirmation from
+// another number than its message went to, and `outdated` is one that a corrected roster doesn't
+// bear out.
+pub type Heard =
+  | progress(Progress)
+  | wrong_number(household: Name, sent_to: Phone, from: Text)
+  | outdated(household: Name, guardian: Name, from: Phone)
 
 // Where a message went. `household` is a position in `outreaches`.
 data Addressee { household: Size, contact: Contact, channel: Channel }
@@ -28,6 +34,8 @@ pub type Campaign {
   // Where each household is in `outreaches`, by its id.
   positions: Map<Text, Size>,
   addressees: Map<Text, Addressee> = Map(),
+  // The messages of the earlier runs that this one resumes.
+  earlier: Map<Text, Ask> = Map(),
 }
   claim every _, at in @positions { at < @outreaches.size }
   claim every id, at in @positions { @outreaches[at].household.id == id }
@@ -76,6 +84,19 @@ spec fn Campaign.speaks_for(self, event: Event, household: Int, child: Child) ->
     and addressee.household == household
     and addressee.contact.phone == from
     and child.guardians.has(addressee.contact.guardian)
+}
+
+// The event confirms a message of an earlier run, which asked for this child. It came from the
+// phone that the message went to, and the roster still has that guardian, number and authority.
+spec fn Campaign.speaks_late_for(self, event: Event, household: Household, child: Child) -> Bool {
+  event is :confirmation(message_id, from)
+    and not @addressees.has(message_id)
+    and @earlier.get(message_id) is some(ask)
+    and ask.household == household.id
+    and ask.contact.phone == from
+    and ask.children.has(child.name)
+    and household.contacts.has(ask.contact)
+    and child.guardians.has(ask.contact.guardian)
 }
 
 spec fn has_same_confirmations(before: [Outreach], after: [Outreach]) -> Bool {
@@ -208,9 +229,18 @@ pub fn Campaign.finish(edit self, message_id: Str, fate: Fate, now: MonotonicTim
   @outreaches[addressee.household].end_try(addressee.channel, fate, now)
 }
 
+// Call this for each message of the earlier runs, in order, before this one sends anything.
+pub fn Campaign.recall(edit self, message_id: Str, past: PastTry, start: MonotonicTime) {
+  claim @earlier.get(message_id) == past.ask
+
+  @earlier[message_id] = past.ask
+  if @positions.get(past.ask.household) is some(at) { @outreaches[at].recall(past, start) }
+}
+
 // Returns none if no such message was sent.
 pub fn Campaign.ask(self, message_id: Str) -> Ask? {
-  Addressee { household, contact, channel } = try @addressees.get(message_id)
+  Addressee { household, contact, channel } =
+    @addressees.get(message_id) else return @earlier.get(message_id)
   home = @outreaches[household].household
   Ask { household: home.id, contact, channel, children: home.children_of(contact.guardian) }
 }
@@ -223,15 +253,17 @@ pub fn Campaign.reply_in(self, event: Event) -> Confirmation? {
   if from == ask.contact.phone { ask.reply() } else { none }
 }
 
-// A confirmation counts only if it's of one of this run's messages, and comes from the phone that
-// the message went to. It's then the word of the guardian to whom the message was addressed.
+// A confirmation counts only if it's of one of the campaign's messages, and comes from the phone
+// that the message went to. It's then the word of the guardian to whom the message was addressed.
 pub fn Campaign.hear(edit self, event: Event) -> Heard? {
   // An event confirms exactly the children for whom it speaks.
   claim @outreaches.size == old @outreaches.size
   claim every at, before in old @outreaches {
     @outreaches[at].household == before.household and every child in before.household.children {
       is_confirmed(child, @outreaches[at].confirmations)
-        == (is_confirmed(child, before.confirmations) or (old self).speaks_for(event, at, child))
+        == (is_confirmed(child, before.confirmations)
+          or (old self).speaks_for(event, at, child)
+          or (old self).speaks_late_for(event, before.household, child))
     }
   }
 
@@ -248,6 +280,11 @@ pub fn Campaign.hear(edit self, event: Event) -> Heard? {
       and household == @outreaches[addressee.household].household.id
       and sent_to == addressee.contact.phone
       and sender == from
+  } else if event is :confirmation(id, from)
+      and not @addressees.has(id)
+      and @earlier.get(id) is some(ask)
+      and ask.contact.phone != from {
+    result == :wrong_number(ask.household, ask.contact.phone, from)
   } else {
     result is not some(:wrong_number(_, _, _))
   }
@@ -255,7 +292,16 @@ pub fn Campaign.hear(edit self, event: Event) -> Heard? {
   :confirmation(message_id, from) = event else return none
   ask = try @ask(message_id)
   if from != ask.contact.phone { return :wrong_number(ask.household, ask.contact.phone, from) }
-  :progress(try @accept(ask.reply()))
+
+  reply = ask.reply()
+  if @accept(reply) is some(progress) { return :progress(progress) }
+  if @bears_out(reply) { none } else { :outdated(ask.household, reply.guardian, ask.contact.phone) }
+}
+
+fn Campaign.bears_out(self, given: Confirmation) -> Bool {
+  at = @positions.get(given.household) else return false
+  home = @outreaches[at].household
+  given.stands_in(home) and home.children.any(child => given.covers(child))
 }
 
 // Returns none if it covers no child who wasn't covered yet.

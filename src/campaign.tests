@@ -192,6 +192,52 @@ test "the office needs no number for a guardian, but only one of the household's
   expect campaign.accept(Confirmation { ..toms, by: :office }) is none
 }
 
+// ## Resuming
+
+// Recalls a text to this guardian of 14 Elm St, which ended at the start.
+fn Campaign.recall_text(
+  edit self,
+  guardian: Name,
+  phone: Phone,
+  child: Name,
+  resumed: Duration = 0s,
+) {
+  contact = Contact { guardian, phone }
+  ask = Ask { household: "14 Elm St", contact, channel: :text, children: [child] }
+  @recall("old-1", PastTry { ask, fate: :sent, ended: start, retry_wait: 1m }, start + resumed)
+}
+
+test "a recalled household keeps the rest of its wait, and its turn among the numbers" {
+  var campaign = without([priya])
+  campaign.recall_text("Maria Lopez", maria, "Ana Lopez")
+  expect campaign.send(each(Channel.all), 59s) is none
+  expect campaign.send(:voice, 60s) == maria and campaign.send(:text, 180s) == tom
+}
+
+test "however long the break, the channel whose turn it was goes first" {
+  var campaign = without([priya])
+  campaign.recall_text("Maria Lopez", maria, "Ana Lopez", resumed: 1h)
+  expect campaign.send(:text, 1h + 29s) is none and campaign.send(:voice, 1h + 29s) == maria
+}
+
+test "a reply to an earlier message covers only the children that it asked for" {
+  var campaign = sample()
+  campaign.recall_text("Tom Reed", tom, "Ben Reed")
+  expect campaign.hear(:confirmation("old-1", maria)) == :wrong_number("14 Elm St", tom, maria)
+  expect campaign.hear(:confirmation("old-1", tom)) is some(:progress(_))
+  expect campaign.hear(:confirmation("old-1", tom)) is none
+  expect campaign.names_left() == ["Ana Lopez", "Cleo Reed", "Dev Shah"]
+}
+
+test "one that the roster no longer bears out is reported, and is still worth saving" {
+  var campaign = sample()
+  (phone, child): (Phone, Name) = each(("+15555550199", "Ben Reed"), (tom, "Ana Lopez"))
+  campaign.recall_text("Tom Reed", phone, child)
+  expect campaign.hear(:confirmation("old-1", phone)) == :outdated("14 Elm St", "Tom Reed", phone)
+  expect campaign.reply_in(:confirmation("old-1", phone)) is not none
+  expect campaign.names_left().size == 4
+}
+
 // ## Any order of events
 
 // Two homes that are easy to mix up. Ana lives in both, each has a Maria and a Tom with different

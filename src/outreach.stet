@@ -1,5 +1,5 @@
 // The effort to reach one household: who has confirmed, whom to try next, and when.
-import ./confirmation { Confirmation, counts_for }
+import ./confirmation { Ask, Confirmation, counts_for }
 import ./roster { Child, Contact, Household, Name, can_be_confirmed }
 
 // How long a household that's due waits for one channel before the other may take its turn. This is
@@ -164,10 +164,14 @@ pub fn Outreach.begin_try(edit self, channel: Channel) -> Contact {
   needed = @household.contacts.filter(contact => @needs(contact.guardian))
   contact = needed.min_by(contact => @tries_of(contact, channel))
     else panic("a household that isn't done has someone to try")
-  @tries.add(channel)
-  @tries_by_contact.get_or_insert(contact, Tries {}).add(channel)
+  @count_try(contact, channel)
   @phase = :sending(turn)
   contact
+}
+
+fn Outreach.count_try(edit self, contact: Contact, channel: Channel) {
+  @tries.add(channel)
+  @tries_by_contact.get_or_insert(contact, Tries {}).add(channel)
 }
 
 // Gives the next turn to the other channel, unless the household confirmed during the try.
@@ -181,11 +185,37 @@ pub fn Outreach.end_try(edit self, channel: Channel, fate: Fate, now: MonotonicT
 
   :sending(turn) = @phase else return
   if fate is :sent { @sent_count += 1 }
-  wait = match fate {
-    :sent => @retry_wait
+  @phase = :waiting(now + wait_after(fate, channel == turn, @retry_wait), channel.other())
+}
+
+fn wait_after(fate: Fate, had_turn: Bool, retry_wait: Duration) -> Duration {
+  match fate {
+    :sent => retry_wait
     // A broken service that takes over mustn't delay the one whose turn it was.
-    :unsent => if channel == turn { unsent_wait } else { 0s }
+    :unsent => if had_turn { unsent_wait } else { 0s }
+  }
+}
+
+// A try of an earlier run, with that run's retry wait.
+pub data PastTry { ask: Ask, fate: Fate, ended: MonotonicTime, retry_wait: Duration }
+
+// Takes up where that try left off. The household isn't due before this run can `start`, or after a
+// long break either channel could take its turn.
+pub fn Outreach.recall(edit self, past: PastTry, start: MonotonicTime) {
+  // It keeps the rest of its wait, and the other channel has the next turn.
+  claim if old @phase is :waiting(_, _) {
+    @phase is :waiting(due, next)
+      and next != past.ask.channel
+      and (past.fate is :unsent or due == max(past.ended + past.retry_wait, start))
   }
 
-  @phase = :waiting(now + wait, channel.other())
+  claim @tries_of(past.ask.contact, past.ask.channel)
+    == (old self).tries_of(past.ask.contact, past.ask.channel) + 1
+
+  channel = past.ask.channel
+  @count_try(past.ask.contact, channel)
+  :waiting(_, turn) = @phase else return
+  if past.fate is :sent { @sent_count += 1 }
+  due = past.ended + wait_after(past.fate, channel == turn, past.retry_wait)
+  @phase = :waiting(max(due, start), channel.other())
 }

@@ -246,6 +246,8 @@ fn describe(heard: Heard) -> Text {
     }
     :wrong_number(household, sent_to, from) =>
       "{household}: ignored a confirmation from {from}, since its message went to {sent_to}"
+    :outdated(household, guardian, from) =>
+      "{household}: ignored {guardian}'s confirmation from {from}, since the roster has changed"
   }
 }
 
