@@ -4,8 +4,9 @@
 // No part of a line is valid JSON, so one that a kill cut short can't be taken for another.
 import format { Flat }
 import json { Json }
+import time
 import ./confirmation { Ask, Confirmation }
-import ./outreach { Fate }
+import ./outreach { Channel, Fate }
 
 // The first line. `run_id` names all of the record's messages and events at the services.
 pub data Header { made: Moment, run_id: Text, notice: Text }
@@ -17,10 +18,15 @@ Header is Json {
 }
 
 pub type Entry =
+  | started(Start)    // saved before a run's first request
   | message(Posting)  // saved before the message is posted
   | outcome(Outcome)
   | confirmed(Confirmation)
+  | paused(Pause)
+  | ended  // saved once none of that run's requests can still reach a service
 
+pub data Start { retry_wait_seconds: time.Seconds }
+pub data Pause { channel: Channel, until: Moment }
 pub data Posting { id: Text, ask: Flat<Ask> }
 pub data Outcome { id: Text, fate: Fate }
 
@@ -35,7 +41,7 @@ pub fn Header.line(self) -> Text { "{json.encode(self)}\n" }
 pub fn Entry.line(self, at: Moment) -> Text { "{json.encode(Line { at, entry: Flat(self) })}\n" }
 
 // A message, and how its request ended, unless a kill came first.
-pub data Attempt { ask: Ask, began: Moment, ending: (Fate, Moment)? = none }
+pub data Attempt { ask: Ask, began: Moment, retry_wait: Duration?, ending: (Fate, Moment)? = none }
 
 // One that a kill interrupted may have gone out.
 pub fn Attempt.fate(self) -> Fate { @ending?.0 else :sent }
@@ -44,6 +50,10 @@ pub fn Attempt.fate(self) -> Fate { @ending?.0 else :sent }
 pub data History {
   attempts: Map<Text, Attempt> = Map(),    // by id, in the order that they began
   confirmations: List<Confirmation> = [],  // in the order that they were saved
+  pauses: List<(Pause, Moment)> = [],      // each with when it began
+  retry_wait: Duration? = none,            // the latest run's
+  // The latest run isn't known to have ended, so its requests may be on their way.
+  is_unfinished: Bool = false,
   unreadable_lines: Int = 0,
 }
 
@@ -58,6 +68,7 @@ pub fn read(lines: [u8]) -> History {
     if source.trim().is_empty() { continue }
     line = json.decode_saved<Line>(source) catch _ {
       history.unreadable_lines += 1
+      history.is_unfinished = true  // It may have been a start.
       continue
     }
 
@@ -69,7 +80,14 @@ pub fn read(lines: [u8]) -> History {
 
 fn History.add(edit self, entry: Entry, at: Moment) {
   match entry {
-    :message(posting) => @attempts[posting.id] = Attempt { ask: posting.ask.value, began: at }
+    :started(start) => (@retry_wait, @is_unfinished) = (start.retry_wait_seconds, true)
+    :ended => @is_unfinished = false
+    :paused(pause) => @pauses.push((pause, at))
+    :message(posting) => @attempts[posting.id] = Attempt {
+      ask: posting.ask.value,
+      began: at,
+      retry_wait: @retry_wait,
+    }
     :outcome(outcome) => if edit @attempts.get(outcome.id) is some(attempt) {
       attempt.ending = (outcome.fate, at)
     }

@@ -71,8 +71,10 @@ pub fn wait_for_save() {
   if not wait_until(() => Journal.has_saved(end) or Journal.has_failed()) { report_delay() }
 }
 
-// Call this last. What's unsaved gets another chance, even if saving has been failing.
+// Call this once no request can still reach a service. What's unsaved gets another chance, even if
+// saving has been failing.
 pub fn close() {
+  add(:ended)
   end = Journal.end()
   if not wait_until(() => Journal.has_saved(end)) { report_delay() }
 }

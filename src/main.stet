@@ -7,6 +7,7 @@ must only panic explicitly
 
 import cli
 import client
+import codec
 import io
 import sockets
 import system
@@ -15,18 +16,18 @@ import uuid
 import web
 import ./campaign { Campaign }
 import ./confirmation { Confirmation }
-import ./history { Entry, Header, History }
+import ./history { Entry, Header, History, Start }
 import ./journal { Journal }
 import ./logbook { Logbook }
 import ./office
 import ./record { Record }
 import ./report { Outstanding }
-import ./resume
+import ./resume { Now }
 import ./roster { Household, Roster }
 import ./service { Service }
 import ./shutdown { Shutdown }
 import ./status
-import ./worker { Notices, Rate }
+import ./worker { Notices, Rate, Route }
 
 // Only a lane makes requests, so none escapes the rate limits. The logbook's one
 // connection is standard error.
@@ -46,17 +47,18 @@ data Options {
   voice_rate: Rate = 2,        // the voice service's limit, in requests a second
   retry_wait: RetryWait = 2m,  // how long a household has to answer before it's tried again
   check: Bool,                 // show the notice and check the roster, and send nothing
-  record: cli.File?,           // save every message and confirmation in this new file
+  record: cli.File?,           // save every message and confirmation in this file
+  resume: Bool,                // carry on from where the record left off
   prepare: Bool,               // only make the empty record
   status: Bool,                // only show who the record has as confirmed, and who not
   confirm: Text?,              // only save in the record that this guardian confirmed at the office
   household: Text?,            // the id of that guardian's household
 }
   where record is none or not check, "--record can't be used with --check",
-    record is not none or not (prepare or status or confirm is not none),
-    "--prepare, --status and --confirm need --record",
-    [prepare, status, confirm is not none].count(given => given) <= 1,
-    "--record takes at most one of --prepare, --status and --confirm",
+    record is not none or not (resume or prepare or status or confirm is not none),
+    "--resume, --prepare, --status and --confirm need --record",
+    [resume, prepare, status, confirm is not none].count(given => given) <= 1,
+    "--record takes at most one of --resume, --prepare, --status and --confirm",
     (confirm is none) == (household is none), "--confirm and --household need each other"
 
 type RetryWait = Duration where it > 0s, "must be more than 0s"
@@ -91,23 +93,40 @@ fn read_roster(file: Path) -> Roster {
   }
 }
 
-fn connect(options: Options, run_id: Str) -> List<(Service, Rate)> {
-  texts = web.from_env(url: "TEXT_URL", bearer: "TEXT_TOKEN")
-  calls = web.from_env(url: "VOICE_URL", bearer: "VOICE_TOKEN")
+fn read_clocks() -> Now { Now { date: Clock.now(), time: Clock.monotonic() } }
+
+fn connect(options: Options, run_id: Str, saved: History, now: Now) -> List<Route> {
+  (texts, calls) = (
+    web.from_env(url: "TEXT_URL", bearer: "TEXT_TOKEN"),
+    web.from_env(url: "VOICE_URL", bearer: "VOICE_TOKEN"),
+  ) catch e {
+    fail CannotStart { problems: ["{e}"] }
+  }
+
   [
-    (Service.new(:text, texts, run_id), options.text_rate),
-    (Service.new(:voice, calls, run_id), options.voice_rate),
+    Route {
+      service: Service.new(:text, texts, run_id),
+      rate: options.text_rate,
+      schedule: resume.schedule_for(:text, saved, now),
+    },
+    Route {
+      service: Service.new(:voice, calls, run_id),
+      rate: options.voice_rate,
+      schedule: resume.schedule_for(:voice, saved, now),
+    },
   ]
 }
 
 fn run(options: Options) -> u8 {
-  // Every command is given the whole roster.
+  // A run is given the whole roster.
   claim before send(_, _, given) { last roster.parse(_) returned parsed and given == parsed }
+  claim before send_on(_, _, _, given) { last roster.parse(_) returned parsed and given == parsed }
 
   notice = read_notice(options.notice.path())
   parsed = read_roster(options.roster.path())
   if options.check { return check(notice, parsed) }
   if options.record is some(file) {
+    if options.resume { return send_on(options, file.path(), notice, parsed) }
     if options.prepare { return prepare(file.path(), notice) }
     if options.status {
       return show_status(options, file.path(), notice, parsed.households)
@@ -130,8 +149,12 @@ fn head_count(households: [Household]) -> Text {
   "{children} in {households.size.with_noun("household", "households")}"
 }
 
+fn log_all(lines: [Text]) {
+  for line in lines { Log.line(system.unquoted_line(line)) }
+}
+
 fn check(notice: Str, parsed: Roster) -> u8 {
-  for warning in slip_warnings(parsed) { Log.line(system.unquoted_line(warning)) }
+  log_all(slip_warnings(parsed))
   Console.print("Notice: {notice}")
   Console.print("Ready for {head_count(parsed.households)}. Nothing was sent.")
   for line in report.unreachable(parsed.households).lines() { Console.print(line) }
@@ -148,16 +171,16 @@ fn prepare(path: Path, notice: Str) -> u8 {
 fn show_status(options: Options, path: Path, notice: Str, households: [Household]) -> u8 {
   proved require roster.has_unique_ids(households)
 
-  (_, saved) = record.open(path, notice)
-  if damage_warning(saved) is some(warning) { Log.line(system.unquoted_line(warning)) }
+  saved = history.read(record.open(path, notice).1)
+  log_all(damage_warnings(saved))
   var campaign = Campaign.new("", notice, households, options.retry_wait, Clock.monotonic())
   resume.restore_confirmations(edit campaign, saved)
   print_report(status.text(campaign, saved), if campaign.outstanding().is_empty() { 0 } else { 1 })
 }
 
-fn damage_warning(saved: History) -> Text? {
-  if saved.unreadable_lines == 0 { return none }
-  "closure-notice: skipped {saved.unreadable_lines.with_noun("unreadable line")} of the record"
+fn damage_warnings(saved: History) -> List<Text> {
+  if saved.unreadable_lines == 0 { return [] }
+  ["closure-notice: skipped {saved.unreadable_lines.with_noun("unreadable line")} of the record"]
 }
 
 fn confirm(path: Path, notice: Str, entered: Confirmation) -> u8 {
@@ -169,44 +192,89 @@ fn confirm(path: Path, notice: Str, entered: Confirmation) -> u8 {
   print_report(office.receipt(entered), 0)
 }
 
+// A run that's ready to begin. Until `last_arrival`, an earlier run's requests may reach a service.
+data Run { campaign: Campaign, routes: List<Route>, kept: Record?, last_arrival: MonotonicTime }
+
+spec fn Run.is_for(self, households: [Household]) -> Bool {
+  @campaign.outreaches.map(each => each.household) == households
+}
+
+fn start_line(options: Options) -> Text {
+  Entry.started(Start { retry_wait_seconds: options.retry_wait }).line(Clock.now())
+}
+
 fn send(options: Options, notice: Str, parsed: Roster) -> u8 {
   proved require roster.has_unique_ids(parsed.households)
 
-  // The campaign is for the whole roster.
-  claim before carry_out(campaign, _, _) {
-    campaign.outreaches.map(each => each.household) == parsed.households
-      and every each in campaign.outreaches { each.confirmations.is_empty() }
+  // The campaign is for the whole roster, and nobody starts out confirmed.
+  claim before launch(given, _) {
+    given.is_for(parsed.households)
+      and every each in given.campaign.outreaches { each.confirmations.is_empty() }
   }
 
-  claim if succeeds { last carry_out(_, _, _) returned code and result == code }
+  claim if succeeds { last launch(_, _) returned code and result == code }
 
   if options.record is some(file) { record.refuse_if_exists(file.path()) }
   run_id = new_run_id()
-  services = connect(options, run_id) catch e { fail CannotStart { problems: ["{e}"] } }
-  kept: Record? = if options.record is some(file) {
-    record.create(file.path(), Header { made: Clock.now(), run_id, notice })
-  } else {
-    none
+  now = read_clocks()
+  routes = connect(options, run_id, History {}, now)
+  campaign = Campaign.new(run_id, notice, parsed.households, options.retry_wait, now.time)
+  opening = slip_warnings(parsed) + ["Sending the notice for {head_count(parsed.households)}."]
+  file = options.record
+    else return launch(Run { campaign, routes, kept: none, last_arrival: now.time }, opening)
+
+  kept = record.create(file.path(), Header { made: now.date, run_id, notice }, start_line(options))
+  _reservation = record.reserve(file.path())
+  launch(Run { campaign, routes, kept, last_arrival: now.time }, opening)
+}
+
+fn send_on(options: Options, path: Path, notice: Str, parsed: Roster) -> u8 {
+  proved require roster.has_unique_ids(parsed.households)
+
+  // It sends only as the record's one sender, and once the record shows that a run has begun.
+  claim before launch(given, _) {
+    given.is_for(parsed.households) and record.reserve returned _ and Record.add returned _
   }
 
-  campaign = Campaign.new(run_id, notice, parsed.households, options.retry_wait, Clock.monotonic())
+  _reservation = record.reserve(path)
+  now = read_clocks()
+  (kept, lines) = record.open(path, notice)
+  saved = history.read(lines)
+  last_arrival = resume.last_arrival(saved, now)
+
+  // An earlier run may have sent messages that it couldn't save, so this one has ids of its own.
+  prefix = "{kept.run_id}-{codec.hex(Random.bytes(8))}"
+  var campaign = Campaign.new(prefix, notice, parsed.households, options.retry_wait, last_arrival)
+  resume.restore_tries(edit campaign, saved, options.retry_wait, now)
+  resume.restore_confirmations(edit campaign, saved)
+  warnings = slip_warnings(parsed) + damage_warnings(saved)
+  if campaign.is_complete() {
+    log_all(warnings)
+    return conclude(campaign.outstanding())
+  }
+
+  routes = connect(options, kept.run_id, saved, now)
+  kept.add(start_line(options))
+  opening = warnings + ["Resuming the notice for {head_count(parsed.households)}."]
+  launch(Run { campaign, routes, kept, last_arrival }, opening)
+}
+
+// `opening` goes through the logbook, since printing it could hold up the notice.
+fn launch(take ready: Run, opening: [Text]) -> u8 {
+  claim last carry_out(_) returned code and result == code
 
   // The worker logs failed requests itself, and says whose message each was.
   with Http = client.new_pool(quiet: true), Logbook = logbook.Backlog.new() {
-    // Printing them could hold up the notice.
-    for warning in slip_warnings(parsed) { Logbook.add(warning) }
-    Logbook.add("Sending the notice for {head_count(parsed.households)}.")
+    for line in opening { Logbook.add(line) }
 
     // There's no limit on the grace, since the list's reader may be as slow as a pager.
-    (exit_code, _) =
-      sockets.until_signal([:int, :term, :hup], forever, () => carry_out(campaign, services, kept))
-
+    (exit_code, _) = sockets.until_signal([:int, :term, :hup], forever, () => carry_out(ready))
     exit_code
   }
 }
 
 // Reports as soon as the run ends, but returns only once a restart would keep the rate limits.
-fn carry_out(take campaign: Campaign, services: [(Service, Rate)], kept: Record?) -> u8 {
+fn carry_out(take ready: Run) -> u8 {
   claim before conclude(outstanding) {
     last worker.outstanding_at_stop returned left and outstanding == left
   }
@@ -215,14 +283,18 @@ fn carry_out(take campaign: Campaign, services: [(Service, Rate)], kept: Record?
   claim before shutdown.wait_out_doubt() { worker.run returned _ }
   claim shutdown.wait_out_doubt called
 
+  // The record only says that the run has ended after that wait.
+  claim before journal.close() { shutdown.wait_out_doubt returned _ }
+
+  Run { campaign, routes, kept, last_arrival } = take ready
   with Notices = take campaign,
-      Shutdown = shutdown.State.new(),
+      Shutdown = shutdown.State.new(last_arrival),
       Journal = journal.State.new(kept is not none) {
     shutdown.begin_at_cancel(() => journal.keep_during(kept, () => {
       // The log isn't written during the report, so that no line of it lands in the list.
       (exit_code, _) = tasks.all(
         () => conclude(logbook.write_during(() => worker.outstanding_at_stop())),
-        () => office.heed_during(kept, () => worker.run(services)),
+        () => office.heed_during(kept, () => worker.run(routes)),
       )
 
       logbook.write_during(() => {

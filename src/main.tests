@@ -853,6 +853,7 @@ test "whatever the network does, only the right parent confirms and nobody is ru
 // ## Making a record
 
 const recorded = "notice roster --record today"
+const resuming = "notice roster --record today --resume"
 const asking = "notice roster --record today --status"
 
 fn make_record() {
@@ -884,8 +885,8 @@ test "a new record never takes the place of a file" {
 test "options that don't go together are refused" {
   at_the_office(() => {
     expect_refusal("{recorded} --prepare --check", "--check")
-    expect_refusal("notice roster {each("--prepare", "--status")}", "--record")
-    expect_refusal("{recorded} --prepare --status", "one of")
+    expect_refusal("notice roster {each("--resume", "--prepare", "--status")}", "--record")
+    expect_refusal("{recorded} {each("--resume", "--prepare")} --status", "one of")
     expect_refusal("notice roster --confirm Tom --household a", "--record")
     expect_refusal("{recorded} --prepare --confirm Tom --household a", "one of")
     expect_refusal("{recorded} --confirm Tom", "--household")
@@ -944,7 +945,7 @@ test "an entry that can't be saved is refused" {
 
 test "only a record of this notice, as it's sent, can be used" {
   at_the_door(() => {
-    command = each(entering("Tom Reed", elm), asking)
+    command = each(entering("Tom Reed", elm), asking, resuming)
     expect_refusal(command, "no such file")
     for contents in ["", "School closes at noon.\n", "\{}\n"] {
       write_file("today", contents)
@@ -956,7 +957,7 @@ test "only a record of this notice, as it's sent, can be used" {
     write_file("notice", "School closes at ten.\n")
     expect_refusal(command, "for another notice")
     write_file("notice", "\u{feff}  School closes at noon.")
-    expect run_command(command).stderr == ""
+    expect not run_command(command).stderr.contains("record")
   })
 }
 
@@ -1179,5 +1180,148 @@ test "a run neither heeds nor adds to another record that takes its record's nam
     expect process.wait_for_exit(3s) == 1 and process.stdout().contains("Dev Shah")
     expect process.stderr().contains("Saving failed") and saved().attempts.is_empty()
     expect process.stderr().count("aren't being heeded") == 1
+  })
+}
+
+// ## Resuming
+
+type Halt = ctrl_c | kill
+
+fn halt(process: HostProcess, how: Halt) {
+  process.signal(if how is :kill { :kill } else { :int })
+  expect process.wait_for_exit(12s) == if how is :kill { 137 } else { 1 }
+}
+
+test "a resumed run leaves the confirmed alone, and keeps each household's wait and turn" {
+  at_the_office(() => {
+    answer("text", [priya])
+    first = start_command("{recorded} --retry-wait 60s")
+    wait(130s)
+    halt(first, each(Halt.all))
+    second = start_command("{resuming} --retry-wait 20s")
+    wait(85s)
+    expect stop(second) == ["Ana Lopez", "Ben Reed", "Cleo Reed"]
+    expect tries()[2..] == ["voice {maria}", "text {tom}", "voice {tom}", "text {maria_at_work}"]
+    expect 60s <= Peers.sent[4].at - Peers.sent[3].at < 61100ms
+    expect 20s <= Peers.sent[5].at - Peers.sent[4].at < 21100ms
+  })
+}
+
+test "a corrected number is tried next, and a reply from the old one no longer counts" {
+  at_the_office(() => {
+    mistype([(priya, "+15555550199")])
+    first = start_command(recorded)
+    wait(3s)
+    halt(first, :ctrl_c)
+    for sent in copy Peers.sent { Peers.report(sent, "confirmed", sent.to) }
+
+    mistype([])
+    second = start_command(resuming)
+    wait(125s)
+    expect stop(second) == ["Ben Reed", "Dev Shah"]
+    expect tries()[2..].sorted() == ["voice {tom}", "voice {priya}"]
+    expect second.stderr().contains("ignored Priya Shah's confirmation from +15555550199")
+  })
+}
+
+test "a prepared record is resumed at once, without those who confirmed at the office" {
+  at_the_office(() => {
+    make_record()
+    enter("Priya Shah", oak)
+    process = start_command(resuming)
+    wait(1100ms)
+    expect tries() == ["text {maria}"] and stop(process).size == 3
+  })
+}
+
+test "with nobody left to contact, a resumed run only reports" {
+  at_the_door(() => {
+    mistype([(priya, "555-0104")])
+    make_record()
+    for guardian in ["Maria Lopez", "Tom Reed"] { enter(guardian, elm) }
+    result = run_command(resuming)
+    expect result.exit_code == 1
+      and result.stdout
+        == "Stopped with 1 child still unconfirmed:\nDev Shah (9 Oak Ave): no number to call\n"
+
+    enter("Priya Shah", oak)
+    result_after = run_command(resuming)
+    expect result_after.exit_code == 0 and result_after.stdout == "Every child is confirmed.\n"
+    expect run_command("notice roster --check").stdout.contains("Dev Shah")
+  })
+}
+
+test "a record has one sender at a time, until that one has exited" {
+  at_the_office(() => {
+    is_prepared = each(false, true)
+    if is_prepared { make_record() }
+    set_peer("text", :stall)
+    first = start_command(if is_prepared { resuming } else { recorded })
+    wait(2s)
+    expect_refusal(resuming, "in use")
+    first.signal(:int)
+    wait(5s)
+    expect_refusal(resuming, "in use")
+    expect first.wait_for_exit(7s) == 1
+  })
+}
+
+test "a resumed run that can't save its start sends nothing" {
+  at_the_office(() => {
+    make_record()
+    set_disk_fault(:full)
+    expect_refusal(resuming, "can't be saved")
+  })
+}
+
+test "however runs end and however late a service acts, resuming keeps both limits" (
+  how: Halt,
+  between: Halt?,
+  after: Tenths,
+  lateness: Tenths,
+) {
+  at_the_office(() => {
+    _ = enroll(40)
+    for service in ["text", "voice"] { set_peer(service, :slow(100ms * lateness), optional: true) }
+    options = "--text-rate 2 --retry-wait 1ms"
+    since = checkpoint()
+    first = start_command("{recorded} {options}")
+    wait(1100ms + 100ms * after)
+    halt(first, how)
+
+    for service in ["text", "voice"] { set_peer(service, :ok) }
+    if between is some(again) {
+      brief = start_command("{resuming} {options}")
+      wait(500ms)
+      halt(brief, again)
+    }
+
+    requests = since.outgoing_calls("").size
+    last = start_command("{resuming} {options}")
+    wait(if (between else how) is :kill { 11500ms } else { 1500ms })
+    expect since.outgoing_calls("").size > requests
+    wait(9s)
+    _ = stop(last)
+    expect peak_rate("text", since) == 2 and peak_rate("voice", since) <= 2
+  })
+}
+
+test "what's left of a Retry-After is kept, even if the date is set back" {
+  at_the_office(() => {
+    _ = enroll(100)
+    set_peer_behavior("text", Behavior { response: :status(429), headers: [("retry-after", "60")] })
+    first = start_command(recorded)
+    wait(21s)
+    halt(first, each(Halt.all))
+    set_peer("text", :ok)
+    (change, left) = each((0s, 40s), (0s - 24h, 60s))
+    scenarios.move_clock(change)
+    second = start_command(resuming)
+    wait(left - 100ms)
+    expect not Peers.request_times.has("text") and not Peers.sent.is_empty()
+
+    wait(1500ms)
+    expect Peers.request_times.has("text")
+    _ = stop(second)
   })
 }

@@ -5,10 +5,12 @@
 import io
 import system { Disk }
 import tasks
-import ./history { Header, History }
+import ./history { Header }
 
-// A lock on this byte, which no record reaches, is a turn.
+// No record reaches these bytes. A lock on the first is a turn, and on the second is the right to
+// send. They're separate so that clerks can take turns while a run goes on.
 const turn_byte = 1 << 61
+const sender_byte = turn_byte + 1
 
 // How long to wait for a turn, in case whoever has it was suspended.
 const turn_wait = 10s
@@ -20,6 +22,7 @@ pub type Record {
   path: Path,
   // This tells the record from another that has since been given its name.
   first_line: List<u8>,
+  pub readonly run_id: Text,
   pub readonly size_at_open: Size,
 }
 
@@ -36,22 +39,41 @@ pub fn refuse_if_exists(path: Path) {
   if is_taken { fail already_exists(path) }
 }
 
-pub fn create(path: Path, header: Header) -> Record {
-  contents = header.line()
+pub fn create(path: Path, header: Header, lines: Str = "") -> Record {
+  contents = header.line() + lines
   io.save_new(path, contents) catch e {
     if e.reason is :exists { fail already_exists(path) }
     fail problem(path, "can't be made: {e.reason}")
   }
 
-  Record { path, first_line: contents.bytes.cut('\n').0, size_at_open: contents.size }
+  Record {
+    path,
+    first_line: contents.bytes.cut('\n').0,
+    run_id: header.run_id,
+    size_at_open: contents.size,
+  }
 }
 
-pub fn open(path: Path, notice: Str) -> (Record, History) {
+// Keeps other senders out until the result is dropped, or this command is killed.
+pub fn reserve(path: Path) -> io.File {
+  file = io.open_to_write(path, create: false) catch e {
+    fail problem(path, "can't be opened: {e.reason}")
+  }
+
+  match Disk.lock(file.handle, sender_byte, 1, :exclusive) {
+    :done => file
+    :failed(:busy) => fail problem(path, "is in use by another sender")
+    :failed(reason) => fail problem(path, "can't be locked: {reason}")
+  }
+}
+
+// Also returns the lines that follow the header.
+pub fn open(path: Path, notice: Str) -> (Record, List<u8>) {
   contents = read_all(path) catch e { fail problem(path, "can't be read: {e.reason}") }
   (first_line, rest) = contents.cut('\n')
   header = history.read_header(first_line) else fail problem(path, "is no record of a notice")
   if header.notice != notice { fail problem(path, "is for another notice") }
-  (Record { path, first_line, size_at_open: contents.size }, history.read(rest else []))
+  (Record { path, first_line, run_id: header.run_id, size_at_open: contents.size }, rest else [])
 }
 
 fn read_all(path: Path) -> List<u8> {

@@ -2,7 +2,57 @@
 import ./campaign { Campaign }
 import ./confirmation { counts_for }
 import ./history { History }
-import ./outreach { is_confirmed }
+import ./outreach { Channel, PastTry, is_confirmed }
+import ./schedule { Schedule }
+import ./worker { max_lateness }
+
+// The record has dates, and a run has the monotonic clock. This is one reading of both.
+pub data Now { date: Moment, time: MonotonicTime }
+
+// A date that's still to come was saved before the clock was set back, so it counts as now.
+fn Now.time_at(self, past: Moment) -> MonotonicTime { @time - max(@date - past, 0s) }
+
+// When the record's earlier runs can no longer reach a service. None of them is running `now`.
+pub fn last_arrival(saved: History, now: Now) -> MonotonicTime {
+  claim result >= now.time and (not saved.is_unfinished or result == now.time + 10s)
+
+  if saved.is_unfinished { now.time + max_lateness } else { now.time }
+}
+
+// `retry_wait` is for a message whose own run's is lost.
+pub fn restore_tries(edit campaign: Campaign, saved: History, retry_wait: Duration, now: Now) {
+  start = last_arrival(saved, now)
+  for id, attempt in saved.attempts {
+    // A request that a kill interrupted ended by its time limit at the latest.
+    ended = now.time_at(attempt.ending?.1 else (attempt.began + max_lateness))
+    past = PastTry {
+      ask: attempt.ask,
+      fate: attempt.fate(),
+      ended,
+      retry_wait: attempt.retry_wait else retry_wait,
+    }
+
+    campaign.recall(id, past, start)
+  }
+}
+
+pub fn schedule_for(channel: Channel, saved: History, now: Now) -> Schedule {
+  // What's left of every wait that this service asked for is kept.
+  claim every (pause, began) in saved.pauses {
+    every time: MonotonicTime {
+      pause.channel != channel
+        or time >= now.time_at(began) + (pause.until - began)
+        or result.is_paused(time)
+    }
+  }
+
+  var restored = Schedule.new(now.time)
+  for (pause, began) in saved.pauses {
+    if pause.channel == channel { restored.pause(pause.until - began, now.time_at(began)) }
+  }
+
+  restored
+}
 
 pub fn restore_confirmations(edit campaign: Campaign, saved: History) {
   // No saved confirmation is lost, and none confirms a child for whom it doesn't count.

@@ -9,8 +9,8 @@ const begun = tasks.Notify.new()
 
 pub type State {
   is_stopping: Bool = false,
-  // No request that has ended can reach a service after this.
-  last_arrival: MonotonicTime = MonotonicTime.distant_past(),
+  // No request that has ended, nor any of an earlier run's, can reach a service after this.
+  last_arrival: MonotonicTime,
 }
   // Nothing undoes a stop, or forgets a request that's in doubt.
   claim every method {
@@ -19,7 +19,7 @@ pub type State {
 
 pub shared port Shutdown = State { begin, has_begun, allow_for_arrival, doubt_left }
 
-pub fn State.new() -> State { State {} }
+pub fn State.new(last_arrival: MonotonicTime) -> State { State { last_arrival } }
 
 pub fn State.begin(edit self) {
   @is_stopping = true
@@ -50,6 +50,18 @@ pub fn begin_at_cancel<R>(work: fn() -> R) -> R {
 
 // Waits until the shutdown has begun, or for `timeout` if that's sooner.
 pub fn wait(timeout: Duration) { _ = begun.wait_until(timeout, () => Shutdown.has_begun()) }
+
+// Call this before the first request. It only waits if the run that this resumes was killed.
+pub fn wait_out_earlier_run() {
+  left = Shutdown.doubt_left(Clock.monotonic())
+  if left <= 0s { return }
+
+  Logbook.add(
+    "Waiting {left.ms().ceil_div(1000)} s to begin, since the last run was cut short, and its "
+      + "requests may still reach a service."
+  )
+  wait(left)
+}
 
 // Call this once every request has ended.
 pub fn wait_out_doubt() {

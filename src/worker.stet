@@ -8,7 +8,7 @@ import format { Flat }
 import tasks
 import web
 import ./campaign { Campaign, Heard, Message }
-import ./history { Outcome, Posting }
+import ./history { Outcome, Pause, Posting }
 import ./journal
 import ./logbook { Logbook }
 import ./outreach { Fate }
@@ -21,7 +21,7 @@ import ./shutdown { Shutdown }
 const usual_rest = 1050ms
 
 // How long after it was sent a request can still reach a service (SERVICES.md).
-const max_lateness = 10s
+pub const max_lateness = 10s
 
 // How long a shutdown lets the requests that are under way finish. Cutting one off leaves it in
 // doubt, so the exit can be this and `max_lateness` after a stop, which has to be within 12 s.
@@ -29,6 +29,9 @@ const answer_grace = 1s
 
 // Requests a second. Each is a task and a connection, so there has to be some bound.
 pub type Rate = Int where 1 <= it <= 1000
+
+// A service, its limit, and where an earlier run left off with it.
+pub data Route { service: Service, rate: Rate, schedule: Schedule }
 
 pub shared port Notices = Campaign {
   next_message,
@@ -44,15 +47,16 @@ pub shared port Notices = Campaign {
 shared port Timing = Schedule { pause, is_paused, begin_poll, end_poll, fail_poll }
 
 // Runs until the shutdown has begun and every request has ended. The last confirmation begins it.
-pub fn run(services: [(Service, Rate)]) {
+pub fn run(routes: [Route]) {
   // Printing blocks every lane until someone reads it. Main tells the client to log nothing.
   claim never uses Log except [web.Client.send]
   claim never uses Console
   claim never uses Stdout
   claim never uses Stderr
 
+  shutdown.wait_out_earlier_run()
   tasks.cancel_when(
-    () => tasks.each_index(services.size, at => run_lanes(services[at].0, services[at].1)),
+    () => tasks.each_index(routes.size, at => run_lanes(routes[at])),
     () => {
       shutdown.wait(forever)
       _ = tasks.sleep(answer_grace)
@@ -68,10 +72,10 @@ pub fn outstanding_at_stop() -> List<Outstanding> {
   Notices.outstanding()
 }
 
-fn run_lanes(service: Service, rate: Rate) {
-  claim run_lane.calls.size <= rate
+fn run_lanes(route: Route) {
+  claim run_lane.calls.size <= route.rate
 
-  with Timing = Schedule.new(Clock.monotonic()) { tasks.each_index(rate, _ => run_lane(service)) }
+  with Timing = copy route.schedule { tasks.each_index(route.rate, _ => run_lane(route.service)) }
 }
 
 // A lane begins with a rest, since an earlier run may have only just exited.
@@ -135,6 +139,10 @@ fn rest_and_work(service: Service, rest: Duration) -> Duration? {
   take_turn(service) catch trouble {
     now = Clock.monotonic()
     Timing.pause(trouble.pause, now)
+    if trouble.pause > 0s {
+      journal.add(:paused(Pause { channel: service.channel, until: Clock.now() + trouble.pause }))
+    }
+
     if trouble.in_doubt { Shutdown.allow_for_arrival(now + max_lateness) }
     return rest_after(trouble)
   }
