@@ -36,6 +36,9 @@ pub type Campaign {
   addressees: Map<Text, Addressee> = Map(),
   // The messages of the earlier runs that this one resumes.
   earlier: Map<Text, Ask> = Map(),
+  // Retries wait until the replies to those have been read on these channels, or until `hold_end`.
+  unread: List<Channel> = [],
+  hold_end: MonotonicTime = MonotonicTime.distant_past(),
 }
   claim every _, at in @positions { at < @outreaches.size }
   claim every id, at in @positions { @outreaches[at].household.id == id }
@@ -159,10 +162,28 @@ pub fn Campaign.outstanding(self) -> List<Outstanding> {
   report.outstanding(@outreaches)
 }
 
+pub fn Campaign.hold_retries(edit self, unread: [Channel], until: MonotonicTime) {
+  (@unread, @hold_end) = (unread, until)
+}
+
+// Call this when a poll has found no more to read.
+pub fn Campaign.mark_read(edit self, channel: Channel) { @unread.retain(each => each != channel) }
+
+fn Campaign.place_of(self, outreach: Outreach, channel: Channel, now: MonotonicTime) -> Place? {
+  // A hold only takes retries out of line, and only until it ends.
+  claim result is none or result == outreach.place_in_line(channel, now)
+  claim if now >= @hold_end or @unread.is_empty() or not outreach.may_have_had_message() {
+    result == outreach.place_in_line(channel, now)
+  }
+
+  is_held = not @unread.is_empty() and now < @hold_end and outreach.may_have_had_message()
+  if is_held { none } else { outreach.place_in_line(channel, now) }
+}
+
 fn Campaign.first_in_line(self, channel: Channel, now: MonotonicTime) -> Size? {
   var first: (Place, Size)? = none
   for at, candidate in @outreaches {
-    place = candidate.place_in_line(channel, now) else continue
+    place = @place_of(candidate, channel, now) else continue
     if first is some((best, _)) and best <= place { continue }
     first = (place, at)
   }
@@ -174,11 +195,11 @@ fn Campaign.first_in_line(self, channel: Channel, now: MonotonicTime) -> Size? {
 pub fn Campaign.next_message(edit self, channel: Channel, now: MonotonicTime) -> Message? {
   // There's a message whenever a household is in line, and it goes to one that is.
   claim (result is none)
-    == every each in old @outreaches { each.place_in_line(channel, now) is none }
+    == every each in old @outreaches { (old self).place_of(each, channel, now) is none }
   claim if result is some(message) {
     @addressees.get(message.id) is some(addressee)
       and addressee.contact.phone == message.to
-      and (old @outreaches)[addressee.household].place_in_line(channel, now) is not none
+      and (old self).place_of((old @outreaches)[addressee.household], channel, now) is not none
       and (old @outreaches)[addressee.household].could_help(addressee.contact)
   }
 

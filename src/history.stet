@@ -22,10 +22,12 @@ pub type Entry =
   | message(Posting)  // saved before the message is posted
   | outcome(Outcome)
   | confirmed(Confirmation)
+  | polled(Bookmark)  // saved after the confirmations that come before it
   | paused(Pause)
   | ended  // saved once none of that run's requests can still reach a service
 
 pub data Start { retry_wait_seconds: time.Seconds }
+pub data Bookmark { channel: Channel, cursor: Text }
 pub data Pause { channel: Channel, until: Moment }
 pub data Posting { id: Text, ask: Flat<Ask> }
 pub data Outcome { id: Text, fate: Fate }
@@ -50,8 +52,9 @@ pub fn Attempt.fate(self) -> Fate { @ending?.0 else :sent }
 pub data History {
   attempts: Map<Text, Attempt> = Map(),    // by id, in the order that they began
   confirmations: List<Confirmation> = [],  // in the order that they were saved
-  pauses: List<(Pause, Moment)> = [],      // each with when it began
-  retry_wait: Duration? = none,            // the latest run's
+  cursors: Map<Channel, Text> = Map(),
+  pauses: List<(Pause, Moment)> = [],  // each with when it began
+  retry_wait: Duration? = none,        // the latest run's
   // The latest run isn't known to have ended, so its requests may be on their way.
   is_unfinished: Bool = false,
   unreadable_lines: Int = 0,
@@ -75,13 +78,21 @@ pub fn read(lines: [u8]) -> History {
     history.add(line.entry.value, line.at)
   }
 
+  // A line that's lost may have been a reply, which the service still has.
+  if history.unreadable_lines > 0 { history.cursors.clear() }
   history
+}
+
+// Whether a message may have gone out on this channel.
+pub fn History.may_have_replies(self, channel: Channel) -> Bool {
+  @attempts.any((_, attempt) => attempt.ask.channel == channel and attempt.fate() is :sent)
 }
 
 fn History.add(edit self, entry: Entry, at: Moment) {
   match entry {
     :started(start) => (@retry_wait, @is_unfinished) = (start.retry_wait_seconds, true)
     :ended => @is_unfinished = false
+    :polled(bookmark) => @cursors[bookmark.channel] = bookmark.cursor
     :paused(pause) => @pauses.push((pause, at))
     :message(posting) => @attempts[posting.id] = Attempt {
       ask: posting.ask.value,

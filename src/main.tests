@@ -1325,3 +1325,79 @@ test "what's left of a Retry-After is kept, even if the date is set back" {
     _ = stop(second)
   })
 }
+
+// ## Replies that were made while nothing ran
+
+test "they're all read before anybody is retried, however many runs ago they were asked for" {
+  at_the_office(() => {
+    phones = enroll(30)
+    how = each(Halt.all)
+    for command in ["{recorded} --retry-wait 10m", resuming] {
+      process = start_command(command)
+      wait(2500ms)
+      halt(process, how)
+    }
+
+    texted = Peers.sent.size
+    for sent in copy Peers.sent { Peers.report(sent, "confirmed", sent.to) }
+    answer("text", phones)
+    wait(20m)
+    expect start_command(resuming).wait_for_exit(30s) == 0
+    expect texted >= 20 and Peers.sent.map(sent => sent.to).sorted() == phones
+  })
+}
+
+test "a service that can't be read holds retries for 15 s at most, and first notices not at all" {
+  at_the_office(() => {
+    _ = enroll(1)
+    first = start_command("{recorded} --retry-wait 1s")
+    wait(1500ms)
+    halt(first, :ctrl_c)
+    phones = enroll(2)
+    Peers.poll_failure = FakeResponse { status: 401 }
+    second = start_command(resuming)
+    wait(14s)
+    expect tries() == ["text {phones[0]}", "text {phones[1]}"]
+    wait(1s)
+    expect tries()[2..] == ["voice {phones[0]}"]
+    _ = stop(second)
+  })
+}
+
+test "reading goes on from where it left off, unless a line is lost, and then retries follow" {
+  at_the_office(() => {
+    answer("text", [priya])
+    first = start_command("{recorded} --retry-wait 10s")
+    wait(7s)
+    halt(first, :ctrl_c)
+    wait(10s)
+    is_damaged = each(false, true)
+    if is_damaged {
+      write_file("today", (read_file("today") else "").replace("confirmed", ""))
+    }
+
+    since = checkpoint()
+    second = start_command(resuming)
+    wait(2200ms)
+    expect stop(second) == ["Ana Lopez", "Ben Reed", "Cleo Reed"]
+    expect since.outgoing_calls("")[0].text
+      .contains(if is_damaged { "after=0 " } else { "after=3 " })
+    expect tries()[2..] == ["voice {maria}"]
+  })
+}
+
+test "a reply is kept for a household that the roster lacks for a while" {
+  at_the_office(() => {
+    first = start_command(recorded)
+    wait(2s)
+    halt(first, :ctrl_c)
+    for sent in copy Peers.sent { Peers.report(sent, "confirmed", sent.to) }
+
+    mistype([(oak, "9 Oak Av")])
+    second = start_command(resuming)
+    wait(3s)
+    expect stop(second) == ["Ben Reed", "Dev Shah"]
+    mistype([])
+    expect status_lines().has("Dev Shah (9 Oak Ave): Priya Shah, by text")
+  })
+}

@@ -142,6 +142,8 @@ pub fn Outreach.place_in_line(self, channel: Channel, now: MonotonicTime) -> Pla
   (@tries.on(channel), @sent_count, due)
 }
 
+pub fn Outreach.may_have_had_message(self) -> Bool { @sent_count > 0 }
+
 fn Outreach.tries_of(self, contact: Contact, channel: Channel) -> Int {
   @tries_by_contact.get(contact)?.on(channel) else 0
 }

@@ -6,6 +6,10 @@ import ./outreach { Channel, PastTry, is_confirmed }
 import ./schedule { Schedule }
 import ./worker { max_lateness }
 
+// How long retries wait for the replies to be read. A lane may be a second into its rest when this
+// ends, and the limit is 15 s.
+const longest_hold = 13900ms
+
 // The record has dates, and a run has the monotonic clock. This is one reading of both.
 pub data Now { date: Moment, time: MonotonicTime }
 
@@ -34,6 +38,9 @@ pub fn restore_tries(edit campaign: Campaign, saved: History, retry_wait: Durati
 
     campaign.recall(id, past, start)
   }
+
+  unread = Channel.all.filter(channel => saved.may_have_replies(channel))
+  campaign.hold_retries(unread, start + longest_hold)
 }
 
 pub fn schedule_for(channel: Channel, saved: History, now: Now) -> Schedule {
@@ -47,6 +54,7 @@ pub fn schedule_for(channel: Channel, saved: History, now: Now) -> Schedule {
   }
 
   var restored = Schedule.new(now.time)
+  if saved.may_have_replies(channel) { restored.catch_up(saved.cursors.get(channel), now.time) }
   for (pause, began) in saved.pauses {
     if pause.channel == channel { restored.pause(pause.until - began, now.time_at(began)) }
   }

@@ -14,6 +14,12 @@ pub fn Schedule.new(now: MonotonicTime) -> Schedule {
   Schedule { poll_due: now + poll_interval, paused_until: now }
 }
 
+// Makes a poll due at once, from where an earlier run left off.
+pub fn Schedule.catch_up(edit self, cursor: Text?, now: MonotonicTime) {
+  @poll_due = now
+  if cursor is some(saved) { @cursor = saved }
+}
+
 pub fn Schedule.pause(edit self, wait: Duration, now: MonotonicTime) {
   claim every time: MonotonicTime {
     @is_paused(time) == ((old self).is_paused(time) or time < now + wait)

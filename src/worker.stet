@@ -8,7 +8,7 @@ import format { Flat }
 import tasks
 import web
 import ./campaign { Campaign, Heard, Message }
-import ./history { Outcome, Pause, Posting }
+import ./history { Bookmark, Outcome, Pause, Posting }
 import ./journal
 import ./logbook { Logbook }
 import ./outreach { Fate }
@@ -40,6 +40,7 @@ pub shared port Notices = Campaign {
   reply_in,
   hear,
   accept,
+  mark_read,
   is_complete,
   outstanding,
 }
@@ -228,6 +229,10 @@ fn poll(service: Service, cursor: Str) {
     if Notices.reply_in(event) is some(reply) { journal.add(:confirmed(reply)) }
   }
 
+  if page.cursor != cursor {
+    journal.add(:polled(Bookmark { channel: service.channel, cursor: page.cursor }))
+  }
+
   journal.wait_for_save()
   for at, event in page.events {
     invariant Notices.hear.calls.map(call => call.args.event) == page.events[..at]
@@ -243,6 +248,7 @@ fn poll(service: Service, cursor: Str) {
   }
 
   Timing.end_poll(page.cursor, page.has_more, Clock.monotonic())
+  if not page.has_more { Notices.mark_read(service.channel) }
   if Notices.is_complete() { Shutdown.begin() }
 }
 
