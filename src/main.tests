@@ -1,8 +1,8 @@
 // These tests run the real main against fake services, on a simulated network and clock.
 import server/scenarios {
   Behavior, Checkpoint, CommandResult, FakeResponse, HostProcess, Peers, checkpoint, peer_address,
-  read_file, set_disk_fault, run_command, set_peer, set_peer_behavior, set_peer_deadline,
-  start_command, wait, write_file,
+  read_file, read_file_bytes, set_disk_fault, run_command, set_peer, set_peer_behavior,
+  set_peer_deadline, start_command, wait, write_file,
 }
 import tasks
 import ./fakes { FakeServices }
@@ -1399,5 +1399,128 @@ test "a reply is kept for a household that the roster lacks for a while" {
     expect stop(second) == ["Ben Reed", "Dev Shah"]
     mistype([])
     expect status_lines().has("Dev Shah (9 Oak Ave): Priya Shah, by text")
+  })
+}
+
+// ## The record's rules, whatever happens
+
+test "a confirmation that was logged outlives any kill or power cut, unless saving failed" {
+  at_the_office(() => {
+    answer("text", [maria, priya])
+    make_record()
+    process = start_command("{resuming} --text-rate 1 --voice-rate 1")
+    wait(500ms)
+    simulate(() => wait(8s))
+    scenarios.power_loss()
+
+    (log, shown) = (process.stderr().cut_text("Saving failed").0, run_command(asking).stdout)
+    for guardian in ["Maria Lopez", "Priya Shah"] {
+      expect not log.contains("{guardian} confirmed") or shown.contains("{guardian}, by text")
+    }
+
+    if not process.stderr().contains("Saving failed") {
+      expect Peers.sent.all(sent => saved().attempts.has(sent.id))
+    }
+  })
+}
+
+test "a record that's cut short anywhere after its first line can be resumed" (lost: u8) {
+  at_the_office(() => {
+    answer("text", [maria, priya])
+    first = start_command(recorded)
+    wait(7s)
+    halt(first, :kill)
+    contents = read_file_bytes("today") else []
+    write_file("today", contents[..contents.size - 4 * Int(lost)])
+
+    for channel in ["text", "voice"] { answer(channel, [maria, tom, priya]) }
+    expect start_command("{resuming} --retry-wait 1s").wait_for_exit(3m) == 0
+    expect status_lines()[0] == "Unconfirmed: 0"
+  })
+}
+
+// A roster of one household, where Maria and Tom each have one number and Ana and Ben one guardian.
+data Version { is_ana_toms: Bool, is_ben_toms: Bool, is_phone_shared: Bool }
+
+fn Version.phone_of(self, guardian: Str) -> Text {
+  if guardian == "Tom" and not @is_phone_shared { tom } else { maria }
+}
+
+fn Version.guardian_of(self, child: Str) -> Text {
+  if (if child == "Ana" { @is_ana_toms } else { @is_ben_toms }) { "Tom" } else { "Maria" }
+}
+
+fn Version.write(self) {
+  guardians =
+    ["Maria", "Tom"].map(name => "\{\"name\": \"{name}\", \"phones\": [\"{@phone_of(name)}\"]}")
+  children =
+    ["Ana", "Ben"].map(name => "\{\"name\": \"{name}\", \"guardians\": [\"{@guardian_of(name)}\"]}")
+  write_file(
+    "roster",
+    `{"households": [{"id": "h", "guardians": [`
+      + guardians.join(",")
+      + `], "children": [`
+      + children.join(",")
+      + "]}]}",
+  )
+}
+
+// What a parent said: who they are, the words that name their children, and any number they used.
+data Word { guardian: Text, children: Text, phone: Text? }
+
+fn Version.unconfirmed(self, words: [Word]) -> List<Text> {
+  children: List<Text> = ["Ana", "Ben"]
+  children.filter(
+    child => not words.any(
+      word => word.children.contains(child)
+        and word.guardian == @guardian_of(child)
+        and (word.phone is none or word.phone == @phone_of(word.guardian))
+    )
+  )
+}
+
+type Turn = run(Halt) | correct(Version) | reply(which: u8) | at_the_door(is_tom: Bool)
+type Day = List<Turn> where it.size <= 8
+
+test "whatever is resumed or corrected, a child is confirmed just by its guardian's word for it" (
+  first: Version,
+  day: Day,
+) {
+  at_the_office(() => {
+    var version = first, words = List<Word>()
+    version.write()
+    make_record()
+    for turn in [Turn.run(:kill)] + day + [Turn.run(:ctrl_c)] {
+      match turn {
+        :run(how) => {
+          process = start_command("{resuming} --text-rate 1 --voice-rate 1 --retry-wait 5s")
+          if process.wait_for_exit(14s) is none { halt(process, how) }
+          listed = status_lines().filter(line => line.ends_with(" sent)"))
+          expect listed.map(line => copy line.cut_text(" (").0) == version.unconfirmed(words)
+        }
+        :correct(next) => {
+          version = next
+          version.write()
+        }
+        :reply(which) => {
+          sent = Peers.sent[Int(which) % Peers.sent.size]
+          Peers.report(sent, "confirmed", sent.to)
+          (opening, children) = sent.text.cut_text(", please confirm for ")
+          words.push(Word {
+            guardian: opening.cut_last(' ').1 else "",
+            children: children else "",
+            phone: sent.to,
+          })
+        }
+        :at_the_door(is_tom) => {
+          guardian = if is_tom { "Tom" } else { "Maria" }
+          words.push(Word {
+            guardian,
+            children: run_command(entering(guardian, "h")).stdout,
+            phone: none,
+          })
+        }
+      }
+    }
   })
 }

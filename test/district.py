@@ -92,8 +92,8 @@ async def listen():
     return services
 
 
-async def launch(services, log, report=asyncio.subprocess.PIPE):
-    env, options = dict(os.environ), []
+async def launch(services, log, report=asyncio.subprocess.PIPE, extra=()):
+    env, options = dict(os.environ), list(extra)
     for service in services:
         env[f"{service.name.upper()}_URL"] = service.url
         env[f"{service.name.upper()}_TOKEN"] = f"{service.name}-token"
