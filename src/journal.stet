@@ -15,17 +15,18 @@ const changed = tasks.Notify.new()
 
 pub type State {
   is_kept: Bool,
-  unsaved: List<u8> = [],
-  saved_bytes: Int = 0,
+  waiting: List<u8> = [],
+  added_count: Int = 0,
+  saved_count: Int = 0,
   // The log says that saving failed, and it hasn't caught up since.
   is_failing: Bool = false,
 }
 
 pub shared port Journal = State {
   add,
-  end,
+  count,
   has_saved,
-  unsaved_lines,
+  take_waiting,
   mark_saved,
   mark_failed,
   has_failed,
@@ -35,24 +36,22 @@ pub fn State.new(is_kept: Bool) -> State { State { is_kept } }
 
 pub fn State.add(edit self, entry: Entry, now: Moment) {
   if not @is_kept { return }
-  @unsaved.extend(entry.line(now))
+  @waiting.extend(entry.line(now))
+  @added_count += 1
   changed.wake_all()
 }
 
-// How many bytes have been added.
-fn State.end(self) -> Int { @saved_bytes + @unsaved.size }
+fn State.count(self) -> Int { @added_count }
 
-fn State.has_saved(self, end: Int) -> Bool { @saved_bytes >= end }
+fn State.has_saved(self, count: Int) -> Bool { @saved_count >= count }
 
-fn State.unsaved_lines(self) -> List<u8> { @unsaved }
+fn State.take_waiting(edit self) -> List<u8> { replace(edit @waiting, []) }
 
 // Returns whether that ends a failure.
-fn State.mark_saved(edit self, size: Size) -> Bool {
-  if size > @unsaved.size { panic("only what was unsaved is saved") }
-  @unsaved.remove_range(0, size)
-  @saved_bytes += size
+fn State.mark_saved(edit self, count: Int) -> Bool {
+  @saved_count = count
   changed.wake_all()
-  @unsaved.is_empty() and replace(edit @is_failing, false)
+  count == @added_count and replace(edit @is_failing, false)
 }
 
 // Returns whether that begins a failure.
@@ -67,16 +66,16 @@ pub fn add(entry: Entry) { Journal.add(entry, Clock.now()) }
 
 // Returns once all that has been added is saved, or the log says that saving failed.
 pub fn wait_for_save() {
-  end = Journal.end()
-  if not wait_until(() => Journal.has_saved(end) or Journal.has_failed()) { report_delay() }
+  count = Journal.count()
+  if not wait_until(() => Journal.has_saved(count) or Journal.has_failed()) { report_delay() }
 }
 
 // Call this once no request can still reach a service. What's unsaved gets another chance, even if
 // saving has been failing.
 pub fn close() {
   add(:ended)
-  end = Journal.end()
-  if not wait_until(() => Journal.has_saved(end)) { report_delay() }
+  count = Journal.count()
+  if not wait_until(() => Journal.has_saved(count)) { report_delay() }
 }
 
 fn wait_until(is_over: nonblocking fn() -> Bool) -> Bool {
@@ -100,9 +99,11 @@ pub fn keep_during<R>(kept: Record?, work: fn() -> R) -> R {
 }
 
 fn keep_saving(file: Record) {
+  var lines = List<u8>()
   while tasks.may_wait()
-      and changed.wait_until(forever, () => not Journal.has_saved(Journal.end())) {
-    lines = Journal.unsaved_lines()
+      and changed.wait_until(forever, () => not Journal.has_saved(Journal.count())) {
+    count = Journal.count()
+    lines.append(Journal.take_waiting())
     cores.without_blocking(() => file.add(lines)) catch failure {
       record.Problem(problem) = failure else return  // The run is over.
       report_failure(problem.reason)
@@ -110,6 +111,7 @@ fn keep_saving(file: Record) {
       continue
     }
 
-    if Journal.mark_saved(lines.size) { Logbook.add("Saving works again, and nothing was lost.") }
+    lines.clear()
+    if Journal.mark_saved(count) { Logbook.add("Saving works again, and nothing was lost.") }
   }
 }

@@ -64,8 +64,8 @@ spec fn Entry.matches(self, household: Household) -> Bool {
 }
 
 pub spec fn has_unique_ids(households: [Household]) -> Bool {
-  every at, home in households {
-    every other in households[..at] { other.id != home.id }
+  every later in 0..households.size {
+    every earlier in 0..later { households[earlier].id != households[later].id }
   }
 }
 
@@ -91,7 +91,12 @@ pub fn parse(source: [u8]) -> Roster {
 
   var problems = List<Text>(), slips = List<Text>(), ids = Set<Text>()
   if file.households.is_empty() { problems.push("there are no households") }
-  for entry in file.households {
+  for at, entry in file.households {
+    invariant every done in file.households[..at] { ids.has(done.id) }
+    invariant not problems.is_empty() or every later in 0..at {
+      every earlier in 0..later { file.households[earlier].id != file.households[later].id }
+    }
+
     if not ids.add(entry.id) { problems.push("household {entry.id}: it's listed twice") }
     for problem in entry.problems() { problems.push("household {entry.id}: {problem}") }
     for slip in entry.slips() { slips.push("household {entry.id}: {slip}") }
