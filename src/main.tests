@@ -1157,6 +1157,21 @@ test "a live run heeds several clerks at once within 2 s, even while its request
   })
 }
 
+test "a busy run on a slow disk still gives a clerk a turn, and heeds the entry" {
+  at_the_office(() => {
+    phones = enroll(300)
+    set_peer("text", :slow(130ms))
+    process = start_command("{recorded} --text-rate 20")
+    wait(500ms)
+    set_disk_fault(:slow(300ms))
+    wait(4s)
+    expect start_command(entering("g", phones[0])).wait_for_exit(3s) == 0
+    wait(2s)
+    expect process.stderr().contains("confirmed at the office")
+    process.signal(:kill)
+  })
+}
+
 test "a household that has confirmed at the office is left alone" {
   at_the_office(() => {
     process = start_command("{recorded} --retry-wait 10s")

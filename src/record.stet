@@ -15,6 +15,9 @@ const sender_byte = turn_byte + 1
 // How long to wait for a turn, in case whoever has it was suspended.
 const turn_wait = 10s
 
+// There's no queue for turns. Whoever wants one asks this often.
+pub const turn_poll_interval = 2ms
+
 // Why the record can't be used. Nothing has been changed.
 pub data Problem { reason: Text }
 
@@ -136,7 +139,9 @@ fn Record.append(self, lines: [u8]) {
 fn take_turn(file: io.File, mode: system.Lock) {
   deadline = Clock.monotonic() + turn_wait
   while Disk.lock(file.handle, turn_byte, 1, mode) is :failed(reason) {
-    if reason is not :busy or Clock.monotonic() >= deadline or tasks.sleep(2ms) is not :woke {
+    if reason is not :busy
+        or Clock.monotonic() >= deadline
+        or tasks.sleep(turn_poll_interval) is not :woke {
       fail file.error(reason)
     }
   }
