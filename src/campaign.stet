@@ -269,6 +269,14 @@ pub fn Campaign.ask(self, message_id: Str) -> Ask? {
 // The confirmation that `hear` would judge for this event. It's worth saving even if it covers
 // nobody new, since a corrected roster may need it.
 pub fn Campaign.reply_in(self, event: Event) -> Confirmation? {
+  // What's saved counts for exactly the children whom the event confirms.
+  claim every at, each in @outreaches {
+    every child in each.household.children {
+      (result is some(given) and counts_for(given, each.household, child))
+        == (@speaks_for(event, at, child) or @speaks_late_for(event, each.household, child))
+    }
+  }
+
   :confirmation(message_id, from) = event else return none
   ask = try @ask(message_id)
   if from == ask.contact.phone { ask.reply() } else { none }

@@ -171,6 +171,12 @@ fn prepare(path: Path, notice: Str) -> u8 {
 fn show_status(options: Options, path: Path, notice: Str, households: [Household]) -> u8 {
   proved require roster.has_unique_ids(households)
 
+  claim before status.text(shown, _) {
+    shown.outreaches.map(each => each.household) == households
+      and last history.read(_) returned found
+      and resume.has_just(shown, found.confirmations)
+  }
+
   saved = history.read(record.open(path, notice).1)
   log_all(damage_warnings(saved))
   var campaign = Campaign.new("", notice, households, options.retry_wait, Clock.monotonic())
@@ -185,7 +191,7 @@ fn damage_warnings(saved: History) -> List<Text> {
 
 fn confirm(path: Path, notice: Str, entered: Confirmation) -> u8 {
   // The clerk is only told of a confirmation that has been saved.
-  claim before print_report(_, _) { record.Record.add returned _ }
+  claim before print_report(_, _) { Record.add returned _ }
 
   (kept, _) = record.open(path, notice)
   kept.add(Entry.confirmed(entered).line(Clock.now()))
@@ -234,6 +240,11 @@ fn send_on(options: Options, path: Path, notice: Str, parsed: Roster) -> u8 {
   // It sends only as the record's one sender, and once the record shows that a run has begun.
   claim before launch(given, _) {
     given.is_for(parsed.households) and record.reserve returned _ and Record.add returned _
+  }
+
+  // The children who start out confirmed are those for whom a saved confirmation counts.
+  claim before launch(given, _) {
+    last history.read(_) returned found and resume.has_just(given.campaign, found.confirmations)
   }
 
   _reservation = record.reserve(path)

@@ -1,6 +1,6 @@
 // Rebuilds a campaign from its record, under the roster as it is now.
 import ./campaign { Campaign }
-import ./confirmation { counts_for }
+import ./confirmation { Confirmation, counts_for }
 import ./history { History }
 import ./outreach { Channel, PastTry, is_confirmed }
 import ./schedule { Schedule }
@@ -60,6 +60,16 @@ pub fn schedule_for(channel: Channel, saved: History, now: Now) -> Schedule {
   }
 
   restored
+}
+
+// A child is confirmed if, and only if, one of these counts for that child.
+pub spec fn has_just(campaign: Campaign, confirmations: [Confirmation]) -> Bool {
+  every each in campaign.outreaches {
+    every child in each.household.children {
+      is_confirmed(child, each.confirmations)
+        == any given in confirmations { counts_for(given, each.household, child) }
+    }
+  }
 }
 
 pub fn restore_confirmations(edit campaign: Campaign, saved: History) {

@@ -188,6 +188,13 @@ fn take_turn(service: Service) {
 
 fn send(service: Service, message: Message) {
   // It's saved first, so that a reply counts even if a kill comes before the service's answer.
+  claim before Service.send(_, _) { journal.wait_for_save returned _ }
+  claim before journal.wait_for_save() {
+    last journal.Journal.add(entry, _) returned _
+      and entry is :message(posting)
+      and posting.id == message.id
+  }
+
   ask = Notices.ask(message.id) else panic("the message came from next_message")
   journal.add(:message(Posting { id: message.id, ask: Flat(ask) }))
   journal.wait_for_save()
@@ -216,6 +223,18 @@ fn poll(service: Service, cursor: Str) {
       and Notices.hear.calls.map(call => call.args.event) == page.events
   }
 
+  // Whatever the campaign has heard may be shown, so each of the page's replies is saved first.
+  claim before Notices.hear(_) { journal.wait_for_save returned _ }
+  claim before journal.wait_for_save() {
+    last Service.poll(_, _) returned page
+      and Notices.reply_in.calls.map(call => call.args.event) == page.events
+      and every Notices.reply_in(_) returned found {
+        found is none or any journal.Journal.add(entry, _) returned _ {
+          entry is :confirmed(given) and found == given
+        }
+      }
+  }
+
   claim if succeeds { Timing.end_poll called } else { Timing.fail_poll called }
 
   page = service.poll(cursor) catch trouble {
@@ -224,8 +243,9 @@ fn poll(service: Service, cursor: Str) {
     fail trouble
   }
 
-  // Whatever the campaign has heard may be shown, so it's saved first.
-  for event in page.events {
+  for at, event in page.events {
+    invariant Notices.reply_in.calls.map(call => call.args.event) == page.events[..at]
+
     if Notices.reply_in(event) is some(reply) { journal.add(:confirmed(reply)) }
   }
 
