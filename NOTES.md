@@ -75,10 +75,14 @@
 - A message is saved before it's posted. If a stop or a `Retry-After` comes in between, it isn't
   posted, and counts as one that certainly didn't go out. One that a kill interrupted may have.
 - A save that takes over 2 seconds counts as failed. What couldn't be saved is kept and tried again,
-  and the log says if that works.
+  and the log says if that works. It can delay the exit by 2 seconds.
 - `--resume` is refused if it can't save that it has started, since a kill would then go unnoticed.
-- A line of the record that can't be read, as after a kill, is reported and skipped.
+- A line of the record that can't be read, as after a kill, is skipped, and `--status` and
+  `--resume` say so. Resuming then reads every reply again.
 - A wait that has begun keeps its length, even if `--resume` is given another `--retry-wait`.
+- A household that fell due while nothing ran is due from when the resumed run can begin, so the
+  other channel can't take its turn for 30 seconds more.
+- A reply that a corrected roster doesn't bear out is logged, and is saved in case a later one does.
 - Time between runs is told by the machine's date. Setting that back never lengthens a wait or a
   `Retry-After` beyond its whole length, but setting it forward shortens them.
 - While a resumed run reads replies, it holds only the households that may have had a message.

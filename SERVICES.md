@@ -1,7 +1,9 @@
 # The text service and the voice service
 
 The two have the same API, each at its own URL. Every request carries that service's token, as
-`Authorization: Bearer TOKEN`. RUN is a random id that the sender makes up for each run.
+`Authorization: Bearer TOKEN`. RUN is a random id that the sender makes up for each run. A run that
+resumes a record has that record's RUN, and carries on from its last CURSOR. Its messages' ids have
+a random part after RUN, so that none is used twice.
 
 ## Sending
 

@@ -1,4 +1,4 @@
-// closure-notice NOTICE ROSTER
+// closure-notice NOTICE ROSTER [--record FILE]
 //
 // Sends a school closure notice to every household by text and voice, until an authorized guardian
 // has confirmed for every child. TEXT_URL and VOICE_URL say where the two services are, and
@@ -66,11 +66,12 @@ type RetryWait = Duration where it > 0s, "must be more than 0s"
 Options is cli.Cli {
   notice as "NOTICE",
   roster as "ROSTER",
+  record as "--record FILE",
   confirm as "--confirm GUARDIAN",
   household as "--household ID"
 }
 
-// Why the run couldn't start. Nothing has been sent.
+// Why the command couldn't start. Nothing has been sent.
 data CannotStart { problems: List<Text> }
 
 fn read_notice(file: Path) -> Text {
