@@ -123,6 +123,14 @@ fn run(options: Options) -> u8 {
   claim before send(_, _, given) { last roster.parse(_) returned parsed and given == parsed }
   claim before send_on(_, _, _, given) { last roster.parse(_) returned parsed and given == parsed }
 
+  // A command that sends exits with its run's code.
+  claim if succeeds
+      and not (options.check or options.prepare or options.status)
+      and options.confirm is none {
+    (last send(_, _, _) returned code and result == code)
+      or (last send_on(_, _, _, _) returned code and result == code)
+  }
+
   notice = read_notice(options.notice.path())
   parsed = read_roster(options.roster.path())
   if options.check { return check(notice, parsed) }
@@ -243,6 +251,8 @@ fn send_on(options: Options, path: Path, notice: Str, parsed: Roster) -> u8 {
     given.is_for(parsed.households) and record.reserve returned _ and Record.add returned _
   }
 
+  claim if succeeds { last conclude(_) returned code and result == code }
+
   // The children who start out confirmed are those for whom a saved confirmation counts.
   claim before launch(given, _) {
     last history.read(_) returned found and resume.has_just(given.campaign, found.confirmations)
@@ -273,6 +283,7 @@ fn send_on(options: Options, path: Path, notice: Str, parsed: Roster) -> u8 {
 
 // `opening` goes through the logbook, since printing it could hold up the notice.
 fn launch(take ready: Run, opening: [Text]) -> u8 {
+  claim before carry_out(given) { identical(given.campaign, (old ready).campaign) }
   claim last carry_out(_) returned code and result == code
 
   // The worker logs failed requests itself, and says whose message each was.
