@@ -1,11 +1,12 @@
 # Notes
 
 ## Open questions
-1. Does "a reply also needs its number to be that guardian's still" cover a reply that's already
-   saved? It's taken to, since a stranger at a mistyped number may have sent it. So correcting a
-   number undoes the confirmations that came from it, and putting it back restores them.
-2. After a kill, do the 15 seconds for reading replies include the wait for the rate limits? They're
-   taken not to, since nothing can be read in that wait. So a retry can then be held for 25 seconds.
+1. When an entry is taken back, does "as soon as can be" cut short the household's wait after its
+   last message? It's taken not to, since rule 3 gives a family time to answer. So they may wait for
+   what's left of `--retry-wait`, and then they go first in line.
+2. Does a child go back on the lists if another confirmation covers them too, such as the other
+   parent's entry, or the same parent's reply? It's taken that they don't, by rules 2 and 9. What
+   `--withdraw` prints still names them.
 
 ## Rules that must always hold
 1. My child counts as confirmed only when someone authorized for that child has confirmed. A
@@ -21,10 +22,13 @@
 8. An unreachable child is on the final list unless confirmed at the office, and delays nobody else's
    notice.
 9. Once a confirmation has been shown or logged, no kill, restart or simultaneous command loses it
-   from the record, unless I was told that saving failed.
+   from the record, unless I was told that saving failed. Only `--withdraw` takes one back, and only
+   the office entry that it names.
 10. Whatever was resumed or corrected, my child is confirmed only by someone authorized, who
     confirmed for that child.
 11. Resuming never exceeds either rate limit.
+12. Once I'm told that an entry is taken back, no kill, restart or corrected roster makes it count
+    again.
 
 ## Other rules
 - A confirmation counts only from the number that its message went to. One from any other number,
@@ -47,6 +51,10 @@
   second.
 - When there's a line, the households that a channel has tried least go first, and among them those
   that have had the fewest messages. One that certainly didn't go out isn't counted as had.
+- A household whose entry was taken back goes ahead of them all, even after a resume, until a message
+  may have gone out to it. It does so once on each channel at most, so a dead number holds nobody up.
+- An entry doesn't stop its household's clock. If it's taken back, the household has the wait and the
+  turn that it would have had, and either channel may take it once it has been due for 30 seconds.
 - A message that may have gone out, as after a timeout or a 500, is followed by the whole retry
   wait. One that certainly didn't is followed by the other channel after 10 seconds, or at once if
   it was that channel's turn anyway.
@@ -82,12 +90,20 @@
 - A wait that has begun keeps its length, even if `--resume` is given another `--retry-wait`.
 - A household that fell due while nothing ran is due from when the resumed run can begin, so the
   other channel can't take its turn for 30 seconds more.
+- After a kill, the 15 seconds for reading replies begin after the wait for the rate limits. So a
+  retry can then be held for 25 seconds.
+- Correcting a number undoes the saved replies from it, and putting it back restores them.
 - A reply that a corrected roster doesn't bear out is logged, and is saved in case a later one does.
 - Time between runs is told by the machine's date. Setting that back never lengthens a wait or a
   `Retry-After` beyond its whole length, but setting it forward shortens them.
 - While a resumed run reads replies, it holds only the households that may have had a message.
 - A resumed run with nobody left to contact changes nothing, and needs no service settings.
 - A live run judges an office entry by the roster that it started with.
+- A live run logs every entry that's taken back, even one that changes nothing under its roster.
+- A run reads its record once more before it ends by itself, and before it prints its list, so that
+  it misses no entry that was just taken back. It waits a second for each at most, and logs it if
+  that wasn't enough.
+- Of two clerks who take back the same entry at once, one is refused.
 - `--status` counts a message as sent even if it went to a number that has since been corrected.
-- A roster that a run would refuse is refused by `--prepare`, `--status` and `--confirm` too. They
-  don't report its slips.
+- A roster that a run would refuse is refused by `--prepare`, `--status`, `--confirm` and
+  `--withdraw` too. They don't report its slips.
