@@ -7,6 +7,13 @@ pub type Means = reply(channel: Channel, phone: Phone) | office
 // `children` are those that it was asked or entered for.
 pub data Confirmation { household: Name, guardian: Name, children: List<Name>, by: Means }
 
+// Takes back all that the office has entered so far for this guardian in this household.
+pub data Withdrawal { household: Name, guardian: Name }
+
+pub fn Withdrawal.takes_back(self, given: Confirmation) -> Bool {
+  given.by is :office and given.household == @household and given.guardian == @guardian
+}
+
 // What a message asks, and of whom.
 pub data Ask { household: Name, contact: Contact, channel: Channel, children: List<Name> }
 

@@ -5,7 +5,7 @@
 import format { Flat }
 import json { Json }
 import time
-import ./confirmation { Ask, Confirmation }
+import ./confirmation { Ask, Confirmation, Withdrawal }
 import ./outreach { Channel, Fate }
 
 // The first line. `run_id` names all of the record's messages and events at the services.
@@ -22,6 +22,7 @@ pub type Entry =
   | message(Posting)  // saved before the message is posted
   | outcome(Outcome)
   | confirmed(Confirmation)
+  | withdrawn(Withdrawal)
   | polled(Bookmark)  // saved after the confirmations that come before it
   | paused(Pause)
   | ended  // saved once none of that run's requests can still reach a service
@@ -51,7 +52,7 @@ pub fn Attempt.fate(self) -> Fate { @ending?.0 else :sent }
 // All that a record says. It doesn't depend on the roster.
 pub data History {
   attempts: Map<Text, Attempt> = Map(),    // by id, in the order that they began
-  confirmations: List<Confirmation> = [],  // in the order that they were saved
+  confirmations: List<Confirmation> = [],  // those not taken back, in the order saved
   cursors: Map<Channel, Text> = Map(),
   pauses: List<(Pause, Moment)> = [],  // each with when it began
   retry_wait: Duration? = none,        // the latest run's
@@ -67,20 +68,25 @@ pub fn read_header(line: [u8]) -> Header? {
 // Reads lines that follow the header.
 pub fn read(lines: [u8]) -> History {
   var history = History {}
+  history.read_on(lines)
+  history
+}
+
+// Reads lines that follow those that it has read.
+pub fn History.read_on(edit self, lines: [u8]) {
   for source in lines.split('\n') {
     if source.trim().is_empty() { continue }
     line = json.decode_saved<Line>(source) catch _ {
-      history.unreadable_lines += 1
-      history.is_unfinished = true  // It may have been a start.
+      @unreadable_lines += 1
+      @is_unfinished = true  // It may have been a start.
       continue
     }
 
-    history.add(line.entry.value, line.at)
+    @add(line.entry.value, line.at)
   }
 
   // A line that's lost may have been a reply, which the service still has.
-  if history.unreadable_lines > 0 { history.cursors.clear() }
-  history
+  if @unreadable_lines > 0 { @cursors.clear() }
 }
 
 // Whether a message may have gone out on this channel.
@@ -103,6 +109,7 @@ fn History.add(edit self, entry: Entry, at: Moment) {
       attempt.ending = (outcome.fate, at)
     }
     :confirmed(confirmation) => @confirmations.push(confirmation)
+    :withdrawn(withdrawal) => @confirmations.retain(given => not withdrawal.takes_back(given))
   }
 }
 

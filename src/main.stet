@@ -52,14 +52,17 @@ data Options {
   prepare: Bool,               // only make the empty record
   status: Bool,                // only show who the record has as confirmed, and who not
   confirm: Text?,              // only save in the record that this guardian confirmed at the office
+  withdraw: Text?,             // only take back what --confirm saved for this guardian
   household: Text?,            // the id of that guardian's household
 }
   where record is none or not check, "--record can't be used with --check",
-    record is not none or not (resume or prepare or status or confirm is not none),
-    "--resume, --prepare, --status and --confirm need --record",
-    [resume, prepare, status, confirm is not none].count(given => given) <= 1,
-    "--record takes at most one of --resume, --prepare, --status and --confirm",
-    (confirm is none) == (household is none), "--confirm and --household need each other"
+    record is not none
+      or not (resume or prepare or status or confirm is not none or withdraw is not none),
+    "--resume, --prepare, --status, --confirm and --withdraw need --record",
+    [resume, prepare, status, confirm is not none, withdraw is not none].count(given => given) <= 1,
+    "--record takes at most one of --resume, --prepare, --status, --confirm and --withdraw",
+    (confirm is none and withdraw is none) == (household is none),
+    "--confirm and --withdraw need --household, and it needs one of them"
 
 type RetryWait = Duration where it > 0s, "must be more than 0s"
 
@@ -68,6 +71,7 @@ Options is cli.Cli {
   roster as "ROSTER",
   record as "--record FILE",
   confirm as "--confirm GUARDIAN",
+  withdraw as "--withdraw GUARDIAN",
   household as "--household ID"
 }
 
@@ -126,7 +130,8 @@ fn run(options: Options) -> u8 {
   // A command that sends exits with its run's code.
   claim if succeeds
       and not (options.check or options.prepare or options.status)
-      and options.confirm is none {
+      and options.confirm is none
+      and options.withdraw is none {
     (last send(_, _, _) returned code and result == code)
       or (last send_on(_, _, _, _) returned code and result == code)
   }
@@ -143,6 +148,10 @@ fn run(options: Options) -> u8 {
 
     if (options.confirm, options.household) is (some(guardian), some(id)) {
       return confirm(file.path(), notice, office.entry(parsed.households, id, guardian))
+    }
+
+    if (options.withdraw, options.household) is (some(guardian), some(id)) {
+      return withdraw(file.path(), notice, id, guardian)
     }
   }
 
@@ -205,6 +214,20 @@ fn confirm(path: Path, notice: Str, entered: Confirmation) -> u8 {
   (kept, _) = record.open(path, notice)
   kept.add(Entry.confirmed(entered).line(Clock.now()))
   print_report(office.receipt(entered), 0)
+}
+
+fn withdraw(path: Path, notice: Str, id: Str, guardian: Str) -> u8 {
+  // Most of the record is read before the turn to add, so that a live run's saves aren't held up.
+  (kept, lines) = record.open(path, notice)
+  var saved = history.read(lines), receipt = ""
+  kept.add_in_view(recent => {
+    saved.read_on(recent)
+    taken = office.take_back(saved, id, guardian)
+    receipt = taken.receipt()
+    Entry.withdrawn(taken.withdrawal).line(Clock.now())
+  })
+
+  print_report(receipt, 0)
 }
 
 // A run that's ready to begin. Until `last_arrival`, an earlier run's requests may reach a service.

@@ -5,6 +5,7 @@ import server/scenarios {
   set_peer_deadline, start_command, wait, write_file,
 }
 import tasks
+import time
 import ./fakes { FakeServices }
 import ./samples { maria, maria_at_work, priya, tom }
 
@@ -891,6 +892,12 @@ test "options that don't go together are refused" {
     expect_refusal("{recorded} --prepare --confirm Tom --household a", "one of")
     expect_refusal("{recorded} --confirm Tom", "--household")
     expect_refusal("{recorded} --prepare --household a", "--confirm")
+    expect_refusal("notice roster --withdraw Tom --household a", "--record")
+    expect_refusal("{recorded} --withdraw Tom", "--household")
+    expect_refusal("{recorded} --withdraw Tom --household a --check", "--check")
+    for other in ["--resume", "--prepare", "--status", "--confirm Tom"] {
+      expect_refusal("{recorded} --withdraw Tom --household a {other}", "one of")
+    }
   })
 }
 
@@ -945,7 +952,7 @@ test "an entry that can't be saved is refused" {
 
 test "only a record of this notice, as it's sent, can be used" {
   at_the_door(() => {
-    command = each(entering("Tom Reed", elm), asking, resuming)
+    command = each(entering("Tom Reed", elm), withdrawing("Tom Reed", elm), asking, resuming)
     expect_refusal(command, "no such file")
     for contents in ["", "School closes at noon.\n", "\{}\n"] {
       write_file("today", contents)
@@ -1414,6 +1421,158 @@ test "a reply is kept for a household that the roster lacks for a while" {
     expect stop(second) == ["Ben Reed", "Dev Shah"]
     mistype([])
     expect status_lines().has("Dev Shah (9 Oak Ave): Priya Shah, by text")
+  })
+}
+
+// ## Taking back an entry
+
+fn withdrawing(guardian: Str, household: Str) -> Text {
+  "{recorded} --withdraw '{guardian}' --household '{household}'"
+}
+
+fn take_back(guardian: Str, household: Str) {
+  expect run_command(withdrawing(guardian, household)).exit_code == 0
+}
+
+test "an entry can be taken back once, and then entered again" {
+  at_the_door(() => {
+    mistype([(`, "+15555550102"`, ""), (priya, "555-0104")])
+    make_record()
+    enter("Maria Lopez", elm)
+    enter("Priya Shah", oak)
+    expect run_command(withdrawing("Maria Lopez", elm))
+      == CommandResult { stdout: "Took back Maria Lopez's entry for Ana Lopez and Cleo Reed.\n" }
+    expect run_command(asking) == CommandResult {
+      exit_code: 1,
+      stdout: """
+        Unconfirmed: 3
+        Ana Lopez (14 Elm St): Maria Lopez +15555550101 (0 sent)
+        Ben Reed (14 Elm St): Tom Reed +15555550103 (0 sent)
+        Cleo Reed (14 Elm St): Maria Lopez +15555550101, Tom Reed +15555550103 (0 sent)
+        Confirmed: 1
+        Dev Shah (9 Oak Ave): Priya Shah, by office
+
+        """,
+    }
+
+    expect_refusal(
+      withdrawing("Maria Lopez", elm),
+      "Maria Lopez has no entry to take back in household {elm}",
+    )
+    enter("Maria Lopez", elm)
+    expect run_command(asking) == CommandResult {
+      exit_code: 1,
+      stdout: """
+        Unconfirmed: 1
+        Ben Reed (14 Elm St): Tom Reed +15555550103 (0 sent)
+        Confirmed: 3
+        Ana Lopez (14 Elm St): Maria Lopez, by office
+        Cleo Reed (14 Elm St): Maria Lopez, by office
+        Dev Shah (9 Oak Ave): Priya Shah, by office
+
+        """,
+    }
+  })
+}
+
+test "every repeat of an entry is taken back, whatever the roster says now or later" {
+  at_the_door(() => {
+    make_record()
+    enter("Tom Reed", elm)
+    mistype([(`["Maria Lopez"]`, `["Tom Reed"]`)])
+    for _ in 0..2 { enter("Tom Reed", elm) }
+    mistype([each((elm, "14 Elm Rd"), ("Tom Reed", "Thomas Reed"))])
+    expect run_command(withdrawing("Tom Reed", elm)) == CommandResult {
+      stdout: "Took back Tom Reed's entry for Ben Reed, Cleo Reed and Ana Lopez.\n",
+    }
+
+    mistype([])
+    expect status_lines()[0] == "Unconfirmed: 4"
+    enter("Tom Reed", elm)
+    expect run_command(withdrawing("Tom Reed", elm)).stdout
+      == "Took back Tom Reed's entry for Ben Reed and Cleo Reed.\n"
+  })
+}
+
+test "only that guardian's entry in that household is taken back, and never a reply" {
+  at_the_office(() => {
+    mistype([("Priya Shah", "Maria Lopez")])
+    answer("text", [maria])
+    process = start_command(recorded)
+    wait(7s)
+    halt(process, :ctrl_c)
+    expect_refusal(withdrawing("Maria Lopez", elm), "no entry")
+
+    for (guardian, id) in [("Maria Lopez", elm), ("Tom Reed", elm), ("Maria Lopez", oak)] {
+      enter(guardian, id)
+    }
+
+    take_back("Maria Lopez", elm)
+    expect status_lines()[2..] == [
+      "Ana Lopez (14 Elm St): Maria Lopez, by text",
+      "Ben Reed (14 Elm St): Tom Reed, by office",
+      "Cleo Reed (14 Elm St): Maria Lopez, by text",
+      "Dev Shah (9 Oak Ave): Maria Lopez, by office",
+    ]
+  })
+}
+
+test "the record still shows the entry, and when it was taken back" {
+  at_the_door(() => {
+    make_record()
+    enter("Priya Shah", oak)
+    before = read_file("today") else ""
+    wait(1m)
+    asked = Clock.now()
+    take_back("Priya Shah", oak)
+    added = (read_file("today") else "").strip_prefix(before) else panic("it's only added to")
+    (at, rest) = added.trim_prefix(`{"kind":"withdrawn","at":"`).cut('"')
+    expect time.parse(at) is some(moment) and asked <= moment <= Clock.now()
+    expect rest == `,"household":"9 Oak Ave","guardian":"Priya Shah"}` + "\n"
+  })
+}
+
+test "a withdrawal is refused if there's no such entry, or for its files, or if it can't be saved" {
+  at_the_door(() => {
+    make_record()
+    enter("Tom Reed", elm)
+    for (guardian, id) in [
+      ("Maria Lopez", elm),
+      ("Tom Reed", oak),
+      ("Nobody", "1 Ash Rd"),
+      ("", ""),
+    ] {
+      expect_refusal(
+        withdrawing(guardian, id),
+        "{guardian} has no entry to take back in household {id}",
+      )
+    }
+
+    command = withdrawing("Tom Reed", elm)
+    expect_refusal(command.replace("notice", "roster"), "looks like JSON")
+    expect_refusal(command.replace("roster", "notice"), "roster: ")
+    set_disk_fault(each(:full, :error))
+    expect_refusal(command, "can't be saved")
+  })
+}
+
+test "a withdrawal and another clerk's command act as if one came first" {
+  at_the_door(() => {
+    make_record()
+    enter("Tom Reed", elm)
+    mistype([(`["Maria Lopez"]`, `["Tom Reed"]`)])  // So a second entry has another child.
+    command = withdrawing("Tom Reed", elm)
+    other = each(command, entering("Tom Reed", elm), asking)
+    scenarios.check_concurrent(command, other, reads: [asking], busy: ["busy"])
+  })
+}
+
+test "a withdrawal is saved whole or not at all, and outlives a power cut once it's reported" {
+  at_the_door(() => {
+    make_record()
+    enter("Priya Shah", oak)
+    enter("Tom Reed", elm)
+    scenarios.check_all_or_nothing(withdrawing("Tom Reed", elm), reads: [asking])
   })
 }
 

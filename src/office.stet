@@ -1,12 +1,13 @@
-// A guardian who confirms in person: what the clerk enters, and how a live run learns of it.
+// A guardian who confirms in person: what the clerk enters or takes back, and how a live run learns
+// of it.
 import cores
 import printf { replace_control_chars }
 import tasks
-import ./confirmation { Confirmation, counts_for }
-import ./history
+import ./confirmation { Confirmation, Withdrawal, counts_for }
+import ./history { History }
 import ./logbook { Logbook }
 import ./record { Record }
-import ./roster { Household }
+import ./roster { Household, Name }
 import ./shutdown { Shutdown }
 import ./wording
 import ./worker { Notices }
@@ -55,6 +56,28 @@ pub fn entry(households: [Household], id: Str, guardian: Str) -> Confirmation {
 
 pub fn receipt(entered: Confirmation) -> Text {
   "Confirmed for {replace_control_chars(wording.join_names(entered.children))}.\n"
+}
+
+// A withdrawal, and each child for whom the entry was made, in the order first entered.
+pub data TakenBack { withdrawal: Withdrawal, children: List<Name> }
+
+// It goes by the record alone, since the roster may no longer have the guardian or the household.
+pub fn take_back(saved: History, id: Str, guardian: Str) -> TakenBack {
+  entries = saved.confirmations.filter(
+    given => given.by is :office and given.household == id and given.guardian == guardian
+  )
+  first = entries.first()
+    else fail Refused { reason: "{guardian} has no entry to take back in household {id}" }
+
+  var children = List<Name>()
+  for child in entries.flat_map(given => given.children) { children.push_unique(child) }
+  withdrawal = Withdrawal { household: first.household, guardian: first.guardian }
+  TakenBack { withdrawal, children }
+}
+
+pub fn TakenBack.receipt(self) -> Text {
+  names = wording.join_names(@children)
+  replace_control_chars("Took back {@withdrawal.guardian}'s entry for {names}.") + "\n"
 }
 
 // Runs `work`, and meanwhile passes on what the clerks add to the record.

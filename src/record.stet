@@ -88,22 +88,26 @@ fn read_all(path: Path) -> List<u8> {
 
 // Returns the lines that have been added since the record had this size, and its size now.
 pub fn Record.lines_since(self, size: Size) -> (List<u8>, Size) {
-  {
-    file = open_to_read(@path)
-    @check_identity(file)
-    end = file.size()
-    start = if size <= end { size } else { 0 }  // Someone has edited it, so read it all again.
-    (file.read_exact(start, end - start) else fail file.error(:changed), end)
-  } catch e {
+  @read_since(open_to_read(@path), size) catch e {
     fail problem(@path, "can't be read: {e.reason}")
   }
+}
+
+fn Record.read_since(self, file: io.File, size: Size) -> (List<u8>, Size) {
+  @check_identity(file)
+  end = file.size()
+  start = if size <= end { size } else { 0 }  // Someone has edited it, so read it all again.
+  (file.read_exact(start, end - start) else fail file.error(:changed), end)
 }
 
 fn open_to_read(path: Path) -> io.File {
   file = io.open(path)
   take_turn(file, :shared)
+  synced(file)
+}
 
-  // A writer may have been killed before its sync. A disk that can't sync can still be read.
+// A writer may have been killed before its sync. A disk that can't sync can still be read.
+fn synced(take file: io.File) -> io.File {
   file.sync() catch _ {}
   file
 }
@@ -114,13 +118,30 @@ fn Record.check_identity(self, file: io.File) {
 
 // The lines are on the disk when this returns.
 pub fn Record.add(self, lines: [u8]) {
-  @append(lines) catch e { fail problem(@path, "can't be saved: {e.reason}") }
+  @append(@turn_to_add(), lines) catch e { fail @unsaved(e) }
 }
 
-fn Record.append(self, lines: [u8]) {
-  // A handle whose sync has failed can't take back what it wrote, so the turn has its own.
+// Like `add`, for lines that depend on what the record says. `compose` is given the lines that have
+// been added since it was opened, and nobody else adds any before its own.
+pub fn Record.add_in_view<E>(self, compose: fn([u8]) -> Text fails E) {
+  turn = @turn_to_add() catch e { fail @unsaved(e) }
+  (recent, _) = @read_since(synced(io.open(@path)), @size_at_open) catch e { fail @unsaved(e) }
+  lines = compose(recent)
+  @append(turn, lines) catch e { fail @unsaved(e) }
+}
+
+fn Record.unsaved(self, error: io.Error) -> Problem {
+  problem(@path, "can't be saved: {error.reason}")
+}
+
+fn Record.turn_to_add(self) -> io.File {
   turn = io.open_to_write(@path, create: false)
   take_turn(turn, :exclusive)
+  turn
+}
+
+fn Record.append(self, turn: io.File, lines: [u8]) {
+  // A handle whose sync has failed can't take back what it wrote, so the turn has its own.
   file = io.open_to_write(@path, create: false)
   @check_identity(file)
 
