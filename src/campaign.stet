@@ -1,5 +1,5 @@
 // One notice on its way to every household: what to send next, and what the answers mean.
-import ./confirmation { Ask, Confirmation, counts_for }
+import ./confirmation { Ask, Confirmation, Withdrawal, counts_for }
 import ./outreach {
   Channel, Fate, Outreach, PastTry, Place, is_confirmed, is_settled, is_unreachable,
 }
@@ -75,7 +75,9 @@ pub type Campaign {
     every at, before in old @outreaches { @outreaches[at].retry_wait == before.retry_wait }
   }
 
-  claim every method except [hear, accept] { has_same_confirmations(old @outreaches, @outreaches) }
+  claim every method except [hear, accept, withdraw] {
+    has_same_confirmations(old @outreaches, @outreaches)
+  }
 
 spec fn numbered_id(run_id: [u8], number: Int) -> [u8] { run_id + "-" + signed_decimal(number) }
 
@@ -139,7 +141,7 @@ pub fn Campaign.new(
 pub fn Campaign.is_complete(self) -> Bool {
   claim result == every each in @outreaches { is_settled(each.household, each.confirmations) }
 
-  @outreaches.all(outreach => outreach.phase is :done)
+  @outreaches.all(outreach => outreach.is_done)
 }
 
 pub fn Campaign.outstanding(self) -> List<Outstanding> {
@@ -296,10 +298,8 @@ pub fn Campaign.hear(edit self, event: Event) -> Heard? {
     }
   }
 
-  // It doesn't hasten or put off any household's next message, unless that household is done.
-  claim every at, before in old @outreaches {
-    @outreaches[at].phase is :done or @outreaches[at].phase == before.phase
-  }
+  // It doesn't hasten or put off any household's next message.
+  claim every at, before in old @outreaches { @outreaches[at].phase == before.phase }
 
   // Every confirmation from another number is reported, even once its household is done.
   claim if event is :confirmation(id, from)
@@ -344,9 +344,7 @@ pub fn Campaign.accept(edit self, given: Confirmation) -> Progress? {
     }
   }
 
-  claim every at, before in old @outreaches {
-    @outreaches[at].phase is :done or @outreaches[at].phase == before.phase
-  }
+  claim every at, before in old @outreaches { @outreaches[at].phase == before.phase }
 
   at = try @positions.get(given.household)
   edit reached = @outreaches[at]
@@ -354,4 +352,11 @@ pub fn Campaign.accept(edit self, given: Confirmation) -> Progress? {
 
   children_left = reached.unconfirmed().size
   Progress { household: given.household, guardian: given.guardian, children_left }
+}
+
+// Returns how many children are now unconfirmed there, or none if there's no such household.
+pub fn Campaign.withdraw(edit self, withdrawal: Withdrawal) -> Size? {
+  at = try @positions.get(withdrawal.household)
+  @outreaches[at].withdraw(withdrawal)
+  @outreaches[at].unconfirmed().size
 }

@@ -192,6 +192,63 @@ test "the office needs no number for a guardian, but only one of the household's
   expect campaign.accept(Confirmation { ..toms, by: :office }) is none
 }
 
+// ## Taking back an entry
+
+const priyas = Confirmation {
+  household: "9 Oak Ave",
+  guardian: "Priya Shah",
+  children: ["Dev Shah"],
+  by: :office,
+}
+
+fn Campaign.take_back(edit self, given: Confirmation) -> Size? {
+  @withdraw(Withdrawal { household: given.household, guardian: given.guardian })
+}
+
+test "a household whose entry is taken back has just the wait and the turn that it would have had" {
+  var campaign = without([maria, maria_at_work, tom])
+  expect campaign.send(:text, 0s) == priya
+  _ = campaign.accept(priyas)
+  expect campaign.is_complete()
+  expect campaign.take_back(priyas) == 1 and not campaign.is_complete()
+  expect campaign.send(each(Channel.all), 119s) is none and campaign.send(:text, 149s) is none
+  expect (if each(false, true) { campaign.send(:voice, 120s) } else { campaign.send(:text, 150s) })
+    == priya
+}
+
+test "a message that's under way is waited for, whether the entry is taken back before it ends or after" {
+  var campaign = without([maria, maria_at_work, tom])
+  expect campaign.next_message(:text, start)?.id == "run-1"
+  _ = campaign.accept(priyas)
+  is_before = each(false, true)
+  if is_before { _ = campaign.take_back(priyas) }
+  expect campaign.send(each(Channel.all), 9s) is none
+
+  campaign.finish("run-1", :sent, start + 10s)
+  if not is_before { _ = campaign.take_back(priyas) }
+  expect campaign.send(:voice, 129s) is none and campaign.send(:voice, 130s) == priya
+}
+
+test "a confirmation that came after an entry still counts when that's taken back" {
+  var campaign = sample()
+  entry = Confirmation { ..toms, children: ["Ben Reed", "Cleo Reed"], by: :office }
+  _ = campaign.accept(entry)
+  other = each(
+    Confirmation { ..toms, children: ["Cleo Reed"] },
+    Confirmation { ..entry, guardian: "Maria Lopez", children: ["Cleo Reed"] },
+  )
+  expect campaign.accept(other) is none
+  expect campaign.take_back(entry) == 2
+  expect campaign.names_left() == ["Ana Lopez", "Ben Reed", "Dev Shah"]
+}
+
+test "an unreachable child whose entry is taken back is listed again, and isn't waited for" {
+  var campaign = without([maria, maria_at_work, tom, priya])
+  _ = campaign.accept(priyas)
+  expect campaign.take_back(priyas) == 1
+  expect campaign.is_complete() and campaign.names_left().has("Dev Shah")
+}
+
 // ## Resuming
 
 // Recalls a text to this guardian of 14 Elm St, which ended at the start.

@@ -1,5 +1,5 @@
 // The effort to reach one household: who has confirmed, whom to try next, and when.
-import ./confirmation { Ask, Confirmation, counts_for }
+import ./confirmation { Ask, Confirmation, Withdrawal, counts_for }
 import ./roster { Child, Contact, Household, Name, can_be_confirmed }
 
 // How long a household that's due waits for one channel before the other may take its turn. This is
@@ -19,7 +19,7 @@ table Channel.other(self) -> Channel {
 // `sent` includes a message that may have gone out, such as one whose request timed out.
 pub type Fate = sent | unsent
 
-pub type Phase = waiting(due: MonotonicTime, turn: Channel) | sending(turn: Channel) | done
+pub type Phase = waiting(due: MonotonicTime, turn: Channel) | sending(turn: Channel)
 
 // How many messages have been tried on each channel.
 data Tries { text: Int = 0, voice: Int = 0 }
@@ -34,8 +34,10 @@ fn Tries.add(edit self, channel: Channel) {
 
 pub type Outreach {
   pub readonly household: Household,
-  // Those that covered a child who wasn't covered yet, in the order that they came.
+  // In the order that they came. One that covers nobody new is needed if another is taken back.
   pub readonly confirmations: List<Confirmation> = [],
+  pub readonly is_done: Bool,
+  // This goes on while the household is done, so that taking back an entry rushes nobody.
   pub readonly phase: Phase,
   pub readonly retry_wait: Duration,
   tries: Tries = Tries {},
@@ -44,7 +46,7 @@ pub type Outreach {
   sent_count: Int = 0,
 }
   // Retries end when, and only when, every child is confirmed or unreachable.
-  claim (@phase is :done) == is_settled(@household, @confirmations)
+  claim @is_done == is_settled(@household, @confirmations)
 
   claim every each in @confirmations { each.stands_in(@household) }
 
@@ -76,10 +78,10 @@ pub spec fn Outreach.could_help(self, contact: Contact) -> Bool {
 pub fn Outreach.new(household: Household, retry_wait: Duration, now: MonotonicTime) -> Outreach {
   claim result.household == household and result.confirmations.is_empty()
   claim result.retry_wait == retry_wait
-  claim result.phase is :done or result.phase == :waiting(now, :text)
+  claim result.phase == :waiting(now, :text)
 
-  phase: Phase = if awaits_nobody(household, []) { :done } else { :waiting(now, :text) }
-  Outreach { household, phase, retry_wait }
+  is_done = awaits_nobody(household, [])
+  Outreach { household, is_done, phase: :waiting(now, :text), retry_wait }
 }
 
 fn awaits_nobody(household: Household, confirmations: [Confirmation]) -> Bool {
@@ -117,11 +119,16 @@ pub fn Outreach.confirm(edit self, confirmation: Confirmation) -> Bool {
   }
 
   if not confirmation.stands_in(@household) { return false }
-  if not @unconfirmed().any(child => confirmation.covers(child)) { return false }
 
-  @confirmations.push(confirmation)
-  if awaits_nobody(@household, @confirmations) { @phase = :done }
-  true
+  is_news = @unconfirmed().any(child => confirmation.covers(child))
+  @confirmations.push_unique(confirmation)
+  @is_done = awaits_nobody(@household, @confirmations)
+  is_news
+}
+
+pub fn Outreach.withdraw(edit self, withdrawal: Withdrawal) {
+  @confirmations.retain(given => not withdrawal.takes_back(given))
+  @is_done = awaits_nobody(@household, @confirmations)
 }
 
 // A place in a channel's line, where the lowest goes first: the tries on that channel, the messages
@@ -132,11 +139,12 @@ pub type Place = (Int, Int, MonotonicTime)
 // Returns none if the household isn't to be contacted on this channel now.
 pub fn Outreach.place_in_line(self, channel: Channel, now: MonotonicTime) -> Place? {
   // A household is left alone during a try, during its wait and once it's done.
-  claim if result is not none { @phase is :waiting(due, _) and due <= now }
+  claim if result is not none { not @is_done and @phase is :waiting(due, _) and due <= now }
 
   // Either channel can reach a household that has been due for 30 s.
-  claim if @phase is :waiting(due, _) and now >= due + 30s { result is not none }
+  claim if not @is_done and @phase is :waiting(due, _) and now >= due + 30s { result is not none }
 
+  if @is_done { return none }
   :waiting(due, turn) = @phase else return none
   if now < (if channel == turn { due } else { due + takeover_delay }) { return none }
   (@tries.on(channel), @sent_count, due)
@@ -176,7 +184,7 @@ fn Outreach.count_try(edit self, contact: Contact, channel: Channel) {
   @tries_by_contact.get_or_insert(contact, Tries {}).add(channel)
 }
 
-// Gives the next turn to the other channel, unless the household confirmed during the try.
+// Gives the next turn to the other channel.
 pub fn Outreach.end_try(edit self, channel: Channel, fate: Fate, now: MonotonicTime) {
   // A household that may have got a message has the whole wait in which to answer it.
   claim if old @phase is :sending(_) {

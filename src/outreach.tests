@@ -35,7 +35,7 @@ test "a parent who answers for one stepsibling leaves the other outstanding" {
   for channel in ["text", "voice", "text", "voice"] { expect outreach.retry() == "{channel} {tom}" }
 
   outreach.confirm_all("Tom Reed")
-  expect outreach.names_left() == [] and outreach.phase is :done
+  expect outreach.names_left() == [] and outreach.is_done
 }
 
 test "someone who is authorized for nobody confirms nothing" {
