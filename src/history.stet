@@ -53,6 +53,7 @@ pub fn Attempt.fate(self) -> Fate { @ending?.0 else :sent }
 pub data History {
   attempts: Map<Text, Attempt> = Map(),    // by id, in the order that they began
   confirmations: List<Confirmation> = [],  // those not taken back, in the order saved
+  withdrawals: List<Withdrawal> = [],
   cursors: Map<Channel, Text> = Map(),
   pauses: List<(Pause, Moment)> = [],  // each with when it began
   retry_wait: Duration? = none,        // the latest run's
@@ -109,7 +110,10 @@ fn History.add(edit self, entry: Entry, at: Moment) {
       attempt.ending = (outcome.fate, at)
     }
     :confirmed(confirmation) => @confirmations.push(confirmation)
-    :withdrawn(withdrawal) => @confirmations.retain(given => not withdrawal.takes_back(given))
+    :withdrawn(withdrawal) => {
+      @confirmations.retain(given => not withdrawal.takes_back(given))
+      @withdrawals.push(withdrawal)
+    }
   }
 }
 

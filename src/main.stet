@@ -38,6 +38,9 @@ claim never uses worker.rest_and_work except [worker.run_lane]
 claim never uses Campaign.hear except [worker.poll]
 claim never uses Campaign.accept except [Campaign.hear, office.watch, resume.restore_confirmations]
 
+// Only the record can take a confirmation back.
+claim never uses Campaign.withdraw except [office.watch]
+
 // Sends a school closure notice by text and voice, until a guardian has confirmed for every child.
 // Set TEXT_URL, TEXT_TOKEN, VOICE_URL and VOICE_TOKEN first.
 data Options {

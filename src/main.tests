@@ -1576,6 +1576,93 @@ test "a withdrawal is saved whole or not at all, and outlives a power cut once i
   })
 }
 
+// ## Taking back an entry during a run
+
+fn tries_of(phone: Str) -> List<fakes.Sent> { Peers.sent.filter(sent => sent.to == phone) }
+
+test "a live run heeds a withdrawal within 2 s, logs it, and tries the family again" {
+  at_the_office(() => {
+    is_entered_first = each(false, true)
+    make_record()
+    if is_entered_first { enter("Priya Shah", oak) }
+    process = start_command("{resuming} --retry-wait 10s")
+    wait(2s)
+    if not is_entered_first { enter("Priya Shah", oak) }
+    wait(15s)
+    before = tries_of(priya).size
+    take_back("Priya Shah", oak)
+    wait(2s)
+    expect process.stderr()
+      .ends_with("9 Oak Ave: Priya Shah's entry was taken back, which leaves 1 child there\n")
+    expect tries_of(priya)[before..].map(sent => sent.channel)
+      == [if is_entered_first { "text" } else { "voice" }]
+    expect stop(process).has("Dev Shah")
+  })
+}
+
+test "a family that replied after a mistaken entry is left alone when it's taken back" {
+  at_the_office(() => {
+    process = start_command("{recorded} --retry-wait 10s")
+    wait(2s)
+    enter("Priya Shah", oak)
+    wait(1s)
+    Peers.report(tries_of(priya)[0], "confirmed", priya)
+    wait(5s)
+    take_back("Priya Shah", oak)
+    wait(30s)
+    expect process.stderr().contains("taken back, which leaves 0 children there")
+    expect not stop(process).has("Dev Shah") and tries_of(priya).size == 1
+  })
+}
+
+test "a run that a mistaken entry ended is resumed for that family alone" {
+  at_the_office(() => {
+    first = start_command("{recorded} --retry-wait 10s")
+    wait(2s)
+    for guardian in ["Maria Lopez", "Tom Reed"] { enter(guardian, elm) }
+    enter("Priya Shah", oak)
+    expect first.wait_for_exit(2s) == 0
+    wait(1m)
+    take_back("Priya Shah", oak)
+    answer("voice", [priya])
+    second = start_command(resuming)
+    wait(2200ms)
+    expect tries()[2..] == ["voice {priya}"] and second.wait_for_exit(10s) == 0
+  })
+}
+
+test "a live run follows entries and withdrawals that come close together, in their order" {
+  at_the_office(() => {
+    process = start_command(recorded)
+    wait(2s)
+    if each(false, true) {
+      enter("Priya Shah", oak)
+      wait(2s)
+    }
+
+    enter("Priya Shah", oak)
+    take_back("Priya Shah", oak)
+    is_entered_again = each(false, true)
+    if is_entered_again { enter("Priya Shah", oak) }
+    wait(2s)
+    expect stop(process).has("Dev Shah") != is_entered_again
+    expect process.stderr().count("taken back") == 1
+  })
+}
+
+test "a live run logs a withdrawal for a household that its roster lacks" {
+  at_the_office(() => {
+    process = start_command(recorded)
+    wait(2s)
+    mistype([(oak, "1 Ash Rd")])
+    enter("Priya Shah", "1 Ash Rd")
+    take_back("Priya Shah", "1 Ash Rd")
+    wait(2s)
+    expect process.stderr().contains("1 Ash Rd: Priya Shah's entry was taken back, but this run's")
+    expect stop(process).size == 4
+  })
+}
+
 // ## The record's rules, whatever happens
 
 test "a confirmation that was logged outlives any kill or power cut, unless saving failed" {

@@ -101,13 +101,28 @@ fn watch(file: Record) {
     }
 
     (seen, is_failing) = (size, false)
-    for given in history.read(lines).confirmations {
-      if given.by is :office { heed(given) }
-    }
+    heed(history.read(lines))
   }
 }
 
-fn heed(given: Confirmation) {
+fn heed(news: History) {
+  // An entry that's still in `news` came after any withdrawal of it, so those go first.
+  for withdrawal in news.withdrawals {
+    effect = if Notices.withdraw(withdrawal) is some(left) {
+      "which leaves {left.with_noun("child", "children")} there"
+    } else {
+      "but this run's roster has no such household"
+    }
+
+    Logbook.add("{withdrawal.household}: {withdrawal.guardian}'s entry was taken back, {effect}")
+  }
+
+  for given in news.confirmations {
+    if given.by is :office { heed_entry(given) }
+  }
+}
+
+fn heed_entry(given: Confirmation) {
   progress = Notices.accept(given) else return
   left = progress.children_left.with_noun("child", "children")
   Logbook.add(

@@ -40,6 +40,7 @@ pub shared port Notices = Campaign {
   reply_in,
   hear,
   accept,
+  withdraw,
   mark_read,
   is_complete,
   outstanding,
