@@ -260,6 +260,11 @@ pub fn Campaign.recall(edit self, message_id: Str, past: PastTry, start: Monoton
   if @positions.get(past.ask.household) is some(at) { @outreaches[at].recall(past, start) }
 }
 
+// For a household whose entry was taken back before this run began.
+pub fn Campaign.hurry(edit self, household: Str) {
+  if @positions.get(household) is some(at) { @outreaches[at].hurry() }
+}
+
 // Returns none if no such message was sent.
 pub fn Campaign.ask(self, message_id: Str) -> Ask? {
   Addressee { household, contact, channel } =

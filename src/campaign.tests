@@ -229,6 +229,22 @@ test "a message that's under way is waited for, whether the entry is taken back 
   expect campaign.send(:voice, 129s) is none and campaign.send(:voice, 130s) == priya
 }
 
+test "a household whose entry is taken back goes ahead even of a first notice, but only once" {
+  var campaign = sample()
+  _ = campaign.accept(priyas)
+  _ = campaign.take_back(priyas)
+  expect campaign.send(:text, 0s) == priya
+  expect campaign.send(each(Channel.all), 1h) == maria
+}
+
+test "if nothing goes out to it, it goes first just once on each channel" {
+  var campaign = sample()
+  _ = campaign.accept(priyas)
+  _ = campaign.take_back(priyas)
+  expect campaign.send(:text, 0s, :unsent) == priya and campaign.send(:voice, 1h, :unsent) == priya
+  expect campaign.send(each(Channel.all), 2h) == maria
+}
+
 test "a confirmation that came after an entry still counts when that's taken back" {
   var campaign = sample()
   entry = Confirmation { ..toms, children: ["Ben Reed", "Cleo Reed"], by: :office }

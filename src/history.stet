@@ -51,9 +51,9 @@ pub fn Attempt.fate(self) -> Fate { @ending?.0 else :sent }
 
 // All that a record says. It doesn't depend on the roster.
 pub data History {
-  attempts: Map<Text, Attempt> = Map(),    // by id, in the order that they began
-  confirmations: List<Confirmation> = [],  // those not taken back, in the order saved
-  withdrawals: List<Withdrawal> = [],
+  attempts: Map<Text, Attempt> = Map(),        // by id, in the order that they began
+  confirmations: List<Confirmation> = [],      // those not taken back, in the order saved
+  withdrawals: List<(Withdrawal, Size)> = [],  // each with how many attempts came before it
   cursors: Map<Channel, Text> = Map(),
   pauses: List<(Pause, Moment)> = [],  // each with when it began
   retry_wait: Duration? = none,        // the latest run's
@@ -112,7 +112,7 @@ fn History.add(edit self, entry: Entry, at: Moment) {
     :confirmed(confirmation) => @confirmations.push(confirmation)
     :withdrawn(withdrawal) => {
       @confirmations.retain(given => not withdrawal.takes_back(given))
-      @withdrawals.push(withdrawal)
+      @withdrawals.push((withdrawal, @attempts.size))
     }
   }
 }

@@ -1600,6 +1600,55 @@ test "a live run heeds a withdrawal within 2 s, logs it, and tries the family ag
   })
 }
 
+test "a family whose entry is taken back still has its time to answer, in this run or the next" {
+  at_the_office(() => {
+    var process = start_command("{recorded} --retry-wait 60s")
+    wait(2s)
+    enter("Priya Shah", oak)
+    wait(2s)
+    how: Halt? = each(none, :ctrl_c, :kill)
+    take_back("Priya Shah", oak)
+    if how is some(ending) {
+      halt(process, ending)
+      process = start_command(resuming)
+    }
+
+    wait(60s)
+    expect stop(process).has("Dev Shah")
+    [first, second] = tries_of(priya) else panic("she's tried twice")
+    expect 60s <= second.at - first.at < 61100ms
+  })
+}
+
+test "a family whose entry is taken back goes to the front of a long line, once" {
+  at_the_office(() => {
+    phone = enroll(300)[0]
+    options = "--text-rate 1 --voice-rate 1 --retry-wait 1s"
+    var process = start_command("{recorded} {options}")
+    wait(1500ms)
+    enter("g", phone)
+    wait(40s)
+    is_live = each(true, false)
+    if not is_live { halt(process, :ctrl_c) }
+    expect tries_of(phone).size == 1
+
+    take_back("g", phone)
+    if not is_live {
+      Peers.page_size = 100
+      process = start_command("{resuming} {options}")
+    }
+
+    wait(2500ms)  // A poll may have the first turn.
+    expect tries_of(phone).size == 2
+
+    halt(process, :ctrl_c)
+    process = start_command("{resuming} {options}")
+    wait(8s)
+    expect tries_of(phone).size == 2
+    _ = stop(process)
+  })
+}
+
 test "a family that replied after a mistaken entry is left alone when it's taken back" {
   at_the_office(() => {
     process = start_command("{recorded} --retry-wait 10s")

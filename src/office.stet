@@ -107,7 +107,7 @@ fn watch(file: Record) {
 
 fn heed(news: History) {
   // An entry that's still in `news` came after any withdrawal of it, so those go first.
-  for withdrawal in news.withdrawals {
+  for (withdrawal, _) in news.withdrawals {
     effect = if Notices.withdraw(withdrawal) is some(left) {
       "which leaves {left.with_noun("child", "children")} there"
     } else {

@@ -44,6 +44,8 @@ pub type Outreach {
   tries_by_contact: Map<Contact, Tries> = Map(),
   // The tries, on either channel, that may have gone out.
   sent_count: Int = 0,
+  // The channels on which it goes first in line, since it has lost time to a mistaken entry.
+  hurried_on: List<Channel> = [],
 }
   // Retries end when, and only when, every child is confirmed or unreachable.
   claim @is_done == is_settled(@household, @confirmations)
@@ -129,12 +131,17 @@ pub fn Outreach.confirm(edit self, confirmation: Confirmation) -> Bool {
 pub fn Outreach.withdraw(edit self, withdrawal: Withdrawal) {
   @confirmations.retain(given => not withdrawal.takes_back(given))
   @is_done = awaits_nobody(@household, @confirmations)
+  @hurry()
 }
 
-// A place in a channel's line, where the lowest goes first: the tries on that channel, the messages
-// that the household may have got, and when it fell due. Counting tries gives every household its
-// share of a slow channel, and counting messages puts first notices ahead of repeats.
-pub type Place = (Int, Int, MonotonicTime)
+// Puts it first in line until a message may have gone out, and for one try on each channel at most.
+pub fn Outreach.hurry(edit self) { @hurried_on = [:text, :voice] }
+
+// A place in a channel's line, where the lowest goes first: whether it's in no hurry, the tries on
+// that channel, the messages that the household may have got, and when it fell due. Counting tries
+// gives every household its share of a slow channel, and counting messages puts first notices ahead
+// of repeats.
+pub type Place = (Bool, Int, Int, MonotonicTime)
 
 // Returns none if the household isn't to be contacted on this channel now.
 pub fn Outreach.place_in_line(self, channel: Channel, now: MonotonicTime) -> Place? {
@@ -147,7 +154,7 @@ pub fn Outreach.place_in_line(self, channel: Channel, now: MonotonicTime) -> Pla
   if @is_done { return none }
   :waiting(due, turn) = @phase else return none
   if now < (if channel == turn { due } else { due + takeover_delay }) { return none }
-  (@tries.on(channel), @sent_count, due)
+  (not @hurried_on.has(channel), @tries.on(channel), @sent_count, due)
 }
 
 pub fn Outreach.may_have_had_message(self) -> Bool { @sent_count > 0 }
@@ -182,6 +189,12 @@ pub fn Outreach.begin_try(edit self, channel: Channel) -> Contact {
 fn Outreach.count_try(edit self, contact: Contact, channel: Channel) {
   @tries.add(channel)
   @tries_by_contact.get_or_insert(contact, Tries {}).add(channel)
+  @hurried_on.retain(each => each != channel)
+}
+
+fn Outreach.count_sent(edit self) {
+  @sent_count += 1
+  @hurried_on.clear()
 }
 
 // Gives the next turn to the other channel.
@@ -194,7 +207,7 @@ pub fn Outreach.end_try(edit self, channel: Channel, fate: Fate, now: MonotonicT
   }
 
   :sending(turn) = @phase else return
-  if fate is :sent { @sent_count += 1 }
+  if fate is :sent { @count_sent() }
   @phase = :waiting(now + wait_after(fate, channel == turn, @retry_wait), channel.other())
 }
 
@@ -225,7 +238,7 @@ pub fn Outreach.recall(edit self, past: PastTry, start: MonotonicTime) {
   channel = past.ask.channel
   @count_try(past.ask.contact, channel)
   :waiting(_, turn) = @phase else return
-  if past.fate is :sent { @sent_count += 1 }
+  if past.fate is :sent { @count_sent() }
   due = past.ended + wait_after(past.fate, channel == turn, past.retry_wait)
   @phase = :waiting(max(due, start), channel.other())
 }

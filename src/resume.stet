@@ -26,6 +26,10 @@ pub fn last_arrival(saved: History, now: Now) -> MonotonicTime {
 // `retry_wait` is for a message whose own run's is lost.
 pub fn restore_tries(edit campaign: Campaign, saved: History, retry_wait: Duration, now: Now) {
   start = last_arrival(saved, now)
+  withdrawn_after = Map.of(saved.withdrawals, ((taken, attempts)) => (taken.household, attempts))
+  for household, _ in withdrawn_after { campaign.hurry(household) }
+
+  var recalled = 0
   for id, attempt in saved.attempts {
     // A request that a kill interrupted ended by its time limit at the latest.
     ended = now.time_at(attempt.ending?.1 else (attempt.began + max_lateness))
@@ -37,6 +41,12 @@ pub fn restore_tries(edit campaign: Campaign, saved: History, retry_wait: Durati
     }
 
     campaign.recall(id, past, start)
+    recalled += 1
+
+    // Only a try that came after a withdrawal makes up for it.
+    if withdrawn_after.get(past.ask.household) is some(attempts) and recalled <= attempts {
+      campaign.hurry(past.ask.household)
+    }
   }
 
   unread = Channel.all.filter(channel => saved.may_have_replies(channel))
