@@ -19,6 +19,7 @@ import ./confirmation { Confirmation }
 import ./history { Entry, Header, History, Start }
 import ./journal { Journal }
 import ./logbook { Logbook }
+import ./lookout { Lookout }
 import ./office
 import ./record { Record }
 import ./report { Outstanding }
@@ -338,12 +339,16 @@ fn carry_out(take ready: Run) -> u8 {
   Run { campaign, routes, kept, last_arrival } = take ready
   with Notices = take campaign,
       Shutdown = shutdown.State.new(last_arrival),
-      Journal = journal.State.new(kept is not none) {
+      Journal = journal.State.new(kept is not none),
+      Lookout = lookout.State.new(kept is not none) {
     shutdown.begin_at_cancel(() => journal.keep_during(kept, () => {
       // The log isn't written during the report, so that no line of it lands in the list.
-      (exit_code, _) = tasks.all(
-        () => conclude(logbook.write_during(() => worker.outstanding_at_stop())),
-        () => office.heed_during(kept, () => worker.run(routes)),
+      (exit_code, _) = office.heed_during(
+        kept,
+        () => tasks.all(
+          () => conclude(logbook.write_during(() => worker.outstanding_at_stop())),
+          () => worker.run(routes),
+        ),
       )
 
       logbook.write_during(() => {

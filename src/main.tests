@@ -1699,6 +1699,45 @@ test "a live run follows entries and withdrawals that come close together, in th
   })
 }
 
+test "a stop that comes straight after a withdrawal lists its children" {
+  at_the_office(() => {
+    process = start_command(recorded)
+    wait(2s)
+    enter("Priya Shah", oak)
+    wait(1s + 100ms * each(0..5))
+    take_back("Priya Shah", oak)
+    expect stop(process).has("Dev Shah")
+  })
+}
+
+test "the last reply doesn't end a run whose clerk has just been told of a withdrawal" {
+  at_the_office(() => {
+    make_record()
+    enter("Priya Shah", oak)
+    enter("Tom Reed", elm)
+    answer("text", [maria])
+    process = start_command(resuming)
+    wait(each(5s, 5100ms, 5200ms))  // The first poll, at 5.25 s, brings Maria's reply.
+    take_back("Priya Shah", oak)
+    expect not process.stderr().contains("Maria Lopez confirmed")
+    wait(3s)
+    expect tries() == ["text {maria}", "text {priya}"] and stop(process) == ["Dev Shah"]
+  })
+}
+
+test "a record that hangs holds up the list for a second, and the log says that it may be stale" {
+  at_the_office(() => {
+    process = start_command(recorded)
+    wait(2s)
+    set_disk_fault(:stalled("today"))
+    process.signal(:int)
+    wait(1010ms)
+    expect process.stdout().starts_with("Stopped with 4") and process.stderr().contains("--status")
+    expect process.wait_for_exit(3s) == 1
+    set_disk_fault(:ok)
+  })
+}
+
 test "a live run logs a withdrawal for a household that its roster lacks" {
   at_the_office(() => {
     process = start_command(recorded)

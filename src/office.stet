@@ -6,14 +6,12 @@ import tasks
 import ./confirmation { Confirmation, Withdrawal, counts_for }
 import ./history { History }
 import ./logbook { Logbook }
+import ./lookout
 import ./record { Record }
 import ./roster { Household, Name }
 import ./shutdown { Shutdown }
 import ./wording
 import ./worker { Notices }
-
-// A live run has to heed an entry within 2 s.
-const watch_interval = 500ms
 
 pub data Refused { reason: Text }
 
@@ -81,14 +79,14 @@ pub fn TakenBack.receipt(self) -> Text {
 }
 
 // Runs `work`, and meanwhile passes on what the clerks add to the record.
-pub fn heed_during(kept: Record?, work: fn()) {
+pub fn heed_during<R>(kept: Record?, work: fn() -> R) -> R {
   some(file) = kept else return work()
   tasks.cancel_when(work, () => watch(file))
 }
 
 fn watch(file: Record) {
   var seen = file.size_at_open, is_failing = false
-  while tasks.sleep(watch_interval) is :woke {
+  lookout.keep_looking(() => {
     since = seen
     (lines, size) = cores.without_blocking(() => file.lines_since(since)) catch failure {
       record.Problem(problem) = failure else return  // The run is over.
@@ -97,12 +95,12 @@ fn watch(file: Record) {
       }
 
       is_failing = true
-      continue
+      return
     }
 
     (seen, is_failing) = (size, false)
     heed(history.read(lines))
-  }
+  })
 }
 
 fn heed(news: History) {

@@ -11,6 +11,7 @@ import ./campaign { Campaign, Heard, Message }
 import ./history { Bookmark, Outcome, Pause, Posting }
 import ./journal
 import ./logbook { Logbook }
+import ./lookout
 import ./outreach { Fate }
 import ./report { Outstanding }
 import ./schedule { Schedule }
@@ -71,6 +72,7 @@ pub fn outstanding_at_stop() -> List<Outstanding> {
   claim last Notices.outstanding returned left and result == left
 
   shutdown.wait(forever)
+  lookout.catch_up()
   Notices.outstanding()
 }
 
@@ -270,7 +272,10 @@ fn poll(service: Service, cursor: Str) {
 
   Timing.end_poll(page.cursor, page.has_more, Clock.monotonic())
   if not page.has_more { Notices.mark_read(service.channel) }
-  if Notices.is_complete() { Shutdown.begin() }
+  if Notices.is_complete() {
+    lookout.catch_up()  // An entry may have just been taken back.
+    if Notices.is_complete() { Shutdown.begin() }
+  }
 }
 
 fn describe(heard: Heard) -> Text {
