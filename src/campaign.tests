@@ -334,6 +334,8 @@ type Step =
   | send(Channel)
   | finish(which: u8, Fate)
   | confirm(which: u8, from_its_phone: Bool)
+  | enter(in_north: Bool, is_maria: Bool)
+  | take_back(in_north: Bool, is_maria: Bool)
   | wait(Pause)
 
 // What the families know, which is only what their messages say.
@@ -341,7 +343,21 @@ data Families {
   received: List<Message> = [],
   under_way: List<Message> = [],
   quiet_until: Map<Text, MonotonicTime> = Map(),
-  unconfirmed: List<Text> = ["north Ana", "north Ben", "south Ana", "south Dev"],
+  unanswered: List<Text> = ["north Ana", "north Ben", "south Ana", "south Dev"],
+  entered: Set<Text> = Set(),
+}
+
+fn Families.unconfirmed(self) -> List<Text> { @unanswered.filter(child => not @entered.has(child)) }
+
+// Each guardian has one child in each home.
+fn entry_for(in_north: Bool, is_maria: Bool) -> Confirmation {
+  child: Name = if in_north == is_maria { "Ana" } else if in_north { "Ben" } else { "Dev" }
+  Confirmation {
+    household: if in_north { "north" } else { "south" },
+    guardian: if is_maria { "Maria" } else { "Tom" },
+    children: [child],
+    by: :office,
+  }
 }
 
 // The child for whom this message asks its reader to confirm.
@@ -355,7 +371,7 @@ fn asked_for(message: Message) -> Text {
 }
 
 fn Families.receive(edit self, message: Message, now: MonotonicTime) {
-  expect @unconfirmed.has(asked_for(message))
+  expect @unconfirmed().has(asked_for(message))
   expect not @under_way.any(other => other.household == message.household)
   expect now >= (@quiet_until.get(message.household) else start)
   @received.push(message)
@@ -363,7 +379,7 @@ fn Families.receive(edit self, message: Message, now: MonotonicTime) {
 }
 
 fn Families.confirm(edit self, message: Message) {
-  @unconfirmed.retain(child => child != asked_for(message))
+  @unanswered.retain(child => child != asked_for(message))
 }
 
 test "a household with no notice yet gets its first try on a channel before anyone's repeat" (
@@ -408,6 +424,16 @@ test "in any order of events, the right children are confirmed and nobody is rus
         )
         if from_its_phone { families.confirm(message) }
       }
+      :enter(in_north, is_maria) => {
+        entry = entry_for(in_north, is_maria)
+        _ = campaign.accept(entry)
+        families.entered.add("{entry.household} {entry.children[0]}")
+      }
+      :take_back(in_north, is_maria) => {
+        entry = entry_for(in_north, is_maria)
+        _ = campaign.take_back(entry)
+        families.entered.retain(child => child != "{entry.household} {entry.children[0]}")
+      }
       :wait(pause) => now += match pause {
         :short => 10s
         :takeover => 30s
@@ -416,8 +442,8 @@ test "in any order of events, the right children are confirmed and nobody is rus
     }
 
     expect campaign.outstanding().map(each => "{each.household} {each.child.name}")
-      == families.unconfirmed
-    expect campaign.is_complete() == families.unconfirmed.is_empty()
+      == families.unconfirmed()
+    expect campaign.is_complete() == families.unconfirmed().is_empty()
   }
 
   // From here on everyone answers, and one channel is enough to reach each child in two rounds.

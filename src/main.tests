@@ -1828,7 +1828,13 @@ fn Version.unconfirmed(self, words: [Word]) -> List<Text> {
   )
 }
 
-type Turn = run(Halt) | correct(Version) | reply(which: u8) | at_the_door(is_tom: Bool)
+type Turn =
+  | run(Halt)
+  | correct(Version)
+  | reply(which: u8)
+  | at_the_door(is_tom: Bool)
+  | taken_back(is_tom: Bool)
+
 type Day = List<Turn> where it.size <= 8
 
 test "whatever is resumed or corrected, a child is confirmed just by its guardian's word for it" (
@@ -1868,6 +1874,16 @@ test "whatever is resumed or corrected, a child is confirmed just by its guardia
             children: run_command(entering(guardian, "h")).stdout,
             phone: none,
           })
+        }
+        :taken_back(is_tom) => {
+          guardian = if is_tom { "Tom" } else { "Maria" }
+          entered = words.filter(word => word.guardian == guardian and word.phone is none)
+          words.retain(word => not entered.has(word))
+          receipt = run_command(withdrawing(guardian, "h")).stdout
+          for child in ["Ana", "Ben"] {
+            expect receipt.count(child)
+              == min(entered.count(word => word.children.contains(child)), 1)
+          }
         }
       }
     }

@@ -70,6 +70,35 @@ async def check_kill_and_resume():
         assert service.peak_rate() <= RATES[service.name], (service.name, service.peak_rate())
 
 
+async def check_taking_back():
+    write_inputs(district()[:3])
+    texts, _ = services = await listen()
+    maria = ["Maria", "--household", "home 1"]
+
+    async def is_texted():
+        return any(each["to"] == "+15550000001" for each in texts.messages)
+
+    async def has_begun():
+        return bool(texts.messages)
+
+    assert (await command("mistaken", "--prepare"))[0] == 0
+    assert (await command("mistaken", "--confirm", *maria))[0] == 0
+    program = await launch(services, PIPE, extra=["--record", "mistaken", "--resume"])
+    try:
+        await wait_until(has_begun)
+        assert not await is_texted()
+        clerks = (command("mistaken", "--withdraw", *maria) for _ in range(CLERKS))
+        results = sorted(result[:2] for result in await asyncio.gather(*clerks))
+        took = (0, "Took back Maria's entry for Ana and Cleo.\n")
+        assert results == [took] + [(2, "")] * (CLERKS - 1), results
+        await wait_until(is_texted)
+    finally:
+        await end(program)
+
+    assert (await program.stderr.read()).count(b"taken back") == 1
+    assert "by office" not in (await command("mistaken", "--status"))[1]
+
+
 async def check_file_that_cannot_grow():
     write_inputs(district()[1:301])
     program = await launch(await listen(), PIPE, extra=["--record", "cramped"])
@@ -84,5 +113,5 @@ async def check_file_that_cannot_grow():
     assert (await command("cramped", "--status"))[2] == "", "no part of a line is left"
 
 
-for check in [check_kill_and_resume, check_file_that_cannot_grow]:
+for check in [check_kill_and_resume, check_taking_back, check_file_that_cannot_grow]:
     asyncio.run(check())
