@@ -1,5 +1,5 @@
 // One notice on its way to every household: what to send next, and what the answers mean.
-import ./confirmation { Ask, Confirmation, Withdrawal, counts_for }
+import ./confirmation { Ask, Confirmation, Withdrawal, counts_for, is_entry_of }
 import ./outreach {
   Channel, Fate, Outreach, PastTry, Place, is_confirmed, is_settled, is_unreachable,
 }
@@ -349,6 +349,14 @@ pub fn Campaign.accept(edit self, given: Confirmation) -> Progress? {
     }
   }
 
+  // It's kept even if it covers nobody new, and so is every other, in case one is taken back.
+  claim every at, before in old @outreaches {
+    (every kept in before.confirmations { @outreaches[at].confirmations.has(kept) })
+      and every child in before.household.children {
+        not counts_for(given, before.household, child) or @outreaches[at].confirmations.has(given)
+      }
+  }
+
   claim every at, before in old @outreaches { @outreaches[at].phase == before.phase }
 
   at = try @positions.get(given.household)
@@ -361,6 +369,19 @@ pub fn Campaign.accept(edit self, given: Confirmation) -> Progress? {
 
 // Returns how many children are now unconfirmed there, or none if there's no such household.
 pub fn Campaign.withdraw(edit self, withdrawal: Withdrawal) -> Size? {
+  // That entry is gone, and no other confirmation is.
+  claim @outreaches.size == old @outreaches.size
+  claim every at, before in old @outreaches {
+    every given: Confirmation {
+      @outreaches[at].confirmations.has(given)
+        == (before.confirmations.has(given)
+          and not is_entry_of(given, withdrawal.household, withdrawal.guardian))
+    }
+  }
+
+  // No family is rushed: each keeps its wait, or the message that's under way.
+  claim every at, before in old @outreaches { @outreaches[at].phase == before.phase }
+
   at = try @positions.get(withdrawal.household)
   @outreaches[at].withdraw(withdrawal)
   @outreaches[at].unconfirmed().size

@@ -10,7 +10,14 @@ pub data Confirmation { household: Name, guardian: Name, children: List<Name>, b
 // Takes back all that the office has entered so far for this guardian in this household.
 pub data Withdrawal { household: Name, guardian: Name }
 
+// The office entered it for this guardian in this household. No reply is such an entry.
+pub spec fn is_entry_of(given: Confirmation, household: [u8], guardian: [u8]) -> Bool {
+  given.household.bytes == household and given.guardian.bytes == guardian and given.by == :office
+}
+
 pub fn Withdrawal.takes_back(self, given: Confirmation) -> Bool {
+  claim result == is_entry_of(given, @household, @guardian)
+
   given.by is :office and given.household == @household and given.guardian == @guardian
 }
 

@@ -5,7 +5,7 @@
 import format { Flat }
 import json { Json }
 import time
-import ./confirmation { Ask, Confirmation, Withdrawal }
+import ./confirmation { Ask, Confirmation, Withdrawal, is_entry_of }
 import ./outreach { Channel, Fate }
 
 // The first line. `run_id` names all of the record's messages and events at the services.
@@ -96,6 +96,17 @@ pub fn History.may_have_replies(self, channel: Channel) -> Bool {
 }
 
 fn History.add(edit self, entry: Entry, at: Moment) {
+  // A withdrawal removes every repeat of its entry, and nothing else. No other line removes a
+  // confirmation, and none brings one back, unless it's that confirmation made again.
+  claim every given: Confirmation {
+    @confirmations.has(given) == match entry {
+      :confirmed(made) => given == made or (old @confirmations).has(given)
+      :withdrawn(taken) =>
+        (old @confirmations).has(given) and not is_entry_of(given, taken.household, taken.guardian)
+      else => (old @confirmations).has(given)
+    }
+  }
+
   match entry {
     :started(start) => (@retry_wait, @is_unfinished) = (start.retry_wait_seconds, true)
     :ended => @is_unfinished = false

@@ -221,6 +221,9 @@ fn confirm(path: Path, notice: Str, entered: Confirmation) -> u8 {
 }
 
 fn withdraw(path: Path, notice: Str, id: Str, guardian: Str) -> u8 {
+  // The clerk is only told of a withdrawal that has been saved.
+  claim before print_report(_, _) { Record.append returned _ }
+
   // Most of the record is read before the turn to add, so that a live run's saves aren't held up.
   (kept, lines) = record.open(path, notice)
   var saved = history.read(lines), receipt = ""

@@ -3,7 +3,7 @@
 import cores
 import printf { replace_control_chars }
 import tasks
-import ./confirmation { Confirmation, Withdrawal, counts_for }
+import ./confirmation { Confirmation, Withdrawal, counts_for, is_entry_of }
 import ./history { History }
 import ./logbook { Logbook }
 import ./lookout
@@ -61,16 +61,39 @@ pub data TakenBack { withdrawal: Withdrawal, children: List<Name> }
 
 // It goes by the record alone, since the roster may no longer have the guardian or the household.
 pub fn take_back(saved: History, id: Str, guardian: Str) -> TakenBack {
+  // It's refused only if there's no such entry.
+  claim succeeds == any given in saved.confirmations { is_entry_of(given, id, guardian) }
+  claim if succeeds {
+    result.withdrawal.household == id and result.withdrawal.guardian == guardian
+  }
+
+  // It names exactly the children for whom that entry was ever made.
+  claim if succeeds {
+    every child: Name {
+      result.children.has(child) == any given in saved.confirmations {
+        is_entry_of(given, id, guardian) and given.children.has(child)
+      }
+    }
+  }
+
   entries = saved.confirmations.filter(
     given => given.by is :office and given.household == id and given.guardian == guardian
   )
   first = entries.first()
     else fail Refused { reason: "{guardian} has no entry to take back in household {id}" }
 
-  var children = List<Name>()
-  for child in entries.flat_map(given => given.children) { children.push_unique(child) }
   withdrawal = Withdrawal { household: first.household, guardian: first.guardian }
-  TakenBack { withdrawal, children }
+  TakenBack { withdrawal, children: children_in(entries) }
+}
+
+fn children_in(entries: [Confirmation]) -> List<Name> {
+  claim every child: Name {
+    result.has(child) == any given in entries { given.children.has(child) }
+  }
+
+  var children = Set<Name>()
+  for given in entries { children.extend(given.children) }
+  children.keys()
 }
 
 pub fn TakenBack.receipt(self) -> Text {

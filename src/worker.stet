@@ -71,6 +71,10 @@ pub fn run(routes: [Route]) {
 pub fn outstanding_at_stop() -> List<Outstanding> {
   claim last Notices.outstanding returned left and result == left
 
+  // An entry that was taken back just before the stop mustn't keep a child off the list.
+  claim before Notices.outstanding() { lookout.catch_up returned _ }
+  claim before lookout.catch_up() { shutdown.wait returned _ }
+
   shutdown.wait(forever)
   lookout.catch_up()
   Notices.outstanding()
