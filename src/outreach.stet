@@ -44,8 +44,9 @@ pub type Outreach {
   tries_by_contact: Map<Contact, Tries> = Map(),
   // The tries, on either channel, that may have gone out.
   sent_count: Int = 0,
-  // The channels on which it goes first in line, since it has lost time to a mistaken entry.
-  hurried_on: List<Channel> = [],
+  // What each channel's line goes by. It's `tries`, or -1 while the household is hurried. It's kept
+  // ready, since the whole line is searched for each message.
+  rank: Tries = Tries {},
 }
   // Retries end when, and only when, every child is confirmed or unreachable.
   claim @is_done == is_settled(@household, @confirmations)
@@ -135,13 +136,12 @@ pub fn Outreach.withdraw(edit self, withdrawal: Withdrawal) {
 }
 
 // Puts it first in line until a message may have gone out, and for one try on each channel at most.
-pub fn Outreach.hurry(edit self) { @hurried_on = [:text, :voice] }
+pub fn Outreach.hurry(edit self) { @rank = Tries { text: -1, voice: -1 } }
 
-// A place in a channel's line, where the lowest goes first: whether it's in no hurry, the tries on
-// that channel, the messages that the household may have got, and when it fell due. Counting tries
-// gives every household its share of a slow channel, and counting messages puts first notices ahead
-// of repeats.
-pub type Place = (Bool, Int, Int, MonotonicTime)
+// A place in a channel's line, where the lowest goes first: its rank on that channel, the messages
+// that the household may have got, and when it fell due. Ranking by tries gives every household its
+// share of a slow channel, and counting messages puts first notices ahead of repeats.
+pub type Place = (Int, Int, MonotonicTime)
 
 // Returns none if the household isn't to be contacted on this channel now.
 pub fn Outreach.place_in_line(self, channel: Channel, now: MonotonicTime) -> Place? {
@@ -154,7 +154,7 @@ pub fn Outreach.place_in_line(self, channel: Channel, now: MonotonicTime) -> Pla
   if @is_done { return none }
   :waiting(due, turn) = @phase else return none
   if now < (if channel == turn { due } else { due + takeover_delay }) { return none }
-  (not @hurried_on.has(channel), @tries.on(channel), @sent_count, due)
+  (@rank.on(channel), @sent_count, due)
 }
 
 pub fn Outreach.may_have_had_message(self) -> Bool { @sent_count > 0 }
@@ -189,12 +189,12 @@ pub fn Outreach.begin_try(edit self, channel: Channel) -> Contact {
 fn Outreach.count_try(edit self, contact: Contact, channel: Channel) {
   @tries.add(channel)
   @tries_by_contact.get_or_insert(contact, Tries {}).add(channel)
-  @hurried_on.retain(each => each != channel)
+  if channel is :text { @rank.text = @tries.text } else { @rank.voice = @tries.voice }
 }
 
 fn Outreach.count_sent(edit self) {
   @sent_count += 1
-  @hurried_on.clear()
+  @rank = @tries
 }
 
 // Gives the next turn to the other channel.
