@@ -69,3 +69,77 @@ These look deliberate, or are named in README.md or NOTES.md. Each was tried, an
 6. **Are these still wanted?** They were settled before. A page of events that isn't JSON blocks that
    channel's replies while the retries go on, and a stop lists a child whose guardian has just
    replied.
+
+## 2027-01-06, a second review, at ffd6729
+
+The code is the same, so the three bugs above stand. This review looked elsewhere, again with the
+built program and stand-in services on real sockets:
+- HTTPS, with a bad certificate, stalled handshakes and a killed TLS helper. URLs with a path or a
+  query, 19 statuses, dates in `Retry-After`, chunked and unsized bodies, and pages of 1 to 5,000
+  events.
+- Closed, full and slow output streams, a paused or closed terminal, `nohup`, a suspended run, and
+  too few file descriptors.
+- Notices in other encodings, input from pipes, repeated options, and 500 children in one household.
+- Runs of up to 15 minutes at the default wait, with unanswered texts, dead numbers or slow services.
+  Rates of 1 and 1,000, and entries at the office during a busy run with 8 readers of `--status`.
+
+No child was wrongly confirmed, and both rate limits held wherever they were measured.
+
+### Bugs, worst first
+
+All three are small. The first three questions below matter more to a family.
+
+**4. A message that's refused with 408 or 499 is treated as one that may have gone out.**
+- Input: one household and `--record`. The text service answers the message with 408, or with 499.
+- Right answer: a call 10 seconds later, and "(0 sent)" in `--status` until then, as with a 400.
+  SERVICES.md says of any 4xx that the message won't be sent, and NOTES.md that the other channel then
+  follows after 10 seconds.
+- What it did: the call came at 122 s, and `--status` showed "(1 sent)" for a family that had had
+  nothing.
+
+**5. At the highest rates, a very large run says that saving failed on a healthy disk.**
+- Input: 100,000 households, half of whom confirm, with `--record`, `--text-rate 1000` and
+  `--voice-rate 1000`. A clerk makes an entry and takes it back every 7 seconds or so.
+- Right answer: no failure is logged, and the office is heeded within 2 seconds, as README.md says.
+- What it did: in two of three runs of about 45 s, it logged "Saving failed, so a restart may lose
+  what follows" three or four times, and each time recovered. In one, 2 of the clerk's 10 changes
+  took 2.1 and 2.2 s. All three sent only about 350 texts a second. Neither the warning nor the delay
+  was seen at 50,000 households, at rates of 200, or at the default voice rate.
+
+**6. `--check` exits 101 if its output can't be written.**
+- Input: the sample notice and roster, with `--check > /dev/full`.
+- Right answer: exit 3, with the report on standard error, as README.md's table says and `--confirm`
+  does.
+- What it did: it printed only "The program couldn't write its standard output.", and exited 101.
+
+### For the owner to decide
+
+These look deliberate, or follow from README.md or NOTES.md. Each was tried, and could hurt a user.
+
+7. **Should a family that has never been called lose its turn to yet another text?** Take 300
+   households, the default settings and two healthy services. Nobody answers a text, and every call is
+   confirmed. The last family had four texts, and its first call at 611 s. The voice service was idle
+   for over 400 s of that. With `--text-rate 100`, it was six texts and 897 s. So bug 2's idle voice
+   service needs no failure, and a fix for that should try this too.
+8. **Should a household with a working number get no notice because of a slip?** In the sample roster,
+   add a space after Dev's guardian, as `"Priya Shah "`. The slip is logged, but Priya is sent
+   nothing, the list says "no number to call", and `--confirm` refuses her. A ticket asked for this,
+   though README.md says "Each household first gets one text".
+9. **Should a family that has had nothing wait behind other families' repeats?** Take 2,000 households
+   that don't answer, and the defaults. The first has two numbers that both services refuse, and then
+   a good one. It first heard at 405 s, when every other household had had two or three messages.
+10. **Should `--resume` say that the roster has lost unconfirmed children?** Stop the sample with 14
+    Elm St unconfirmed, and resume with a roster that lacks it, as a partial export might. It prints
+    "Every child is confirmed." and exits 0, with no warning.
+11. **Should a live run log an entry that it ignores?** A grandmother was added to the roster during a
+    run, and confirmed at the office for three children. The run logged nothing, kept contacting the
+    family and listed all three, while `--status` had them confirmed.
+12. **Should a record be resumable with another service?** With a new service at TEXT_URL, `--resume`
+    polled it from the old one's cursor, 86. All 30 families confirmed there, and at a stop 28 s
+    later, all were listed as unconfirmed. Nothing was logged.
+13. **Should a long `Retry-After` be logged, and should its date go by the service's clock?** A service
+    whose `Date` was an hour ahead of the machine's asked for a wait until 5 s after that. It got no
+    further text or poll in 20 s, nor in 20 s of `--resume`. The first log said only "status 429", and
+    the second said nothing of a wait.
+14. **Should a repeated `--withdraw` or `--confirm` be refused?** With `--withdraw "Maria Lopez"
+    --withdraw "Tom Reed"`, only the last is acted on and named, and the command exits 0.
