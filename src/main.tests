@@ -851,6 +851,26 @@ test "whatever the network does, only the right parent confirms and nobody is ru
   })
 }
 
+// ## First calls
+
+fn messages_by(channel: Str) -> List<fakes.Sent> {
+  Peers.sent.filter(sent => sent.channel == channel)
+}
+
+test "families who don't answer texts are all called within 6 minutes" {
+  set_time_limit(120s)
+  at_the_office(() => {
+    (count, rate, texts): (Int, Int, scenarios.PeerResponse) =
+      each((300, 10, :ok), (300, 100, :ok), (200, 100, :stall), (200, 100, :status(500)))
+    phones = enroll(count)
+    answer("voice", phones)
+    set_peer("text", texts)
+    process = start_command("notice roster --text-rate {rate}")
+    expect process.wait_for_exit(6m) == 0
+    expect messages_by("voice").map(sent => sent.to).sorted() == phones
+  })
+}
+
 // ## Making a record
 
 const recorded = "notice roster --record today"
