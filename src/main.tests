@@ -871,6 +871,70 @@ test "families who don't answer texts are all called within 6 minutes" {
   })
 }
 
+// When this service was asked to send each message, in ms, and to what number.
+fn posts_to(service: Str, since: Checkpoint) -> List<(Int, Text)> {
+  since.outgoing_calls("")
+    .filter(call => call.peer == service and call.text.starts_with("POST"))
+    .map(call => (call.at, copy (call.body.cut_text(`"to":"`).1 else "").cut('"').0))
+}
+
+table TextService | response: scenarios.PeerResponse {
+  healthy         | :ok
+  stalling        | :stall
+  broken          | :status(500)
+}
+
+table Enrollment | count: Int {
+  small          | 20
+  medium         | 45
+  large          | 80
+}
+
+type Latency = Int where 0 <= it <= 3
+
+// The voice service works, however slowly, though it may begin by refusing every call.
+test "repeat texts never leave a working voice service idle while a family awaits its first call" (
+  enrollment: Enrollment,
+  texts: TextService,
+  are_texts_fast: Bool,
+  retry_wait: Seconds,
+  latency: Latency,
+  are_calls_answered: Bool,
+  begins_refusing: Bool,
+) {
+  set_time_limit(120s)
+  at_the_office(() => {
+    phones = enroll(enrollment.count)
+    if are_calls_answered { answer("voice", phones) }
+    set_peer("text", texts.response)
+    if begins_refusing { set_peer("voice", :status(401)) }
+    rates = "--text-rate {if are_texts_fast { 40 } else { 5 }} --voice-rate 1"
+    process = start_command("notice roster {rates} --retry-wait {retry_wait + 1}s")
+    if begins_refusing { wait(2m) }
+    texted_early = Set.of(posts_to("text", Checkpoint {}).map(post => post.1))
+    set_peer("voice", :slow(1s * latency))
+    since = checkpoint()
+    for _ in 0..150 {
+      if Set.of(messages_by("voice").map(sent => sent.to)).size < phones.size { wait(10s) }
+    }
+
+    process.signal(:kill)
+    calls = posts_to("voice", since)
+    first_calls = Map.of_pairs(calls.reversed().map(((at, phone)) => (phone, at)))
+    expect first_calls.size == phones.size
+
+    // The one lane may make a poll between two calls. A refused call is followed by a text in 10 s.
+    pauses = List
+      .filled_by(calls.size - 1, n => (calls[n].0, calls[n + 1].0))
+      .filter(((from, to)) => to - from > 2 * (1000 * latency + 1100))
+    var texted = texted_early
+    for (at, phone) in posts_to("text", since) {
+      if texted.add(phone) or begins_refusing and at < calls[0].0 + 15_000 { continue }
+      expect not pauses.any(((from, to)) => at < from and to <= first_calls[phone])
+    }
+  })
+}
+
 // ## Making a record
 
 const recorded = "notice roster --record today"
