@@ -1,12 +1,10 @@
 # Notes
 
 ## Open questions
-1. When an entry is taken back, does "as soon as can be" cut short the household's wait after its
-   last message? It's taken not to, since rule 3 gives a family time to answer. So they may wait for
-   what's left of `--retry-wait`, and then they go first in line.
-2. Does a child go back on the lists if another confirmation covers them too, such as the other
-   parent's entry, or the same parent's reply? It's taken that they don't, by rules 2 and 9. What
-   `--withdraw` prints still names them.
+1. How far does "never" go in rule 13? A text begins a wait that can't be cut short, so texts can
+   only go by what's known when they're sent. The voice service can still run out of work if the
+   families left to it confirm meanwhile, or if it recovers or more than doubles its pace. And a
+   refused call is still followed by a text, since the number may not take calls at all.
 
 ## Rules that must always hold
 1. My child counts as confirmed only when someone authorized for that child has confirmed. A
@@ -29,6 +27,7 @@
 11. Resuming never exceeds either rate limit.
 12. Once I'm told that an entry is taken back, no kill, restart or corrected roster makes it count
     again.
+13. Repeat texts never leave a working voice service idle while my family awaits its first call.
 
 ## Other rules
 - A confirmation counts only from the number that its message went to. One from any other number,
@@ -54,7 +53,15 @@
 - A household whose entry was taken back goes ahead of them all, even after a resume, until a message
   may have gone out to it. It does so once on each channel at most, so a dead number holds nobody up.
 - An entry doesn't stop its household's clock. If it's taken back, the household has the wait and the
-  turn that it would have had, and either channel may take it once it has been due for 30 seconds.
+  turn that it would have had, and the other channel may take that turn as it could any other.
+- What `--withdraw` prints names all of the entry's children, even one whom another confirmation
+  still covers.
+- The voice service counts as working if, in the last 30 seconds, it has taken a call or had nobody to
+  call. Texts leave it enough households to last for the retry wait and 15 seconds more, at twice its
+  pace in those 30 seconds, or at its rate limit if that's less. That's 270 at the defaults.
+- A family awaits its first call until one may have gone out. While one whose calls were refused does,
+  families that have been called are left to the voice service too.
+- A household that has had no message yet is never left to the voice service when a text could go.
 - A message that may have gone out, as after a timeout or a 500, is followed by the whole retry
   wait. One that certainly didn't is followed by the other channel after 10 seconds, or at once if
   it was that channel's turn anyway.

@@ -182,19 +182,56 @@ fn Campaign.place_of(self, outreach: Outreach, channel: Channel, now: MonotonicT
   if is_held { none } else { outreach.place_in_line(channel, now) }
 }
 
-fn Campaign.first_in_line(self, channel: Channel, now: MonotonicTime) -> Size? {
+// Passes over the households that are due a call, if voice has tried them `skip_up_to` times or
+// less.
+fn Campaign.first_in_line(self, channel: Channel, now: MonotonicTime, skip_up_to: Int?) -> Size? {
   var first: (Place, Size)? = none
   for at, candidate in @outreaches {
     place = @place_of(candidate, channel, now) else continue
     if first is some((best, _)) and best <= place { continue }
+    if skip_up_to is some(calls) and candidate.is_due_a_call_within(calls, now) { continue }
     first = (place, at)
   }
 
   first?.1
 }
 
+// Whether a text would leave the voice service short of work while a family awaits its first call.
+// Only the households that voice has tried no more than this one count as work, so that repeat
+// calls don't stand in for first ones. One that has been called is only needed if voice has tried
+// an uncalled family as often, as after an outage.
+fn Campaign.is_left_to_voice(self, outreach: Outreach, reserve: Int, now: MonotonicTime) -> Bool {
+  if not outreach.is_due_a_call(now) { return false }
+
+  calls = outreach.calls_tried()
+  var in_line = 0
+  for each in @outreaches {
+    if each.is_due_a_call_within(calls, now) { in_line += 1 }
+    if in_line > reserve { return false }
+  }
+
+  @outreaches.any(each => each.awaits_first_call() and each.calls_tried() >= calls)
+}
+
+fn Campaign.choose(self, channel: Channel, now: MonotonicTime, reserve: Int) -> Size? {
+  var skip_up_to: Int? = none
+  loop {
+    at = try @first_in_line(channel, now, skip_up_to)
+    if channel is :voice or not @is_left_to_voice(@outreaches[at], reserve, now) { return at }
+
+    // So is every household that voice has tried no more often.
+    skip_up_to = @outreaches[at].calls_tried()
+  }
+}
+
 // Returns the message to send on this channel now. Its household gets no other until `finish`.
-pub fn Campaign.next_message(edit self, channel: Channel, now: MonotonicTime) -> Message? {
+// `reserve` is how many households in the line for calls texts have to leave to the voice service.
+pub fn Campaign.next_message(
+  edit self,
+  channel: Channel,
+  now: MonotonicTime,
+  reserve: Int = 0,
+) -> Message? {
   // There's a message whenever a household is in line, and it goes to one that is.
   claim (result is none)
     == every each in old @outreaches { (old self).place_of(each, channel, now) is none }
@@ -224,7 +261,7 @@ pub fn Campaign.next_message(edit self, channel: Channel, now: MonotonicTime) ->
       and only_changes(addressee.household, old @outreaches, @outreaches)
   }
 
-  at = try @first_in_line(channel, now)
+  at = try @choose(channel, now, reserve)
   contact = @outreaches[at].begin_try(channel)
 
   // The addressee is recorded first, since a message can be confirmed though its request fails.

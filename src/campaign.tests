@@ -123,6 +123,42 @@ test "one channel reaches every number when the other sends nothing" {
   expect campaign.send(channel, 15m) == maria_at_work
 }
 
+// ## Leaving households to the voice service
+
+// The sample, when each household has had a text and is overdue for its first call.
+fn texted() -> Campaign {
+  var campaign = sample()
+  expect campaign.send(:text, 0s) == maria and campaign.send(:text, 0s) == priya
+  campaign
+}
+
+test "texts take over only what's beyond the reserve, but a first notice is never held back" {
+  reserve = each(0..4)
+  var campaign = texted(), taken = 0
+  while campaign.next_message(:text, start + 1h, reserve) is not none { taken += 1 }
+  expect taken == max(2 - reserve, 0)
+
+  campaign = sample()
+  expect campaign.send(:text, 0s) == maria and campaign.send(:text, 0s, :unsent) == priya
+  expect campaign.next_message(:text, start + 1h, reserve)?.to == priya
+}
+
+test "a family that has been called is left to voice only beside one whose call was refused" {
+  var campaign = texted()
+  fate = each(Fate.all)
+  expect campaign.send(:voice, 2m) == maria and campaign.send(:voice, 2m, fate) == priya
+  expect campaign.send(:text, 5m) is not none and campaign.send(:text, 5m) is not none
+  expect (campaign.next_message(:text, start + 1h, reserve: 2) is none) == (fate is :unsent)
+}
+
+test "a repeat call isn't the work that lets a text put off a first call" {
+  var campaign = texted()
+  expect campaign.send(:voice, 2m) == maria and campaign.send(:text, 4m) == priya
+  expect campaign.send(:text, 4m) == tom
+  expect campaign.next_message(:text, start + 1h, reserve: 1)?.to == maria_at_work
+  expect campaign.next_message(:text, start + 1h, reserve: 1) is none
+}
+
 // ## Unreachable children
 
 // The sample, with these numbers gone.

@@ -21,6 +21,7 @@ import ./journal { Journal }
 import ./logbook { Logbook }
 import ./lookout { Lookout }
 import ./office
+import ./pace { Dialing, Pace }
 import ./record { Record }
 import ./report { Outstanding }
 import ./resume { Now }
@@ -238,7 +239,13 @@ fn withdraw(path: Path, notice: Str, id: Str, guardian: Str) -> u8 {
 }
 
 // A run that's ready to begin. Until `last_arrival`, an earlier run's requests may reach a service.
-data Run { campaign: Campaign, routes: List<Route>, kept: Record?, last_arrival: MonotonicTime }
+data Run {
+  campaign: Campaign,
+  routes: List<Route>,
+  pace: Pace,
+  kept: Record?,
+  last_arrival: MonotonicTime,
+}
 
 spec fn Run.is_for(self, households: [Household]) -> Bool {
   @campaign.outreaches.map(each => each.household) == households
@@ -263,14 +270,15 @@ fn send(options: Options, notice: Str, parsed: Roster) -> u8 {
   run_id = new_run_id()
   now = read_clocks()
   routes = connect(options, run_id, History {}, now)
+  pace = Pace.new(options.voice_rate, options.retry_wait)
   campaign = Campaign.new(run_id, notice, parsed.households, options.retry_wait, now.time)
   opening = slip_warnings(parsed) + ["Sending the notice for {head_count(parsed.households)}."]
   file = options.record
-    else return launch(Run { campaign, routes, kept: none, last_arrival: now.time }, opening)
+    else return launch(Run { campaign, routes, pace, kept: none, last_arrival: now.time }, opening)
 
   kept = record.create(file.path(), Header { made: now.date, run_id, notice }, start_line(options))
   _reservation = record.reserve(file.path())
-  launch(Run { campaign, routes, kept, last_arrival: now.time }, opening)
+  launch(Run { campaign, routes, pace, kept, last_arrival: now.time }, opening)
 }
 
 fn send_on(options: Options, path: Path, notice: Str, parsed: Roster) -> u8 {
@@ -306,9 +314,10 @@ fn send_on(options: Options, path: Path, notice: Str, parsed: Roster) -> u8 {
   }
 
   routes = connect(options, kept.run_id, saved, now)
+  pace = Pace.new(options.voice_rate, options.retry_wait)
   kept.add(start_line(options))
   opening = warnings + ["Resuming the notice for {head_count(parsed.households)}."]
-  launch(Run { campaign, routes, kept, last_arrival }, opening)
+  launch(Run { campaign, routes, pace, kept, last_arrival }, opening)
 }
 
 // `opening` goes through the logbook, since printing it could hold up the notice.
@@ -339,8 +348,9 @@ fn carry_out(take ready: Run) -> u8 {
   // The record only says that the run has ended after that wait.
   claim before journal.close() { shutdown.wait_out_doubt returned _ }
 
-  Run { campaign, routes, kept, last_arrival } = take ready
+  Run { campaign, routes, pace, kept, last_arrival } = take ready
   with Notices = take campaign,
+      Dialing = take pace,
       Shutdown = shutdown.State.new(last_arrival),
       Journal = journal.State.new(kept is not none),
       Lookout = lookout.State.new(kept is not none) {

@@ -871,11 +871,92 @@ test "families who don't answer texts are all called within 6 minutes" {
   })
 }
 
-// When this service was asked to send each message, in ms, and to what number.
-fn posts_to(service: Str, since: Checkpoint) -> List<(Int, Text)> {
-  since.outgoing_calls("")
-    .filter(call => call.peer == service and call.text.starts_with("POST"))
-    .map(call => (call.at, copy (call.body.cut_text(`"to":"`).1 else "").cut('"').0))
+test "texts take over a line for calls within 30 s of the voice service's breaking down" {
+  at_the_office(() => {
+    phones = enroll(100)
+    process = start_command("notice roster --text-rate 100 --voice-rate 1")
+    wait(each(110s, 150s))  // The calls begin at 121 s.
+    set_peer_behavior(
+      "voice",
+      each(
+        Behavior { response: :stall },
+        Behavior { response: :down },
+        Behavior { response: :status(500) },
+        Behavior { response: :status(401) },
+        Behavior { response: :status(429), headers: [("retry-after", "600")] },
+      ),
+    )
+    began = Peers.sent.size
+    wait(if began == phones.size { 45s } else { 33s })
+    expect Peers.sent.size >= 2 * phones.size - 10
+
+    // A refused call is followed by a text in 10 s. Up to three are in doubt, and have the whole
+    // wait.
+    wait(10s)
+    expect 2 * phones.size - 3 <= Peers.sent.size <= 2 * phones.size
+    process.signal(:kill)
+  })
+}
+
+test "a voice service that falters for a moment keeps its line" {
+  at_the_office(() => {
+    phones = enroll(200)
+    answer("voice", phones)
+    process = start_command("notice roster --text-rate 100")
+    wait(160s)
+    set_peer("voice", each(:status(500), :status(422), :status(429)))
+    wait(1100ms)
+    set_peer("voice", :ok)
+    wait(100s)
+    expect messages_by("text").size <= phones.size + 2  // A refused call is followed by a text.
+    process.signal(:kill)
+  })
+}
+
+test "texts still reach the families far down a long line for calls, who keep their whole wait" {
+  set_time_limit(120s)
+  at_the_office(() => {
+    phones = enroll(2000)
+    answer("voice", phones)
+    process = start_command("notice roster --text-rate 100")
+    wait(330s)
+    process.signal(:kill)
+
+    var times = Map<Text, List<MonotonicTime>>()
+    for sent in Peers.sent { times.get_or_insert(sent.to, []).push(sent.at) }
+    expect phones.all(phone => times[phone].size >= 2)
+    for _, each in times {
+      for n in 1..each.size { expect each[n] - each[n - 1] >= 2m }
+    }
+
+    calls = messages_by("voice")
+    for n in 1..calls.size { expect calls[n].at - calls[n - 1].at < 2s }
+  })
+}
+
+test "a family whose entry is taken back long after its text is left to an idle voice service" {
+  at_the_office(() => {
+    set_peer("voice", :slow(400ms))  // So that the two services' lanes don't keep in step.
+    process = start_command("{recorded} --text-rate 50 --voice-rate 1")
+    wait(2s)
+    enter("Priya Shah", oak)
+    wait(200s + 250ms * each(0..4))
+    take_back("Priya Shah", oak)
+    wait(4s)
+    expect tries_of(priya).map(sent => sent.channel) == ["text", "voice"]
+    process.signal(:kill)
+  })
+}
+
+// A request to send a message, whatever came of it. `at` is in ms.
+data Post { channel: Text, at: Int, to: Text }
+
+fn posts(since: Checkpoint) -> List<Post> {
+  since.outgoing_calls("").filter(call => call.text.starts_with("POST")).map(call => Post {
+    channel: call.peer,
+    at: call.at,
+    to: (call.body.cut_text(`"to":"`).1 else "").cut('"').0,
+  })
 }
 
 table TextService | response: scenarios.PeerResponse {
@@ -911,7 +992,7 @@ test "repeat texts never leave a working voice service idle while a family await
     rates = "--text-rate {if are_texts_fast { 40 } else { 5 }} --voice-rate 1"
     process = start_command("notice roster {rates} --retry-wait {retry_wait + 1}s")
     if begins_refusing { wait(2m) }
-    texted_early = Set.of(posts_to("text", Checkpoint {}).map(post => post.1))
+    var last_channels = Map.of(posts(Checkpoint {}), post => (post.to, post.channel))
     set_peer("voice", :slow(1s * latency))
     since = checkpoint()
     for _ in 0..150 {
@@ -919,18 +1000,22 @@ test "repeat texts never leave a working voice service idle while a family await
     }
 
     process.signal(:kill)
-    calls = posts_to("voice", since)
-    first_calls = Map.of_pairs(calls.reversed().map(((at, phone)) => (phone, at)))
+    calls = posts(since).filter(post => post.channel == "voice")
+    first_calls = Map.of(calls.reversed(), call => (call.to, call.at))
     expect first_calls.size == phones.size
 
-    // The one lane may make a poll between two calls. A refused call is followed by a text in 10 s.
+    // The one lane may make a poll between two calls.
     pauses = List
-      .filled_by(calls.size - 1, n => (calls[n].0, calls[n + 1].0))
+      .filled_by(calls.size - 1, n => (calls[n].at, calls[n + 1].at))
       .filter(((from, to)) => to - from > 2 * (1000 * latency + 1100))
-    var texted = texted_early
-    for (at, phone) in posts_to("text", since) {
-      if texted.add(phone) or begins_refusing and at < calls[0].0 + 15_000 { continue }
-      expect not pauses.any(((from, to)) => at < from and to <= first_calls[phone])
+    works_from = if begins_refusing { calls[0].at + 1000 * latency + 100 } else { 0 }
+    for post in posts(since) {
+      // A text that follows a call, even a refused one, is only taking its own turn.
+      is_repeat = post.channel == "text" and last_channels.get(post.to) == "text"
+      last_channels[post.to] = post.channel
+      if is_repeat and post.at >= works_from {
+        expect not pauses.any(((from, to)) => post.at < from and to <= first_calls[post.to])
+      }
     }
   })
 }

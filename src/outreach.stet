@@ -4,7 +4,7 @@ import ./roster { Child, Contact, Household, Name, can_be_confirmed }
 
 // How long a household that's due waits for one channel before the other may take its turn. This is
 // what gets the notice past a service that's stalled, or that has a long line.
-const takeover_delay = 30s
+pub const takeover_delay = 30s
 
 // The wait after a message that certainly didn't go out. It's short, since nobody is answering it.
 const unsent_wait = 10s
@@ -44,6 +44,7 @@ pub type Outreach {
   tries_by_contact: Map<Contact, Tries> = Map(),
   // The tries, on either channel, that may have gone out.
   sent_count: Int = 0,
+  may_have_had_call: Bool = false,
   // What each channel's line goes by. It's `tries`, or -1 while the household is hurried. It's kept
   // ready, since the whole line is searched for each message.
   rank: Tries = Tries {},
@@ -159,6 +160,19 @@ pub fn Outreach.place_in_line(self, channel: Channel, now: MonotonicTime) -> Pla
 
 pub fn Outreach.may_have_had_message(self) -> Bool { @sent_count > 0 }
 
+pub fn Outreach.awaits_first_call(self) -> Bool { not @is_done and not @may_have_had_call }
+
+pub fn Outreach.calls_tried(self) -> Int { @tries.voice }
+
+// It's due, and it's the voice service's turn, after a message that may have gone out.
+pub fn Outreach.is_due_a_call(self, now: MonotonicTime) -> Bool {
+  not @is_done and @may_have_had_message() and @phase is :waiting(due, :voice) and due <= now
+}
+
+pub fn Outreach.is_due_a_call_within(self, calls_tried: Int, now: MonotonicTime) -> Bool {
+  @is_due_a_call(now) and @tries.voice <= calls_tried
+}
+
 fn Outreach.tries_of(self, contact: Contact, channel: Channel) -> Int {
   @tries_by_contact.get(contact)?.on(channel) else 0
 }
@@ -192,8 +206,9 @@ fn Outreach.count_try(edit self, contact: Contact, channel: Channel) {
   if channel is :text { @rank.text = @tries.text } else { @rank.voice = @tries.voice }
 }
 
-fn Outreach.count_sent(edit self) {
+fn Outreach.count_sent(edit self, channel: Channel) {
   @sent_count += 1
+  if channel is :voice { @may_have_had_call = true }
   @rank = @tries
 }
 
@@ -207,7 +222,7 @@ pub fn Outreach.end_try(edit self, channel: Channel, fate: Fate, now: MonotonicT
   }
 
   :sending(turn) = @phase else return
-  if fate is :sent { @count_sent() }
+  if fate is :sent { @count_sent(channel) }
   @phase = :waiting(now + wait_after(fate, channel == turn, @retry_wait), channel.other())
 }
 
@@ -238,7 +253,7 @@ pub fn Outreach.recall(edit self, past: PastTry, start: MonotonicTime) {
   channel = past.ask.channel
   @count_try(past.ask.contact, channel)
   :waiting(_, turn) = @phase else return
-  if past.fate is :sent { @count_sent() }
+  if past.fate is :sent { @count_sent(channel) }
   due = past.ended + wait_after(past.fate, channel == turn, past.retry_wait)
   @phase = :waiting(max(due, start), channel.other())
 }

@@ -13,6 +13,7 @@ import ./journal
 import ./logbook { Logbook }
 import ./lookout
 import ./outreach { Fate }
+import ./pace { Dialing }
 import ./report { Outstanding }
 import ./schedule { Schedule }
 import ./service { Service, Trouble }
@@ -171,7 +172,7 @@ fn rest_after(trouble: Trouble) -> Duration {
 fn take_turn(service: Service) {
   // A message that's handed out is posted, unless a stop or a pause has come since. Either way it's
   // finished, or its household would wait for ever.
-  claim after Notices.next_message(_, _) returned some(message) {
+  claim after Notices.next_message(_, _, _) returned some(message) {
     Notices.finish(message.id, _, _) called
       and (Service.send(_, message) called
         or Shutdown.has_begun returned true
@@ -190,7 +191,14 @@ fn take_turn(service: Service) {
   now = Clock.monotonic()
   if Timing.is_paused(now) { return }
   if Timing.begin_poll(now) is some(cursor) { return poll(service, cursor) }
-  if Notices.next_message(service.channel, now) is some(message) { send(service, message) }
+
+  next = Notices.next_message(service.channel, now, Dialing.reserve(now))
+  if service.channel is :voice {
+    Dialing.count_turn(now)
+    if next is none { Dialing.mark_working(now) }
+  }
+
+  if next is some(message) { send(service, message) }
 }
 
 fn send(service: Service, message: Message) {
@@ -214,6 +222,7 @@ fn send(service: Service, message: Message) {
   }
 
   finish(message, :sent)
+  if service.channel is :voice { Dialing.mark_working(Clock.monotonic()) }
 }
 
 fn finish(message: Message, fate: Fate) {
