@@ -200,12 +200,22 @@ fn Campaign.first_in_line(self, channel: Channel, now: MonotonicTime, skip_up_to
 // Only the households that voice has tried no more than this one count as work, so that repeat
 // calls don't stand in for first ones. One that has been called is only needed if voice has tried
 // an uncalled family as often, as after an outage.
-fn Campaign.is_left_to_voice(self, outreach: Outreach, reserve: Int, now: MonotonicTime) -> Bool {
+fn Campaign.is_left_to_voice(self, outreach: Outreach, reserve: Size, now: MonotonicTime) -> Bool {
+  claim result
+    == (outreach.is_due_a_call(now)
+      and @outreaches.count(each => each.is_due_a_call_within(outreach.calls_tried(), now))
+        <= reserve
+      and any each in @outreaches {
+        each.awaits_first_call() and each.calls_tried() >= outreach.calls_tried()
+      })
+
   if not outreach.is_due_a_call(now) { return false }
 
   calls = outreach.calls_tried()
   var in_line = 0
-  for each in @outreaches {
+  for at, each in @outreaches {
+    invariant in_line == @outreaches[..at].count(other => other.is_due_a_call_within(calls, now))
+
     if each.is_due_a_call_within(calls, now) { in_line += 1 }
     if in_line > reserve { return false }
   }
@@ -213,9 +223,32 @@ fn Campaign.is_left_to_voice(self, outreach: Outreach, reserve: Int, now: Monoto
   @outreaches.any(each => each.awaits_first_call() and each.calls_tried() >= calls)
 }
 
-fn Campaign.choose(self, channel: Channel, now: MonotonicTime, reserve: Int) -> Size? {
+spec fn Campaign.may_take(
+  self,
+  outreach: Outreach,
+  channel: Channel,
+  now: MonotonicTime,
+  reserve: Size,
+) -> Bool {
+  @place_of(outreach, channel, now) is not none
+    and (channel is :voice or not @is_left_to_voice(outreach, reserve, now))
+}
+
+fn Campaign.choose(self, channel: Channel, now: MonotonicTime, reserve: Size) -> Size? {
+  claim if result is some(at) {
+    at < @outreaches.size and @may_take(@outreaches[at], channel, now, reserve)
+  } else {
+    every each in @outreaches { not @may_take(each, channel, now, reserve) }
+  }
+
   var skip_up_to: Int? = none
   loop {
+    invariant if skip_up_to is some(calls) {
+      channel is :text
+        and @outreaches.count(each => each.is_due_a_call_within(calls, now)) <= reserve
+        and any each in @outreaches { each.awaits_first_call() and each.calls_tried() >= calls }
+    }
+
     at = try @first_in_line(channel, now, skip_up_to)
     if channel is :voice or not @is_left_to_voice(@outreaches[at], reserve, now) { return at }
 
@@ -230,16 +263,26 @@ pub fn Campaign.next_message(
   edit self,
   channel: Channel,
   now: MonotonicTime,
-  reserve: Int = 0,
+  reserve: Size = 0,
 ) -> Message? {
   // There's a message whenever a household is in line, and it goes to one that is.
   claim (result is none)
-    == every each in old @outreaches { (old self).place_of(each, channel, now) is none }
+    == every each in old @outreaches { not (old self).may_take(each, channel, now, reserve) }
   claim if result is some(message) {
     @addressees.get(message.id) is some(addressee)
       and addressee.contact.phone == message.to
-      and (old self).place_of((old @outreaches)[addressee.household], channel, now) is not none
+      and (old self).may_take((old @outreaches)[addressee.household], channel, now, reserve)
       and (old @outreaches)[addressee.household].could_help(addressee.contact)
+  }
+
+  // A repeat text never puts off a family's first call unless voice has its reserve of others to
+  // call.
+  claim if channel is :text
+      and result is some(message)
+      and @addressees.get(message.id) is some(addressee)
+      and (old @outreaches)[addressee.household].is_due_a_call(now)
+      and (old @outreaches)[addressee.household].awaits_first_call() {
+    (old @outreaches).count(each => each.place_in_line(:voice, now) is not none) > reserve
   }
 
   // The guardian who is recorded is the one whom the message names, and nobody else is recorded.

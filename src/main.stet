@@ -21,7 +21,7 @@ import ./journal { Journal }
 import ./logbook { Logbook }
 import ./lookout { Lookout }
 import ./office
-import ./pace { Dialing, Pace }
+import ./pace { Dialing, Pace, RetryWait }
 import ./record { Record }
 import ./report { Outstanding }
 import ./resume { Now }
@@ -68,8 +68,6 @@ data Options {
     "--record takes at most one of --resume, --prepare, --status, --confirm and --withdraw",
     (confirm is none and withdraw is none) == (household is none),
     "--confirm and --withdraw need --household, and it needs one of them"
-
-type RetryWait = Duration where it > 0s, "must be more than 0s"
 
 Options is cli.Cli {
   notice as "NOTICE",

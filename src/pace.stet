@@ -10,9 +10,11 @@ const window = takeover_delay
 // How long a text may take to be saved and answered, before its household's wait begins.
 const text_allowance = 15s
 
+pub type RetryWait = Duration where it > 0s, "must be more than 0s"
+
 pub type Pace {
   rate: Rate,
-  retry_wait: Duration,
+  retry_wait: RetryWait,
   // When a lane was free to make a call, oldest first.
   turns: Deque<MonotonicTime> = Deque(),
   // When the service last took a call, or there was nobody to call.
@@ -21,7 +23,7 @@ pub type Pace {
 
 pub shared port Dialing = Pace { count_turn, mark_working, reserve }
 
-pub fn Pace.new(rate: Rate, retry_wait: Duration) -> Pace { Pace { rate, retry_wait } }
+pub fn Pace.new(rate: Rate, retry_wait: RetryWait) -> Pace { Pace { rate, retry_wait } }
 
 pub fn Pace.count_turn(edit self, now: MonotonicTime) {
   @forget_old_turns(now)
@@ -32,7 +34,7 @@ pub fn Pace.mark_working(edit self, now: MonotonicTime) { @worked_at = now }
 
 // How many households would keep the service busy until one that's texted now is due again. It
 // allows for twice the recent pace, so that a hiccup doesn't give the line away.
-pub fn Pace.reserve(edit self, now: MonotonicTime) -> Int {
+pub fn Pace.reserve(edit self, now: MonotonicTime) -> Size {
   @forget_old_turns(now)
   worked_at = @worked_at else return 0
   if now - worked_at >= window { return 0 }
