@@ -1517,6 +1517,29 @@ test "what's left of a Retry-After is kept, even if the date is set back" {
   })
 }
 
+// ## An earlier day's record
+
+test "an old record can't be resumed, though its status can be shown" {
+  at_the_door(() => {
+    _ = enroll(1)
+    write_file(
+      "today",
+      """
+        \{"closure_notice_record":"2026-02-03T16:43:47.130652Z","run":"ad8c2f3a","notice":"School closes at noon."}
+        \{"kind":"confirmed","at":"2026-02-03T16:43:47.133790Z","household":"+15555550000","guardian":"g","children":["c"],"by":"office"}
+
+        """,
+    )
+    scenarios.move_clock(
+      (time.parse("2026-02-04T11:00:00Z") else panic("it's a date")) - Clock.now()
+    )
+    expect_refusal(resuming, "2026-02-03")
+    expect_refusal(resuming, "name a new file")
+    expect run_command(asking)
+      == CommandResult { stdout: "Unconfirmed: 0\nConfirmed: 1\nc (+15555550000): g, by office\n" }
+  })
+}
+
 // ## Replies that were made while nothing ran
 
 test "they're all read before anybody is retried, however many runs ago they were asked for" {
