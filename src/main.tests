@@ -1540,6 +1540,55 @@ test "an old record can't be resumed, though its status can be shown" {
   })
 }
 
+table Lapse | length: Duration {
+  hours     | 9h - 1m
+  minutes   | 3m
+  days      | 48h
+  set_back  | 0s - 7h
+}
+
+type Errand = pass(Lapse) | resume | enter | take_back
+type Errands = List<Errand> where it.size <= 8
+
+test "a record can be resumed for just 18 hours from its first message or entry, and used after" (
+  errands: Errands,
+) {
+  at_the_office(() => {
+    phone = enroll(1)[0]
+    make_record()
+
+    // The date is how far the clock has been moved. What the commands take adds under a minute.
+    var date = 0s, first: Duration? = none, is_entered = false
+    for errand in errands + [Errand.resume] {
+      match errand {
+        :pass(lapse) => {
+          scenarios.move_clock(lapse.length)
+          date += lapse.length
+        }
+        :resume => if first is some(began) and date - began > 18h {
+          before = read_file("today")
+          process = start_command(resuming)
+          expect process.wait_for_exit(1s) == 2 and process.stderr().contains("name a new file")
+          expect process.stdout() == "" and read_file("today") == before
+          expect run_command(asking).exit_code == if is_entered { 0 } else { 1 }
+        } else if is_entered {
+          expect run_command(resuming).exit_code == 0
+        } else {
+          process = start_command(resuming)
+          wait(2s)
+          expect stop(process) == ["c"]
+          first = first else date
+        }
+        :enter => {
+          enter("g", phone)
+          (first, is_entered) = (first else date, true)
+        }
+        :take_back => if replace(edit is_entered, false) { take_back("g", phone) }
+      }
+    }
+  })
+}
+
 // ## Replies that were made while nothing ran
 
 test "they're all read before anybody is retried, however many runs ago they were asked for" {
