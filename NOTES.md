@@ -104,6 +104,8 @@
 - Time between runs is told by the machine's date. Setting that back never lengthens a wait or a
   `Retry-After` beyond its whole length, but setting it forward shortens them.
 - While a resumed run reads replies, it holds only the households that may have had a message.
+- A record's 18 hours run from the first message or confirmation that it has, even a message that
+  didn't go out or an entry that was taken back.
 - A resumed run with nobody left to contact changes nothing, and needs no service settings.
 - A live run judges an office entry by the roster that it started with.
 - A live run logs every entry that's taken back, even one that changes nothing under its roster.

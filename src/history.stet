@@ -54,6 +54,8 @@ pub data History {
   attempts: Map<Text, Attempt> = Map(),        // by id, in the order that they began
   confirmations: List<Confirmation> = [],      // those not taken back, in the order saved
   withdrawals: List<(Withdrawal, Size)> = [],  // each with how many attempts came before it
+  // When the first message or confirmation was saved, whatever has become of it.
+  first_used: Moment? = none,
   cursors: Map<Channel, Text> = Map(),
   pauses: List<(Pause, Moment)> = [],  // each with when it began
   retry_wait: Duration? = none,        // the latest run's
@@ -107,6 +109,14 @@ fn History.add(edit self, entry: Entry, at: Moment) {
     }
   }
 
+  claim @first_used
+    == if old @first_used is none and entry is :message(_) | :confirmed(_) {
+      some(at)
+    } else {
+      old @first_used
+    }
+
+  if entry is :message(_) | :confirmed(_) { @first_used = @first_used else at }
   match entry {
     :started(start) => (@retry_wait, @is_unfinished) = (start.retry_wait_seconds, true)
     :ended => @is_unfinished = false

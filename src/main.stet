@@ -289,6 +289,10 @@ fn send_on(options: Options, path: Path, notice: Str, parsed: Roster) -> u8 {
 
   claim if succeeds { last conclude(_) returned code and result == code }
 
+  // An old record gives no report and begins no run.
+  claim before conclude(_) { record.refuse_if_old returned _ }
+  claim before Record.add(_, _) { record.refuse_if_old returned _ }
+
   // The children who start out confirmed are those for whom a saved confirmation counts.
   claim before launch(given, _) {
     last history.read(_) returned found and resume.has_just(given.campaign, found.confirmations)
@@ -298,6 +302,7 @@ fn send_on(options: Options, path: Path, notice: Str, parsed: Roster) -> u8 {
   now = read_clocks()
   (kept, lines) = record.open(path, notice)
   saved = history.read(lines)
+  record.refuse_if_old(path, saved, now.date)
   last_arrival = resume.last_arrival(saved, now)
 
   // An earlier run may have sent messages that it couldn't save, so this one has ids of its own.

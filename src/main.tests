@@ -1533,10 +1533,20 @@ test "an old record can't be resumed, though its status can be shown" {
     scenarios.move_clock(
       (time.parse("2026-02-04T11:00:00Z") else panic("it's a date")) - Clock.now()
     )
-    expect_refusal(resuming, "2026-02-03")
-    expect_refusal(resuming, "name a new file")
+    expect_refusal(resuming, "2026-02-03 at 16:43 UTC, over 18 hours ago: name a new file")
     expect run_command(asking)
       == CommandResult { stdout: "Unconfirmed: 0\nConfirmed: 1\nc (+15555550000): g, by office\n" }
+  })
+}
+
+test "a run that's under way has no such limit" {
+  at_the_office(() => {
+    process = start_command("{recorded} --retry-wait 10s")
+    wait(2s)
+    scenarios.move_clock(19h)
+    enter("Priya Shah", oak)
+    wait(12s)
+    expect tries()[2..] == ["voice {maria}"] and stop(process).size == 3
   })
 }
 

@@ -5,7 +5,8 @@
 import io
 import system { Disk }
 import tasks
-import ./history { Header }
+import time
+import ./history { Header, History }
 
 // No record reaches these bytes. A lock on the first is a turn, and on the second is the right to
 // send. They're separate so that clerks can take turns while a run goes on.
@@ -17,6 +18,9 @@ const turn_wait = 10s
 
 // There's no queue for turns. Whoever wants one asks this often.
 pub const turn_poll_interval = 2ms
+
+// A record that has been in use for longer is taken to be an earlier day's.
+const longest_use = 18h
 
 // Why the record can't be used. Nothing has been changed.
 pub data Problem { reason: Text }
@@ -40,6 +44,21 @@ fn already_exists(path: Path) -> Problem {
 pub fn refuse_if_exists(path: Path) {
   is_taken = io.exists(path) catch e { fail problem(path, "can't be made: {e.reason}") }
   if is_taken { fail already_exists(path) }
+}
+
+// An earlier day's confirmations mustn't stand for today's notice, even if it has the same words.
+pub fn refuse_if_old(path: Path, saved: History, today: Moment) {
+  claim fails == (saved.first_used is some(first) and today - first > 18h)
+
+  first = saved.first_used else return
+  if today - first <= longest_use { return }
+
+  clock = time.time_of_day(first)
+  fail problem(
+    path,
+    "was first used on {time.date(first)} at {clock.hour.zero_pad(2)}:{clock.minute.zero_pad(2)} UTC, "
+      + "over {longest_use / 1h} hours ago: name a new file for a new notice",
+  )
 }
 
 pub fn create(path: Path, header: Header, lines: Str = "") -> Record {
