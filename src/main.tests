@@ -2002,6 +2002,50 @@ test "a live run logs a withdrawal for a household that its roster lacks" {
   })
 }
 
+// ## Taking turns
+
+// The numbers that this channel has tried at 14 Elm St, after so many messages in all.
+fn turns_after(count: Size, channel: Str) -> List<Text> {
+  Peers.sent[count..]
+    .filter(sent => sent.channel == channel and sent.to != priya)
+    .map(sent => sent.to)
+}
+
+test "after a withdrawal, both guardians are tried in turn" {
+  at_the_office(() => {
+    make_record()
+    enter("Maria Lopez", elm)
+    process = start_command("{resuming} --retry-wait 2s")
+    scenarios.wait_for(1m, () => tries_of(tom).size == 10)
+    take_back("Maria Lopez", elm)
+    count = Peers.sent.size
+    wait(1m)
+    _ = stop(process)
+    for channel in ["text", "voice"] {
+      expect turns_after(count, channel)[..6]
+        == [maria, maria_at_work, tom, maria, maria_at_work, tom]
+    }
+  })
+}
+
+test "a corrected number is tried first, and then takes its turn with the others" {
+  at_the_office(() => {
+    answer("text", [priya])
+    first = start_command("{recorded} --retry-wait 2s")
+    scenarios.wait_for(2m, () => Peers.sent.count(sent => sent.to != priya) == 25)
+    halt(first, :ctrl_c)
+    count = Peers.sent.size
+
+    mended = "+15555550109"
+    mistype([(maria_at_work, mended)])
+    second = start_command("{resuming} --retry-wait 2s")
+    wait(1m)
+    _ = stop(second)
+    expect turns_after(count, "text")[..6] == [mended, tom, maria, mended, tom, maria]
+    expect turns_after(count, "voice")[..6] == [mended, maria, tom, mended, maria, tom]
+  })
+}
+
 // ## The record's rules, whatever happens
 
 test "a confirmation that was logged outlives any kill or power cut, unless saving failed" {
