@@ -72,3 +72,70 @@ test "a takeover that sends nothing hands the turn straight back" {
   expect outreach.place_in_line(:text, start + 30s) is not none
   expect outreach.place_in_line(:voice, start + 59s) is none
 }
+
+// ## Taking turns, whatever happens
+
+type Happening =
+  | attempt(Channel, Fate, times: Times)
+  | enter(is_maria: Bool)
+  | take_back(is_maria: Bool)
+  | resume(Correction)
+
+type Times = Int where 1 <= it <= 5
+
+table Correction | right: Str    | wrong: Str {
+  nothing        | "#"           | "#"
+  new_number     | maria_at_work | "+15555550109"
+  lost_number    | maria         | "555-0101"
+  shared_number  | tom           | maria
+}
+
+// Says whether it's this contact's turn, given whom its channel has tried so far.
+fn is_in_turn(contact: Contact, helpers: [Contact], tried: [Contact]) -> Bool {
+  if helpers.first_where(each => not tried.has(each)) is some(untried) { return contact == untried }
+  last = tried.find_last_where(each => each == contact) else return false
+  helpers.has(contact) and helpers.all(other => tried[last..].has(other))
+}
+
+test "whatever is withdrawn or corrected, each channel tries everyone who could help in turn" (
+  happenings: List<Happening>,
+) {
+  var outreach = elm_street(), asks = List<Ask>(), entered = List<Name>()
+  for happening in happenings {
+    match happening {
+      :attempt(channel, fate, times) => for _ in 0..times {
+        if outreach.is_done { break }
+        helpers = outreach.household.contacts.filter(each => not entered.has(each.guardian))
+        contact = outreach.begin_try(channel)
+        outreach.end_try(channel, fate, start)
+        tried = asks.filter(ask => ask.channel == channel).map(ask => ask.contact)
+        expect is_in_turn(contact, helpers, tried)
+        asks.push(Ask { household: outreach.household.id, contact, channel, children: [] })
+      }
+      :enter(is_maria) => {
+        entered.push(parent(is_maria))
+        outreach.confirm_all(parent(is_maria))
+      }
+      :take_back(is_maria) => {
+        entered.retain(name => name != parent(is_maria))
+        outreach.withdraw(Withdrawal {
+          household: outreach.household.id,
+          guardian: parent(is_maria),
+        })
+      }
+      :resume(correction) => {
+        source = samples.roster_json.replace(correction.right, correction.wrong)
+        outreach = Outreach.new(roster.parse(source).households[0], 2m, start)
+        for ask in asks {
+          outreach.recall(PastTry { ask, fate: :sent, ended: start, retry_wait: 2m }, start)
+        }
+
+        for guardian in entered { outreach.confirm_all(guardian) }
+      }
+    }
+  }
+}
+
+fn parent(is_maria: Bool) -> Name {
+  if is_maria { "Maria Lopez" } else { "Tom Reed" }
+}
