@@ -5,6 +5,8 @@
    only go by what's known when they're sent. The voice service can still run out of work if the
    families left to it confirm meanwhile, or if it recovers or more than doubles its pace. And a
    refused call is still followed by a text, since the number may not take calls at all.
+2. Does a phone that two guardians share get one turn in each round, or one for each of them? It's
+   taken to get one for each, by rule 14, since a reply is only the word of the guardian who is named.
 
 ## Rules that must always hold
 1. My child counts as confirmed only when someone authorized for that child has confirmed. A
@@ -28,6 +30,7 @@
 12. Once I'm told that an entry is taken back, no kill, restart or corrected roster makes it count
     again.
 13. Repeat texts never leave a working voice service idle while my family awaits its first call.
+14. Whatever was withdrawn or corrected, everyone who could confirm for my child is tried in turn.
 
 ## Other rules
 - A confirmation counts only from the number that its message went to. One from any other number,
@@ -46,8 +49,9 @@
 - A stop doesn't poll again, so its list can have children whose guardians have just confirmed.
 - The list is only printed, and isn't saved to a file.
 - A guardian of children in two households gets a message for each, and confirms each separately.
-- Guardians are tried in the roster's order, with everyone's first usable number before anyone's
-  second.
+- On each channel, untried numbers go first, in the roster's order, with everyone's first usable
+  number before anyone's second. A number is tried again only after every other that could help has
+  had a try there since. A try that didn't go out counts.
 - When there's a line, the households that a channel has tried least go first, and among them those
   that have had the fewest messages. One that certainly didn't go out isn't counted as had.
 - A household whose entry was taken back goes ahead of them all, even after a resume, until a message

@@ -32,6 +32,10 @@ fn Tries.add(edit self, channel: Channel) {
   if channel is :text { @text += 1 } else { @voice += 1 }
 }
 
+fn Tries.set(edit self, channel: Channel, count: Int) {
+  if channel is :text { @text = count } else { @voice = count }
+}
+
 pub type Outreach {
   pub readonly household: Household,
   // In the order that they came. One that covers nobody new is needed if another is taken back.
@@ -41,7 +45,8 @@ pub type Outreach {
   pub readonly phase: Phase,
   pub readonly retry_wait: Duration,
   tries: Tries = Tries {},
-  tries_by_contact: Map<Contact, Tries> = Map(),
+  // What `tries` was on each channel just after that contact's latest try there.
+  latest_tries: Map<Contact, Tries> = Map(),
   // The tries, on either channel, that may have gone out.
   sent_count: Int = 0,
   may_have_had_call: Bool = false,
@@ -53,6 +58,11 @@ pub type Outreach {
   claim @is_done == is_settled(@household, @confirmations)
 
   claim every each in @confirmations { each.stands_in(@household) }
+
+  claim @tries.text >= 0 and @tries.voice >= 0
+  claim every _, latest in @latest_tries {
+    latest.text <= @tries.text and latest.voice <= @tries.voice
+  }
 
 // No child is left for whom a guardian with a number could confirm.
 pub spec fn is_settled(household: Household, confirmations: [Confirmation]) -> Bool {
@@ -173,27 +183,48 @@ pub fn Outreach.is_due_a_call_within(self, calls_tried: Int, now: MonotonicTime)
   @is_due_a_call(now) and @tries.voice <= calls_tried
 }
 
-fn Outreach.tries_of(self, contact: Contact, channel: Channel) -> Int {
-  @tries_by_contact.get(contact)?.on(channel) else 0
+// Which of this channel's tries was the latest to go to this contact, from 1. It's 0 if none has.
+fn Outreach.latest_try(self, contact: Contact, channel: Channel) -> Int {
+  @latest_tries.get(contact)?.on(channel) else 0
 }
 
-// Starts a message to whichever needed contact this channel has tried least.
+// This contact has gone to the back of this channel's round, and nobody else has moved.
+spec fn Outreach.has_just_tried(
+  self,
+  before: Outreach,
+  contact: Contact,
+  channel: Channel,
+) -> Bool {
+  every other: Contact {
+    every line: Channel {
+      if other == contact and line == channel {
+        every rival: Contact {
+          @latest_try(contact, channel) > before.latest_try(rival, channel)
+        }
+      } else {
+        @latest_try(other, line) == before.latest_try(other, line)
+      }
+    }
+  }
+}
+
+// Starts a message to whichever needed contact has gone longest without a try on this channel.
 pub fn Outreach.begin_try(edit self, channel: Channel) -> Contact {
   claim @household.contacts.has(result) and (old self).could_help(result)
 
-  // Nobody who could help is passed over for someone who has been tried more.
+  // Nobody who could help is passed over for someone who has been tried since.
   claim every other in @household.contacts {
     if (old self).could_help(other) {
-      (old self).tries_of(result, channel) <= (old self).tries_of(other, channel)
+      (old self).latest_try(result, channel) <= (old self).latest_try(other, channel)
     }
   }
 
-  claim @tries_of(result, channel) == (old self).tries_of(result, channel) + 1
+  claim @has_just_tried(old self, result, channel)
   claim @phase is :sending(_)
 
   :waiting(_, turn) = @phase else panic("only a household that's in line is tried")
   needed = @household.contacts.filter(contact => @needs(contact.guardian))
-  contact = needed.min_by(contact => @tries_of(contact, channel))
+  contact = needed.min_by(contact => @latest_try(contact, channel))
     else panic("a household that isn't done has someone to try")
   @count_try(contact, channel)
   @phase = :sending(turn)
@@ -202,8 +233,9 @@ pub fn Outreach.begin_try(edit self, channel: Channel) -> Contact {
 
 fn Outreach.count_try(edit self, contact: Contact, channel: Channel) {
   @tries.add(channel)
-  @tries_by_contact.get_or_insert(contact, Tries {}).add(channel)
-  if channel is :text { @rank.text = @tries.text } else { @rank.voice = @tries.voice }
+  count = @tries.on(channel)
+  @latest_tries.get_or_insert(contact, Tries {}).set(channel, count)
+  @rank.set(channel, count)
 }
 
 fn Outreach.count_sent(edit self, channel: Channel) {
@@ -247,8 +279,7 @@ pub fn Outreach.recall(edit self, past: PastTry, start: MonotonicTime) {
       and (past.fate is :unsent or due == max(past.ended + past.retry_wait, start))
   }
 
-  claim @tries_of(past.ask.contact, past.ask.channel)
-    == (old self).tries_of(past.ask.contact, past.ask.channel) + 1
+  claim @has_just_tried(old self, past.ask.contact, past.ask.channel)
 
   channel = past.ask.channel
   @count_try(past.ask.contact, channel)
