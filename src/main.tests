@@ -1950,6 +1950,25 @@ test "a live run follows entries and withdrawals that come close together, in th
   })
 }
 
+test "a withdrawal is logged with what it left, counting an entry that was saved just before it" {
+  at_the_office(() => {
+    mistype([(`["Maria Lopez"]`, `["Maria Lopez", "Tom Reed"]`)])
+    process = start_command(recorded)
+    wait(2s)
+    enter("Maria Lopez", elm)
+    wait(2s)
+    enter("Tom Reed", elm)
+    take_back("Maria Lopez", elm)
+    wait(2s)
+    expect process.stderr().lines()[1..] == [
+      "14 Elm St: Maria Lopez confirmed at the office, which leaves 1 child there",
+      "14 Elm St: Tom Reed confirmed at the office, which leaves 0 children there",
+      "14 Elm St: Maria Lopez's entry was taken back, which leaves 0 children there",
+    ]
+    expect stop(process) == ["Dev Shah"]
+  })
+}
+
 test "a stop that comes straight after a withdrawal lists its children" {
   at_the_office(() => {
     process = start_command(recorded)
