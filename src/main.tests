@@ -1969,6 +1969,39 @@ test "a withdrawal is logged with what it left, counting an entry that was saved
   })
 }
 
+// The guardian's entry is made, or taken back if it stands.
+data Visit { is_tom: Bool, follows_at_once: Bool }
+type Visits = List<Visit> where it.size <= 8
+
+test "however close together the office's changes are, the log gives them in the order saved" (
+  visits: Visits,
+) {
+  at_the_office(() => {
+    process = start_command(recorded)
+    wait(2s)
+    var entered = List<Text>(), expected = List<Text>()
+    for visit in visits {
+      if not visit.follows_at_once { wait(1s) }
+      guardian = if visit.is_tom { "Tom Reed" } else { "Maria Lopez" }
+      deed = if entered.has(guardian) {
+        take_back(guardian, elm)
+        entered.retain(each => each != guardian)
+        "'s entry was taken back"
+      } else {
+        enter(guardian, elm)
+        entered.push(guardian)
+        " confirmed at the office"
+      }
+
+      left = ["3 children", "1 child", "0 children"][entered.size]
+      expected.push("{elm}: {guardian}{deed}, which leaves {left} there")
+    }
+
+    _ = stop(process)
+    expect process.stderr().lines()[1..].join("\n") == expected.join("\n")
+  })
+}
+
 test "a stop that comes straight after a withdrawal lists its children" {
   at_the_office(() => {
     process = start_command(recorded)
