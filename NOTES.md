@@ -112,7 +112,8 @@
   didn't go out or an entry that was taken back.
 - A resumed run with nobody left to contact changes nothing, and needs no service settings.
 - A live run judges an office entry by the roster that it started with.
-- A live run logs every entry that's taken back, even one that changes nothing under its roster.
+- A live run logs every entry that's taken back, even one that changes nothing under its roster. It
+  logs an entry only if it covers someone new, and takes both kinds in the order saved.
 - A run reads its record once more before it ends by itself, and before it prints its list, so that
   it misses no entry that was just taken back. It waits a second for each at most, and logs it if
   that wasn't enough.

@@ -49,11 +49,13 @@ pub data Attempt { ask: Ask, began: Moment, retry_wait: Duration?, ending: (Fate
 // One that a kill interrupted may have gone out.
 pub fn Attempt.fate(self) -> Fate { @ending?.0 else :sent }
 
+pub type OfficeChange = entered(Confirmation) | withdrawn(Withdrawal, attempts_before: Size)
+
 // All that a record says. It doesn't depend on the roster.
 pub data History {
-  attempts: Map<Text, Attempt> = Map(),        // by id, in the order that they began
-  confirmations: List<Confirmation> = [],      // those not taken back, in the order saved
-  withdrawals: List<(Withdrawal, Size)> = [],  // each with how many attempts came before it
+  attempts: Map<Text, Attempt> = Map(),     // by id, in the order that they began
+  confirmations: List<Confirmation> = [],   // those not taken back, in the order saved
+  office_changes: List<OfficeChange> = [],  // all of them, in the order saved
   // When the first message or confirmation was saved, whatever has become of it.
   first_used: Moment? = none,
   cursors: Map<Channel, Text> = Map(),
@@ -130,10 +132,13 @@ fn History.add(edit self, entry: Entry, at: Moment) {
     :outcome(outcome) => if edit @attempts.get(outcome.id) is some(attempt) {
       attempt.ending = (outcome.fate, at)
     }
-    :confirmed(confirmation) => @confirmations.push(confirmation)
+    :confirmed(confirmation) => {
+      @confirmations.push(confirmation)
+      if confirmation.by is :office { @office_changes.push(:entered(confirmation)) }
+    }
     :withdrawn(withdrawal) => {
       @confirmations.retain(given => not withdrawal.takes_back(given))
-      @withdrawals.push((withdrawal, @attempts.size))
+      @office_changes.push(:withdrawn(withdrawal, @attempts.size))
     }
   }
 }

@@ -2002,6 +2002,17 @@ test "however close together the office's changes are, the log gives them in the
   })
 }
 
+test "an entry that has been taken back by the time it's read doesn't end the run" {
+  at_the_office(() => {
+    phone = enroll(1)[0]
+    process = start_command(recorded)
+    wait(2200ms)
+    enter("g", phone)
+    take_back("g", phone)
+    expect process.wait_for_exit(5s) is none and stop(process) == ["c"]
+  })
+}
+
 test "a stop that comes straight after a withdrawal lists its children" {
   at_the_office(() => {
     process = start_command(recorded)

@@ -127,20 +127,15 @@ fn watch(file: Record) {
 }
 
 fn heed(news: History) {
-  // An entry that's still in `news` came after any withdrawal of it, so those go first.
-  for (withdrawal, _) in news.withdrawals {
-    effect = if Notices.withdraw(withdrawal) is some(left) {
-      "which leaves {left.with_noun("child", "children")} there"
-    } else {
-      "but this run's roster has no such household"
+  for change in news.office_changes {
+    match change {
+      :entered(given) => heed_entry(given)
+      :withdrawn(withdrawal, _) => heed_withdrawal(withdrawal)
     }
-
-    Logbook.add("{withdrawal.household}: {withdrawal.guardian}'s entry was taken back, {effect}")
   }
 
-  for given in news.confirmations {
-    if given.by is :office { heed_entry(given) }
-  }
+  // This comes last, since the entry that left nobody to contact may already have been taken back.
+  if not news.office_changes.is_empty() and Notices.is_complete() { Shutdown.begin() }
 }
 
 fn heed_entry(given: Confirmation) {
@@ -149,5 +144,14 @@ fn heed_entry(given: Confirmation) {
   Logbook.add(
     "{given.household}: {given.guardian} confirmed at the office, which leaves {left} there"
   )
-  if Notices.is_complete() { Shutdown.begin() }
+}
+
+fn heed_withdrawal(withdrawal: Withdrawal) {
+  effect = if Notices.withdraw(withdrawal) is some(left) {
+    "which leaves {left.with_noun("child", "children")} there"
+  } else {
+    "but this run's roster has no such household"
+  }
+
+  Logbook.add("{withdrawal.household}: {withdrawal.guardian}'s entry was taken back, {effect}")
 }

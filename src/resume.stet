@@ -26,7 +26,11 @@ pub fn last_arrival(saved: History, now: Now) -> MonotonicTime {
 // `retry_wait` is for a message whose own run's is lost.
 pub fn restore_tries(edit campaign: Campaign, saved: History, retry_wait: Duration, now: Now) {
   start = last_arrival(saved, now)
-  withdrawn_after = Map.of(saved.withdrawals, ((taken, attempts)) => (taken.household, attempts))
+  var withdrawn_after = Map<Text, Size>()
+  for change in saved.office_changes {
+    if change is :withdrawn(taken, attempts) { withdrawn_after[taken.household] = attempts }
+  }
+
   for household, _ in withdrawn_after { campaign.hurry(household) }
 
   var recalled = 0
