@@ -2065,6 +2065,61 @@ test "a live run logs a withdrawal for a household that its roster lacks" {
   })
 }
 
+// ## Children whom the roster has lost
+
+fn lose_elm_street() {
+  write_file(
+    "roster",
+    `{"households": [{"id": "9 Oak Ave", "guardians": [{"name": "Priya Shah", "phones": ["+15555550104"]}],`
+      + ` "children": [{"name": "Dev Shah", "guardians": ["Priya Shah"]}]}]}`,
+  )
+}
+
+fn lost(child: Str, household: Str) -> Text {
+  "closure-notice: {child} ({household}) is unconfirmed in the record, but the roster no longer has "
+    + "that child there\n"
+}
+
+test "the children whom a stopped run asked for are warned of if the roster loses them" {
+  at_the_office(() => {
+    is_anyone_left = each(false, true)
+    if not is_anyone_left { answer("text", [priya]) }
+    first = start_command(recorded)
+    wait(7s)
+    halt(first, :ctrl_c)
+    lose_elm_street()
+
+    // Tom hasn't been tried yet, so the record doesn't name Ben.
+    warnings = lost("Ana Lopez", elm) + lost("Cleo Reed", elm)
+    expect run_command(asking).stderr == warnings
+    if is_anyone_left {
+      second = start_command(resuming)
+      wait(2s)
+      expect stop(second) == ["Dev Shah"]
+      expect second.stderr() == warnings + "Resuming the notice for 1 child in 1 household.\n"
+    } else {
+      expect run_command(resuming)
+        == CommandResult { stdout: "Every child is confirmed.\n", stderr: warnings }
+    }
+  })
+}
+
+test "so are the children of an entry that was taken back" {
+  at_the_door(() => {
+    make_record()
+    enter("Tom Reed", elm)
+    take_back("Tom Reed", elm)
+    enter("Priya Shah", oak)
+    lose_elm_street()
+    stderr = lost("Ben Reed", elm) + lost("Cleo Reed", elm)
+    expect run_command(resuming) == CommandResult { stdout: "Every child is confirmed.\n", stderr }
+    expect run_command(asking) == CommandResult {
+      stdout: "Unconfirmed: 0\nConfirmed: 1\nDev Shah (9 Oak Ave): Priya Shah, by office\n",
+      stderr,
+    }
+  })
+}
+
 // ## Taking turns
 
 // The numbers that this channel has tried at 14 Elm St, after so many messages in all.
