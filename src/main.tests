@@ -2120,6 +2120,83 @@ test "so are the children of an entry that was taken back" {
   })
 }
 
+type Export = whole | new_address | new_name | swapped_children
+
+fn Export.write(self) {
+  match self {
+    :whole => mistype([])
+    :new_address => mistype([(elm, "14 Elm Rd")])
+    :new_name => mistype([("Cleo Reed", "Cleo Lopez")])
+    :swapped_children => mistype([("Ana Lopez", "#"), ("Dev Shah", "Ana Lopez"), ("#", "Dev Shah")])
+  }
+}
+
+type Chore = export(Export) | run(is_answered: Bool) | enter(is_tom: Bool) | take_back(is_tom: Bool)
+type Chores = List<Chore> where it.size <= 8
+
+// The warning for each child whom these words name in this household.
+fn warnings_for(words: Str, household: Str) -> List<Text> {
+  ["Ana Lopez", "Ben Reed", "Cleo Reed", "Cleo Lopez", "Dev Shah"]
+    .filter(child => words.contains(child))
+    .map(child => lost(child, household))
+}
+
+test "whatever the roster loses, each child who was asked for or entered is confirmed, listed or warned of" (
+  chores: Chores,
+  last: Export,
+) {
+  at_the_office(() => {
+    make_record()
+    var home: Text = elm, named = Set<Text>(), replied = Set<Text>()
+    var entered = Map<(Text, Text), List<Text>>()
+    for chore in chores {
+      match chore {
+        :export(export) => {
+          export.write()
+          home = if export is :new_address { "14 Elm Rd" } else { elm }
+        }
+        :run(is_answered) => {
+          Peers.answering.clear()
+          if is_answered {
+            for channel in ["text", "voice"] { answer(channel, [maria, priya]) }
+          }
+
+          count = Peers.sent.size
+          process = start_command("{resuming} --retry-wait 10s")
+          if process.wait_for_exit(9s) is none { halt(process, :ctrl_c) }
+          for sent in Peers.sent[count..] {
+            asked = warnings_for(
+              sent.text.cut_text("please confirm").1 else "",
+              if sent.to == priya { oak } else { home },
+            )
+            named.extend(asked)
+            if Peers.answering.has((sent.channel, sent.to)) { replied.extend(asked) }
+          }
+        }
+        :enter(is_tom) => {
+          guardian = if is_tom { "Tom Reed" } else { "Maria Lopez" }
+          children = warnings_for(run_command(entering(guardian, home)).stdout, home)
+          named.extend(children)
+          entered.get_or_insert((guardian, home), []).extend(children)
+        }
+        :take_back(is_tom) => {
+          guardian = if is_tom { "Tom Reed" } else { "Maria Lopez" }
+          if entered.swap_remove((guardian, home)) is not none { take_back(guardian, home) }
+        }
+      }
+    }
+
+    last.write()
+    shown = run_command(asking)
+    expected = named.keys().filter(
+      warning => not replied.has(warning)
+        and not entered.any((_, children) => children.has(warning))
+        and not shown.stdout.contains(warning.trim_prefix("closure-notice: ").cut_text(" is ").0)
+    )
+    expect shown.stderr.lines().map(line => "{line}\n").sorted() == expected.sorted()
+  })
+}
+
 // ## Taking turns
 
 // The numbers that this channel has tried at 14 Elm St, after so many messages in all.
