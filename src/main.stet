@@ -18,6 +18,7 @@ import ./campaign { Campaign }
 import ./confirmation { Confirmation }
 import ./history { Entry, Header, History, Start }
 import ./journal { Journal }
+import ./leavers
 import ./logbook { Logbook }
 import ./lookout { Lookout }
 import ./office
@@ -199,10 +200,17 @@ fn show_status(options: Options, path: Path, notice: Str, households: [Household
   }
 
   saved = history.read(record.open(path, notice).1)
-  log_all(damage_warnings(saved))
+  log_all(record_warnings(saved, households))
   var campaign = Campaign.new("", notice, households, options.retry_wait, Clock.monotonic())
   resume.restore_confirmations(edit campaign, saved)
   print_report(status.text(campaign, saved), if campaign.outstanding().is_empty() { 0 } else { 1 })
+}
+
+fn record_warnings(saved: History, households: [Household]) -> List<Text> {
+  damage_warnings(saved) + leavers.find(saved, households).map(
+    each => "closure-notice: {each.child} ({each.household}) is unconfirmed in the record, but the "
+      + "roster no longer has that child there"
+  )
 }
 
 fn damage_warnings(saved: History) -> List<Text> {
@@ -310,7 +318,7 @@ fn send_on(options: Options, path: Path, notice: Str, parsed: Roster) -> u8 {
   var campaign = Campaign.new(prefix, notice, parsed.households, options.retry_wait, last_arrival)
   resume.restore_tries(edit campaign, saved, options.retry_wait, now)
   resume.restore_confirmations(edit campaign, saved)
-  warnings = slip_warnings(parsed) + damage_warnings(saved)
+  warnings = slip_warnings(parsed) + record_warnings(saved, parsed.households)
   if campaign.is_complete() {
     log_all(warnings)
     return conclude(campaign.outstanding())
