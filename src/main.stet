@@ -199,6 +199,10 @@ fn show_status(options: Options, path: Path, notice: Str, households: [Household
       and resume.has_just(shown, found.confirmations)
   }
 
+  // The log can be held up for any time, so the record is read again before the report.
+  claim after log_all(_) returned _ { Record.lines_since called }
+  claim before Record.lines_since(_, _) { status.text never called }
+
   saved = history.read(record.open(path, notice).1)
   log_all(record_warnings(saved, households))
   var campaign = Campaign.new("", notice, households, options.retry_wait, Clock.monotonic())
@@ -296,6 +300,9 @@ fn send_on(options: Options, path: Path, notice: Str, parsed: Roster) -> u8 {
   }
 
   claim if succeeds { last conclude(_) returned code and result == code }
+
+  // The log can be held up for any time, so the record is read again before the report.
+  claim after log_all(_) returned _ { Record.lines_since called }
 
   // An old record gives no report and begins no run.
   claim before conclude(_) { record.refuse_if_old returned _ }
