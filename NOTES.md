@@ -81,7 +81,7 @@
 - The first request waits a second, since an earlier run may have only just exited.
 - When a run ends, the requests under way get a second to be answered, and are then cut off and in
   doubt. The command exits no sooner than 10 seconds after any request ended in doubt. A confirmation
-  that's read in that last second is logged, but doesn't change the list or the exit code.
+  that's read after the list is logged, but doesn't change the exit code.
 - Only a second Ctrl-C or a kill ends the command sooner. A further SIGTERM or SIGHUP doesn't.
 - The run doesn't wait for its log to be read, as by a pager or a paused terminal. Lines are kept
   until they can be written, but they hold up the list, and then the exit, for only half a second
@@ -116,7 +116,10 @@
   logs an entry only if it covers someone new, and takes both kinds in the order saved.
 - A run reads its record once more before it ends by itself, and before it prints its list, so that
   it misses no entry that was just taken back. It waits a second for each at most, and logs it if
-  that wasn't enough.
+  that wasn't enough. What the second reading logs comes after the list.
+- `--status`, and a resumed run with nobody left to contact, read the record again once their warnings
+  are written. If an entry was taken back meanwhile, its children are listed, and it takes another
+  `--resume` to contact them.
 - Of two clerks who take back the same entry at once, one is refused.
 - `--status` counts a message as sent even if it went to a number that has since been corrected.
 - A roster that a run would refuse is refused by `--prepare`, `--status`, `--confirm` and

@@ -194,20 +194,43 @@ fn show_status(options: Options, path: Path, notice: Str, households: [Household
   proved require roster.has_unique_ids(households)
 
   claim before status.text(shown, _) {
-    shown.outreaches.map(each => each.household) == households
-      and last history.read(_) returned found
-      and resume.has_just(shown, found.confirmations)
+    last warn_and_restore returned (campaign, _) and identical(shown, campaign)
   }
 
-  // The log can be held up for any time, so the record is read again before the report.
-  claim after log_all(_) returned _ { Record.lines_since called }
-  claim before Record.lines_since(_, _) { status.text never called }
-
-  saved = history.read(record.open(path, notice).1)
-  log_all(record_warnings(saved, households))
-  var campaign = Campaign.new("", notice, households, options.retry_wait, Clock.monotonic())
-  resume.restore_confirmations(edit campaign, saved)
+  (campaign, saved) = warn_and_restore(options, path, notice, households, Set())
   print_report(status.text(campaign, saved), if campaign.outstanding().is_empty() { 0 } else { 1 })
+}
+
+// Returns who is confirmed once the record's warnings are logged, apart from those in `logged`.
+fn warn_and_restore(
+  options: Options,
+  path: Path,
+  notice: Str,
+  households: [Household],
+  take logged: Set<Text>,
+) -> (Campaign, History) {
+  proved require roster.has_unique_ids(households)
+
+  claim if succeeds {
+    result.0.outreaches.map(each => each.household) == households
+      and last history.read(_) returned found
+      and resume.has_just(result.0, found.confirmations)
+  }
+
+  // The log can be held up for any time, so the record is read again after it.
+  claim after log_all(_) returned _ { Record.lines_since called }
+  claim if succeeds { last office.has_new_withdrawal(_) returned false }
+
+  loop {
+    (kept, lines) = record.open(path, notice)
+    saved = history.read(lines)
+    var campaign = Campaign.new("", notice, households, options.retry_wait, Clock.monotonic())
+    resume.restore_confirmations(edit campaign, saved)
+    warnings = record_warnings(saved, households).filter(line => not logged.has(line))
+    log_all(warnings)
+    logged.extend(warnings)
+    if not office.has_new_withdrawal(kept) { return (campaign, saved) }
+  }
 }
 
 fn record_warnings(saved: History, households: [Household]) -> List<Text> {
@@ -328,6 +351,10 @@ fn send_on(options: Options, path: Path, notice: Str, parsed: Roster) -> u8 {
   warnings = slip_warnings(parsed) + record_warnings(saved, parsed.households)
   if campaign.is_complete() {
     log_all(warnings)
+    if office.has_new_withdrawal(kept) {
+      campaign = warn_and_restore(options, path, notice, parsed.households, Set.of(warnings)).0
+    }
+
     return conclude(campaign.outstanding())
   }
 
@@ -373,11 +400,15 @@ fn carry_out(take ready: Run) -> u8 {
       Journal = journal.State.new(kept is not none),
       Lookout = lookout.State.new(kept is not none) {
     shutdown.begin_at_cancel(() => journal.keep_during(kept, () => {
-      // The log isn't written during the report, so that no line of it lands in the list.
+      // The log isn't written during the report, so that no line of it lands in the list. Nor can
+      // it then come between the record's last reading and the list.
       (exit_code, _) = office.heed_during(
         kept,
         () => tasks.all(
-          () => conclude(logbook.write_during(() => worker.outstanding_at_stop())),
+          () => {
+            logbook.write_during(() => shutdown.wait(forever))
+            conclude(worker.outstanding_at_stop())
+          },
           () => worker.run(routes),
         ),
       )

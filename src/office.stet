@@ -101,6 +101,13 @@ pub fn TakenBack.receipt(self) -> Text {
   replace_control_chars("Took back {@withdrawal.guardian}'s entry for {names}.") + "\n"
 }
 
+// Whether an entry has been taken back since the record was opened.
+pub fn has_new_withdrawal(kept: Record) -> Bool {
+  var news = History {}
+  news.read_on(kept.lines_since(kept.size_at_open).0)
+  news.office_changes.any(change => change is :withdrawn(_, _))
+}
+
 // Runs `work`, and meanwhile passes on what the clerks add to the record.
 pub fn heed_during<R>(kept: Record?, work: fn() -> R) -> R {
   some(file) = kept else return work()
