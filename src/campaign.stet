@@ -182,8 +182,7 @@ fn Campaign.place_of(self, outreach: Outreach, channel: Channel, now: MonotonicT
   if is_held { none } else { outreach.place_in_line(channel, now) }
 }
 
-// Passes over the households that are due a call, if voice has tried them `skip_up_to` times or
-// less.
+// Passes over a household that's due a call and has had no more than `skip_up_to` tries by voice.
 fn Campaign.first_in_line(self, channel: Channel, now: MonotonicTime, skip_up_to: Int?) -> Size? {
   var first: (Place, Size)? = none
   for at, candidate in @outreaches {
@@ -252,7 +251,7 @@ fn Campaign.choose(self, channel: Channel, now: MonotonicTime, reserve: Size) ->
     at = try @first_in_line(channel, now, skip_up_to)
     if channel is :voice or not @is_left_to_voice(@outreaches[at], reserve, now) { return at }
 
-    // So is every household that voice has tried no more often.
+    // If that one is left to voice, so is any other that voice has tried no more often.
     skip_up_to = @outreaches[at].calls_tried()
   }
 }
@@ -265,7 +264,7 @@ pub fn Campaign.next_message(
   now: MonotonicTime,
   reserve: Size = 0,
 ) -> Message? {
-  // There's a message whenever a household is in line, and it goes to one that is.
+  // There's a message whenever this channel may take a household, and it goes to such a one.
   claim (result is none)
     == every each in old @outreaches { not (old self).may_take(each, channel, now, reserve) }
   claim if result is some(message) {

@@ -179,6 +179,7 @@ pub fn Outreach.is_due_a_call(self, now: MonotonicTime) -> Bool {
   not @is_done and @may_have_had_message() and @phase is :waiting(due, :voice) and due <= now
 }
 
+// It's due a call, and voice has tried it no more than so many times.
 pub fn Outreach.is_due_a_call_within(self, calls_tried: Int, now: MonotonicTime) -> Bool {
   @is_due_a_call(now) and @tries.voice <= calls_tried
 }

@@ -2,12 +2,11 @@
 # Takes an entry back while the built program, $PROGRAM, is held up by a log that nobody is reading.
 # Whichever command then reports has to allow for that.
 import asyncio
-import contextlib
 import os
 import signal
 from asyncio.subprocess import DEVNULL, PIPE
 
-from district import district, launch, listen, write_inputs
+from district import district, full_pipe, launch, listen, write_inputs
 
 MARIA = ["Maria", "--household", "home 1"]
 
@@ -21,17 +20,6 @@ async def command(record, *options):
     program = await start(record, *options)
     await asyncio.wait_for(program.communicate(), 60)
     assert program.returncode == 0, options
-
-
-# Returns both ends of a pipe that has no room.
-def full_pipe():
-    reader, pipe = os.pipe()
-    os.set_blocking(pipe, False)
-    with contextlib.suppress(BlockingIOError):
-        while True:
-            os.write(pipe, b"." * 4096)
-    os.set_blocking(pipe, True)
-    return reader, pipe
 
 
 async def prepare(record, households):

@@ -129,15 +129,15 @@ async def check_whole_district():
         assert not service.was_reused, "a request on a reused connection may be resent uncounted"
 
 
-# Returns the writing end of a pipe that nobody reads, as behind a pager.
+# Returns both ends of a pipe that nobody reads, as behind a pager.
 def full_pipe():
-    _, pipe = os.pipe()
+    reader, pipe = os.pipe()
     os.set_blocking(pipe, False)
     with contextlib.suppress(BlockingIOError):
         while True:
             os.write(pipe, b"." * 4096)
     os.set_blocking(pipe, True)
-    return pipe
+    return reader, pipe
 
 
 async def wait_for_messages(services):
@@ -150,7 +150,7 @@ async def check_unread_log():
     for household in households:
         household["guardians"][0]["phones"].append("555-0100")  # A slip, which is logged first.
 
-    program, services = await start(households, full_pipe())
+    program, services = await start(households, full_pipe()[1])
     try:
         await asyncio.wait_for(wait_for_messages(services), 60)
         program.send_signal(signal.SIGINT)
