@@ -2156,21 +2156,26 @@ test "whatever the roster loses, each child who was asked for or entered is conf
           home = if export is :new_address { "14 Elm Rd" } else { elm }
         }
         :run(is_answered) => {
-          Peers.answering.clear()
           if is_answered {
             for channel in ["text", "voice"] { answer(channel, [maria, priya]) }
           }
 
           count = Peers.sent.size
           process = start_command("{resuming} --retry-wait 10s")
-          if process.wait_for_exit(9s) is none { halt(process, :ctrl_c) }
+
+          // Replies stop in time for a poll to read them all, since only a saved one counts.
+          wait(4s)
+          answered =
+            Peers.sent[count..].filter(sent => Peers.answering.has((sent.channel, sent.to)))
+          Peers.answering.clear()
+          if process.wait_for_exit(5s) is none { halt(process, :ctrl_c) }
           for sent in Peers.sent[count..] {
             asked = warnings_for(
               sent.text.cut_text("please confirm").1 else "",
               if sent.to == priya { oak } else { home },
             )
             named.extend(asked)
-            if Peers.answering.has((sent.channel, sent.to)) { replied.extend(asked) }
+            if answered.has(sent) { replied.extend(asked) }
           }
         }
         :enter(is_tom) => {
