@@ -834,6 +834,17 @@ test "a message that goes out despite an error isn't followed early, and can sti
   })
 }
 
+test "a 408 or a 499, unlike a 400, counts as a message that may have gone out" {
+  at_the_office(() => {
+    (status, least): (u16, Duration) = each((400, 10s), (408, 2m), (499, 2m))
+    answer("voice", enroll(1))
+    set_peer("text", :status(status))
+    began = Clock.monotonic()
+    expect run_command("notice roster").exit_code == 0
+    expect least < Peers.sent[0].at - began < least + 3s
+  })
+}
+
 test "whatever the network does, only the right parent confirms and nobody is rushed" {
   at_the_office(() => {
     for channel in ["text", "voice"] { answer(channel, [maria, maria_at_work, priya]) }
@@ -1067,6 +1078,14 @@ test "options that don't go together are refused" {
     for other in ["--resume", "--prepare", "--status", "--confirm Tom"] {
       expect_refusal("{recorded} --withdraw Tom --household a {other}", "one of")
     }
+  })
+}
+
+test "only the last of a repeated option counts" {
+  at_the_door(() => {
+    make_record()
+    expect run_command("{entering("Maria Lopez", elm)} --confirm 'Tom Reed'")
+      == CommandResult { stdout: "Confirmed for Ben Reed and Cleo Reed.\n" }
   })
 }
 
@@ -2199,6 +2218,89 @@ test "whatever the roster loses, each child who was asked for or entered is conf
         and not shown.stdout.contains(warning.trim_prefix("closure-notice: ").cut_text(" is ").0)
     )
     expect shown.stderr.lines().map(line => "{line}\n").sorted() == expected.sorted()
+  })
+}
+
+// ## Records that an earlier build wrote
+
+// A run that was killed while it called Tom.
+const killed_run = """
+  \{"closure_notice_record":"2026-02-03T16:00:00Z","run":"r1","notice":"School closes at noon."}
+  \{"kind":"started","at":"2026-02-03T16:00:00Z","retry_wait_seconds":120}
+  \{"kind":"message","at":"2026-02-03T16:00:01Z","id":"r1-1","household":"14 Elm St","contact":\{"guardian":"Maria Lopez","phone":"+15555550101"},"channel":"text","children":["Ana Lopez","Cleo Reed"]}
+  \{"kind":"message","at":"2026-02-03T16:00:01Z","id":"r1-2","household":"9 Oak Ave","contact":\{"guardian":"Priya Shah","phone":"+15555550104"},"channel":"text","children":["Dev Shah"]}
+  \{"kind":"outcome","at":"2026-02-03T16:00:02Z","id":"r1-1","fate":"sent"}
+  \{"kind":"outcome","at":"2026-02-03T16:00:02Z","id":"r1-2","fate":"unsent"}
+  \{"kind":"message","at":"2026-02-03T16:00:12Z","id":"r1-3","household":"9 Oak Ave","contact":\{"guardian":"Priya Shah","phone":"+15555550104"},"channel":"voice","children":["Dev Shah"]}
+  \{"kind":"outcome","at":"2026-02-03T16:00:13Z","id":"r1-3","fate":"sent"}
+  \{"kind":"confirmed","at":"2026-02-03T16:00:16Z","household":"14 Elm St","guardian":"Maria Lopez","children":["Ana Lopez","Cleo Reed"],"by":\{"reply":["text","+15555550101"]}}
+  \{"kind":"polled","at":"2026-02-03T16:00:16Z","channel":"text","cursor":"1"}
+  \{"kind":"message","at":"2026-02-03T16:02:02Z","id":"r1-4","household":"14 Elm St","contact":\{"guardian":"Tom Reed","phone":"+15555550103"},"channel":"voice","children":["Ben Reed","Cleo Reed"]}
+
+  """
+
+const killed_run_status = """
+  Unconfirmed: 2
+  Ben Reed (14 Elm St): Tom Reed +15555550103 (1 sent)
+  Dev Shah (9 Oak Ave): Priya Shah +15555550104 (1 sent)
+  Confirmed: 2
+  Ana Lopez (14 Elm St): Maria Lopez, by text
+  Cleo Reed (14 Elm St): Maria Lopez, by text
+
+  """
+
+test "a killed run's record gives its status, under the roster as it is now" {
+  at_the_door(() => {
+    write_file("today", killed_run)
+    expect run_command(asking) == CommandResult { exit_code: 1, stdout: killed_run_status }
+    expect_refusal(withdrawing("Maria Lopez", elm), "no entry")
+
+    mistype([(`, "+15555550102"`, ""), (maria, "+15555550109")])
+    expect run_command(asking) == CommandResult {
+      exit_code: 1,
+      stdout: """
+        Unconfirmed: 4
+        Ana Lopez (14 Elm St): Maria Lopez +15555550109 (1 sent)
+        Ben Reed (14 Elm St): Tom Reed +15555550103 (1 sent)
+        Cleo Reed (14 Elm St): Maria Lopez +15555550109, Tom Reed +15555550103 (2 sent)
+        Dev Shah (9 Oak Ave): Priya Shah +15555550104 (1 sent)
+        Confirmed: 0
+
+        """,
+    }
+  })
+}
+
+test "a reply whose line the kill cut short confirms nobody" {
+  at_the_door(() => {
+    reply = `{"kind":"confirmed","at":"2026-02-03T16:02:10Z","household":"9 Oak Ave",`
+      + `"guardian":"Priya Shah","children":["Dev Shah"],"by":{"reply":["voice","+1555555`
+    write_file("today", killed_run + reply)
+    expect run_command(asking) == CommandResult {
+      exit_code: 1,
+      stdout: killed_run_status,
+      stderr: "closure-notice: skipped 1 unreadable line of the record\n",
+    }
+  })
+}
+
+test "a prepared record takes an entry, is resumed, and has the entry taken back" {
+  at_the_door(() => {
+    write_file("today", "{killed_run.lines()[0]}\n")
+    mistype([(`["Maria Lopez"]`, `["Maria Lopez", "Tom Reed"]`), (priya, "555-0104")])
+    expect run_command(entering("Tom Reed", elm))
+      == CommandResult { stdout: "Confirmed for Ana Lopez, Ben Reed and Cleo Reed.\n" }
+
+    resumed = run_command(resuming)
+    expect resumed.exit_code == 1 and resumed.stderr.contains("555-0104")
+    expect resumed.stdout
+      == "Stopped with 1 child still unconfirmed:\nDev Shah (9 Oak Ave): no number to call\n"
+    expect_refusal("{resuming} --status", "--record")
+
+    lose_elm_street()
+    expect run_command(withdrawing("Tom Reed", elm)) == CommandResult {
+      stdout: "Took back Tom Reed's entry for Ana Lopez, Ben Reed and Cleo Reed.\n",
+    }
   })
 }
 
