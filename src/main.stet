@@ -15,6 +15,7 @@ import tasks
 import uuid
 import web
 import ./campaign { Campaign }
+import ./command_line { Command, Options }
 import ./confirmation { Confirmation }
 import ./history { Entry, Header, History, Start }
 import ./journal { Journal }
@@ -43,41 +44,6 @@ claim never uses Campaign.accept except [Campaign.hear, office.watch, resume.res
 
 // Only the record can take a confirmation back.
 claim never uses Campaign.withdraw except [office.watch]
-
-// Sends a school closure notice by text and voice, until a guardian has confirmed for every child.
-// Set TEXT_URL, TEXT_TOKEN, VOICE_URL and VOICE_TOKEN first.
-data Options {
-  notice: cli.File,            // the notice, as plain text
-  roster: cli.File,            // the households, as JSON
-  text_rate: Rate = 10,        // the text service's limit, in requests a second
-  voice_rate: Rate = 2,        // the voice service's limit, in requests a second
-  retry_wait: RetryWait = 2m,  // how long a household has to answer before it's tried again
-  check: Bool,                 // show the notice and check the roster, and send nothing
-  record: cli.File?,           // save every message and confirmation in this file
-  resume: Bool,                // carry on from where the record left off
-  prepare: Bool,               // only make the empty record
-  status: Bool,                // only show who the record has as confirmed, and who not
-  confirm: Text?,              // only save in the record that this guardian confirmed at the office
-  withdraw: Text?,             // only take back what --confirm saved for this guardian
-  household: Text?,            // the id of that guardian's household
-}
-  where record is none or not check, "--record can't be used with --check",
-    record is not none
-      or not (resume or prepare or status or confirm is not none or withdraw is not none),
-    "--resume, --prepare, --status, --confirm and --withdraw need --record",
-    [resume, prepare, status, confirm is not none, withdraw is not none].count(given => given) <= 1,
-    "--record takes at most one of --resume, --prepare, --status, --confirm and --withdraw",
-    (confirm is none and withdraw is none) == (household is none),
-    "--confirm and --withdraw need --household, and it needs one of them"
-
-Options is cli.Cli {
-  notice as "NOTICE",
-  roster as "ROSTER",
-  record as "--record FILE",
-  confirm as "--confirm GUARDIAN",
-  withdraw as "--withdraw GUARDIAN",
-  household as "--household ID"
-}
 
 // Why the command couldn't start. Nothing has been sent.
 data CannotStart { problems: List<Text> }
@@ -126,40 +92,27 @@ fn connect(options: Options, run_id: Str, saved: History, now: Now) -> List<Rout
   ]
 }
 
-fn run(options: Options) -> u8 {
+fn run(command: Command, options: Options) -> u8 {
   // A run is given the whole roster.
-  claim before send(_, _, given) { last roster.parse(_) returned parsed and given == parsed }
+  claim before send(_, _, _, given) { last roster.parse(_) returned parsed and given == parsed }
   claim before send_on(_, _, _, given) { last roster.parse(_) returned parsed and given == parsed }
 
   // A command that sends exits with its run's code.
-  claim if succeeds
-      and not (options.check or options.prepare or options.status)
-      and options.confirm is none
-      and options.withdraw is none {
-    (last send(_, _, _) returned code and result == code)
-      or (last send_on(_, _, _, _) returned code and result == code)
-  }
+  claim if succeeds and command is :send(_) { last send returned code and result == code }
+  claim if succeeds and command is :resume(_) { last send_on returned code and result == code }
 
   notice = read_notice(options.notice.path())
   parsed = read_roster(options.roster.path())
-  if options.check { return check(notice, parsed) }
-  if options.record is some(file) {
-    if options.resume { return send_on(options, file.path(), notice, parsed) }
-    if options.prepare { return prepare(file.path(), notice) }
-    if options.status {
-      return show_status(options, file.path(), notice, parsed.households)
-    }
-
-    if (options.confirm, options.household) is (some(guardian), some(id)) {
-      return confirm(file.path(), notice, office.entry(parsed.households, id, guardian))
-    }
-
-    if (options.withdraw, options.household) is (some(guardian), some(id)) {
-      return withdraw(file.path(), notice, id, guardian)
-    }
+  match command {
+    :check => check(notice, parsed)
+    :send(path) => send(options, path, notice, parsed)
+    :resume(path) => send_on(options, path, notice, parsed)
+    :prepare(path) => prepare(path, notice)
+    :status(path) => show_status(options, path, notice, parsed.households)
+    :confirm(path, guardian, id) =>
+      confirm(path, notice, office.entry(parsed.households, id, guardian))
+    :withdraw(path, guardian, id) => withdraw(path, notice, id, guardian)
   }
-
-  send(options, notice, parsed)
 }
 
 fn slip_warnings(parsed: Roster) -> List<Text> {
@@ -288,7 +241,7 @@ fn start_line(options: Options) -> Text {
   Entry.started(Start { retry_wait_seconds: options.retry_wait }).line(Clock.now())
 }
 
-fn send(options: Options, notice: Str, parsed: Roster) -> u8 {
+fn send(options: Options, path: Path?, notice: Str, parsed: Roster) -> u8 {
   proved require roster.has_unique_ids(parsed.households)
 
   // The campaign is for the whole roster, and nobody starts out confirmed.
@@ -299,18 +252,18 @@ fn send(options: Options, notice: Str, parsed: Roster) -> u8 {
 
   claim if succeeds { last launch(_, _) returned code and result == code }
 
-  if options.record is some(file) { record.refuse_if_exists(file.path()) }
+  if path is some(file) { record.refuse_if_exists(file) }
   run_id = new_run_id()
   now = read_clocks()
   routes = connect(options, run_id, History {}, now)
   pace = Pace.new(options.voice_rate, options.retry_wait)
   campaign = Campaign.new(run_id, notice, parsed.households, options.retry_wait, now.time)
   opening = slip_warnings(parsed) + ["Sending the notice for {head_count(parsed.households)}."]
-  file = options.record
+  file = path
     else return launch(Run { campaign, routes, pace, kept: none, last_arrival: now.time }, opening)
 
-  kept = record.create(file.path(), Header { made: now.date, run_id, notice }, start_line(options))
-  _reservation = record.reserve(file.path())
+  kept = record.create(file, Header { made: now.date, run_id, notice }, start_line(options))
+  _reservation = record.reserve(file)
   launch(Run { campaign, routes, pace, kept, last_arrival: now.time }, opening)
 }
 
@@ -446,8 +399,8 @@ fn print_report(summary: Str, exit_code: u8) -> u8 {
 }
 
 fn main() -> u8 {
-  options = cli.read<Options>("closure-notice") catch e { return cli.report(e) }
-  run(options) catch failure {
+  (command, options) = command_line.read() catch e { return cli.report(e) }
+  run(command, options) catch failure {
     problems: List<Text> = match failure {
       CannotStart(refusal) => refusal.problems
       record.Problem(problem) => [problem.reason]
