@@ -16,7 +16,6 @@ import uuid
 import web
 import ./campaign { Campaign }
 import ./command_line { Command, Options }
-import ./confirmation { Confirmation }
 import ./history { Entry, Header, History, Start }
 import ./journal { Journal }
 import ./leavers
@@ -29,6 +28,7 @@ import ./report { Outstanding }
 import ./resume { Now }
 import ./roster { Household, Roster }
 import ./service { Service }
+import ./setup { CannotStart, Setup }
 import ./shutdown { Shutdown }
 import ./status
 import ./worker { Notices, Rate, Route }
@@ -45,32 +45,9 @@ claim never uses Campaign.accept except [Campaign.hear, office.watch, resume.res
 // Only the record can take a confirmation back.
 claim never uses Campaign.withdraw except [office.watch]
 
-// Why the command couldn't start. Nothing has been sent.
-data CannotStart { problems: List<Text> }
-
-fn read_notice(file: Path) -> Text {
-  source = io.read_text(file) catch e { fail CannotStart { problems: ["{e.text()}"] } }
-  if source.is_blank() { fail CannotStart { problems: ["the notice is empty"] } }
-  notice = source.trim_prefix("\u{feff}").trim()  // Some editors begin with a byte-order mark.
-
-  // It may be the roster, which would give every family everyone's numbers.
-  if notice.starts_with("\{") {
-    fail CannotStart { problems: ["the notice looks like JSON"] }
-  }
-
-  notice
-}
-
-fn read_roster(file: Path) -> Roster {
-  source = io.read(file) catch e { fail CannotStart { problems: ["{e.text()}"] } }
-  roster.parse(source) catch invalid {
-    fail CannotStart { problems: invalid.problems.map(problem => "roster: {problem}") }
-  }
-}
-
 fn read_clocks() -> Now { Now { date: Clock.now(), time: Clock.monotonic() } }
 
-fn connect(options: Options, run_id: Str, saved: History, now: Now) -> List<Route> {
+fn connect(setup: Setup, run_id: Str, saved: History, now: Now) -> List<Route> {
   (texts, calls) = (
     web.from_env(url: "TEXT_URL", bearer: "TEXT_TOKEN"),
     web.from_env(url: "VOICE_URL", bearer: "VOICE_TOKEN"),
@@ -81,12 +58,12 @@ fn connect(options: Options, run_id: Str, saved: History, now: Now) -> List<Rout
   [
     Route {
       service: Service.new(:text, texts, run_id),
-      rate: options.text_rate,
+      rate: setup.text_rate,
       schedule: resume.schedule_for(:text, saved, now),
     },
     Route {
       service: Service.new(:voice, calls, run_id),
-      rate: options.voice_rate,
+      rate: setup.voice_rate,
       schedule: resume.schedule_for(:voice, saved, now),
     },
   ]
@@ -94,78 +71,63 @@ fn connect(options: Options, run_id: Str, saved: History, now: Now) -> List<Rout
 
 fn run(command: Command, options: Options) -> u8 {
   // A run is given the whole roster.
-  claim before send(_, _, _, given) { last roster.parse(_) returned parsed and given == parsed }
-  claim before send_on(_, _, _, given) { last roster.parse(_) returned parsed and given == parsed }
+  claim before send(given, _) {
+    last Setup.read returned found and given.households == found.households
+  }
+
+  claim before send_on(given, _) {
+    last Setup.read returned found and given.households == found.households
+  }
 
   // A command that sends exits with its run's code.
   claim if succeeds and command is :send(_) { last send returned code and result == code }
   claim if succeeds and command is :resume(_) { last send_on returned code and result == code }
 
-  notice = read_notice(options.notice.path())
-  parsed = read_roster(options.roster.path())
+  setup = Setup.read(options)
   match command {
-    :check => check(notice, parsed)
-    :send(path) => send(options, path, notice, parsed)
-    :resume(path) => send_on(options, path, notice, parsed)
-    :prepare(path) => prepare(path, notice)
-    :status(path) => show_status(options, path, notice, parsed.households)
-    :confirm(path, guardian, id) =>
-      confirm(path, notice, office.entry(parsed.households, id, guardian))
-    :withdraw(path, guardian, id) => withdraw(path, notice, id, guardian)
+    :check => check(setup)
+    :send(path) => send(setup, path)
+    :resume(path) => send_on(setup, path)
+    :prepare(path) => prepare(setup, path)
+    :status(path) => show_status(setup, path)
+    :confirm(path, guardian, id) => confirm(setup, path, guardian, id)
+    :withdraw(path, guardian, id) => withdraw(setup, path, guardian, id)
   }
-}
-
-fn slip_warnings(parsed: Roster) -> List<Text> {
-  parsed.slips.map(slip => "closure-notice: roster: {slip}")
-}
-
-fn head_count(households: [Household]) -> Text {
-  children = households.flat_map(home => home.children).size.with_noun("child", "children")
-  "{children} in {households.size.with_noun("household", "households")}"
 }
 
 fn log_all(lines: [Text]) {
   for line in lines { Log.line(system.unquoted_line(line)) }
 }
 
-fn check(notice: Str, parsed: Roster) -> u8 {
-  log_all(slip_warnings(parsed))
-  Console.print("Notice: {notice}")
-  Console.print("Ready for {head_count(parsed.households)}. Nothing was sent.")
-  for line in report.unreachable(parsed.households).lines() { Console.print(line) }
-  if parsed.slips.is_empty() { 0 } else { 1 }
+fn check(setup: Setup) -> u8 {
+  slips = setup.slip_warnings()
+  log_all(slips)
+  Console.print("Notice: {setup.notice}")
+  Console.print("Ready for {setup.head_count()}. Nothing was sent.")
+  for line in report.unreachable(setup.households).lines() { Console.print(line) }
+  if slips.is_empty() { 0 } else { 1 }
 }
 
 fn new_run_id() -> Text { "{uuid.v4(Random.bytes(16))}" }
 
-fn prepare(path: Path, notice: Str) -> u8 {
-  _ = record.create(path, Header { made: Clock.now(), run_id: new_run_id(), notice })
+fn prepare(setup: Setup, path: Path) -> u8 {
+  _ = record.create(path, Header { made: Clock.now(), run_id: new_run_id(), notice: setup.notice })
   print_report("The record is ready. Nothing was sent.\n", 0)
 }
 
-fn show_status(options: Options, path: Path, notice: Str, households: [Household]) -> u8 {
-  proved require roster.has_unique_ids(households)
-
+fn show_status(setup: Setup, path: Path) -> u8 {
   claim before status.text(shown, _) {
     last warn_and_restore returned (campaign, _) and identical(shown, campaign)
   }
 
-  (campaign, saved) = warn_and_restore(options, path, notice, households, Set())
+  (campaign, saved) = warn_and_restore(setup, path, Set())
   print_report(status.text(campaign, saved), if campaign.outstanding().is_empty() { 0 } else { 1 })
 }
 
 // Returns who is confirmed once the record's warnings are logged, apart from those in `logged`.
-fn warn_and_restore(
-  options: Options,
-  path: Path,
-  notice: Str,
-  households: [Household],
-  take logged: Set<Text>,
-) -> (Campaign, History) {
-  proved require roster.has_unique_ids(households)
-
+fn warn_and_restore(setup: Setup, path: Path, take logged: Set<Text>) -> (Campaign, History) {
   claim if succeeds {
-    result.0.outreaches.map(each => each.household) == households
+    result.0.outreaches.map(each => each.household) == setup.households
       and last history.read(_) returned found
       and resume.has_just(result.0, found.confirmations)
   }
@@ -175,11 +137,12 @@ fn warn_and_restore(
   claim if succeeds { last office.has_new_withdrawal(_) returned false }
 
   loop {
-    (kept, lines) = record.open(path, notice)
+    (kept, lines) = record.open(path, setup.notice)
     saved = history.read(lines)
-    var campaign = Campaign.new("", notice, households, options.retry_wait, Clock.monotonic())
+    var campaign =
+      Campaign.new("", setup.notice, setup.households, setup.retry_wait, Clock.monotonic())
     resume.restore_confirmations(edit campaign, saved)
-    warnings = record_warnings(saved, households).filter(line => not logged.has(line))
+    warnings = record_warnings(saved, setup.households).filter(line => not logged.has(line))
     log_all(warnings)
     logged.extend(warnings)
     if not office.has_new_withdrawal(kept) { return (campaign, saved) }
@@ -198,21 +161,22 @@ fn damage_warnings(saved: History) -> List<Text> {
   ["closure-notice: skipped {saved.unreadable_lines.with_noun("unreadable line")} of the record"]
 }
 
-fn confirm(path: Path, notice: Str, entered: Confirmation) -> u8 {
+fn confirm(setup: Setup, path: Path, guardian: Str, id: Str) -> u8 {
   // The clerk is only told of a confirmation that has been saved.
   claim before print_report(_, _) { Record.add returned _ }
 
-  (kept, _) = record.open(path, notice)
+  entered = office.entry(setup.households, id, guardian)
+  (kept, _) = record.open(path, setup.notice)
   kept.add(Entry.confirmed(entered).line(Clock.now()))
   print_report(office.receipt(entered), 0)
 }
 
-fn withdraw(path: Path, notice: Str, id: Str, guardian: Str) -> u8 {
+fn withdraw(setup: Setup, path: Path, guardian: Str, id: Str) -> u8 {
   // The clerk is only told of a withdrawal that has been saved.
   claim before print_report(_, _) { Record.append returned _ }
 
   // Most of the record is read before the turn to add, so that a live run's saves aren't held up.
-  (kept, lines) = record.open(path, notice)
+  (kept, lines) = record.open(path, setup.notice)
   var saved = history.read(lines), receipt = ""
   kept.add_in_view(recent => {
     saved.read_on(recent)
@@ -237,16 +201,14 @@ spec fn Run.is_for(self, households: [Household]) -> Bool {
   @campaign.outreaches.map(each => each.household) == households
 }
 
-fn start_line(options: Options) -> Text {
-  Entry.started(Start { retry_wait_seconds: options.retry_wait }).line(Clock.now())
+fn start_line(setup: Setup) -> Text {
+  Entry.started(Start { retry_wait_seconds: setup.retry_wait }).line(Clock.now())
 }
 
-fn send(options: Options, path: Path?, notice: Str, parsed: Roster) -> u8 {
-  proved require roster.has_unique_ids(parsed.households)
-
+fn send(setup: Setup, path: Path?) -> u8 {
   // The campaign is for the whole roster, and nobody starts out confirmed.
   claim before launch(given, _) {
-    given.is_for(parsed.households)
+    given.is_for(setup.households)
       and every each in given.campaign.outreaches { each.confirmations.is_empty() }
   }
 
@@ -255,24 +217,23 @@ fn send(options: Options, path: Path?, notice: Str, parsed: Roster) -> u8 {
   if path is some(file) { record.refuse_if_exists(file) }
   run_id = new_run_id()
   now = read_clocks()
-  routes = connect(options, run_id, History {}, now)
-  pace = Pace.new(options.voice_rate, options.retry_wait)
-  campaign = Campaign.new(run_id, notice, parsed.households, options.retry_wait, now.time)
-  opening = slip_warnings(parsed) + ["Sending the notice for {head_count(parsed.households)}."]
+  routes = connect(setup, run_id, History {}, now)
+  pace = Pace.new(setup.voice_rate, setup.retry_wait)
+  campaign = Campaign.new(run_id, setup.notice, setup.households, setup.retry_wait, now.time)
+  opening = setup.slip_warnings() + ["Sending the notice for {setup.head_count()}."]
   file = path
     else return launch(Run { campaign, routes, pace, kept: none, last_arrival: now.time }, opening)
 
-  kept = record.create(file, Header { made: now.date, run_id, notice }, start_line(options))
+  kept =
+    record.create(file, Header { made: now.date, run_id, notice: setup.notice }, start_line(setup))
   _reservation = record.reserve(file)
   launch(Run { campaign, routes, pace, kept, last_arrival: now.time }, opening)
 }
 
-fn send_on(options: Options, path: Path, notice: Str, parsed: Roster) -> u8 {
-  proved require roster.has_unique_ids(parsed.households)
-
+fn send_on(setup: Setup, path: Path) -> u8 {
   // It sends only as the record's one sender, and once the record shows that a run has begun.
   claim before launch(given, _) {
-    given.is_for(parsed.households) and record.reserve returned _ and Record.add returned _
+    given.is_for(setup.households) and record.reserve returned _ and Record.add returned _
   }
 
   claim if succeeds { last conclude(_) returned code and result == code }
@@ -291,30 +252,31 @@ fn send_on(options: Options, path: Path, notice: Str, parsed: Roster) -> u8 {
 
   _reservation = record.reserve(path)
   now = read_clocks()
-  (kept, lines) = record.open(path, notice)
+  (kept, lines) = record.open(path, setup.notice)
   saved = history.read(lines)
   record.refuse_if_old(path, saved, now.date)
   last_arrival = resume.last_arrival(saved, now)
 
   // An earlier run may have sent messages that it couldn't save, so this one has ids of its own.
   prefix = "{kept.run_id}-{codec.hex(Random.bytes(8))}"
-  var campaign = Campaign.new(prefix, notice, parsed.households, options.retry_wait, last_arrival)
-  resume.restore_tries(edit campaign, saved, options.retry_wait, now)
+  var campaign =
+    Campaign.new(prefix, setup.notice, setup.households, setup.retry_wait, last_arrival)
+  resume.restore_tries(edit campaign, saved, setup.retry_wait, now)
   resume.restore_confirmations(edit campaign, saved)
-  warnings = slip_warnings(parsed) + record_warnings(saved, parsed.households)
+  warnings = setup.slip_warnings() + record_warnings(saved, setup.households)
   if campaign.is_complete() {
     log_all(warnings)
     if office.has_new_withdrawal(kept) {
-      campaign = warn_and_restore(options, path, notice, parsed.households, Set.of(warnings)).0
+      campaign = warn_and_restore(setup, path, Set.of(warnings)).0
     }
 
     return conclude(campaign.outstanding())
   }
 
-  routes = connect(options, kept.run_id, saved, now)
-  pace = Pace.new(options.voice_rate, options.retry_wait)
-  kept.add(start_line(options))
-  opening = warnings + ["Resuming the notice for {head_count(parsed.households)}."]
+  routes = connect(setup, kept.run_id, saved, now)
+  pace = Pace.new(setup.voice_rate, setup.retry_wait)
+  kept.add(start_line(setup))
+  opening = warnings + ["Resuming the notice for {setup.head_count()}."]
   launch(Run { campaign, routes, pace, kept, last_arrival }, opening)
 }
 
