@@ -104,6 +104,10 @@ spec fn Campaign.speaks_late_for(self, event: Event, household: Household, child
     and child.guardians.has(ask.contact.guardian)
 }
 
+pub spec fn Campaign.is_for(self, households: [Household]) -> Bool {
+  @outreaches.map(each => each.household) == households
+}
+
 spec fn has_same_confirmations(before: [Outreach], after: [Outreach]) -> Bool {
   after.size == before.size and every at in 0..before.size {
     after[at].household == before[at].household

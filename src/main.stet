@@ -7,8 +7,6 @@ must only panic explicitly
 
 import cli
 import client
-import codec
-import io
 import sockets
 import system
 import tasks
@@ -18,7 +16,6 @@ import ./campaign { Campaign }
 import ./command_line { Command, Options }
 import ./history { Entry, Header, History, Start }
 import ./journal { Journal }
-import ./leavers
 import ./logbook { Logbook }
 import ./lookout { Lookout }
 import ./office
@@ -26,12 +23,13 @@ import ./pace { Dialing, Pace, RetryWait }
 import ./record { Record }
 import ./report { Outstanding }
 import ./resume { Now }
-import ./roster { Household, Roster }
 import ./service { Service }
 import ./setup { CannotStart, Setup }
 import ./shutdown { Shutdown }
+import ./snapshot { Snapshot }
 import ./status
 import ./worker { Notices, Rate, Route }
+import ./output
 
 // Only a lane makes requests, so none escapes the rate limits. The logbook's one
 // connection is standard error.
@@ -44,8 +42,6 @@ claim never uses Campaign.accept except [Campaign.hear, office.watch, resume.res
 
 // Only the record can take a confirmation back.
 claim never uses Campaign.withdraw except [office.watch]
-
-fn read_clocks() -> Now { Now { date: Clock.now(), time: Clock.monotonic() } }
 
 fn connect(setup: Setup, run_id: Str, saved: History, now: Now) -> List<Route> {
   (texts, calls) = (
@@ -95,13 +91,9 @@ fn run(command: Command, options: Options) -> u8 {
   }
 }
 
-fn log_all(lines: [Text]) {
-  for line in lines { Log.line(system.unquoted_line(line)) }
-}
-
 fn check(setup: Setup) -> u8 {
   slips = setup.slip_warnings()
-  log_all(slips)
+  output.log_all(slips)
   Console.print("Notice: {setup.notice}")
   Console.print("Ready for {setup.head_count()}. Nothing was sent.")
   for line in report.unreachable(setup.households).lines() { Console.print(line) }
@@ -112,68 +104,36 @@ fn new_run_id() -> Text { "{uuid.v4(Random.bytes(16))}" }
 
 fn prepare(setup: Setup, path: Path) -> u8 {
   _ = record.create(path, Header { made: Clock.now(), run_id: new_run_id(), notice: setup.notice })
-  print_report("The record is ready. Nothing was sent.\n", 0)
+  output.print_report("The record is ready. Nothing was sent.\n", 0)
 }
 
 fn show_status(setup: Setup, path: Path) -> u8 {
+  // It shows the whole roster, with just the confirmations of the record's latest reading.
   claim before status.text(shown, _) {
-    last warn_and_restore returned (campaign, _) and identical(shown, campaign)
-  }
-
-  (campaign, saved) = warn_and_restore(setup, path, Set())
-  print_report(status.text(campaign, saved), if campaign.outstanding().is_empty() { 0 } else { 1 })
-}
-
-// Returns who is confirmed once the record's warnings are logged, apart from those in `logged`.
-fn warn_and_restore(setup: Setup, path: Path, take logged: Set<Text>) -> (Campaign, History) {
-  claim if succeeds {
-    result.0.outreaches.map(each => each.household) == setup.households
+    shown.is_for(setup.households)
       and last history.read(_) returned found
-      and resume.has_just(result.0, found.confirmations)
+      and resume.has_just(shown, found.confirmations)
+      and last office.has_new_withdrawal(_) returned false
   }
 
-  // The log can be held up for any time, so the record is read again after it.
-  claim after log_all(_) returned _ { Record.lines_since called }
-  claim if succeeds { last office.has_new_withdrawal(_) returned false }
-
-  loop {
-    (kept, lines) = record.open(path, setup.notice)
-    saved = history.read(lines)
-    var campaign =
-      Campaign.new("", setup.notice, setup.households, setup.retry_wait, Clock.monotonic())
-    resume.restore_confirmations(edit campaign, saved)
-    warnings = record_warnings(saved, setup.households).filter(line => not logged.has(line))
-    log_all(warnings)
-    logged.extend(warnings)
-    if not office.has_new_withdrawal(kept) { return (campaign, saved) }
-  }
-}
-
-fn record_warnings(saved: History, households: [Household]) -> List<Text> {
-  damage_warnings(saved) + leavers.find(saved, households).map(
-    each => "closure-notice: {each.child} ({each.household}) is unconfirmed in the record, but the "
-      + "roster no longer has that child there"
-  )
-}
-
-fn damage_warnings(saved: History) -> List<Text> {
-  if saved.unreadable_lines == 0 { return [] }
-  ["closure-notice: skipped {saved.unreadable_lines.with_noun("unreadable line")} of the record"]
+  Snapshot { campaign, saved, .. } = Snapshot.read(setup, path).log_warnings(setup)
+  exit_code: u8 = if campaign.outstanding().is_empty() { 0 } else { 1 }
+  output.print_report(status.text(campaign, saved), exit_code)
 }
 
 fn confirm(setup: Setup, path: Path, guardian: Str, id: Str) -> u8 {
   // The clerk is only told of a confirmation that has been saved.
-  claim before print_report(_, _) { Record.add returned _ }
+  claim before output.print_report(_, _) { Record.add returned _ }
 
   entered = office.entry(setup.households, id, guardian)
   (kept, _) = record.open(path, setup.notice)
   kept.add(Entry.confirmed(entered).line(Clock.now()))
-  print_report(office.receipt(entered), 0)
+  output.print_report(office.receipt(entered), 0)
 }
 
 fn withdraw(setup: Setup, path: Path, guardian: Str, id: Str) -> u8 {
   // The clerk is only told of a withdrawal that has been saved.
-  claim before print_report(_, _) { Record.append returned _ }
+  claim before output.print_report(_, _) { Record.append returned _ }
 
   // Most of the record is read before the turn to add, so that a live run's saves aren't held up.
   (kept, lines) = record.open(path, setup.notice)
@@ -185,7 +145,7 @@ fn withdraw(setup: Setup, path: Path, guardian: Str, id: Str) -> u8 {
     Entry.withdrawn(taken.withdrawal).line(Clock.now())
   })
 
-  print_report(receipt, 0)
+  output.print_report(receipt, 0)
 }
 
 // A run that's ready to begin. Until `last_arrival`, an earlier run's requests may reach a service.
@@ -197,10 +157,6 @@ data Run {
   last_arrival: MonotonicTime,
 }
 
-spec fn Run.is_for(self, households: [Household]) -> Bool {
-  @campaign.outreaches.map(each => each.household) == households
-}
-
 fn start_line(setup: Setup) -> Text {
   Entry.started(Start { retry_wait_seconds: setup.retry_wait }).line(Clock.now())
 }
@@ -208,7 +164,7 @@ fn start_line(setup: Setup) -> Text {
 fn send(setup: Setup, path: Path?) -> u8 {
   // The campaign is for the whole roster, and nobody starts out confirmed.
   claim before launch(given, _) {
-    given.is_for(setup.households)
+    given.campaign.is_for(setup.households)
       and every each in given.campaign.outreaches { each.confirmations.is_empty() }
   }
 
@@ -216,7 +172,7 @@ fn send(setup: Setup, path: Path?) -> u8 {
 
   if path is some(file) { record.refuse_if_exists(file) }
   run_id = new_run_id()
-  now = read_clocks()
+  now = resume.read_clocks()
   routes = connect(setup, run_id, History {}, now)
   pace = Pace.new(setup.voice_rate, setup.retry_wait)
   campaign = Campaign.new(run_id, setup.notice, setup.households, setup.retry_wait, now.time)
@@ -233,16 +189,16 @@ fn send(setup: Setup, path: Path?) -> u8 {
 fn send_on(setup: Setup, path: Path) -> u8 {
   // It sends only as the record's one sender, and once the record shows that a run has begun.
   claim before launch(given, _) {
-    given.is_for(setup.households) and record.reserve returned _ and Record.add returned _
+    given.campaign.is_for(setup.households) and record.reserve returned _ and Record.add returned _
   }
 
-  claim if succeeds { last conclude(_) returned code and result == code }
+  claim if succeeds { last output.conclude(_) returned code and result == code }
 
   // The log can be held up for any time, so the record is read again before the report.
-  claim after log_all(_) returned _ { Record.lines_since called }
+  claim after output.log_all(_) returned _ { Record.lines_since called }
 
   // An old record gives no report and begins no run.
-  claim before conclude(_) { record.refuse_if_old returned _ }
+  claim before output.conclude(_) { record.refuse_if_old returned _ }
   claim before Record.add(_, _) { record.refuse_if_old returned _ }
 
   // The children who start out confirmed are those for whom a saved confirmation counts.
@@ -251,33 +207,24 @@ fn send_on(setup: Setup, path: Path) -> u8 {
   }
 
   _reservation = record.reserve(path)
-  now = read_clocks()
-  (kept, lines) = record.open(path, setup.notice)
-  saved = history.read(lines)
+  now = resume.read_clocks()
+  (kept, saved) = record.read(path, setup.notice)
   record.refuse_if_old(path, saved, now.date)
-  last_arrival = resume.last_arrival(saved, now)
-
-  // An earlier run may have sent messages that it couldn't save, so this one has ids of its own.
-  prefix = "{kept.run_id}-{codec.hex(Random.bytes(8))}"
-  var campaign =
-    Campaign.new(prefix, setup.notice, setup.households, setup.retry_wait, last_arrival)
-  resume.restore_tries(edit campaign, saved, setup.retry_wait, now)
-  resume.restore_confirmations(edit campaign, saved)
-  warnings = setup.slip_warnings() + record_warnings(saved, setup.households)
-  if campaign.is_complete() {
-    log_all(warnings)
-    if office.has_new_withdrawal(kept) {
-      campaign = warn_and_restore(setup, path, Set.of(warnings)).0
-    }
-
-    return conclude(campaign.outstanding())
+  var snapshot = Snapshot.new(setup, kept, saved, now)
+  if snapshot.campaign.is_complete() {
+    output.log_all(setup.slip_warnings())
+    return output.conclude(snapshot.log_warnings(setup).campaign.outstanding())
   }
 
-  routes = connect(setup, kept.run_id, saved, now)
+  resume.restore_tries(edit snapshot.campaign, snapshot.saved, setup.retry_wait, now)
+  routes = connect(setup, kept.run_id, snapshot.saved, now)
   pace = Pace.new(setup.voice_rate, setup.retry_wait)
   kept.add(start_line(setup))
-  opening = warnings + ["Resuming the notice for {setup.head_count()}."]
-  launch(Run { campaign, routes, pace, kept, last_arrival }, opening)
+  opening = setup.slip_warnings()
+    + snapshot.warnings(setup)
+    + ["Resuming the notice for {setup.head_count()}."]
+  last_arrival = resume.last_arrival(snapshot.saved, now)
+  launch(Run { campaign: take snapshot.campaign, routes, pace, kept, last_arrival }, opening)
 }
 
 // `opening` goes through the logbook, since printing it could hold up the notice.
@@ -297,11 +244,11 @@ fn launch(take ready: Run, opening: [Text]) -> u8 {
 
 // Reports as soon as the run ends, but returns only once a restart would keep the rate limits.
 fn carry_out(take ready: Run) -> u8 {
-  claim before conclude(outstanding) {
+  claim before output.conclude(outstanding) {
     last worker.outstanding_at_stop returned left and outstanding == left
   }
 
-  claim last conclude(_) returned code and result == code
+  claim last output.conclude(_) returned code and result == code
   claim before shutdown.wait_out_doubt() { worker.run returned _ }
   claim shutdown.wait_out_doubt called
 
@@ -322,7 +269,7 @@ fn carry_out(take ready: Run) -> u8 {
         () => tasks.all(
           () => {
             logbook.write_during(() => shutdown.wait(forever))
-            conclude(worker.outstanding_at_stop())
+            output.conclude(worker.outstanding_at_stop())
           },
           () => worker.run(routes),
         ),
@@ -336,28 +283,6 @@ fn carry_out(take ready: Run) -> u8 {
       exit_code
     }))
   }
-}
-
-// Prints the report, and returns the exit code.
-fn conclude(outstanding: [Outstanding]) -> u8 {
-  claim if result == 3 {
-    io.print_error(report.text(outstanding).trim_end()) called
-  } else {
-    io.printed() == report.text(outstanding).bytes and (result == 0) == outstanding.is_empty()
-  }
-
-  print_report(report.text(outstanding), if outstanding.is_empty() { 0 } else { 1 })
-}
-
-// Returns `exit_code`, unless standard output can't be written.
-fn print_report(summary: Str, exit_code: u8) -> u8 {
-  io.write_stdout(summary) catch e {
-    // Ctrl-C also ends the reader of a pipe, such as tee, and the office still needs its list.
-    io.print_error(summary.trim_end())
-    return io.report(3, "closure-notice: can't write to standard output: {e}")
-  }
-
-  exit_code
 }
 
 fn main() -> u8 {

@@ -26,7 +26,7 @@ const longest_use = 18h
 pub data Problem { reason: Text }
 
 pub type Record {
-  path: Path,
+  pub readonly path: Path,
   // This tells the record from another that has since been given its name.
   first_line: List<u8>,
   pub readonly run_id: Text,
@@ -96,6 +96,12 @@ pub fn open(path: Path, notice: Str) -> (Record, List<u8>) {
   header = history.read_header(first_line) else fail problem(path, "is no record of a notice")
   if header.notice != notice { fail problem(path, "is for another notice") }
   (Record { path, first_line, run_id: header.run_id, size_at_open: contents.size }, rest else [])
+}
+
+// Like `open`, but returns what those lines say.
+pub fn read(path: Path, notice: Str) -> (Record, History) {
+  (kept, lines) = open(path, notice)
+  (kept, history.read(lines))
 }
 
 fn read_all(path: Path) -> List<u8> {

@@ -13,6 +13,8 @@ const longest_hold = 13900ms
 // The record has dates, and a run has the monotonic clock. This is one reading of both.
 pub data Now { date: Moment, time: MonotonicTime }
 
+pub fn read_clocks() -> Now { Now { date: Clock.now(), time: Clock.monotonic() } }
+
 // A date that's still to come was saved before the clock was set back, so it counts as now.
 fn Now.time_at(self, past: Moment) -> MonotonicTime { @time - max(@date - past, 0s) }
 
