@@ -6,26 +6,19 @@
 must only panic explicitly
 
 import cli
-import client
-import sockets
 import system
 import tasks
 import uuid
-import web
 import ./campaign { Campaign }
 import ./command_line { Command, Options }
 import ./history { Entry, Header, History, Start }
-import ./journal { Journal }
 import ./logbook { Logbook }
-import ./lookout { Lookout }
 import ./office
-import ./pace { Dialing, Pace, RetryWait }
 import ./record { Record }
 import ./report { Outstanding }
 import ./resume { Now }
-import ./service { Service }
+import ./run { Run }
 import ./setup { CannotStart, Setup }
-import ./shutdown { Shutdown }
 import ./snapshot { Snapshot }
 import ./status
 import ./worker { Notices, Rate, Route }
@@ -43,29 +36,7 @@ claim never uses Campaign.accept except [Campaign.hear, office.watch, resume.res
 // Only the record can take a confirmation back.
 claim never uses Campaign.withdraw except [office.watch]
 
-fn connect(setup: Setup, run_id: Str, saved: History, now: Now) -> List<Route> {
-  (texts, calls) = (
-    web.from_env(url: "TEXT_URL", bearer: "TEXT_TOKEN"),
-    web.from_env(url: "VOICE_URL", bearer: "VOICE_TOKEN"),
-  ) catch e {
-    fail CannotStart { problems: ["{e}"] }
-  }
-
-  [
-    Route {
-      service: Service.new(:text, texts, run_id),
-      rate: setup.text_rate,
-      schedule: resume.schedule_for(:text, saved, now),
-    },
-    Route {
-      service: Service.new(:voice, calls, run_id),
-      rate: setup.voice_rate,
-      schedule: resume.schedule_for(:voice, saved, now),
-    },
-  ]
-}
-
-fn run(command: Command, options: Options) -> u8 {
+fn perform(command: Command, options: Options) -> u8 {
   // A run is given the whole roster.
   claim before send(given, _) {
     last Setup.read returned found and given.households == found.households
@@ -148,47 +119,36 @@ fn withdraw(setup: Setup, path: Path, guardian: Str, id: Str) -> u8 {
   output.print_report(receipt, 0)
 }
 
-// A run that's ready to begin. Until `last_arrival`, an earlier run's requests may reach a service.
-data Run {
-  campaign: Campaign,
-  routes: List<Route>,
-  pace: Pace,
-  kept: Record?,
-  last_arrival: MonotonicTime,
-}
-
 fn start_line(setup: Setup) -> Text {
   Entry.started(Start { retry_wait_seconds: setup.retry_wait }).line(Clock.now())
 }
 
 fn send(setup: Setup, path: Path?) -> u8 {
   // The campaign is for the whole roster, and nobody starts out confirmed.
-  claim before launch(given, _) {
+  claim before run.launch(given, _, _) {
     given.campaign.is_for(setup.households)
       and every each in given.campaign.outreaches { each.confirmations.is_empty() }
   }
 
-  claim if succeeds { last launch(_, _) returned code and result == code }
+  claim if succeeds { last run.launch returned code and result == code }
 
   if path is some(file) { record.refuse_if_exists(file) }
   run_id = new_run_id()
   now = resume.read_clocks()
-  routes = connect(setup, run_id, History {}, now)
-  pace = Pace.new(setup.voice_rate, setup.retry_wait)
   campaign = Campaign.new(run_id, setup.notice, setup.households, setup.retry_wait, now.time)
+  ready = Run.new(setup, campaign, run_id, History {}, now)
   opening = setup.slip_warnings() + ["Sending the notice for {setup.head_count()}."]
-  file = path
-    else return launch(Run { campaign, routes, pace, kept: none, last_arrival: now.time }, opening)
+  file = path else return run.launch(ready, none, opening)
 
   kept =
     record.create(file, Header { made: now.date, run_id, notice: setup.notice }, start_line(setup))
   _reservation = record.reserve(file)
-  launch(Run { campaign, routes, pace, kept, last_arrival: now.time }, opening)
+  run.launch(ready, kept, opening)
 }
 
 fn send_on(setup: Setup, path: Path) -> u8 {
   // It sends only as the record's one sender, and once the record shows that a run has begun.
-  claim before launch(given, _) {
+  claim before run.launch(given, _, _) {
     given.campaign.is_for(setup.households) and record.reserve returned _ and Record.add returned _
   }
 
@@ -202,7 +162,7 @@ fn send_on(setup: Setup, path: Path) -> u8 {
   claim before Record.add(_, _) { record.refuse_if_old returned _ }
 
   // The children who start out confirmed are those for whom a saved confirmation counts.
-  claim before launch(given, _) {
+  claim before run.launch(given, _, _) {
     last history.read(_) returned found and resume.has_just(given.campaign, found.confirmations)
   }
 
@@ -217,77 +177,15 @@ fn send_on(setup: Setup, path: Path) -> u8 {
   }
 
   resume.restore_tries(edit snapshot.campaign, snapshot.saved, setup.retry_wait, now)
-  routes = connect(setup, kept.run_id, snapshot.saved, now)
-  pace = Pace.new(setup.voice_rate, setup.retry_wait)
+  warnings = setup.slip_warnings() + snapshot.warnings(setup)
+  ready = Run.new(setup, take snapshot.campaign, kept.run_id, snapshot.saved, now)
   kept.add(start_line(setup))
-  opening = setup.slip_warnings()
-    + snapshot.warnings(setup)
-    + ["Resuming the notice for {setup.head_count()}."]
-  last_arrival = resume.last_arrival(snapshot.saved, now)
-  launch(Run { campaign: take snapshot.campaign, routes, pace, kept, last_arrival }, opening)
-}
-
-// `opening` goes through the logbook, since printing it could hold up the notice.
-fn launch(take ready: Run, opening: [Text]) -> u8 {
-  claim before carry_out(given) { identical(given.campaign, (old ready).campaign) }
-  claim last carry_out(_) returned code and result == code
-
-  // The worker logs failed requests itself, and says whose message each was.
-  with Http = client.new_pool(quiet: true), Logbook = logbook.Backlog.new() {
-    for line in opening { Logbook.add(line) }
-
-    // There's no limit on the grace, since the list's reader may be as slow as a pager.
-    (exit_code, _) = sockets.until_signal([:int, :term, :hup], forever, () => carry_out(ready))
-    exit_code
-  }
-}
-
-// Reports as soon as the run ends, but returns only once a restart would keep the rate limits.
-fn carry_out(take ready: Run) -> u8 {
-  claim before output.conclude(outstanding) {
-    last worker.outstanding_at_stop returned left and outstanding == left
-  }
-
-  claim last output.conclude(_) returned code and result == code
-  claim before shutdown.wait_out_doubt() { worker.run returned _ }
-  claim shutdown.wait_out_doubt called
-
-  // The record only says that the run has ended after that wait.
-  claim before journal.close() { shutdown.wait_out_doubt returned _ }
-
-  Run { campaign, routes, pace, kept, last_arrival } = take ready
-  with Notices = take campaign,
-      Dialing = take pace,
-      Shutdown = shutdown.State.new(last_arrival),
-      Journal = journal.State.new(kept is not none),
-      Lookout = lookout.State.new(kept is not none) {
-    shutdown.begin_at_cancel(() => journal.keep_during(kept, () => {
-      // The log isn't written during the report, so that no line of it lands in the list. Nor can
-      // it then come between the record's last reading and the list.
-      (exit_code, _) = office.heed_during(
-        kept,
-        () => tasks.all(
-          () => {
-            logbook.write_during(() => shutdown.wait(forever))
-            output.conclude(worker.outstanding_at_stop())
-          },
-          () => worker.run(routes),
-        ),
-      )
-
-      logbook.write_during(() => {
-        shutdown.wait_out_doubt()
-        journal.close()
-      })
-
-      exit_code
-    }))
-  }
+  run.launch(ready, kept, warnings + ["Resuming the notice for {setup.head_count()}."])
 }
 
 fn main() -> u8 {
   (command, options) = command_line.read() catch e { return cli.report(e) }
-  run(command, options) catch failure {
+  perform(command, options) catch failure {
     problems: List<Text> = match failure {
       CannotStart(refusal) => refusal.problems
       record.Problem(problem) => [problem.reason]
