@@ -7,6 +7,7 @@ import server/scenarios {
 import tasks
 import time
 import ./fakes { FakeServices }
+import ./history
 import ./samples { maria, maria_at_work, priya, tom }
 
 with scenarios, Peers = FakeServices {}

@@ -2,6 +2,7 @@
 import client
 import sockets
 import tasks
+import uuid
 import web
 import ./campaign { Campaign }
 import ./history { History }
@@ -25,6 +26,9 @@ pub type Run {
   pace: Pace,
   last_arrival: MonotonicTime,
 }
+
+// Names a run's messages and events at the services. A run that resumes a record has that one's id.
+pub fn new_id() -> Text { "{uuid.v4(Random.bytes(16))}" }
 
 // `saved` is what the earlier runs did, if there were any. This fails if a service isn't set up.
 pub fn Run.new(
