@@ -186,19 +186,6 @@ fn Campaign.place_of(self, outreach: Outreach, channel: Channel, now: MonotonicT
   if is_held { none } else { outreach.place_in_line(channel, now) }
 }
 
-// Passes over a household that's due a call and has had no more than `skip_up_to` tries by voice.
-fn Campaign.first_in_line(self, channel: Channel, now: MonotonicTime, skip_up_to: Int?) -> Size? {
-  var first: (Place, Size)? = none
-  for at, candidate in @outreaches {
-    place = @place_of(candidate, channel, now) else continue
-    if first is some((best, _)) and best <= place { continue }
-    if skip_up_to is some(calls) and candidate.is_due_a_call_within(calls, now) { continue }
-    first = (place, at)
-  }
-
-  first?.1
-}
-
 // Whether a text would leave the voice service short of work while a family awaits its first call.
 // Only the households that voice has tried no more than this one count as work, so that repeat
 // calls don't stand in for first ones. One that has been called is only needed if voice has tried
@@ -237,6 +224,7 @@ spec fn Campaign.may_take(
     and (channel is :voice or not @is_left_to_voice(outreach, reserve, now))
 }
 
+// Returns the first household in this channel's line that isn't left to the voice service.
 fn Campaign.choose(self, channel: Channel, now: MonotonicTime, reserve: Size) -> Size? {
   claim if result is some(at) {
     at < @outreaches.size and @may_take(@outreaches[at], channel, now, reserve)
@@ -244,20 +232,27 @@ fn Campaign.choose(self, channel: Channel, now: MonotonicTime, reserve: Size) ->
     every each in @outreaches { not @may_take(each, channel, now, reserve) }
   }
 
-  var skip_up_to: Int? = none
-  loop {
-    invariant if skip_up_to is some(calls) {
-      channel is :text
-        and @outreaches.count(each => each.is_due_a_call_within(calls, now)) <= reserve
-        and any each in @outreaches { each.awaits_first_call() and each.calls_tried() >= calls }
-    }
-
-    at = try @first_in_line(channel, now, skip_up_to)
+  for (_, at) in @group_leaders(channel, now) {
     if channel is :voice or not @is_left_to_voice(@outreaches[at], reserve, now) { return at }
-
-    // If that one is left to voice, so is any other that voice has tried no more often.
-    skip_up_to = @outreaches[at].calls_tried()
   }
+
+  none
+}
+
+// Groups this channel's line by which call a household is due, and returns the place and position
+// of each group's first household, in the line's order. A group is left to the voice service as a
+// whole or not at all, so that slow question need only be asked of these few.
+fn Campaign.group_leaders(self, channel: Channel, now: MonotonicTime) -> List<(Place, Size)> {
+  var leaders = List<(Place, Size)?>()
+  for at, each in @outreaches {
+    place = @place_of(each, channel, now) else continue
+    group = each.call_due(now)
+    if leaders.get(group) is some(some((best, _))) and best <= place { continue }
+    leaders.grow_to(group + 1, none)
+    leaders[group] = (place, at)
+  }
+
+  leaders.filter_map(leader => leader).sorted()
 }
 
 // Returns the message to send on this channel now. Its household gets no other until `finish`.

@@ -159,6 +159,31 @@ test "a repeat call isn't the work that lets a text put off a first call" {
   expect campaign.next_message(:text, start + 1h, reserve: 1) is none
 }
 
+// The sample's second household, many times over.
+fn street(count: Size) -> Campaign {
+  homes = List.filled_by(count, n => Household { ..samples.households()[1], id: "home {n}" })
+  Campaign.new("run", "Closed.", homes, 2m, start)
+}
+
+type SmallReserve = Int where 0 <= it <= 5
+
+test "a channel's message goes to the first in its line who isn't left to the voice service" (
+  sends: List<(Channel, Fate, SmallReserve, Pause)>,
+) {
+  var campaign = street(5), now = start
+  for (channel, fate, reserve, pause) in sends {
+    now += pause.length
+    line = campaign.outreaches.filter(
+      each => each.place_in_line(channel, now) is not none
+        and (channel is :voice or not campaign.is_left_to_voice(each, reserve, now))
+    )
+    first = line.min_by(each => each.place_in_line(channel, now) else panic("it's in line"))
+    message = campaign.next_message(channel, now, reserve)
+    expect message?.household == first?.household.id
+    if message is some(sent) { campaign.finish(sent.id, fate, now) }
+  }
+}
+
 // ## Unreachable children
 
 // The sample, with these numbers gone.
@@ -364,7 +389,11 @@ const tangled_roster = """
   ]}
   """
 
-type Pause = short | takeover | retry
+table Pause | length: Duration {
+  short     | 10s
+  takeover  | 30s
+  retry     | 2m
+}
 
 type Step =
   | send(Channel)
@@ -470,11 +499,7 @@ test "in any order of events, the right children are confirmed and nobody is rus
         _ = campaign.take_back(entry)
         families.entered.retain(child => child != "{entry.household} {entry.children[0]}")
       }
-      :wait(pause) => now += match pause {
-        :short => 10s
-        :takeover => 30s
-        :retry => 2m
-      }
+      :wait(pause) => now += pause.length
     }
 
     expect campaign.outstanding().map(each => "{each.household} {each.child.name}")

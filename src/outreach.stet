@@ -40,19 +40,21 @@ pub type Outreach {
   pub readonly household: Household,
   // In the order that they came. One that covers nobody new is needed if another is taken back.
   pub readonly confirmations: List<Confirmation> = [],
-  pub readonly is_done: Bool,
-  // This goes on while the household is done, so that taking back an entry rushes nobody.
-  pub readonly phase: Phase,
   pub readonly retry_wait: Duration,
-  tries: Tries = Tries {},
   // What `tries` was on each channel just after that contact's latest try there.
   latest_tries: Map<Contact, Tries> = Map(),
+
+  // The rest are read for every household for each message, which is faster if they're together.
+  // This goes on while the household is done, so that taking back an entry rushes nobody.
+  pub readonly phase: Phase,
   // The tries, on either channel, that may have gone out.
   sent_count: Int = 0,
-  may_have_had_call: Bool = false,
+  tries: Tries = Tries {},
   // What each channel's line goes by. It's `tries`, or -1 while the household is hurried. It's kept
   // ready, since the whole line is searched for each message.
   rank: Tries = Tries {},
+  pub readonly is_done: Bool,
+  may_have_had_call: Bool = false,
 }
   // Retries end when, and only when, every child is confirmed or unreachable.
   claim @is_done == is_settled(@household, @confirmations)
@@ -177,6 +179,11 @@ pub fn Outreach.calls_tried(self) -> Int { @tries.voice }
 // It's due, and it's the voice service's turn, after a message that may have gone out.
 pub fn Outreach.is_due_a_call(self, now: MonotonicTime) -> Bool {
   not @is_done and @may_have_had_message() and @phase is :waiting(due, :voice) and due <= now
+}
+
+// Which call it's due, counting from 1, or 0 if it isn't due one.
+pub fn Outreach.call_due(self, now: MonotonicTime) -> Int {
+  if @is_due_a_call(now) { @calls_tried() + 1 } else { 0 }
 }
 
 // It's due a call, and voice has tried it no more than so many times.
