@@ -261,7 +261,7 @@ pub fn Campaign.next_message(
   edit self,
   channel: Channel,
   now: MonotonicTime,
-  reserve: Size = 0,
+  reserve: Size,
 ) -> Message? {
   // There's a message whenever this channel may take a household, and it goes to such a one.
   claim (result is none)

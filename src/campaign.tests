@@ -2,13 +2,16 @@ import ./samples { maria, maria_at_work, priya, tom }
 
 const start = MonotonicTime.distant_past()
 
+// Texts leave nobody to the voice service, as when it isn't working.
+const no_reserve = 0
+
 fn sample() -> Campaign {
   Campaign.new("run", "School is closed.", samples.households(), 2m, start)
 }
 
 // Sends the channel's next message at this time after the start, and returns where it went.
 fn Campaign.send(edit self, channel: Channel, at: Duration, fate: Fate = :sent) -> Text? {
-  message = try @next_message(channel, start + at)
+  message = try @next_message(channel, start + at, no_reserve)
   @finish(message.id, fate, start + at)
   message.to
 }
@@ -17,7 +20,7 @@ fn Campaign.names_left(self) -> List<Text> { @outstanding().map(each => each.chi
 
 test "each household gets one message, which names all its children" {
   var campaign = sample()
-  expect campaign.next_message(:text, start) == Message {
+  expect campaign.next_message(:text, start, no_reserve) == Message {
     id: "run-1",
     household: "14 Elm St",
     to: maria,
@@ -25,8 +28,8 @@ test "each household gets one message, which names all its children" {
       + "please confirm for Ana Lopez and Cleo Reed. Nobody else should confirm this message.",
   }
 
-  expect campaign.next_message(:text, start)?.to == priya
-  expect campaign.next_message(each(Channel.all), start + 1h) is none
+  expect campaign.next_message(:text, start, no_reserve)?.to == priya
+  expect campaign.next_message(each(Channel.all), start + 1h, no_reserve) is none
 }
 
 test "a confirmation covers its guardian's children, once" {
@@ -90,7 +93,8 @@ test "a first notice goes ahead of a retry" {
 
 test "a channel's line goes by its own tries, then the messages that went out, then who fell due first" {
   var campaign = sample()
-  expect campaign.next_message(:text, start)?.id == "run-1" and campaign.send(:text, 0s) == priya
+  expect campaign.next_message(:text, start, no_reserve)?.id == "run-1"
+    and campaign.send(:text, 0s) == priya
   campaign.finish("run-1", :sent, start + 5s)
   expect campaign.send(:voice, 1h) == priya  // Each has had one text, and she fell due first.
 
@@ -198,7 +202,7 @@ fn without(phones: [Str]) -> Campaign {
 
 test "an unreachable child is named, isn't waited for, and stays on the list" {
   var campaign = without([tom])
-  expect campaign.next_message(:text, start)?.text
+  expect campaign.next_message(:text, start, no_reserve)?.text
     == "Closed.\nThis notice is for Ana Lopez, Ben Reed and Cleo Reed. Maria Lopez, "
       + "please confirm for Ana Lopez and Cleo Reed. Nobody else should confirm this message."
   campaign.finish("run-1", :sent, start)
@@ -279,7 +283,7 @@ test "a household whose entry is taken back has just the wait and the turn that 
 
 test "a message that's under way is waited for, whether the entry is taken back before it ends or after" {
   var campaign = without([maria, maria_at_work, tom])
-  expect campaign.next_message(:text, start)?.id == "run-1"
+  expect campaign.next_message(:text, start, no_reserve)?.id == "run-1"
   _ = campaign.accept(priyas)
   is_before = each(false, true)
   if is_before { _ = campaign.take_back(priyas) }
@@ -456,12 +460,12 @@ test "a household with no notice yet gets its first try on a channel before anyo
   var campaign = sample(), now = start, told = Set<Text>()
   for fate in fates {
     now += 1h
-    message = campaign.next_message(other, now) else panic("both households are due")
+    message = campaign.next_message(other, now, no_reserve) else panic("both households are due")
     campaign.finish(message.id, fate, now)
     if fate is :sent { told.add(message.household) }
   }
 
-  message = campaign.next_message(line, now + 1h) else panic("both households are due")
+  message = campaign.next_message(line, now + 1h, no_reserve) else panic("both households are due")
   expect told.size == 2 or not told.has(message.household)
 }
 
@@ -473,7 +477,7 @@ test "in any order of events, the right children are confirmed and nobody is rus
   var families = Families {}, now = start
   for step in steps {
     match step {
-      :send(channel) => if campaign.next_message(channel, now) is some(message) {
+      :send(channel) => if campaign.next_message(channel, now, no_reserve) is some(message) {
         families.receive(message, now)
       }
       :finish(which, fate) => if not families.under_way.is_empty() {
@@ -511,7 +515,7 @@ test "in any order of events, the right children are confirmed and nobody is rus
   for message in families.under_way { campaign.finish(message.id, :sent, now) }
   for _ in 0..2 {
     now += 150s
-    while campaign.next_message(working, now) is some(message) {
+    while campaign.next_message(working, now, no_reserve) is some(message) {
       campaign.finish(message.id, :sent, now)
       _ = campaign.hear(:confirmation(message.id, message.to))
     }
