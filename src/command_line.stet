@@ -1,7 +1,7 @@
 // The options, and which command they ask for.
 import cli
-import ./pace { RetryWait }
-import ./worker { Rate }
+import ./outreach { RetryWait }
+import ./service { Rate }
 
 const program = "closure-notice"
 

@@ -9,6 +9,9 @@ pub const takeover_delay = 30s
 // The wait after a message that certainly didn't go out. It's short, since nobody is answering it.
 const unsent_wait = 10s
 
+// How long a household has to answer a message that may have gone out.
+pub type RetryWait = Duration where it > 0s, "must be more than 0s"
+
 pub type Channel = text | voice
 
 table Channel.other(self) -> Channel {

@@ -1,7 +1,7 @@
 // How fast the voice service is getting through its line, and so how much of the line texts have to
 // leave to it. A text begins a new wait, during which its household can't be called.
-import ./outreach { takeover_delay }
-import ./worker { Rate }
+import ./outreach { RetryWait, takeover_delay }
+import ./service { Rate }
 
 // A household that has been due for this long has been in the line throughout, so this is how long
 // the service has had to show that it works.
@@ -9,8 +9,6 @@ const window = takeover_delay
 
 // How long a text may take to be saved and answered, before its household's wait begins.
 const text_allowance = 15s
-
-pub type RetryWait = Duration where it > 0s, "must be more than 0s"
 
 pub type Pace {
   rate: Rate,

@@ -10,6 +10,9 @@ const timeout = 10s
 // How long to leave a service alone after a 429 that has no Retry-After.
 const default_pause = 5s
 
+// Requests a second. Each is a task and a connection, so there has to be some bound.
+pub type Rate = Int where 1 <= it <= 1000
+
 // `run_id` names this run's messages and events at the service.
 pub type Service { pub readonly channel: Channel, api: web.Client, run_id: Text }
   claim @api.retry is none and @api.network?.reuse == :never and @api.timeout == timeout

@@ -1,9 +1,9 @@
 // What every command starts from: the notice, the roster, and the options that pace a run.
 import io
 import ./command_line { Options }
-import ./pace { RetryWait }
+import ./outreach { RetryWait }
 import ./roster { Household, Roster }
-import ./worker { Rate }
+import ./service { Rate }
 
 // Why the command couldn't start. Nothing has been sent.
 pub data CannotStart { problems: List<Text> }

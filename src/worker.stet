@@ -16,7 +16,7 @@ import ./outreach { Fate }
 import ./pace { Dialing }
 import ./report { Outstanding }
 import ./schedule { Schedule }
-import ./service { Service, Trouble }
+import ./service { Rate, Service, Trouble }
 import ./shutdown { Shutdown }
 
 // The services' one second, and a margin for a clock that runs at another speed.
@@ -28,9 +28,6 @@ pub const max_lateness = 10s
 // How long a shutdown lets the requests that are under way finish. Cutting one off leaves it in
 // doubt, so the exit can be this and `max_lateness` after a stop, which has to be within 12 s.
 const answer_grace = 1s
-
-// Requests a second. Each is a task and a connection, so there has to be some bound.
-pub type Rate = Int where 1 <= it <= 1000
 
 // A service, its limit, and where an earlier run left off with it.
 pub data Route { service: Service, rate: Rate, schedule: Schedule }
