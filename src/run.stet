@@ -11,7 +11,7 @@ import ./logbook { Logbook }
 import ./lookout { Lookout }
 import ./office
 import ./output
-import ./pace { Dialing, Pace }
+import ./pace { Pace }
 import ./record { Record }
 import ./resume { Now }
 import ./service { Service }
@@ -23,7 +23,7 @@ import ./worker { Notices, Route }
 pub type Run {
   pub readonly campaign: Campaign,
   routes: List<Route>,
-  pace: Pace,
+  voice_pace: pace.State,
   last_arrival: MonotonicTime,
 }
 
@@ -43,7 +43,7 @@ pub fn Run.new(
   Run {
     campaign,
     routes: connect(setup, run_id, saved, now),
-    pace: Pace.new(setup.voice_rate, setup.retry_wait),
+    voice_pace: pace.State.new(setup.voice_rate, setup.retry_wait),
     last_arrival: resume.last_arrival(saved, now),
   }
 }
@@ -100,9 +100,9 @@ fn carry_out(take ready: Run, kept: Record?) -> u8 {
   // The record only says that the run has ended after that wait.
   claim before journal.close() { shutdown.wait_out_doubt returned _ }
 
-  Run { campaign, routes, pace, last_arrival } = take ready
+  Run { campaign, routes, voice_pace, last_arrival } = take ready
   with Notices = take campaign,
-      Dialing = take pace,
+      Pace = take voice_pace,
       Shutdown = shutdown.State.new(last_arrival),
       Journal = journal.State.new(kept is not none),
       Lookout = lookout.State.new(kept is not none) {

@@ -13,7 +13,7 @@ import ./journal
 import ./logbook { Logbook }
 import ./lookout
 import ./outreach { Fate }
-import ./pace { Dialing }
+import ./pace { Pace }
 import ./report { Outstanding }
 import ./schedule { Schedule }
 import ./service { Rate, Service, Trouble }
@@ -189,13 +189,10 @@ fn take_turn(service: Service) {
   if Timing.is_paused(now) { return }
   if Timing.begin_poll(now) is some(cursor) { return poll(service, cursor) }
 
-  next = Notices.next_message(service.channel, now, Dialing.reserve(now))
-  if service.channel is :voice {
-    Dialing.count_turn(now)
-    if next is none { Dialing.mark_working(now) }
-  }
-
-  if next is some(message) { send(service, message) }
+  message = Notices.next_message(service.channel, now, Pace.reserve(now))
+    else return Pace.note(service.channel, :found_nobody, now)
+  Pace.note(service.channel, :began_message, now)
+  send(service, message)
 }
 
 fn send(service: Service, message: Message) {
@@ -219,7 +216,7 @@ fn send(service: Service, message: Message) {
   }
 
   finish(message, :sent)
-  if service.channel is :voice { Dialing.mark_working(Clock.monotonic()) }
+  Pace.note(service.channel, :had_message_taken, Clock.monotonic())
 }
 
 fn finish(message: Message, fate: Fate) {
