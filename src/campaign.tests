@@ -215,7 +215,7 @@ test "an unreachable child is named, isn't waited for, and stays on the list" {
     == "Stopped with 1 child still unconfirmed:\nBen Reed (14 Elm St): no number to call\n"
 }
 
-test "a household with only unreachable children takes nobody's turn" {
+test "a household with only unreachable children holds nobody up" {
   var campaign = without([maria, maria_at_work, tom])
   expect campaign.send(:text, 0s) == priya and campaign.send(each(Channel.all), 1h) == priya
   expect campaign.names_left() == ["Ana Lopez", "Ben Reed", "Cleo Reed", "Dev Shah"]
@@ -345,7 +345,7 @@ fn Campaign.recall_text(
   @recall("old-1", PastTry { ask, fate: :sent, ended: start, retry_wait: 1m }, start + resumed)
 }
 
-test "a recalled household keeps the rest of its wait, and its turn among the numbers" {
+test "a recalled household keeps the rest of its wait, and its place in the round of numbers" {
   var campaign = without([priya])
   campaign.recall_text("Maria Lopez", maria, "Ana Lopez")
   expect campaign.send(each(Channel.all), 59s) is none

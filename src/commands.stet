@@ -52,7 +52,8 @@ pub fn withdraw(setup: Setup, path: Path, guardian: Str, id: Str) -> u8 {
   // The clerk is only told of a withdrawal that has been saved.
   claim before output.print_report(_, _) { Record.append returned _ }
 
-  // Most of the record is read before the turn to add, so that a live run's saves aren't held up.
+  // Most of the record is read before it's locked to add, so that a live run's saves aren't held
+  // up.
   (kept, lines) = record.open(path, setup.notice)
   var saved = history.read(lines), receipt = ""
   kept.add_in_view(recent => {

@@ -115,6 +115,6 @@ fn keep_saving(file: Record) {
     if Journal.mark_saved(count) { Logbook.add("Saving works again, and nothing was lost.") }
 
     // A busy run always has more to save, and would otherwise keep the clerks out.
-    _ = tasks.sleep(2 * record.turn_poll_interval)
+    _ = tasks.sleep(2 * record.lock_poll_interval)
   }
 }

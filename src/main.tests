@@ -171,7 +171,7 @@ test "a family that takes hours to answer is still being tried" {
   at_the_office(() => {
     answer("text", [maria, priya])
     process = start_command("notice roster --text-rate 1 --voice-rate 1 --retry-wait 10m")
-    wait(4h, jumps: 20_000)  // With fewer, the lanes would miss turns.
+    wait(4h, jumps: 20_000)  // With fewer, the lanes would fall behind.
     expect Peers.sent.count(sent => sent.to == tom) == 23  // That's one every 10 minutes or so.
 
     answer("voice", [tom])
@@ -600,7 +600,7 @@ test "however a run ends and however late a service acts, the next run keeps bot
       :by_itself => expect first.wait_for_exit(1m) == 0
     }
 
-    // The next run takes every turn that it has, so one more request would break a limit.
+    // The next run makes every request that it may, so one more request would break a limit.
     for service in [late, quick] { set_peer(service, :ok) }
     Peers.answering.clear()
     _ = enroll(12)
@@ -775,7 +775,7 @@ table FailingStatus | code: u16 {
   unavailable       | 503
 }
 
-test "however polls fail, messages get a turn between one and the next" (
+test "however polls fail, a message goes between one and the next" (
   status: FailingStatus,
   retry_after: Seconds?,
   rate: FewLanes,
@@ -1353,7 +1353,7 @@ test "a live run heeds several clerks at once within 2 s, even while its request
   })
 }
 
-test "a busy run on a slow disk still gives a clerk a turn, and heeds the entry" {
+test "a busy run on a slow disk still lets a clerk in, and heeds the entry" {
   at_the_office(() => {
     phones = enroll(300)
     set_peer("text", :slow(130ms))
@@ -1909,7 +1909,7 @@ test "a family whose entry is taken back goes to the front of a long line, once"
       process = start_command("{resuming} {options}")
     }
 
-    wait(2500ms)  // A poll may have the first turn.
+    wait(2500ms)  // A poll may be the first request.
     expect tries_of(phone).size == 2
 
     halt(process, :ctrl_c)
@@ -2305,16 +2305,16 @@ test "a prepared record takes an entry, is resumed, and has the entry taken back
   })
 }
 
-// ## Taking turns
+// ## Going round the numbers
 
 // The numbers that this channel has tried at 14 Elm St, after so many messages in all.
-fn turns_after(count: Size, channel: Str) -> List<Text> {
+fn numbers_after(count: Size, channel: Str) -> List<Text> {
   Peers.sent[count..]
     .filter(sent => sent.channel == channel and sent.to != priya)
     .map(sent => sent.to)
 }
 
-test "after a withdrawal, both guardians are tried in turn" {
+test "after a withdrawal, both guardians are tried in rotation" {
   at_the_office(() => {
     make_record()
     enter("Maria Lopez", elm)
@@ -2325,13 +2325,13 @@ test "after a withdrawal, both guardians are tried in turn" {
     wait(1m)
     _ = stop(process)
     for channel in ["text", "voice"] {
-      expect turns_after(count, channel)[..6]
+      expect numbers_after(count, channel)[..6]
         == [maria, maria_at_work, tom, maria, maria_at_work, tom]
     }
   })
 }
 
-test "a corrected number is tried first, and then takes its turn with the others" {
+test "a corrected number is tried first, and then goes round with the others" {
   at_the_office(() => {
     answer("text", [priya])
     first = start_command("{recorded} --retry-wait 2s")
@@ -2344,8 +2344,8 @@ test "a corrected number is tried first, and then takes its turn with the others
     second = start_command("{resuming} --retry-wait 2s")
     wait(1m)
     _ = stop(second)
-    expect turns_after(count, "text")[..6] == [mended, tom, maria, mended, tom, maria]
-    expect turns_after(count, "voice")[..6] == [mended, maria, tom, mended, maria, tom]
+    expect numbers_after(count, "text")[..6] == [mended, tom, maria, mended, tom, maria]
+    expect numbers_after(count, "voice")[..6] == [mended, maria, tom, mended, maria, tom]
   })
 }
 

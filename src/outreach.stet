@@ -22,6 +22,7 @@ table Channel.other(self) -> Channel {
 // `sent` includes a message that may have gone out, such as one whose request timed out.
 pub type Fate = sent | unsent
 
+// The two channels take turns with each household, and `turn` is the one whose turn it is.
 pub type Phase = waiting(due: MonotonicTime, turn: Channel) | sending(turn: Channel)
 
 // How many messages have been tried on each channel.

@@ -73,7 +73,7 @@ test "a takeover that sends nothing hands the turn straight back" {
   expect outreach.place_in_line(:voice, start + 59s) is none
 }
 
-// ## Taking turns, whatever happens
+// ## Going round the numbers, whatever happens
 
 type Happening =
   | attempt(Channel, Fate, times: Times)
@@ -90,14 +90,14 @@ table Correction | right: Str    | wrong: Str {
   shared_number  | tom           | maria
 }
 
-// Says whether it's this contact's turn, given whom its channel has tried so far.
-fn is_in_turn(contact: Contact, helpers: [Contact], tried: [Contact]) -> Bool {
+// Says whether this contact is next, given whom its channel has tried so far.
+fn is_next(contact: Contact, helpers: [Contact], tried: [Contact]) -> Bool {
   if helpers.first_where(each => not tried.has(each)) is some(untried) { return contact == untried }
   last = tried.find_last_where(each => each == contact) else return false
   helpers.has(contact) and helpers.all(other => tried[last..].has(other))
 }
 
-test "whatever is withdrawn or corrected, each channel tries everyone who could help in turn" (
+test "whatever is withdrawn or corrected, each channel tries everyone who could help in rotation" (
   happenings: List<Happening>,
 ) {
   var outreach = elm_street(), asks = List<Ask>(), entered = List<Name>()
@@ -109,7 +109,7 @@ test "whatever is withdrawn or corrected, each channel tries everyone who could 
         contact = outreach.begin_try(channel)
         outreach.end_try(channel, fate, start)
         tried = asks.filter(ask => ask.channel == channel).map(ask => ask.contact)
-        expect is_in_turn(contact, helpers, tried)
+        expect is_next(contact, helpers, tried)
         asks.push(Ask { household: outreach.household.id, contact, channel, children: [] })
       }
       :enter(is_maria) => {

@@ -1,23 +1,24 @@
 // The file that `--record` names, which several commands may use at once.
 //
-// Lines are only ever added. A command takes a turn to read or to add, and a turn ends with its
-// lines on the disk or taken back, so nobody sees a line that may yet be lost to a failed write.
+// Lines are only ever added. A command locks the contents to read or to add, and lets go only with
+// its lines on the disk or taken back, so nobody sees a line that may yet be lost to a failed
+// write.
 import io
 import system { Disk }
 import tasks
 import time
 import ./history { Header, History }
 
-// No record reaches these bytes. A lock on the first is a turn, and on the second is the right to
-// send. They're separate so that clerks can take turns while a run goes on.
-const turn_byte = 1 << 61
-const sender_byte = turn_byte + 1
+// No record reaches these bytes. A lock on the first guards the contents, and one on the second is
+// the right to send. They're separate so that clerks can read and add while a run goes on.
+const contents_byte = 1 << 61
+const sender_byte = contents_byte + 1
 
-// How long to wait for a turn, in case whoever has it was suspended.
-const turn_wait = 10s
+// How long to wait for the contents, in case whoever has locked them was suspended.
+const lock_wait = 10s
 
-// There's no queue for turns. Whoever wants one asks this often.
-pub const turn_poll_interval = 2ms
+// There's no queue for that lock. Whoever wants it asks this often.
+pub const lock_poll_interval = 2ms
 
 // A record that has been in use for longer is taken to be an earlier day's.
 const longest_use = 18h
@@ -77,7 +78,7 @@ pub fn create(path: Path, header: Header, lines: Str = "") -> Record {
 }
 
 // Keeps other senders out until the result is dropped, or this command is killed.
-pub fn reserve(path: Path) -> io.File {
+pub fn lock_for_sending(path: Path) -> io.File {
   file = io.open_to_write(path, create: false) catch e {
     fail problem(path, "can't be opened: {e.reason}")
   }
@@ -127,7 +128,7 @@ fn Record.read_since(self, file: io.File, size: Size) -> (List<u8>, Size) {
 
 fn open_to_read(path: Path) -> io.File {
   file = io.open(path)
-  take_turn(file, :shared)
+  lock_contents(file, :shared)
   synced(file)
 }
 
@@ -143,30 +144,30 @@ fn Record.check_identity(self, file: io.File) {
 
 // The lines are on the disk when this returns.
 pub fn Record.add(self, lines: [u8]) {
-  @append(@turn_to_add(), lines) catch e { fail @unsaved(e) }
+  @append(@lock_to_add(), lines) catch e { fail @unsaved(e) }
 }
 
 // Like `add`, for lines that depend on what the record says. `compose` is given the lines that have
 // been added since it was opened, and nobody else adds any before its own.
 pub fn Record.add_in_view<E>(self, compose: fn([u8]) -> Text fails E) {
-  turn = @turn_to_add() catch e { fail @unsaved(e) }
+  lock = @lock_to_add() catch e { fail @unsaved(e) }
   (recent, _) = @read_since(synced(io.open(@path)), @size_at_open) catch e { fail @unsaved(e) }
   lines = compose(recent)
-  @append(turn, lines) catch e { fail @unsaved(e) }
+  @append(lock, lines) catch e { fail @unsaved(e) }
 }
 
 fn Record.unsaved(self, error: io.Error) -> Problem {
   problem(@path, "can't be saved: {error.reason}")
 }
 
-fn Record.turn_to_add(self) -> io.File {
-  turn = io.open_to_write(@path, create: false)
-  take_turn(turn, :exclusive)
-  turn
+fn Record.lock_to_add(self) -> io.File {
+  lock = io.open_to_write(@path, create: false)
+  lock_contents(lock, :exclusive)
+  lock
 }
 
-fn Record.append(self, turn: io.File, lines: [u8]) {
-  // A handle whose sync has failed can't take back what it wrote, so the turn has its own.
+fn Record.append(self, lock: io.File, lines: [u8]) {
+  // A handle whose sync has failed can't take back what it wrote, so the lock has its own.
   file = io.open_to_write(@path, create: false)
   @check_identity(file)
 
@@ -176,18 +177,18 @@ fn Record.append(self, turn: io.File, lines: [u8]) {
     file.write_at(end, if was_cut_short { concat(["\n", lines]) } else { lines })
     file.sync()
   } catch e {
-    turn.resize(end)
+    lock.resize(end)
     fail e
   }
 }
 
-// The turn lasts until the file is closed.
-fn take_turn(file: io.File, mode: system.Lock) {
-  deadline = Clock.monotonic() + turn_wait
-  while Disk.lock(file.handle, turn_byte, 1, mode) is :failed(reason) {
+// The lock lasts until the file is closed.
+fn lock_contents(file: io.File, mode: system.Lock) {
+  deadline = Clock.monotonic() + lock_wait
+  while Disk.lock(file.handle, contents_byte, 1, mode) is :failed(reason) {
     if reason is not :busy
         or Clock.monotonic() >= deadline
-        or tasks.sleep(turn_poll_interval) is not :woke {
+        or tasks.sleep(lock_poll_interval) is not :woke {
       fail file.error(reason)
     }
   }

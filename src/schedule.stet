@@ -43,7 +43,7 @@ pub fn Schedule.end_poll(edit self, cursor: Str, has_more: Bool, now: MonotonicT
 }
 
 // The interval runs from when the poll's lane is free again, after its rest and any pause.
-// Otherwise polls that keep failing could take every turn, and nothing would be sent.
+// Otherwise polls that keep failing could be every request, and nothing would be sent.
 pub fn Schedule.fail_poll(edit self, lane_free: MonotonicTime) {
   @poll_due = lane_free + poll_interval
 }

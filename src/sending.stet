@@ -27,14 +27,16 @@ pub fn send_notice(setup: Setup, path: Path?) -> u8 {
 
   kept =
     record.create(file, Header { made: now.date, run_id, notice: setup.notice }, start_line(setup))
-  _reservation = record.reserve(file)
+  _lock = record.lock_for_sending(file)
   run.launch(ready, kept, opening)
 }
 
 pub fn resume_notice(setup: Setup, path: Path) -> u8 {
   // It sends only as the record's one sender, and once the record shows that a run has begun.
   claim before run.launch(given, _, _) {
-    given.campaign.is_for(setup.households) and record.reserve returned _ and Record.add returned _
+    given.campaign.is_for(setup.households)
+      and record.lock_for_sending returned _
+      and Record.add returned _
   }
 
   claim if succeeds { last output.conclude(_) returned code and result == code }
@@ -51,7 +53,7 @@ pub fn resume_notice(setup: Setup, path: Path) -> u8 {
     last history.read(_) returned found and resume.has_just(given.campaign, found.confirmations)
   }
 
-  _reservation = record.reserve(path)
+  _lock = record.lock_for_sending(path)
   now = resume.read_clocks()
   (kept, saved) = record.read(path, setup.notice)
   record.refuse_if_old(path, saved, now.date)

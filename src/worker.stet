@@ -142,7 +142,7 @@ fn rest_and_work(service: Service, rest: Duration) -> Duration? {
   claim before web.Client.send(_, _, _) { last Timing.is_paused returned false }
 
   if not has_rested(rest) { return none }
-  take_turn(service) catch trouble {
+  make_request(service) catch trouble {
     now = Clock.monotonic()
     Timing.pause(trouble.pause, now)
     if trouble.pause > 0s {
@@ -166,7 +166,7 @@ fn rest_after(trouble: Trouble) -> Duration {
 }
 
 // Makes at most one request. Polls go first, so that a long line of messages can't hold them up.
-fn take_turn(service: Service) {
+fn make_request(service: Service) {
   // A message that's handed out is posted, unless a stop or a pause has come since. Either way it's
   // finished, or its household would wait for ever.
   claim after Notices.next_message(_, _, _) returned some(message) {
