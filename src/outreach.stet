@@ -25,38 +25,39 @@ pub type Fate = sent | unsent
 // The two channels take turns with each household, and `turn` is the one whose turn it is.
 pub type Phase = waiting(due: MonotonicTime, turn: Channel) | sending(turn: Channel)
 
-// How many messages have been tried on each channel.
-data Tries { text: Int = 0, voice: Int = 0 }
+data PerChannel<T> { text: T, voice: T }
 
-fn Tries.on(self, channel: Channel) -> Int {
+fn PerChannel.both<T: Copy>(value: T) -> PerChannel<T> { PerChannel { text: value, voice: value } }
+
+fn PerChannel.on<T: Copy>(self, channel: Channel) -> T {
   if channel is :text { @text } else { @voice }
 }
 
-fn Tries.add(edit self, channel: Channel) {
-  if channel is :text { @text += 1 } else { @voice += 1 }
+fn PerChannel.set(edit self, channel: Channel, take value: T) {
+  if channel is :text { @text = value } else { @voice = value }
 }
 
-fn Tries.set(edit self, channel: Channel, count: Int) {
-  if channel is :text { @text = count } else { @voice = count }
-}
+// Which of a channel's tries at a household this was, counting from 1.
+type TryNumber = Int
+
+const never_tried: TryNumber = 0
 
 pub type Outreach {
   pub readonly household: Household,
   // In the order that they came. One that covers nobody new is needed if another is taken back.
   pub readonly confirmations: List<Confirmation> = [],
   pub readonly retry_wait: Duration,
-  // What `tries` was on each channel just after that contact's latest try there.
-  latest_tries: Map<Contact, Tries> = Map(),
+  // Each contact's latest try, which is its place in that channel's round of the numbers.
+  latest_tries: Map<Contact, PerChannel<TryNumber>> = Map(),
 
-  // The rest are read for every household for each message, which is faster if they're together.
-  // This goes on while the household is done, so that taking back an entry rushes nobody.
+  // The search for each message reads the rest in every household, so they're kept side by side.
+  // The phase goes on while the household is done, so that taking back an entry rushes nobody.
   pub readonly phase: Phase,
   // The tries, on either channel, that may have gone out.
   sent_count: Int = 0,
-  tries: Tries = Tries {},
-  // What each channel's line goes by. It's `tries`, or -1 while the household is hurried. It's kept
-  // ready, since the whole line is searched for each message.
-  rank: Tries = Tries {},
+  try_counts: PerChannel<Int> = PerChannel.both(0),
+  // Whether it goes first in that channel's line, since an entry was taken back.
+  is_hurried: PerChannel<Bool> = PerChannel.both(false),
   pub readonly is_done: Bool,
   may_have_had_call: Bool = false,
 }
@@ -65,9 +66,9 @@ pub type Outreach {
 
   claim every each in @confirmations { each.stands_in(@household) }
 
-  claim @tries.text >= 0 and @tries.voice >= 0
+  claim @try_counts.text >= 0 and @try_counts.voice >= 0
   claim every _, latest in @latest_tries {
-    latest.text <= @tries.text and latest.voice <= @tries.voice
+    latest.text <= @try_counts.text and latest.voice <= @try_counts.voice
   }
 
 // No child is left for whom a guardian with a number could confirm.
@@ -153,12 +154,18 @@ pub fn Outreach.withdraw(edit self, withdrawal: Withdrawal) {
 }
 
 // Puts it first in line until a message may have gone out, and for one try on each channel at most.
-pub fn Outreach.hurry(edit self) { @rank = Tries { text: -1, voice: -1 } }
+pub fn Outreach.hurry(edit self) { @is_hurried = PerChannel.both(true) }
 
-// A place in a channel's line, where the lowest goes first: its rank on that channel, the messages
-// that the household may have got, and when it fell due. Ranking by tries gives every household its
-// share of a slow channel, and counting messages puts first notices ahead of repeats.
+// A place in a channel's line, where the lowest goes first: the household's rank on that channel,
+// the messages that it may have got, and when it fell due. Counting messages puts first notices
+// ahead of repeats.
 pub type Place = (Int, Int, MonotonicTime)
+
+// Ranking by tries gives every household its share of a slow channel. A hurried one goes ahead even
+// of those that have had none.
+fn Outreach.rank(self, channel: Channel) -> Int {
+  if @is_hurried.on(channel) { -1 } else { @try_counts.on(channel) }
+}
 
 // Returns none if the household isn't to be contacted on this channel now.
 pub fn Outreach.place_in_line(self, channel: Channel, now: MonotonicTime) -> Place? {
@@ -171,14 +178,14 @@ pub fn Outreach.place_in_line(self, channel: Channel, now: MonotonicTime) -> Pla
   if @is_done { return none }
   :waiting(due, turn) = @phase else return none
   if now < (if channel == turn { due } else { due + takeover_delay }) { return none }
-  (@rank.on(channel), @sent_count, due)
+  (@rank(channel), @sent_count, due)
 }
 
 pub fn Outreach.may_have_had_message(self) -> Bool { @sent_count > 0 }
 
 pub fn Outreach.awaits_first_call(self) -> Bool { not @is_done and not @may_have_had_call }
 
-pub fn Outreach.calls_tried(self) -> Int { @tries.voice }
+pub fn Outreach.calls_tried(self) -> Int { @try_counts.voice }
 
 // It's due, and it's the voice service's turn, after a message that may have gone out.
 pub fn Outreach.is_due_a_call(self, now: MonotonicTime) -> Bool {
@@ -192,12 +199,11 @@ pub fn Outreach.call_due(self, now: MonotonicTime) -> Int {
 
 // It's due a call, and voice has tried it no more than so many times.
 pub fn Outreach.is_due_a_call_within(self, calls_tried: Int, now: MonotonicTime) -> Bool {
-  @is_due_a_call(now) and @tries.voice <= calls_tried
+  @is_due_a_call(now) and @try_counts.voice <= calls_tried
 }
 
-// Which of this channel's tries was the latest to go to this contact, from 1. It's 0 if none has.
-fn Outreach.latest_try(self, contact: Contact, channel: Channel) -> Int {
-  @latest_tries.get(contact)?.on(channel) else 0
+fn Outreach.latest_try(self, contact: Contact, channel: Channel) -> TryNumber {
+  @latest_tries.get(contact)?.on(channel) else never_tried
 }
 
 // This contact has gone to the back of this channel's round, and nobody else has moved.
@@ -244,16 +250,16 @@ pub fn Outreach.begin_try(edit self, channel: Channel) -> Contact {
 }
 
 fn Outreach.count_try(edit self, contact: Contact, channel: Channel) {
-  @tries.add(channel)
-  count = @tries.on(channel)
-  @latest_tries.get_or_insert(contact, Tries {}).set(channel, count)
-  @rank.set(channel, count)
+  number = @try_counts.on(channel) + 1
+  @try_counts.set(channel, number)
+  @latest_tries.get_or_insert(contact, PerChannel.both(never_tried)).set(channel, number)
+  @is_hurried.set(channel, false)
 }
 
 fn Outreach.count_sent(edit self, channel: Channel) {
   @sent_count += 1
   if channel is :voice { @may_have_had_call = true }
-  @rank = @tries
+  @is_hurried = PerChannel.both(false)
 }
 
 // Gives the next turn to the other channel.
