@@ -1,7 +1,7 @@
 // One notice on its way to every household: what to send next, and what the answers mean.
 import ./confirmation { Ask, Confirmation, Withdrawal, counts_for, is_entry_of }
 import ./outreach {
-  Channel, Fate, Outreach, PastTry, Place, is_confirmed, is_settled, is_unreachable,
+  Channel, Fate, Outreach, PastTry, Place, RetryWait, is_confirmed, is_settled, is_unreachable,
 }
 import ./report { Outstanding }
 import ./roster { Child, Contact, Household, Name, Phone }
@@ -124,7 +124,7 @@ pub fn Campaign.new(
   id: Str,
   notice: Str,
   households: [Household],
-  retry_wait: Duration,
+  retry_wait: RetryWait,
   now: MonotonicTime,
 ) -> Campaign {
   proved require roster.has_unique_ids(households)

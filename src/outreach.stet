@@ -46,7 +46,7 @@ pub type Outreach {
   pub readonly household: Household,
   // In the order that they came. One that covers nobody new is needed if another is taken back.
   pub readonly confirmations: List<Confirmation> = [],
-  pub readonly retry_wait: Duration,
+  pub readonly retry_wait: RetryWait,
   // Each contact's latest try, which is its place in that channel's round of the numbers.
   latest_tries: Map<Contact, PerChannel<TryNumber>> = Map(),
 
@@ -96,7 +96,7 @@ pub spec fn Outreach.could_help(self, contact: Contact) -> Bool {
   }
 }
 
-pub fn Outreach.new(household: Household, retry_wait: Duration, now: MonotonicTime) -> Outreach {
+pub fn Outreach.new(household: Household, retry_wait: RetryWait, now: MonotonicTime) -> Outreach {
   claim result.household == household and result.confirmations.is_empty()
   claim result.retry_wait == retry_wait
   claim result.phase == :waiting(now, :text)
@@ -256,12 +256,6 @@ fn Outreach.count_try(edit self, contact: Contact, channel: Channel) {
   @is_hurried.set(channel, false)
 }
 
-fn Outreach.count_sent(edit self, channel: Channel) {
-  @sent_count += 1
-  if channel is :voice { @may_have_had_call = true }
-  @is_hurried = PerChannel.both(false)
-}
-
 // Gives the next turn to the other channel.
 pub fn Outreach.end_try(edit self, channel: Channel, fate: Fate, now: MonotonicTime) {
   // A household that may have got a message has the whole wait in which to answer it.
@@ -272,8 +266,22 @@ pub fn Outreach.end_try(edit self, channel: Channel, fate: Fate, now: MonotonicT
   }
 
   :sending(turn) = @phase else return
-  if fate is :sent { @count_sent(channel) }
-  @phase = :waiting(now + wait_after(fate, channel == turn, @retry_wait), channel.other())
+  @begin_wait(turn, Ending { channel, fate, at: now, retry_wait: @retry_wait }, earliest: now)
+}
+
+// How a try ended, and the retry wait of the run that made it.
+data Ending { channel: Channel, fate: Fate, at: MonotonicTime, retry_wait: Duration }
+
+// `turn` is the channel whose turn that try was. The household isn't due before `earliest`.
+fn Outreach.begin_wait(edit self, turn: Channel, ending: Ending, earliest: MonotonicTime) {
+  if ending.fate is :sent {
+    @sent_count += 1
+    @is_hurried = PerChannel.both(false)
+    if ending.channel is :voice { @may_have_had_call = true }
+  }
+
+  due = ending.at + wait_after(ending.fate, ending.channel == turn, ending.retry_wait)
+  @phase = :waiting(max(due, earliest), ending.channel.other())
 }
 
 fn wait_after(fate: Fate, had_turn: Bool, retry_wait: Duration) -> Duration {
@@ -299,10 +307,8 @@ pub fn Outreach.recall(edit self, past: PastTry, start: MonotonicTime) {
 
   claim @has_just_tried(old self, past.ask.contact, past.ask.channel)
 
-  channel = past.ask.channel
-  @count_try(past.ask.contact, channel)
+  PastTry { ask, fate, ended, retry_wait } = past
+  @count_try(ask.contact, ask.channel)
   :waiting(_, turn) = @phase else return
-  if past.fate is :sent { @count_sent(channel) }
-  due = past.ended + wait_after(past.fate, channel == turn, past.retry_wait)
-  @phase = :waiting(max(due, start), channel.other())
+  @begin_wait(turn, Ending { channel: ask.channel, fate, at: ended, retry_wait }, earliest: start)
 }
