@@ -99,6 +99,25 @@ pub fn History.may_have_replies(self, channel: Channel) -> Bool {
   @attempts.any((_, attempt) => attempt.ask.channel == channel and attempt.fate() is :sent)
 }
 
+pub type Step = message(id: Str, read Attempt) | withdrawal(household: Str)
+
+// In the order saved.
+pub fn History.messages_and_withdrawals(self) -> List<Step> {
+  // Each has the number of messages before it. The sort is stable, so a withdrawal stays ahead of
+  // the message that followed it.
+  var steps = List<(Int, Step)>()
+  for change in @office_changes {
+    if change is :withdrawn(taken, before) { steps.push((before, :withdrawal(taken.household))) }
+  }
+
+  for before in 0..@attempts.size {
+    steps.push((before, :message(@attempts.key_at(before), @attempts.value_at(before))))
+  }
+
+  steps.sort_by_int(((before, _)) => before)
+  steps.map(((_, step)) => step)
+}
+
 fn History.add(edit self, entry: Entry, at: Moment) {
   // A withdrawal removes every repeat of its entry, and nothing else. No other line removes a
   // confirmation, and none brings one back, unless it's that confirmation made again.
@@ -147,4 +166,26 @@ test "a line that's cut short says nothing" (confirmation: Confirmation, length:
   line = Entry.confirmed(confirmation).line(Moment.epoch())
   expect read(line).confirmations == [confirmation]
   expect read(line.bytes.first_items(min(Int(length), line.size - 2))).confirmations == []
+}
+
+test "messages and withdrawals are replayed in the order saved" (
+  are_messages: List<Bool>,
+  ask: Ask,
+) {
+  var history = History {}
+  for n, is_message in are_messages {
+    entry: Entry = if is_message {
+      :message(Posting { id: "{n}", ask: Flat(copy ask) })
+    } else {
+      :withdrawn(Withdrawal { household: "{n}", guardian: "Maria" })
+    }
+
+    history.add(entry, Moment.epoch())
+  }
+
+  labels = history.messages_and_withdrawals().map(step => match step {
+    :message(label, _) | :withdrawal(label) => label.to_int()
+  })
+
+  expect labels == List.filled_by(are_messages.size, n => some(n))
 }

@@ -1,7 +1,7 @@
 // Rebuilds a campaign from its record, under the roster as it is now.
 import ./campaign { Campaign }
 import ./confirmation { Confirmation, counts_for }
-import ./history { History }
+import ./history { Attempt, History }
 import ./outreach { Channel, PastTry, is_confirmed }
 import ./schedule { Schedule }
 import ./worker { max_lateness }
@@ -25,38 +25,30 @@ pub fn last_arrival(saved: History, now: Now) -> MonotonicTime {
   if saved.is_unfinished { now.time + max_lateness } else { now.time }
 }
 
-// `retry_wait` is for a message whose own run's is lost.
+// Replays the messages and the withdrawals in the order saved. A withdrawal hurries its household,
+// and only the tries that follow it make up for that. `retry_wait` is for a message whose own run's
+// is lost.
 pub fn restore_tries(edit campaign: Campaign, saved: History, retry_wait: Duration, now: Now) {
   start = last_arrival(saved, now)
-  var withdrawn_after = Map<Text, Size>()
-  for change in saved.office_changes {
-    if change is :withdrawn(taken, attempts) { withdrawn_after[taken.household] = attempts }
-  }
-
-  for household, _ in withdrawn_after { campaign.hurry(household) }
-
-  var recalled = 0
-  for id, attempt in saved.attempts {
-    // A request that a kill interrupted ended by its time limit at the latest.
-    ended = now.time_at(attempt.ending?.1 else (attempt.began + max_lateness))
-    past = PastTry {
-      ask: attempt.ask,
-      fate: attempt.fate(),
-      ended,
-      retry_wait: attempt.retry_wait else retry_wait,
-    }
-
-    campaign.recall(id, past, start)
-    recalled += 1
-
-    // Only a try that came after a withdrawal makes up for it.
-    if withdrawn_after.get(past.ask.household) is some(attempts) and recalled <= attempts {
-      campaign.hurry(past.ask.household)
+  for step in saved.messages_and_withdrawals() {
+    match step {
+      :message(id, attempt) => campaign.recall(id, past_try(attempt, retry_wait, now), start)
+      :withdrawal(household) => campaign.hurry(household)
     }
   }
 
   unread = Channel.all.filter(channel => saved.may_have_replies(channel))
   campaign.hold_retries(unread, start + longest_hold)
+}
+
+fn past_try(attempt: Attempt, retry_wait: Duration, now: Now) -> PastTry {
+  PastTry {
+    ask: attempt.ask,
+    fate: attempt.fate(),
+    // A request that a kill interrupted ended by its time limit at the latest.
+    ended: now.time_at(attempt.ending?.1 else (attempt.began + max_lateness)),
+    retry_wait: attempt.retry_wait else retry_wait,
+  }
 }
 
 pub fn schedule_for(channel: Channel, saved: History, now: Now) -> Schedule {
