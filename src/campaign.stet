@@ -351,6 +351,16 @@ pub fn Campaign.ask(self, message_id: Str) -> Ask? {
   Ask { household: home.id, contact, channel, children: home.children_of(contact.guardian) }
 }
 
+// Who confirmed a message of this run or of an earlier one, and what that message asked.
+type Confirmer = addressee(Ask) | other_number(Ask, from: Text)
+
+// Returns none if the event confirms no such message.
+fn Campaign.confirmer_of(self, event: Event) -> Confirmer? {
+  :confirmation(message_id, from) = event else return none
+  ask = try @ask(message_id)
+  if from == ask.contact.phone { :addressee(ask) } else { :other_number(ask, from) }
+}
+
 // The confirmation that `hear` would judge for this event. It's worth saving even if it covers
 // nobody new, since a corrected roster may need it.
 pub fn Campaign.reply_in(self, event: Event) -> Confirmation? {
@@ -362,9 +372,7 @@ pub fn Campaign.reply_in(self, event: Event) -> Confirmation? {
     }
   }
 
-  :confirmation(message_id, from) = event else return none
-  ask = try @ask(message_id)
-  if from == ask.contact.phone { ask.reply() } else { none }
+  if @confirmer_of(event) is some(:addressee(ask)) { ask.reply() } else { none }
 }
 
 // A confirmation counts only if it's of one of the campaign's messages, and comes from the phone
@@ -401,9 +409,10 @@ pub fn Campaign.hear(edit self, event: Event) -> Heard? {
     result is not some(:wrong_number(_, _, _))
   }
 
-  :confirmation(message_id, from) = event else return none
-  ask = try @ask(message_id)
-  if from != ask.contact.phone { return :wrong_number(ask.household, ask.contact.phone, from) }
+  ask = match try @confirmer_of(event) {
+    :addressee(asked) => asked
+    :other_number(asked, from) => return :wrong_number(asked.household, asked.contact.phone, from)
+  }
 
   reply = ask.reply()
   if @accept(reply) is some(progress) { return :progress(progress) }

@@ -76,13 +76,12 @@ pub fn take_back(saved: History, id: Str, guardian: Str) -> TakenBack {
     }
   }
 
-  entries = saved.confirmations.filter(
-    given => given.by is :office and given.household == id and given.guardian == guardian
-  )
-  first = entries.first()
-    else fail Refused { reason: "{guardian} has no entry to take back in household {id}" }
+  refusal = Refused { reason: "{guardian} has no entry to take back in household {id}" }
+  (some(household), some(name)) = (Name.of(id), Name.of(guardian)) else fail refusal
+  withdrawal = Withdrawal { household, guardian: name }
+  entries = saved.confirmations.filter(given => withdrawal.takes_back(given))
+  if entries.is_empty() { fail refusal }
 
-  withdrawal = Withdrawal { household: first.household, guardian: first.guardian }
   TakenBack { withdrawal, children: children_in(entries) }
 }
 

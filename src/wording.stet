@@ -31,8 +31,8 @@ pub fn message(notice: Str, outreach: Outreach, guardian: Name) -> Text {
   claim names_all(result, outreach.household.children)
 
   siblings = outreach.household.children
-  theirs = siblings.filter(child => child.guardians.has(guardian))
+  theirs = outreach.household.children_of(guardian)
   opening = "{notice}\nThis notice is for {list_names(siblings)}"
   address = ". {guardian}, please confirm for "
-  opening + address + "{list_names(theirs)}. Nobody else should confirm this message."
+  opening + address + "{join_names(theirs)}. Nobody else should confirm this message."
 }
