@@ -8,6 +8,7 @@ import ./history { History }
 import ./logbook { Logbook }
 import ./lookout
 import ./record { Record }
+import ./report
 import ./roster { Household, Name }
 import ./shutdown { Shutdown }
 import ./wording
@@ -146,15 +147,13 @@ fn heed(news: History) {
 
 fn heed_entry(given: Confirmation) {
   progress = Notices.accept(given) else return
-  left = progress.children_left.with_noun("child", "children")
-  Logbook.add(
-    "{given.household}: {given.guardian} confirmed at the office, which leaves {left} there"
-  )
+  effect = report.which_leaves(progress.children_left)
+  Logbook.add("{given.household}: {given.guardian} confirmed at the office, {effect}")
 }
 
 fn heed_withdrawal(withdrawal: Withdrawal) {
   effect = if Notices.withdraw(withdrawal) is some(left) {
-    "which leaves {left.with_noun("child", "children")} there"
+    report.which_leaves(left)
   } else {
     "but this run's roster has no such household"
   }

@@ -1,4 +1,4 @@
-// What the office is told when a run or a check ends.
+// What the office is told of the children who are still unconfirmed.
 import printf { replace_control_chars }
 import ./outreach { Outreach, is_confirmed }
 import ./roster { Child, Contact, Household, Name, can_be_confirmed }
@@ -94,20 +94,30 @@ fn heading(count: Size) -> Text {
   "Stopped with {count.with_noun("child", "children")} still unconfirmed:\n"
 }
 
-pub fn line(listed: Outstanding) -> Text {
+fn line(listed: Outstanding) -> Text {
   // It's one line, whatever the names hold, and it begins with the child and the household.
   claim result.ends_with("\n") and not result.bytes[..result.size - 1].has('\n')
   claim result.starts_with(
     replace_control_chars(listed.child.name) + " (" + replace_control_chars(listed.household) + ")"
   )
 
+  describe(listed) + "\n"
+}
+
+// The child, the household and whom to call.
+pub fn describe(listed: Outstanding) -> Text {
   phones = if listed.contacts.is_empty() {
     "no number to call"
   } else {
     listed.contacts.map(contact => "{contact.guardian} {contact.phone}").join(", ")
   }
 
-  "{replace_control_chars(listed.child.name)} ({replace_control_chars(listed.household)}): {replace_control_chars(phones)}\n"
+  "{replace_control_chars(listed.child.name)} ({replace_control_chars(listed.household)}): {replace_control_chars(phones)}"
+}
+
+// Ends a line of the log about a household, with how many of its children are now unconfirmed.
+pub fn which_leaves(children_left: Size) -> Text {
+  "which leaves {children_left.with_noun("child", "children")} there"
 }
 
 test "a name can't add a line to the report" {

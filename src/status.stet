@@ -10,7 +10,7 @@ pub fn text(campaign: Campaign, saved: History) -> Text {
   counts = sent_counts(saved)
   unconfirmed = campaign.outstanding().map(each => {
     count = counts.get((each.household, each.child.name)) else 0
-    "{report.line(each).trim_suffix("\n")} ({count} sent)\n"
+    "{report.describe(each)} ({count} sent)\n"
   })
 
   var confirmed = List<Text>()

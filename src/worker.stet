@@ -288,8 +288,8 @@ fn poll(service: Service, cursor: Str) {
 fn describe(heard: Heard) -> Text {
   match heard {
     :progress(progress) => {
-      left = progress.children_left.with_noun("child", "children")
-      "{progress.household}: {progress.guardian} confirmed, which leaves {left} there"
+      effect = report.which_leaves(progress.children_left)
+      "{progress.household}: {progress.guardian} confirmed, {effect}"
     }
     :wrong_number(household, sent_to, from) =>
       "{household}: ignored a confirmation from {from}, since its message went to {sent_to}"
