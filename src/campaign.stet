@@ -232,8 +232,22 @@ fn Campaign.choose(self, channel: Channel, now: MonotonicTime, reserve: Size) ->
     every each in @outreaches { not @may_take(each, channel, now, reserve) }
   }
 
-  for (_, at) in @group_leaders(channel, now) {
+  leaders = @group_leaders(channel, now)
+  for (_, at) in leaders {
     if channel is :voice or not @is_left_to_voice(@outreaches[at], reserve, now) { return at }
+  }
+
+  // Every leader is left to voice, and the rest of its group with it.
+  prove every each in @outreaches {
+    every (_, at) in leaders {
+      @outreaches[at].call_due(now) != each.call_due(now) or @is_left_to_voice(each, reserve, now)
+    }
+  }
+
+  prove channel is :text or leaders.is_empty()
+  prove every each in @outreaches {
+    @place_of(each, channel, now) is none
+      or (channel is :text and @is_left_to_voice(each, reserve, now))
   }
 
   none
@@ -243,8 +257,30 @@ fn Campaign.choose(self, channel: Channel, now: MonotonicTime, reserve: Size) ->
 // of each group's first household, in the line's order. A group is left to the voice service as a
 // whole or not at all, so that slow question need only be asked of these few.
 fn Campaign.group_leaders(self, channel: Channel, now: MonotonicTime) -> List<(Place, Size)> {
+  claim every (_, at) in result {
+    at < @outreaches.size and @place_of(@outreaches[at], channel, now) is not none
+  }
+
+  // Everyone in line has a leader.
+  claim every each in @outreaches {
+    @place_of(each, channel, now) is none
+      or any (_, at) in result { @outreaches[at].call_due(now) == each.call_due(now) }
+  }
+
   var leaders = List<(Place, Size)?>()
   for at, each in @outreaches {
+    invariant every group, leader in leaders {
+      if leader is some((_, first)) {
+        first < at
+          and @place_of(@outreaches[first], channel, now) is not none
+          and @outreaches[first].call_due(now) == group
+      }
+    }
+
+    invariant every seen in @outreaches[..at] {
+      @place_of(seen, channel, now) is none or leaders.get(seen.call_due(now)) is some(some(_))
+    }
+
     place = @place_of(each, channel, now) else continue
     group = each.call_due(now)
     if leaders.get(group) is some(some((best, _))) and best <= place { continue }

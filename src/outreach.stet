@@ -55,7 +55,7 @@ pub type Outreach {
   pub readonly phase: Phase,
   // The tries, on either channel, that may have gone out.
   sent_count: Int = 0,
-  try_counts: PerChannel<Int> = PerChannel.both(0),
+  try_counts: PerChannel<Size> = PerChannel.both(0),
   // Whether it goes first in that channel's line, since an entry was taken back.
   is_hurried: PerChannel<Bool> = PerChannel.both(false),
   pub readonly is_done: Bool,
@@ -66,7 +66,6 @@ pub type Outreach {
 
   claim every each in @confirmations { each.stands_in(@household) }
 
-  claim @try_counts.text >= 0 and @try_counts.voice >= 0
   claim every _, latest in @latest_tries {
     latest.text <= @try_counts.text and latest.voice <= @try_counts.voice
   }
@@ -250,8 +249,8 @@ pub fn Outreach.begin_try(edit self, channel: Channel) -> Contact {
 }
 
 fn Outreach.count_try(edit self, contact: Contact, channel: Channel) {
-  number = @try_counts.on(channel) + 1
-  @try_counts.set(channel, number)
+  if channel is :text { @try_counts.text += 1 } else { @try_counts.voice += 1 }
+  number = @try_counts.on(channel)
   @latest_tries.get_or_insert(contact, PerChannel.both(never_tried)).set(channel, number)
   @is_hurried.set(channel, false)
 }
