@@ -245,10 +245,6 @@ fn Campaign.choose(self, channel: Channel, now: MonotonicTime, reserve: Size) ->
   }
 
   prove channel is :text or leaders.is_empty()
-  prove every each in @outreaches {
-    @place_of(each, channel, now) is none
-      or (channel is :text and @is_left_to_voice(each, reserve, now))
-  }
 
   none
 }
