@@ -1,14 +1,21 @@
 // These tests run the real main against fake services, on a simulated network and clock.
-import server/scenarios {
-  Behavior, Checkpoint, CommandResult, FakeResponse, HostProcess, Peers, checkpoint, peer_address,
-  read_file, read_file_bytes, set_disk_fault, run_command, set_peer, set_peer_behavior,
-  set_peer_deadline, start_command, wait, write_file,
-}
 import tasks
 import time
+import server/scenarios {
+  Behavior, Checkpoint, CommandResult, FakeResponse, Peers, checkpoint, peer_address, read_file,
+  read_file_bytes, run_command, set_disk_fault, set_peer, set_peer_behavior, set_peer_deadline,
+  start_command, wait, write_file,
+}
 import ./fakes { FakeServices }
-import ./history
-import ./samples { maria, maria_at_work, priya, tom }
+import ./samples { elm, maria, maria_at_work, oak, priya, tom }
+import ./end_to_end/helpers/records {
+  asking, enter, entering, expect_refusal, lost, make_record, recorded, resuming, saved,
+  saved_confirmers, status_lines, take_back, withdrawing,
+}
+import ./end_to_end/helpers/rosters { enroll, lose_elm_street, mistype }
+import ./end_to_end/helpers/runs {
+  Halt, answer, halt, messages_by, peak_rate, stop, tries, tries_of,
+}
 
 with scenarios, Peers = FakeServices {}
 
@@ -24,22 +31,10 @@ fn at_the_office(story: fn()) {
   scenarios.run(main, autostart: false, settings: settings, files: files, story)
 }
 
-fn answer(channel: Str, phones: [Str]) {
-  for phone in phones { Peers.answering.add((channel, phone)) }
-}
-
-// Says where each message went, in order.
-fn tries() -> List<Text> { Peers.sent.map(sent => "{sent.channel} {sent.to}") }
-
-// Presses Ctrl-C, and returns the names in the report. The exit may be later than the report if a
-// request is in doubt.
-fn stop(process: HostProcess, is_in_doubt: Bool = false) -> List<Text> {
-  process.signal(:int)
-  wait(10ms)
-  report = process.stdout()
-  expect process.wait_for_exit(if is_in_doubt { 11990ms } else { 990ms }) == 1
-  expect process.stdout() == report
-  report.lines()[1..].map(line => line.cut_text(" (").0)
+// For the commands that need no service settings.
+fn at_the_door(story: fn()) {
+  files: [(Str, [u8])] = [("notice", "School closes at noon.\n"), ("roster", samples.roster_json)]
+  scenarios.run(main, autostart: false, files: files, story)
 }
 
 fn refused(problem: Str) -> CommandResult {
@@ -236,13 +231,6 @@ test "every confirmation is heard before any retry, whatever the size of the pag
 }
 
 // ## Slips in the roster
-
-// Replaces the roster with the sample, after making these changes to its text.
-fn mistype(changes: [(Str, Str)]) {
-  var source = samples.roster_json.utf8_lossy()
-  for (right, wrong) in changes { source = source.replace(right, wrong) }
-  write_file("roster", source)
-}
 
 const ready =
   "Notice: School closes at noon.\nReady for 4 children in 2 households. Nothing was sent.\n"
@@ -480,30 +468,6 @@ test "if standard output has gone, the list goes to standard error" {
 }
 
 // ## Rate limits
-
-// Replaces the roster with households of one child and one guardian, and returns their phones.
-fn enroll(count: Int) -> List<Text> {
-  phones = List.filled_by(count, n => "+1555555{n.zero_pad(4)}")
-  entries = phones.map(
-    phone => `{"id": "#", "guardians": [{"name": "g", "phones": ["#"]}],`.replace("#", phone)
-      + ` "children": [{"name": "c", "guardians": ["g"]}]}`
-  )
-  write_file("roster", `{"households": [` + entries.join(",") + "]}")
-  phones
-}
-
-fn most_in_a_second(times: [MonotonicTime]) -> Int {
-  times.map(first => times.count(time => first <= time <= first + 1s)).max() else 0
-}
-
-// The most requests that reached this service in a second, or that it acted on in a second.
-fn peak_rate(service: Str, since: Checkpoint) -> Int {
-  arrivals = since.outgoing_calls("").filter(call => call.peer == service)
-  max(
-    most_in_a_second(arrivals.map(call => MonotonicTime.distant_past() + 1ms * call.at)),
-    most_in_a_second(Peers.request_times.get(service) else []),
-  )
-}
 
 test "many households are contacted at once, at the limit and not above it" {
   at_the_office(() => {
@@ -865,10 +829,6 @@ test "whatever the network does, only the right parent confirms and nobody is ru
 
 // ## First calls
 
-fn messages_by(channel: Str) -> List<fakes.Sent> {
-  Peers.sent.filter(sent => sent.channel == channel)
-}
-
 test "families who don't answer texts are all called within 6 minutes" {
   set_time_limit(120s)
   at_the_office(() => {
@@ -1034,29 +994,6 @@ test "repeat texts never leave a working voice service idle while a family await
 
 // ## Making a record
 
-const recorded = "notice roster --record today"
-const resuming = "notice roster --record today --resume"
-const asking = "notice roster --record today --status"
-
-fn make_record() {
-  expect run_command("{recorded} --prepare")
-    == CommandResult { stdout: "The record is ready. Nothing was sent.\n" }
-}
-
-// For the commands that need no service settings.
-fn at_the_door(story: fn()) {
-  files: [(Str, [u8])] = [("notice", "School closes at noon.\n"), ("roster", samples.roster_json)]
-  scenarios.run(main, autostart: false, files: files, story)
-}
-
-// Expects the command to be refused in words that include these, with nothing sent or changed.
-fn expect_refusal(command: Str, words: Str) {
-  (saved, sent) = (read_file("today"), Peers.sent.size)
-  result = run_command(command)
-  expect result.exit_code == 2 and result.stdout == "" and result.stderr.contains(words)
-  expect read_file("today") == saved and Peers.sent.size == sent
-}
-
 test "a new record never takes the place of a file" {
   at_the_door(() => {
     if each(true, false) { make_record() } else { write_file("today", "") }
@@ -1098,17 +1035,6 @@ test "a record isn't sent as the notice" {
 }
 
 // ## Confirming at the office
-
-const elm = "14 Elm St"
-const oak = "9 Oak Ave"
-
-fn entering(guardian: Str, household: Str) -> Text {
-  "{recorded} --confirm '{guardian}' --household '{household}'"
-}
-
-fn enter(guardian: Str, household: Str) {
-  expect run_command(entering(guardian, household)).exit_code == 0
-}
 
 test "the office can enter a guardian's confirmation, and repeat it" {
   at_the_door(() => {
@@ -1158,13 +1084,6 @@ test "only a record of this notice, as it's sent, can be used" {
 }
 
 // ## Saving a run
-
-fn saved() -> history.History {
-  contents = read_file("today") else panic("there's a record")
-  history.read(contents.cut('\n').1 else "")
-}
-
-fn saved_confirmers() -> List<Text> { saved().confirmations.map(each => each.guardian) }
 
 test "a run with a record sends as any other, and saves each message and confirmation" {
   at_the_office(() => {
@@ -1222,8 +1141,6 @@ test "a disk that never recovers doesn't keep the run from ending" {
 }
 
 // ## Status
-
-fn status_lines() -> List<Text> { run_command(asking).stdout.lines().map(line => "{line}") }
 
 test "the office's entries show in the status, which follows a corrected roster" {
   at_the_door(() => {
@@ -1395,13 +1312,6 @@ test "a run neither heeds nor adds to another record that takes its record's nam
 }
 
 // ## Resuming
-
-type Halt = ctrl_c | kill
-
-fn halt(process: HostProcess, how: Halt) {
-  process.signal(if how is :kill { :kill } else { :int })
-  expect process.wait_for_exit(12s) == if how is :kill { 137 } else { 1 }
-}
 
 test "a resumed run leaves the confirmed alone, and keeps each household's wait and turn" {
   at_the_office(() => {
@@ -1697,14 +1607,6 @@ test "a reply is kept for a household that the roster lacks for a while" {
 
 // ## Taking back an entry
 
-fn withdrawing(guardian: Str, household: Str) -> Text {
-  "{recorded} --withdraw '{guardian}' --household '{household}'"
-}
-
-fn take_back(guardian: Str, household: Str) {
-  expect run_command(withdrawing(guardian, household)).exit_code == 0
-}
-
 test "an entry can be taken back once, and then entered again" {
   at_the_door(() => {
     mistype([(`, "+15555550102"`, ""), (priya, "555-0104")])
@@ -1848,8 +1750,6 @@ test "a withdrawal is saved whole or not at all, and outlives a power cut once i
 }
 
 // ## Taking back an entry during a run
-
-fn tries_of(phone: Str) -> List<fakes.Sent> { Peers.sent.filter(sent => sent.to == phone) }
 
 test "a live run heeds a withdrawal within 2 s, logs it, and tries the family again" {
   at_the_office(() => {
@@ -2086,19 +1986,6 @@ test "a live run logs a withdrawal for a household that its roster lacks" {
 }
 
 // ## Children whom the roster has lost
-
-fn lose_elm_street() {
-  write_file(
-    "roster",
-    `{"households": [{"id": "9 Oak Ave", "guardians": [{"name": "Priya Shah", "phones": ["+15555550104"]}],`
-      + ` "children": [{"name": "Dev Shah", "guardians": ["Priya Shah"]}]}]}`,
-  )
-}
-
-fn lost(child: Str, household: Str) -> Text {
-  "closure-notice: {child} ({household}) is unconfirmed in the record, but the roster no longer has "
-    + "that child there\n"
-}
 
 test "the children whom a stopped run asked for are warned of if the roster loses them" {
   at_the_office(() => {

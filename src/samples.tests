@@ -4,6 +4,9 @@ import ./roster
 
 pub const roster_json: [u8] = embed "../sample/roster.json"
 
+pub const elm = "14 Elm St"
+pub const oak = "9 Oak Ave"
+
 pub const maria = "+15555550101"
 pub const maria_at_work = "+15555550102"
 pub const tom = "+15555550103"
