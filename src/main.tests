@@ -12,7 +12,10 @@ import ./end_to_end/helpers/records {
   asking, enter, entering, expect_refusal, lost, make_record, recorded, resuming, saved,
   saved_confirmers, status_lines, take_back, withdrawing,
 }
-import ./end_to_end/helpers/rosters { enroll, lose_elm_street, mistype }
+import ./end_to_end/helpers/rosters {
+  Child, Guardian, Household, enroll, lose_elm_street, mistype, restore_sample, small_household,
+  write_roster,
+}
 import ./end_to_end/helpers/runs {
   Halt, answer, halt, messages_by, peak_rate, stop, tries, tries_of,
 }
@@ -333,19 +336,16 @@ type Homes = List<Home> where it.size <= 8
 
 test "whatever the slips, an unreachable child is listed and delays nobody" (others: Homes) {
   at_the_office(() => {
-    var entries = List<Text>(), reachable = List<Text>(), unreachable = List<Text>()
+    var households = List<Household>(), reachable = List<Text>(), unreachable = List<Text>()
     for n, home in others + [Home.sound] {
       phone = if home is :wrong_number { "555-010{n}" } else { "+1555555010{n}" }
-      guardians = match home {
-        :sound | :wrong_number => `["g"]`
-        :wrong_name => `["G"]`
-        :no_guardian => "[]"
+      authorized: List<Text> = match home {
+        :sound | :wrong_number => ["g"]
+        :wrong_name => ["G"]
+        :no_guardian => []
       }
 
-      entries.push(
-        `{"id": "#", "guardians": [{"name": "g", "phones": ["#"]}],`.replace("#", phone)
-          + ` "children": [{"name": "c", "guardians": #}]}`.replace("#", guardians)
-      )
+      households.push(small_household(phone, authorized))
       if home is :sound {
         reachable.push(phone)
       } else {
@@ -353,7 +353,7 @@ test "whatever the slips, an unreachable child is listed and delays nobody" (oth
       }
     }
 
-    write_file("roster", `{"households": [` + entries.join(",") + "]}")
+    write_roster(households)
     for phone in reachable { answer("text", [phone]) }
 
     // The first second has room for just those who can be reached.
@@ -1336,7 +1336,7 @@ test "a corrected number is tried next, and a reply from the old one no longer c
     halt(first, :ctrl_c)
     for sent in copy Peers.sent { Peers.report(sent, "confirmed", sent.to) }
 
-    mistype([])
+    restore_sample()
     second = start_command(resuming)
     wait(125s)
     expect stop(second) == ["Ben Reed", "Dev Shah"]
@@ -1600,7 +1600,7 @@ test "a reply is kept for a household that the roster lacks for a while" {
     second = start_command(resuming)
     wait(3s)
     expect stop(second) == ["Ben Reed", "Dev Shah"]
-    mistype([])
+    restore_sample()
     expect status_lines().has("Dev Shah (9 Oak Ave): Priya Shah, by text")
   })
 }
@@ -1659,7 +1659,7 @@ test "every repeat of an entry is taken back, whatever the roster says now or la
       stdout: "Took back Tom Reed's entry for Ben Reed, Cleo Reed and Ana Lopez.\n",
     }
 
-    mistype([])
+    restore_sample()
     expect status_lines()[0] == "Unconfirmed: 4"
     enter("Tom Reed", elm)
     expect run_command(withdrawing("Tom Reed", elm)).stdout
@@ -2031,7 +2031,7 @@ type Export = whole | new_address | new_name | swapped_children
 
 fn Export.write(self) {
   match self {
-    :whole => mistype([])
+    :whole => restore_sample()
     :new_address => mistype([(elm, "14 Elm Rd")])
     :new_name => mistype([("Cleo Reed", "Cleo Lopez")])
     :swapped_children => mistype([("Ana Lopez", "#"), ("Dev Shah", "Ana Lopez"), ("#", "Dev Shah")])
@@ -2285,18 +2285,9 @@ fn Version.guardian_of(self, child: Str) -> Text {
 }
 
 fn Version.write(self) {
-  guardians =
-    ["Maria", "Tom"].map(name => "\{\"name\": \"{name}\", \"phones\": [\"{@phone_of(name)}\"]}")
-  children =
-    ["Ana", "Ben"].map(name => "\{\"name\": \"{name}\", \"guardians\": [\"{@guardian_of(name)}\"]}")
-  write_file(
-    "roster",
-    `{"households": [{"id": "h", "guardians": [`
-      + guardians.join(",")
-      + `], "children": [`
-      + children.join(",")
-      + "]}]}",
-  )
+  guardians = ["Maria", "Tom"].map(name => Guardian { name, phones: [@phone_of(name)] })
+  children = ["Ana", "Ben"].map(name => Child { name, guardians: [@guardian_of(name)] })
+  write_roster([Household { id: "h", guardians, children }])
 }
 
 // What a parent said: who they are, the words that name their children, and any number they used.
