@@ -22,7 +22,8 @@ import ./end_to_end/helpers/runs {
 
 with scenarios, Peers = FakeServices {}
 
-fn at_the_office(story: fn()) {
+// Runs the story on a machine that has the settings for both fake services.
+pub fn with_services(story: fn()) {
   settings: [Str] = [
     "TEXT_URL={peer_address("text")}",
     "TEXT_TOKEN=text-token",
@@ -30,14 +31,16 @@ fn at_the_office(story: fn()) {
     "VOICE_TOKEN=voice-token",
   ]
   for service in ["text", "voice"] { set_peer_deadline(service, 10s) }
-  files: [(Str, [u8])] = [("notice", "School closes at noon.\n"), ("roster", samples.roster_json)]
-  scenarios.run(main, autostart: false, settings: settings, files: files, story)
+  scenarios.run(main, autostart: false, settings: settings, files: sample_files(), story)
 }
 
-// For the commands that need no service settings.
-fn at_the_door(story: fn()) {
-  files: [(Str, [u8])] = [("notice", "School closes at noon.\n"), ("roster", samples.roster_json)]
-  scenarios.run(main, autostart: false, files: files, story)
+// Runs it on one that has no such settings, which only the commands that send should need.
+pub fn without_services(story: fn()) {
+  scenarios.run(main, autostart: false, files: sample_files(), story)
+}
+
+fn sample_files() -> List<(Str, [u8])> {
+  [("notice", "School closes at noon.\n"), ("roster", samples.roster_json)]
 }
 
 fn refused(problem: Str) -> CommandResult {
@@ -47,7 +50,7 @@ fn refused(problem: Str) -> CommandResult {
 // ## Starting
 
 test "--check shows the notice as it would be sent, and sends nothing" {
-  at_the_office(() => {
+  with_services(() => {
     notice = "School closes at noon.\nUse the east gate \{not the main one}."
     write_file("notice", "\u{feff} {notice}\n\n")
     expect run_command("notice roster --check") == CommandResult {
@@ -59,7 +62,7 @@ test "--check shows the notice as it would be sent, and sends nothing" {
 }
 
 test "bad input is refused before anything is sent" {
-  at_the_office(() => {
+  with_services(() => {
     write_file("blank", " \n")
     write_file("nobody", `{"households": []}`)
     expect run_command("blank roster") == refused("the notice is empty")
@@ -76,7 +79,7 @@ test "bad input is refused before anything is sent" {
 }
 
 test "the roster isn't sent as the notice" {
-  at_the_office(() => {
+  with_services(() => {
     process = start_command("roster roster")
     wait(3s)
     expect Peers.sent.is_empty()
@@ -97,7 +100,7 @@ test "however it's saved, no file that passes as the roster passes as the notice
   before: List<Padding>,
   after: List<Padding>,
 ) {
-  at_the_office(() => {
+  with_services(() => {
     (start, end) = (before.map(each => each.text).join(""), after.map(each => each.text).join(""))
     write_file("saved", concat([start, samples.roster_json, end]))
     expect run_command("saved saved --check").exit_code == 2
@@ -105,7 +108,7 @@ test "however it's saved, no file that passes as the roster passes as the notice
 }
 
 test "a notice's byte-order mark isn't sent" {
-  at_the_office(() => {
+  with_services(() => {
     write_file("notice", "\u{feff}Closed.\r\n")
     process = start_command("notice roster")
     wait(3s)
@@ -115,8 +118,7 @@ test "a notice's byte-order mark isn't sent" {
 }
 
 test "both services have to be set up" {
-  files: [(Str, [u8])] = [("notice", "Closed."), ("roster", samples.roster_json)]
-  scenarios.run(main, autostart: false, files: files, () => {
+  without_services(() => {
     expect run_command("notice roster") == refused("TEXT_URL: it isn't set")
   })
 }
@@ -124,7 +126,7 @@ test "both services have to be set up" {
 // ## Confirming
 
 test "it goes on until each stepsibling's own parent has confirmed" {
-  at_the_office(() => {
+  with_services(() => {
     answer("text", [maria, priya])
     answer("voice", [tom])
     expect run_command("notice roster") == CommandResult {
@@ -147,7 +149,7 @@ test "it goes on until each stepsibling's own parent has confirmed" {
 }
 
 test "receipts don't end the retries, which go through both channels and every number" {
-  at_the_office(() => {
+  with_services(() => {
     answer("text", [priya])
     process = start_command("notice roster --retry-wait 20s")
     wait(140s)
@@ -166,7 +168,7 @@ test "receipts don't end the retries, which go through both channels and every n
 }
 
 test "a family that takes hours to answer is still being tried" {
-  at_the_office(() => {
+  with_services(() => {
     answer("text", [maria, priya])
     process = start_command("notice roster --text-rate 1 --voice-rate 1 --retry-wait 10m")
     wait(4h, jumps: 20_000)  // With fewer, the lanes would fall behind.
@@ -178,7 +180,7 @@ test "a family that takes hours to answer is still being tried" {
 }
 
 test "a message that a neighbor confirms, or one of an earlier run, confirms nobody" {
-  at_the_office(() => {
+  with_services(() => {
     earlier = start_command("notice roster")
     wait(3s)
     _ = stop(earlier)
@@ -199,7 +201,7 @@ test "a message that a neighbor confirms, or one of an earlier run, confirms nob
 }
 
 test "an event that can't be read is skipped, and the confirmations around it are heard" {
-  at_the_office(() => {
+  with_services(() => {
     answer("text", [maria])
     process = start_command("notice roster")
     wait(3s)
@@ -212,7 +214,7 @@ test "an event that can't be read is skipped, and the confirmations around it ar
 }
 
 test "a confirmation that doesn't say who it's from is logged, and confirms nobody" {
-  at_the_office(() => {
+  with_services(() => {
     process = start_command("notice roster")
     wait(3s)
     sent = Peers.sent[1]
@@ -224,7 +226,7 @@ test "a confirmation that doesn't say who it's from is logged, and confirms nobo
 }
 
 test "every confirmation is heard before any retry, whatever the size of the pages" {
-  at_the_office(() => {
+  with_services(() => {
     answer("text", enroll(30))
     Peers.page_size = each(1, 7, 1000)
     process = start_command("notice roster --text-rate 40")
@@ -239,7 +241,7 @@ const ready =
   "Notice: School closes at noon.\nReady for 4 children in 2 households. Nothing was sent.\n"
 
 test "--check reports each slip, and exits with 1" {
-  at_the_office(() => {
+  with_services(() => {
     mistype([(maria, "555-0102"), (`"+15555550104"`, `"+15555550104", "555-0199"`)])
     checked = run_command("notice roster --check")
     expect checked.exit_code == 1 and checked.stdout == ready
@@ -260,7 +262,7 @@ test "--check reports each slip, and exits with 1" {
 }
 
 test "--check counts the whole roster, and lists the unreachable children" {
-  at_the_office(() => {
+  with_services(() => {
     ben = "Ben Reed (14 Elm St): no number to call\n"
     mistype([(tom, "555-0103")])
     expect run_command("notice roster --check").stdout
@@ -276,7 +278,7 @@ test "--check counts the whole roster, and lists the unreachable children" {
 }
 
 test "a roster with slips is still refused if nobody can be contacted, or for another reason" {
-  at_the_office(() => {
+  with_services(() => {
     (change, reason) = each(
       (("+1555555", "555-"), "nobody can be contacted for any child"),
       (("9 Oak Ave", "14 Elm St"), "listed twice"),
@@ -289,7 +291,7 @@ test "a roster with slips is still refused if nobody can be contacted, or for an
 }
 
 test "a run with a slip that leaves nobody unreachable can confirm everyone" {
-  at_the_office(() => {
+  with_services(() => {
     mistype([(maria, "555-0101")])
     for channel in ["text", "voice"] { answer(channel, [maria_at_work, tom, priya]) }
     result = run_command("notice roster")
@@ -299,7 +301,7 @@ test "a run with a slip that leaves nobody unreachable can confirm everyone" {
 }
 
 test "a run ends by itself when only unreachable children remain, and lists them" {
-  at_the_office(() => {
+  with_services(() => {
     mistype([(tom, "555-0103"), (`["Priya Shah"]`, `["Pria Shah"]`)])
     answer("text", [maria])
     process = start_command("notice roster")
@@ -314,7 +316,7 @@ test "a run ends by itself when only unreachable children remain, and lists them
 }
 
 test "a stop lists an unreachable child among the others, and no mistyped number" {
-  at_the_office(() => {
+  with_services(() => {
     mistype([(tom, "555-0103"), (maria_at_work, "555-0102")])
     process = start_command("notice roster")
     wait(3s)
@@ -335,7 +337,7 @@ type Home = sound | wrong_number | wrong_name | no_guardian
 type Homes = List<Home> where it.size <= 8
 
 test "whatever the slips, an unreachable child is listed and delays nobody" (others: Homes) {
-  at_the_office(() => {
+  with_services(() => {
     var households = List<Household>(), reachable = List<Text>(), unreachable = List<Text>()
     for n, home in others + [Home.sound] {
       phone = if home is :wrong_number { "555-010{n}" } else { "+1555555010{n}" }
@@ -369,7 +371,7 @@ test "whatever the slips, an unreachable child is listed and delays nobody" (oth
 // ## Stopping
 
 test "a stop lists the unconfirmed children at once, even while requests hang" {
-  at_the_office(() => {
+  with_services(() => {
     answer("text", [maria])
     process = start_command("notice roster")
     wait(10s)
@@ -396,7 +398,7 @@ test "a stop lists the unconfirmed children at once, even while requests hang" {
 }
 
 test "a stop lets the requests under way be answered, and then exits without a wait" {
-  at_the_office(() => {
+  with_services(() => {
     _ = enroll(30)
     set_peer("text", :slow(900ms))
     since = checkpoint()
@@ -408,7 +410,7 @@ test "a stop lets the requests under way be answered, and then exits without a w
 }
 
 test "a run that ends by itself reports at once and then waits, which takes two Ctrl-Cs to end" {
-  at_the_office(() => {
+  with_services(() => {
     answer("text", enroll(1))
 
     // Its first poll hangs, as the text service's brings the confirmation.
@@ -429,7 +431,7 @@ test "a run that ends by itself reports at once and then waits, which takes two 
 }
 
 test "the exit waits only for what's left of a request's 10 s" {
-  at_the_office(() => {
+  with_services(() => {
     set_peer("text", :status(500))
     process = start_command("notice roster")
     wait(2s)
@@ -441,7 +443,7 @@ test "the exit waits only for what's left of a request's 10 s" {
 }
 
 test "the report gives every number that could confirm for each child" {
-  at_the_office(() => {
+  with_services(() => {
     answer("text", [priya])
     process = start_command("notice roster")
     wait(10s)
@@ -457,7 +459,7 @@ test "the report gives every number that could confirm for each child" {
 }
 
 test "if standard output has gone, the list goes to standard error" {
-  at_the_office(() => {
+  with_services(() => {
     process = start_command("notice roster")
     wait(3s)
     process.close_output()
@@ -470,7 +472,7 @@ test "if standard output has gone, the list goes to standard error" {
 // ## Rate limits
 
 test "many households are contacted at once, at the limit and not above it" {
-  at_the_office(() => {
+  with_services(() => {
     answer("voice", enroll(50))
     since = checkpoint()
     expect run_command("notice roster --voice-rate 5 --retry-wait 10s").exit_code == 0
@@ -480,7 +482,7 @@ test "many households are contacted at once, at the limit and not above it" {
 }
 
 test "the limits hold while the services fail, stall and act late" {
-  at_the_office(() => {
+  with_services(() => {
     _ = enroll(20)
     trouble: scenarios.PeerResponse = each(:flaky(30), :drop, :stall, :late(9s), :status(400))
     since = checkpoint()
@@ -496,7 +498,7 @@ test "the limits hold while the services fail, stall and act late" {
 }
 
 test "a poll whose connection is dropped isn't resent behind the limit's back" {
-  at_the_office(() => {
+  with_services(() => {
     since = checkpoint()
     process = start_command("notice roster --text-rate 1")
     wait(8s)
@@ -508,7 +510,7 @@ test "a poll whose connection is dropped isn't resent behind the limit's back" {
 }
 
 test "the limit holds when a run is stopped and started again at once" {
-  at_the_office(() => {
+  with_services(() => {
     _ = enroll(30)
     since = checkpoint()
     for _ in 0..3 {
@@ -522,7 +524,7 @@ test "the limit holds when a run is stopped and started again at once" {
 }
 
 test "the limit holds when a run is stopped beside a slow service, and started again as it exits" {
-  at_the_office(() => {
+  with_services(() => {
     _ = enroll(200)
     set_peer("text", :slow(3s))
     since = checkpoint()
@@ -548,7 +550,7 @@ test "however a run ends and however late a service acts, the next run keeps bot
   answers_first: Bool,
   lateness: Tenths,
 ) {
-  at_the_office(() => {
+  with_services(() => {
     phones = enroll(3)
     (late, quick) = if is_voice_late { ("voice", "text") } else { ("text", "voice") }
     set_peer(late, if answers_first { :late(100ms * lateness) } else { :slow(100ms * lateness) })
@@ -576,7 +578,7 @@ test "however a run ends and however late a service acts, the next run keeps bot
 }
 
 test "a service that asks for a wait gets no requests until it's over" {
-  at_the_office(() => {
+  with_services(() => {
     _ = enroll(30)
     set_peer_behavior("text", Behavior { response: :status(429), headers: [("retry-after", "60")] })
     process = start_command("notice roster")
@@ -612,7 +614,7 @@ fn quiet_after(kind: RequestKind, behavior: Behavior) -> Duration {
 }
 
 test "a failed poll is followed by the same rest or pause as a failed message" {
-  at_the_office(() => {
+  with_services(() => {
     (behavior, least) = each(
       (Behavior { response: :status(400) }, 1s),
       (Behavior { response: :status(429) }, 5s),
@@ -627,7 +629,7 @@ test "a failed poll is followed by the same rest or pause as a failed message" {
 }
 
 test "a 429 is obeyed even if its body never arrives in full" {
-  at_the_office(() => {
+  with_services(() => {
     trickle = Behavior {
       response: :status(429),
       headers: [("retry-after", "40")],
@@ -641,7 +643,7 @@ test "a 429 is obeyed even if its body never arrives in full" {
 }
 
 test "a wait that a poll is asked for holds back every lane" {
-  at_the_office(() => {
+  with_services(() => {
     _ = enroll(100)
     Peers.poll_failure = FakeResponse { status: 429, headers: [("retry-after", "60")] }
     process = start_command("notice roster")
@@ -657,7 +659,7 @@ test "a wait that a poll is asked for holds back every lane" {
 }
 
 test "a request may take up to 10 s" {
-  at_the_office(() => {
+  with_services(() => {
     answer("text", [maria, priya])
     set_peer("text", :slow(9900ms))
     process = start_command("notice roster")
@@ -670,7 +672,7 @@ test "a request may take up to 10 s" {
 // ## Failures
 
 test "either service gets the notice to everyone while the other is out" {
-  at_the_office(() => {
+  with_services(() => {
     (broken, working) = each(("text", "voice"), ("voice", "text"))
     set_peer(broken, each(:down, :stall, :drop, :status(500), :status(401)))
     answer(working, [maria_at_work, tom, priya])
@@ -681,7 +683,7 @@ test "either service gets the notice to everyone while the other is out" {
 }
 
 test "a stalled text service doesn't hold up a long line of first notices" {
-  at_the_office(() => {
+  with_services(() => {
     answer("voice", enroll(60))
     set_peer("text", :stall)
     process = start_command("notice roster --text-rate 1 --voice-rate 5")
@@ -692,7 +694,7 @@ test "a stalled text service doesn't hold up a long line of first notices" {
 }
 
 test "a family that can't get texts is called ahead of those who have had one" {
-  at_the_office(() => {
+  with_services(() => {
     landline = enroll(100)[99]
     Peers.landlines.add(landline)
     process = start_command("notice roster --voice-rate 1 --retry-wait 10s")
@@ -703,7 +705,7 @@ test "a family that can't get texts is called ahead of those who have had one" {
 }
 
 test "polls that keep failing don't stop the sending, and lose no confirmation" {
-  at_the_office(() => {
+  with_services(() => {
     answer("text", enroll(12))
     Peers.poll_failure = FakeResponse { status: 500 }
     set_peer("voice", :down)
@@ -717,7 +719,7 @@ test "polls that keep failing don't stop the sending, and lose no confirmation" 
 }
 
 test "polls that keep asking for a wait don't stop the sending" {
-  at_the_office(() => {
+  with_services(() => {
     _ = enroll(12)
     Peers.poll_failure = FakeResponse { status: 503, headers: [("retry-after", "10")] }
     set_peer("voice", :down)
@@ -744,7 +746,7 @@ test "however polls fail, a message goes between one and the next" (
   retry_after: Seconds?,
   rate: FewLanes,
 ) {
-  at_the_office(() => {
+  with_services(() => {
     _ = enroll(100)
     headers: List<(Text, Text)> = if retry_after is some(seconds) {
       [("retry-after", "{seconds}")]
@@ -770,7 +772,7 @@ test "however polls fail, a message goes between one and the next" (
 }
 
 test "a poll that fails is made again 5 s after its lane has rested" {
-  at_the_office(() => {
+  with_services(() => {
     (failure, least) = each(
       (FakeResponse { status: 401 }, 6s),
       (FakeResponse { body: "<html>" }, 6s),
@@ -787,7 +789,7 @@ test "a poll that fails is made again 5 s after its lane has rested" {
 }
 
 test "a message that goes out despite an error isn't followed early, and can still be confirmed" {
-  at_the_office(() => {
+  with_services(() => {
     answer("text", [priya])
     set_peer("text", :late(5s))
     process = start_command("notice roster")
@@ -800,7 +802,7 @@ test "a message that goes out despite an error isn't followed early, and can sti
 }
 
 test "a 408 or a 499, unlike a 400, counts as a message that may have gone out" {
-  at_the_office(() => {
+  with_services(() => {
     (status, least): (u16, Duration) = each((400, 10s), (408, 2m), (499, 2m))
     answer("voice", enroll(1))
     set_peer("text", :status(status))
@@ -811,7 +813,7 @@ test "a 408 or a 499, unlike a 400, counts as a message that may have gone out" 
 }
 
 test "whatever the network does, only the right parent confirms and nobody is rushed" {
-  at_the_office(() => {
+  with_services(() => {
     for channel in ["text", "voice"] { answer(channel, [maria, maria_at_work, priya]) }
     since = checkpoint()
     process = start_command("notice roster --text-rate 1 --voice-rate 1 --retry-wait 30s")
@@ -831,7 +833,7 @@ test "whatever the network does, only the right parent confirms and nobody is ru
 
 test "families who don't answer texts are all called within 6 minutes" {
   set_time_limit(120s)
-  at_the_office(() => {
+  with_services(() => {
     (count, rate, texts): (Int, Int, scenarios.PeerResponse) =
       each((300, 10, :ok), (300, 100, :ok), (200, 100, :stall), (200, 100, :status(500)))
     phones = enroll(count)
@@ -844,7 +846,7 @@ test "families who don't answer texts are all called within 6 minutes" {
 }
 
 test "texts take over a line for calls within 30 s of the voice service's breaking down" {
-  at_the_office(() => {
+  with_services(() => {
     phones = enroll(100)
     process = start_command("notice roster --text-rate 100 --voice-rate 1")
     wait(each(110s, 150s))  // The calls begin at 121 s.
@@ -871,7 +873,7 @@ test "texts take over a line for calls within 30 s of the voice service's breaki
 }
 
 test "a voice service that falters for a moment keeps its line" {
-  at_the_office(() => {
+  with_services(() => {
     phones = enroll(200)
     answer("voice", phones)
     process = start_command("notice roster --text-rate 100")
@@ -887,7 +889,7 @@ test "a voice service that falters for a moment keeps its line" {
 
 test "texts still reach the families far down a long line for calls, who keep their whole wait" {
   set_time_limit(120s)
-  at_the_office(() => {
+  with_services(() => {
     phones = enroll(2000)
     answer("voice", phones)
     process = start_command("notice roster --text-rate 100")
@@ -907,7 +909,7 @@ test "texts still reach the families far down a long line for calls, who keep th
 }
 
 test "a family whose entry is taken back long after its text is left to an idle voice service" {
-  at_the_office(() => {
+  with_services(() => {
     set_peer("voice", :slow(400ms))  // So that the two services' lanes don't keep in step.
     process = start_command("{recorded} --text-rate 50 --voice-rate 1")
     wait(2s)
@@ -956,7 +958,7 @@ test "repeat texts never leave a working voice service idle while a family await
   begins_refusing: Bool,
 ) {
   set_time_limit(120s)
-  at_the_office(() => {
+  with_services(() => {
     phones = enroll(enrollment.count)
     if are_calls_answered { answer("voice", phones) }
     set_peer("text", texts.response)
@@ -995,14 +997,14 @@ test "repeat texts never leave a working voice service idle while a family await
 // ## Making a record
 
 test "a new record never takes the place of a file" {
-  at_the_door(() => {
+  without_services(() => {
     if each(true, false) { make_record() } else { write_file("today", "") }
     expect_refusal(each("{recorded} --prepare", recorded), "--resume")
   })
 }
 
 test "options that don't go together are refused" {
-  at_the_office(() => {
+  with_services(() => {
     expect_refusal("{recorded} --prepare --check", "--check")
     expect_refusal("notice roster {each("--resume", "--prepare", "--status")}", "--record")
     expect_refusal("{recorded} {each("--resume", "--prepare")} --status", "one of")
@@ -1020,7 +1022,7 @@ test "options that don't go together are refused" {
 }
 
 test "only the last of a repeated option counts" {
-  at_the_door(() => {
+  without_services(() => {
     make_record()
     expect run_command("{entering("Maria Lopez", elm)} --confirm 'Tom Reed'")
       == CommandResult { stdout: "Confirmed for Ben Reed and Cleo Reed.\n" }
@@ -1028,7 +1030,7 @@ test "only the last of a repeated option counts" {
 }
 
 test "a record isn't sent as the notice" {
-  at_the_office(() => {
+  with_services(() => {
     make_record()
     expect_refusal("today roster", "looks like JSON")
   })
@@ -1037,7 +1039,7 @@ test "a record isn't sent as the notice" {
 // ## Confirming at the office
 
 test "the office can enter a guardian's confirmation, and repeat it" {
-  at_the_door(() => {
+  without_services(() => {
     make_record()
     for _ in 0..2 {
       expect run_command(entering("Maria Lopez", elm))
@@ -1047,7 +1049,7 @@ test "the office can enter a guardian's confirmation, and repeat it" {
 }
 
 test "an entry that would confirm nobody is refused, by name" {
-  at_the_door(() => {
+  without_services(() => {
     make_record()
     mistype([(`["Priya Shah"]`, `["Pria Shah"]`)])
     expect_refusal(entering("Tom Reed", "1 Ash Rd"), "no household 1 Ash Rd")
@@ -1058,7 +1060,7 @@ test "an entry that would confirm nobody is refused, by name" {
 }
 
 test "an entry that can't be saved is refused" {
-  at_the_door(() => {
+  without_services(() => {
     make_record()
     set_disk_fault(each(:full, :error))
     expect_refusal(entering("Tom Reed", elm), "can't be saved")
@@ -1066,7 +1068,7 @@ test "an entry that can't be saved is refused" {
 }
 
 test "only a record of this notice, as it's sent, can be used" {
-  at_the_door(() => {
+  without_services(() => {
     command = each(entering("Tom Reed", elm), withdrawing("Tom Reed", elm), asking, resuming)
     expect_refusal(command, "no such file")
     for contents in ["", "School closes at noon.\n", "\{}\n"] {
@@ -1086,7 +1088,7 @@ test "only a record of this notice, as it's sent, can be used" {
 // ## Saving a run
 
 test "a run with a record sends as any other, and saves each message and confirmation" {
-  at_the_office(() => {
+  with_services(() => {
     answer("text", [maria, priya])
     answer("voice", [tom])
     expect run_command(recorded).stdout == "Every child is confirmed.\n"
@@ -1100,11 +1102,11 @@ test "a run with a record sends as any other, and saves each message and confirm
 }
 
 test "a run that can't start makes no record" {
-  at_the_door(() => expect_refusal(recorded, "TEXT_URL"))
+  without_services(() => expect_refusal(recorded, "TEXT_URL"))
 }
 
 test "a message is in the record before its service answers" {
-  at_the_office(() => {
+  with_services(() => {
     set_peer("text", :stall)
     process = start_command(recorded)
     wait(2s)
@@ -1114,7 +1116,7 @@ test "a message is in the record before its service answers" {
 }
 
 test "a disk that fails or hangs is logged once, holds nobody up, and gets everything later" {
-  at_the_office(() => {
+  with_services(() => {
     answer("text", enroll(50))
     process = start_command(recorded)
     wait(500ms)
@@ -1130,7 +1132,7 @@ test "a disk that fails or hangs is logged once, holds nobody up, and gets every
 }
 
 test "a disk that never recovers doesn't keep the run from ending" {
-  at_the_office(() => {
+  with_services(() => {
     answer("text", enroll(3))
     process = start_command(recorded)
     wait(500ms)
@@ -1143,7 +1145,7 @@ test "a disk that never recovers doesn't keep the run from ending" {
 // ## Status
 
 test "the office's entries show in the status, which follows a corrected roster" {
-  at_the_door(() => {
+  without_services(() => {
     mistype([(`, "+15555550102"`, ""), (priya, "555-0104")])
     make_record()
     enter("Maria Lopez", elm)
@@ -1189,7 +1191,7 @@ test "the office's entries show in the status, which follows a corrected roster"
 }
 
 test "the status of a live run counts what may have gone out, and gives each first confirmation" {
-  at_the_office(() => {
+  with_services(() => {
     Peers.landlines.add(priya)
     answer("text", [maria])
     answer("voice", [tom, priya])
@@ -1219,7 +1221,7 @@ test "the status of a live run counts what may have gone out, and gives each fir
 }
 
 test "a line that a kill cut short is reported, and spoils no other" {
-  at_the_door(() => {
+  without_services(() => {
     make_record()
     enter("Maria Lopez", elm)
     enter("Tom Reed", elm)
@@ -1232,13 +1234,13 @@ test "a line that a kill cut short is reported, and spoils no other" {
 }
 
 test "of two commands that make the same record at once, one is refused" {
-  at_the_door(() => {
+  without_services(() => {
     scenarios.check_concurrent("{recorded} --prepare", "{recorded} --prepare", reads: [asking])
   })
 }
 
 test "two clerks at once lose nothing, and a status sees all of an entry or none" {
-  at_the_door(() => {
+  without_services(() => {
     make_record()
     other = each(entering("Tom Reed", elm), asking)
     scenarios.check_concurrent(entering("Maria Lopez", elm), other, reads: [asking], busy: ["busy"])
@@ -1246,7 +1248,7 @@ test "two clerks at once lose nothing, and a status sees all of an entry or none
 }
 
 test "an entry is saved whole or not at all, whatever fails" {
-  at_the_door(() => {
+  without_services(() => {
     make_record()
     enter("Priya Shah", oak)
     scenarios.check_all_or_nothing(entering("Tom Reed", elm), reads: [asking])
@@ -1256,7 +1258,7 @@ test "an entry is saved whole or not at all, whatever fails" {
 // ## Entries during a run
 
 test "a live run heeds several clerks at once within 2 s, even while its requests hang" {
-  at_the_office(() => {
+  with_services(() => {
     mistype([(priya, "555-0104")])
     if each(false, true) { set_peer("text", :stall) }
     process = start_command(recorded)
@@ -1271,7 +1273,7 @@ test "a live run heeds several clerks at once within 2 s, even while its request
 }
 
 test "a busy run on a slow disk still lets a clerk in, and heeds the entry" {
-  at_the_office(() => {
+  with_services(() => {
     phones = enroll(300)
     set_peer("text", :slow(130ms))
     process = start_command("{recorded} --text-rate 20")
@@ -1286,7 +1288,7 @@ test "a busy run on a slow disk still lets a clerk in, and heeds the entry" {
 }
 
 test "a household that has confirmed at the office is left alone" {
-  at_the_office(() => {
+  with_services(() => {
     process = start_command("{recorded} --retry-wait 10s")
     wait(9s)
     enter("Priya Shah", oak)
@@ -1297,7 +1299,7 @@ test "a household that has confirmed at the office is left alone" {
 }
 
 test "a run neither heeds nor adds to another record that takes its record's name" {
-  at_the_office(() => {
+  with_services(() => {
     process = start_command("{recorded} --retry-wait 10s")
     wait(2s)
     scenarios.remove_file("today")
@@ -1314,7 +1316,7 @@ test "a run neither heeds nor adds to another record that takes its record's nam
 // ## Resuming
 
 test "a resumed run leaves the confirmed alone, and keeps each household's wait and turn" {
-  at_the_office(() => {
+  with_services(() => {
     answer("text", [priya])
     first = start_command("{recorded} --retry-wait 60s")
     wait(130s)
@@ -1329,7 +1331,7 @@ test "a resumed run leaves the confirmed alone, and keeps each household's wait 
 }
 
 test "a corrected number is tried next, and a reply from the old one no longer counts" {
-  at_the_office(() => {
+  with_services(() => {
     mistype([(priya, "+15555550199")])
     first = start_command(recorded)
     wait(3s)
@@ -1346,7 +1348,7 @@ test "a corrected number is tried next, and a reply from the old one no longer c
 }
 
 test "a prepared record is resumed at once, without those who confirmed at the office" {
-  at_the_office(() => {
+  with_services(() => {
     make_record()
     enter("Priya Shah", oak)
     process = start_command(resuming)
@@ -1356,7 +1358,7 @@ test "a prepared record is resumed at once, without those who confirmed at the o
 }
 
 test "with nobody left to contact, a resumed run only reports" {
-  at_the_door(() => {
+  without_services(() => {
     mistype([(priya, "555-0104")])
     make_record()
     for guardian in ["Maria Lopez", "Tom Reed"] { enter(guardian, elm) }
@@ -1373,7 +1375,7 @@ test "with nobody left to contact, a resumed run only reports" {
 }
 
 test "a record has one sender at a time, until that one has exited" {
-  at_the_office(() => {
+  with_services(() => {
     is_prepared = each(false, true)
     if is_prepared { make_record() }
     set_peer("text", :stall)
@@ -1388,7 +1390,7 @@ test "a record has one sender at a time, until that one has exited" {
 }
 
 test "a resumed run that can't save its start sends nothing" {
-  at_the_office(() => {
+  with_services(() => {
     make_record()
     set_disk_fault(:full)
     expect_refusal(resuming, "can't be saved")
@@ -1401,7 +1403,7 @@ test "however runs end and however late a service acts, resuming keeps both limi
   after: Tenths,
   lateness: Tenths,
 ) {
-  at_the_office(() => {
+  with_services(() => {
     _ = enroll(40)
     for service in ["text", "voice"] { set_peer(service, :slow(100ms * lateness), optional: true) }
     options = "--text-rate 2 --retry-wait 1ms"
@@ -1428,7 +1430,7 @@ test "however runs end and however late a service acts, resuming keeps both limi
 }
 
 test "what's left of a Retry-After is kept, even if the date is set back" {
-  at_the_office(() => {
+  with_services(() => {
     _ = enroll(100)
     set_peer_behavior("text", Behavior { response: :status(429), headers: [("retry-after", "60")] })
     first = start_command(recorded)
@@ -1450,7 +1452,7 @@ test "what's left of a Retry-After is kept, even if the date is set back" {
 // ## An earlier day's record
 
 test "an old record can't be resumed, though its status can be shown" {
-  at_the_door(() => {
+  without_services(() => {
     _ = enroll(1)
     write_file(
       "today",
@@ -1470,7 +1472,7 @@ test "an old record can't be resumed, though its status can be shown" {
 }
 
 test "a run that's under way has no such limit" {
-  at_the_office(() => {
+  with_services(() => {
     process = start_command("{recorded} --retry-wait 10s")
     wait(2s)
     scenarios.move_clock(19h)
@@ -1493,7 +1495,7 @@ type Errands = List<Errand> where it.size <= 8
 test "a record can be resumed for just 18 hours from its first message or entry, and used after" (
   errands: Errands,
 ) {
-  at_the_office(() => {
+  with_services(() => {
     phone = enroll(1)[0]
     make_record()
 
@@ -1532,7 +1534,7 @@ test "a record can be resumed for just 18 hours from its first message or entry,
 // ## Replies that were made while nothing ran
 
 test "they're all read before anybody is retried, however many runs ago they were asked for" {
-  at_the_office(() => {
+  with_services(() => {
     phones = enroll(30)
     how = each(Halt.all)
     for command in ["{recorded} --retry-wait 10m", resuming] {
@@ -1551,7 +1553,7 @@ test "they're all read before anybody is retried, however many runs ago they wer
 }
 
 test "a service that can't be read holds retries for 15 s at most, and first notices not at all" {
-  at_the_office(() => {
+  with_services(() => {
     _ = enroll(1)
     first = start_command("{recorded} --retry-wait 1s")
     wait(1500ms)
@@ -1568,7 +1570,7 @@ test "a service that can't be read holds retries for 15 s at most, and first not
 }
 
 test "reading goes on from where it left off, unless a line is lost, and then retries follow" {
-  at_the_office(() => {
+  with_services(() => {
     answer("text", [priya])
     first = start_command("{recorded} --retry-wait 10s")
     wait(7s)
@@ -1590,7 +1592,7 @@ test "reading goes on from where it left off, unless a line is lost, and then re
 }
 
 test "a reply is kept for a household that the roster lacks for a while" {
-  at_the_office(() => {
+  with_services(() => {
     first = start_command(recorded)
     wait(2s)
     halt(first, :ctrl_c)
@@ -1608,7 +1610,7 @@ test "a reply is kept for a household that the roster lacks for a while" {
 // ## Taking back an entry
 
 test "an entry can be taken back once, and then entered again" {
-  at_the_door(() => {
+  without_services(() => {
     mistype([(`, "+15555550102"`, ""), (priya, "555-0104")])
     make_record()
     enter("Maria Lopez", elm)
@@ -1649,7 +1651,7 @@ test "an entry can be taken back once, and then entered again" {
 }
 
 test "every repeat of an entry is taken back, whatever the roster says now or later" {
-  at_the_door(() => {
+  without_services(() => {
     make_record()
     enter("Tom Reed", elm)
     mistype([(`["Maria Lopez"]`, `["Tom Reed"]`)])
@@ -1668,7 +1670,7 @@ test "every repeat of an entry is taken back, whatever the roster says now or la
 }
 
 test "only that guardian's entry in that household is taken back, and never a reply" {
-  at_the_office(() => {
+  with_services(() => {
     mistype([("Priya Shah", "Maria Lopez")])
     answer("text", [maria])
     process = start_command(recorded)
@@ -1691,7 +1693,7 @@ test "only that guardian's entry in that household is taken back, and never a re
 }
 
 test "the record still shows the entry, and when it was taken back" {
-  at_the_door(() => {
+  without_services(() => {
     make_record()
     enter("Priya Shah", oak)
     before = read_file("today") else ""
@@ -1706,7 +1708,7 @@ test "the record still shows the entry, and when it was taken back" {
 }
 
 test "a withdrawal is refused if there's no such entry, or for its files, or if it can't be saved" {
-  at_the_door(() => {
+  without_services(() => {
     make_record()
     enter("Tom Reed", elm)
     for (guardian, id) in [
@@ -1730,7 +1732,7 @@ test "a withdrawal is refused if there's no such entry, or for its files, or if 
 }
 
 test "a withdrawal and another clerk's command act as if one came first" {
-  at_the_door(() => {
+  without_services(() => {
     make_record()
     enter("Tom Reed", elm)
     mistype([(`["Maria Lopez"]`, `["Tom Reed"]`)])  // So a second entry has another child.
@@ -1741,7 +1743,7 @@ test "a withdrawal and another clerk's command act as if one came first" {
 }
 
 test "a withdrawal is saved whole or not at all, and outlives a power cut once it's reported" {
-  at_the_door(() => {
+  without_services(() => {
     make_record()
     enter("Priya Shah", oak)
     enter("Tom Reed", elm)
@@ -1752,7 +1754,7 @@ test "a withdrawal is saved whole or not at all, and outlives a power cut once i
 // ## Taking back an entry during a run
 
 test "a live run heeds a withdrawal within 2 s, logs it, and tries the family again" {
-  at_the_office(() => {
+  with_services(() => {
     is_entered_first = each(false, true)
     make_record()
     if is_entered_first { enter("Priya Shah", oak) }
@@ -1772,7 +1774,7 @@ test "a live run heeds a withdrawal within 2 s, logs it, and tries the family ag
 }
 
 test "a family whose entry is taken back still has its time to answer, in this run or the next" {
-  at_the_office(() => {
+  with_services(() => {
     var process = start_command("{recorded} --retry-wait 60s")
     wait(2s)
     enter("Priya Shah", oak)
@@ -1792,7 +1794,7 @@ test "a family whose entry is taken back still has its time to answer, in this r
 }
 
 test "a family whose entry is taken back goes to the front of a long line, once" {
-  at_the_office(() => {
+  with_services(() => {
     phone = enroll(300)[0]
     options = "--text-rate 1 --voice-rate 1 --retry-wait 1s"
     var process = start_command("{recorded} {options}")
@@ -1821,7 +1823,7 @@ test "a family whose entry is taken back goes to the front of a long line, once"
 }
 
 test "a family that replied after a mistaken entry is left alone when it's taken back" {
-  at_the_office(() => {
+  with_services(() => {
     process = start_command("{recorded} --retry-wait 10s")
     wait(2s)
     enter("Priya Shah", oak)
@@ -1836,7 +1838,7 @@ test "a family that replied after a mistaken entry is left alone when it's taken
 }
 
 test "a run that a mistaken entry ended is resumed for that family alone" {
-  at_the_office(() => {
+  with_services(() => {
     first = start_command("{recorded} --retry-wait 10s")
     wait(2s)
     for guardian in ["Maria Lopez", "Tom Reed"] { enter(guardian, elm) }
@@ -1852,7 +1854,7 @@ test "a run that a mistaken entry ended is resumed for that family alone" {
 }
 
 test "a live run follows entries and withdrawals that come close together, in their order" {
-  at_the_office(() => {
+  with_services(() => {
     process = start_command(recorded)
     wait(2s)
     if each(false, true) {
@@ -1871,7 +1873,7 @@ test "a live run follows entries and withdrawals that come close together, in th
 }
 
 test "a withdrawal is logged with what it left, counting an entry that was saved just before it" {
-  at_the_office(() => {
+  with_services(() => {
     mistype([(`["Maria Lopez"]`, `["Maria Lopez", "Tom Reed"]`)])
     process = start_command(recorded)
     wait(2s)
@@ -1896,7 +1898,7 @@ type Visits = List<Visit> where it.size <= 8
 test "however close together the office's changes are, the log gives them in the order saved" (
   visits: Visits,
 ) {
-  at_the_office(() => {
+  with_services(() => {
     process = start_command(recorded)
     wait(2s)
     var entered = List<Text>(), expected = List<Text>()
@@ -1923,7 +1925,7 @@ test "however close together the office's changes are, the log gives them in the
 }
 
 test "an entry that has been taken back by the time it's read doesn't end the run" {
-  at_the_office(() => {
+  with_services(() => {
     phone = enroll(1)[0]
     process = start_command(recorded)
     wait(2200ms)
@@ -1934,7 +1936,7 @@ test "an entry that has been taken back by the time it's read doesn't end the ru
 }
 
 test "a stop that comes straight after a withdrawal lists its children" {
-  at_the_office(() => {
+  with_services(() => {
     process = start_command(recorded)
     wait(2s)
     enter("Priya Shah", oak)
@@ -1945,7 +1947,7 @@ test "a stop that comes straight after a withdrawal lists its children" {
 }
 
 test "the last reply doesn't end a run whose clerk has just been told of a withdrawal" {
-  at_the_office(() => {
+  with_services(() => {
     make_record()
     enter("Priya Shah", oak)
     enter("Tom Reed", elm)
@@ -1960,7 +1962,7 @@ test "the last reply doesn't end a run whose clerk has just been told of a withd
 }
 
 test "a record that hangs holds up the list for a second, and the log says that it may be stale" {
-  at_the_office(() => {
+  with_services(() => {
     process = start_command(recorded)
     wait(2s)
     set_disk_fault(:stalled("today"))
@@ -1973,7 +1975,7 @@ test "a record that hangs holds up the list for a second, and the log says that 
 }
 
 test "a live run logs a withdrawal for a household that its roster lacks" {
-  at_the_office(() => {
+  with_services(() => {
     process = start_command(recorded)
     wait(2s)
     mistype([(oak, "1 Ash Rd")])
@@ -1988,7 +1990,7 @@ test "a live run logs a withdrawal for a household that its roster lacks" {
 // ## Children whom the roster has lost
 
 test "the children whom a stopped run asked for are warned of if the roster loses them" {
-  at_the_office(() => {
+  with_services(() => {
     is_anyone_left = each(false, true)
     if not is_anyone_left { answer("text", [priya]) }
     first = start_command(recorded)
@@ -2012,7 +2014,7 @@ test "the children whom a stopped run asked for are warned of if the roster lose
 }
 
 test "so are the children of an entry that was taken back" {
-  at_the_door(() => {
+  without_services(() => {
     make_record()
     enter("Tom Reed", elm)
     take_back("Tom Reed", elm)
@@ -2052,7 +2054,7 @@ test "whatever the roster loses, each child who was asked for or entered is conf
   chores: Chores,
   last: Export,
 ) {
-  at_the_office(() => {
+  with_services(() => {
     make_record()
     var home: Text = elm, named = Set<Text>(), replied = Set<Text>()
     var entered = Map<(Text, Text), List<Text>>()
@@ -2138,7 +2140,7 @@ const killed_run_status = """
   """
 
 test "a killed run's record gives its status, under the roster as it is now" {
-  at_the_door(() => {
+  without_services(() => {
     write_file("today", killed_run)
     expect run_command(asking) == CommandResult { exit_code: 1, stdout: killed_run_status }
     expect_refusal(withdrawing("Maria Lopez", elm), "no entry")
@@ -2160,7 +2162,7 @@ test "a killed run's record gives its status, under the roster as it is now" {
 }
 
 test "a reply whose line the kill cut short confirms nobody" {
-  at_the_door(() => {
+  without_services(() => {
     reply = `{"kind":"confirmed","at":"2026-02-03T16:02:10Z","household":"9 Oak Ave",`
       + `"guardian":"Priya Shah","children":["Dev Shah"],"by":{"reply":["voice","+1555555`
     write_file("today", killed_run + reply)
@@ -2173,7 +2175,7 @@ test "a reply whose line the kill cut short confirms nobody" {
 }
 
 test "a prepared record takes an entry, is resumed, and has the entry taken back" {
-  at_the_door(() => {
+  without_services(() => {
     write_file("today", "{killed_run.lines()[0]}\n")
     mistype([(`["Maria Lopez"]`, `["Maria Lopez", "Tom Reed"]`), (priya, "555-0104")])
     expect run_command(entering("Tom Reed", elm))
@@ -2202,7 +2204,7 @@ fn numbers_after(count: Size, channel: Str) -> List<Text> {
 }
 
 test "after a withdrawal, both guardians are tried in rotation" {
-  at_the_office(() => {
+  with_services(() => {
     make_record()
     enter("Maria Lopez", elm)
     process = start_command("{resuming} --retry-wait 2s")
@@ -2219,7 +2221,7 @@ test "after a withdrawal, both guardians are tried in rotation" {
 }
 
 test "a corrected number is tried first, and then goes round with the others" {
-  at_the_office(() => {
+  with_services(() => {
     answer("text", [priya])
     first = start_command("{recorded} --retry-wait 2s")
     scenarios.wait_for(2m, () => Peers.sent.count(sent => sent.to != priya) == 25)
@@ -2239,7 +2241,7 @@ test "a corrected number is tried first, and then goes round with the others" {
 // ## The record's rules, whatever happens
 
 test "a confirmation that was logged outlives any kill or power cut, unless saving failed" {
-  at_the_office(() => {
+  with_services(() => {
     answer("text", [maria, priya])
     make_record()
     process = start_command("{resuming} --text-rate 1 --voice-rate 1")
@@ -2259,7 +2261,7 @@ test "a confirmation that was logged outlives any kill or power cut, unless savi
 }
 
 test "a record that's cut short anywhere after its first line can be resumed" (lost: u8) {
-  at_the_office(() => {
+  with_services(() => {
     answer("text", [maria, priya])
     first = start_command(recorded)
     wait(7s)
@@ -2317,7 +2319,7 @@ test "whatever is resumed or corrected, a child is confirmed just by its guardia
   first: Version,
   day: Day,
 ) {
-  at_the_office(() => {
+  with_services(() => {
     var version = first, words = List<Word>()
     version.write()
     make_record()
