@@ -13,8 +13,7 @@ import ./end_to_end/helpers/records {
   saved_confirmers, status_lines, take_back, withdrawing,
 }
 import ./end_to_end/helpers/rosters {
-  Child, Guardian, Household, enroll, lose_elm_street, mistype, restore_sample, small_household,
-  write_roster,
+  Child, Guardian, Household, enroll, lose_elm_street, mistype, restore_sample, write_roster,
 }
 import ./end_to_end/helpers/runs {
   Halt, answer, halt, messages_by, peak_rate, stop, tries, tries_of,
@@ -41,432 +40,6 @@ pub fn without_services(story: fn()) {
 
 fn sample_files() -> List<(Str, [u8])> {
   [("notice", "School closes at noon.\n"), ("roster", samples.roster_json)]
-}
-
-fn refused(problem: Str) -> CommandResult {
-  CommandResult { exit_code: 2, stderr: "closure-notice: {problem}\n" }
-}
-
-// ## Starting
-
-test "--check shows the notice as it would be sent, and sends nothing" {
-  with_services(() => {
-    notice = "School closes at noon.\nUse the east gate \{not the main one}."
-    write_file("notice", "\u{feff} {notice}\n\n")
-    expect run_command("notice roster --check") == CommandResult {
-      stdout: "Notice: {notice}\nReady for 4 children in 2 households. Nothing was sent.\n",
-    }
-
-    expect Peers.request_times.is_empty()
-  })
-}
-
-test "bad input is refused before anything is sent" {
-  with_services(() => {
-    write_file("blank", " \n")
-    write_file("nobody", `{"households": []}`)
-    expect run_command("blank roster") == refused("the notice is empty")
-    write_file("padded", "\u{feff}\n  " + `{"households": []}` + "\n")
-    expect run_command("padded roster --check") == refused("the notice looks like JSON")
-    expect run_command("notice nobody") == refused("roster: there are no households")
-    expect run_command("notice lost") == refused(`"lost": no such file or folder`)
-    for option in ["--text-rate 0", "--voice-rate 1001", "--retry-wait 0s"] {
-      expect run_command("notice roster {option}").exit_code == 2
-    }
-
-    expect Peers.request_times.is_empty()
-  })
-}
-
-test "the roster isn't sent as the notice" {
-  with_services(() => {
-    process = start_command("roster roster")
-    wait(3s)
-    expect Peers.sent.is_empty()
-    expect process.exit_code() == 2 and process.stdout() == ""
-    expect process.stderr() == "closure-notice: the notice looks like JSON\n"
-  })
-}
-
-table Padding | text: Str {
-  mark        | "\u{feff}"
-  space       | " "
-  tab         | "\t"
-  line_feed   | "\n"
-  return_char | "\r"
-}
-
-test "however it's saved, no file that passes as the roster passes as the notice" (
-  before: List<Padding>,
-  after: List<Padding>,
-) {
-  with_services(() => {
-    (start, end) = (before.map(each => each.text).join(""), after.map(each => each.text).join(""))
-    write_file("saved", concat([start, samples.roster_json, end]))
-    expect run_command("saved saved --check").exit_code == 2
-  })
-}
-
-test "a notice's byte-order mark isn't sent" {
-  with_services(() => {
-    write_file("notice", "\u{feff}Closed.\r\n")
-    process = start_command("notice roster")
-    wait(3s)
-    expect Peers.sent[0].text.starts_with("Closed.\nThis notice")
-    _ = stop(process)
-  })
-}
-
-test "both services have to be set up" {
-  without_services(() => {
-    expect run_command("notice roster") == refused("TEXT_URL: it isn't set")
-  })
-}
-
-// ## Confirming
-
-test "it goes on until each stepsibling's own parent has confirmed" {
-  with_services(() => {
-    answer("text", [maria, priya])
-    answer("voice", [tom])
-    expect run_command("notice roster") == CommandResult {
-      stdout: "Every child is confirmed.\n",
-      stderr: """
-        Sending the notice for 4 children in 2 households.
-        14 Elm St: Maria Lopez confirmed, which leaves 1 child there
-        9 Oak Ave: Priya Shah confirmed, which leaves 0 children there
-        14 Elm St: Tom Reed confirmed, which leaves 0 children there
-
-        """,
-    }
-
-    expect tries() == ["text {maria}", "text {priya}", "voice {tom}"]
-    expect 120s <= Peers.sent[2].at - Peers.sent[0].at < 122s
-    expect Peers.sent[2].text
-      == "School closes at noon.\nThis notice is for Ana Lopez, Ben Reed and Cleo Reed. Tom Reed, "
-        + "please confirm for Ben Reed and Cleo Reed. Nobody else should confirm this message."
-  })
-}
-
-test "receipts don't end the retries, which go through both channels and every number" {
-  with_services(() => {
-    answer("text", [priya])
-    process = start_command("notice roster --retry-wait 20s")
-    wait(140s)
-    expect stop(process) == ["Ana Lopez", "Ben Reed", "Cleo Reed"]
-    expect tries() == [
-      "text {maria}",
-      "text {priya}",
-      "voice {maria}",
-      "text {tom}",
-      "voice {tom}",
-      "text {maria_at_work}",
-      "voice {maria_at_work}",
-      "text {maria}",
-    ]
-  })
-}
-
-test "a family that takes hours to answer is still being tried" {
-  with_services(() => {
-    answer("text", [maria, priya])
-    process = start_command("notice roster --text-rate 1 --voice-rate 1 --retry-wait 10m")
-    wait(4h, jumps: 20_000)  // With fewer, the lanes would fall behind.
-    expect Peers.sent.count(sent => sent.to == tom) == 23  // That's one every 10 minutes or so.
-
-    answer("voice", [tom])
-    expect process.wait_for_exit(21m) == 0
-  })
-}
-
-test "a message that a neighbor confirms, or one of an earlier run, confirms nobody" {
-  with_services(() => {
-    earlier = start_command("notice roster")
-    wait(3s)
-    _ = stop(earlier)
-
-    process = start_command("notice roster")
-    wait(3s)
-    (old_message, message) = (Peers.sent[1], Peers.sent[3])
-    Peers.report(message, "confirmed", "+15555550199")
-    Peers.report(fakes.Sent { ..old_message, run: message.run }, "confirmed", priya)
-    Peers.report(message, "confirmed", "555\n0104")
-    wait(20s)
-    expect stop(process).has("Dev Shah")
-    expect process.stderr().lines()[1..] == [
-      "9 Oak Ave: ignored a confirmation from +15555550199, since its message went to {priya}",
-      "9 Oak Ave: ignored a confirmation from 555\\x0a0104, since its message went to {priya}",
-    ]
-  })
-}
-
-test "an event that can't be read is skipped, and the confirmations around it are heard" {
-  with_services(() => {
-    answer("text", [maria])
-    process = start_command("notice roster")
-    wait(3s)
-    Peers.publish(Peers.sent[0], `{"kind": 7}`)
-    Peers.report(Peers.sent[1], "confirmed", priya)
-    wait(20s)
-    expect stop(process) == ["Ben Reed"]
-    expect process.stderr().count("text service: skipped 1 unreadable event\n") == 1
-  })
-}
-
-test "a confirmation that doesn't say who it's from is logged, and confirms nobody" {
-  with_services(() => {
-    process = start_command("notice roster")
-    wait(3s)
-    sent = Peers.sent[1]
-    Peers.publish(sent, `{"kind": "confirmed", "message": "#", "from": null}`.replace("#", sent.id))
-    wait(20s)
-    expect stop(process).size == 4
-    expect process.stderr().count("text service: skipped 1 unreadable event\n") == 1
-  })
-}
-
-test "every confirmation is heard before any retry, whatever the size of the pages" {
-  with_services(() => {
-    answer("text", enroll(30))
-    Peers.page_size = each(1, 7, 1000)
-    process = start_command("notice roster --text-rate 40")
-    expect process.wait_for_exit(100s) == 0
-    expect Peers.sent.size == 30
-  })
-}
-
-// ## Slips in the roster
-
-const ready =
-  "Notice: School closes at noon.\nReady for 4 children in 2 households. Nothing was sent.\n"
-
-test "--check reports each slip, and exits with 1" {
-  with_services(() => {
-    mistype([(maria, "555-0102"), (`"+15555550104"`, `"+15555550104", "555-0199"`)])
-    checked = run_command("notice roster --check")
-    expect checked.exit_code == 1 and checked.stdout == ready
-    expect checked.stderr.lines().map(line => line.cut_text(" won't be used").0) == [
-      `closure-notice: roster: household 14 Elm St: Maria Lopez's number "555-0102"`,
-      `closure-notice: roster: household 9 Oak Ave: Priya Shah's number "555-0199"`,
-    ]
-
-    mistype([(`"Maria Lopez", "Tom Reed"`, `"Maria Lopez", "Tom Read"`)])
-    expect run_command("notice roster --check") == CommandResult {
-      ..refused(
-        "roster: household 14 Elm St: Cleo Reed's guardian Tom Read isn't among its guardians"
-      ),
-      exit_code: 1,
-      stdout: ready,
-    }
-  })
-}
-
-test "--check counts the whole roster, and lists the unreachable children" {
-  with_services(() => {
-    ben = "Ben Reed (14 Elm St): no number to call\n"
-    mistype([(tom, "555-0103")])
-    expect run_command("notice roster --check").stdout
-      == "{ready}Nobody can be contacted for 1 child:\n{ben}"
-
-    mistype([(tom, "555-0103"), (`["Priya Shah"]`, `["Pria Shah"]`)])
-    checked = run_command("notice roster --check")
-    expect checked.stdout
-      == "{ready}Nobody can be contacted for 2 children:\n{ben}Dev Shah (9 Oak Ave): no number to call\n"
-    expect checked.exit_code == 1 and checked.stderr.lines().size == 4
-    expect checked.stderr.contains("555-0103") and checked.stderr.contains("Pria Shah")
-  })
-}
-
-test "a roster with slips is still refused if nobody can be contacted, or for another reason" {
-  with_services(() => {
-    (change, reason) = each(
-      (("+1555555", "555-"), "nobody can be contacted for any child"),
-      (("9 Oak Ave", "14 Elm St"), "listed twice"),
-    )
-    mistype([(tom, ""), change])
-    result = run_command(each("notice roster", "notice roster --check"))
-    expect result.exit_code == 2 and result.stdout == "" and Peers.request_times.is_empty()
-    expect result.stderr.contains(reason) and result.stderr.contains(`Tom Reed's number ""`)
-  })
-}
-
-test "a run with a slip that leaves nobody unreachable can confirm everyone" {
-  with_services(() => {
-    mistype([(maria, "555-0101")])
-    for channel in ["text", "voice"] { answer(channel, [maria_at_work, tom, priya]) }
-    result = run_command("notice roster")
-    expect result.exit_code == 0 and result.stderr.lines()[0].contains("555-0101")
-    expect tries() == ["text {maria_at_work}", "text {priya}", "voice {tom}"]
-  })
-}
-
-test "a run ends by itself when only unreachable children remain, and lists them" {
-  with_services(() => {
-    mistype([(tom, "555-0103"), (`["Priya Shah"]`, `["Pria Shah"]`)])
-    answer("text", [maria])
-    process = start_command("notice roster")
-    expect process.wait_for_exit(6s) == 1 and tries() == ["text {maria}"]
-    expect process.stdout() == """
-      Stopped with 2 children still unconfirmed:
-      Ben Reed (14 Elm St): no number to call
-      Dev Shah (9 Oak Ave): no number to call
-
-      """
-  })
-}
-
-test "a stop lists an unreachable child among the others, and no mistyped number" {
-  with_services(() => {
-    mistype([(tom, "555-0103"), (maria_at_work, "555-0102")])
-    process = start_command("notice roster")
-    wait(3s)
-    _ = stop(process)
-    expect process.stdout() == """
-      Stopped with 4 children still unconfirmed:
-      Ana Lopez (14 Elm St): Maria Lopez {maria}
-      Ben Reed (14 Elm St): no number to call
-      Cleo Reed (14 Elm St): Maria Lopez {maria}
-      Dev Shah (9 Oak Ave): Priya Shah {priya}
-
-      """
-  })
-}
-
-// A household of one child and one guardian, and what's wrong with it.
-type Home = sound | wrong_number | wrong_name | no_guardian
-type Homes = List<Home> where it.size <= 8
-
-test "whatever the slips, an unreachable child is listed and delays nobody" (others: Homes) {
-  with_services(() => {
-    var households = List<Household>(), reachable = List<Text>(), unreachable = List<Text>()
-    for n, home in others + [Home.sound] {
-      phone = if home is :wrong_number { "555-010{n}" } else { "+1555555010{n}" }
-      authorized: List<Text> = match home {
-        :sound | :wrong_number => ["g"]
-        :wrong_name => ["G"]
-        :no_guardian => []
-      }
-
-      households.push(small_household(phone, authorized))
-      if home is :sound {
-        reachable.push(phone)
-      } else {
-        unreachable.push("c ({phone}): no number to call")
-      }
-    }
-
-    write_roster(households)
-    for phone in reachable { answer("text", [phone]) }
-
-    // The first second has room for just those who can be reached.
-    process = start_command("notice roster --text-rate {reachable.size}")
-    wait(1100ms)
-    expect Peers.sent.map(sent => sent.to).sorted() == reachable
-    expect process.wait_for_exit(10s) == if unreachable.is_empty() { 0 } else { 1 }
-    expect process.stdout().lines()[1..].join("\n") == unreachable.join("\n")
-    expect Peers.sent.size == reachable.size
-  })
-}
-
-// ## Stopping
-
-test "a stop lists the unconfirmed children at once, even while requests hang" {
-  with_services(() => {
-    answer("text", [maria])
-    process = start_command("notice roster")
-    wait(10s)
-    set_peer("text", :stall)
-    set_peer("voice", :stall)
-    wait(8s)
-    since = checkpoint()
-    process.signal(each(:int, :term, :hup))
-    wait(10ms)
-    expect process.stdout() == """
-      Stopped with 2 children still unconfirmed:
-      Ben Reed (14 Elm St): Tom Reed +15555550103
-      Dev Shah (9 Oak Ave): Priya Shah +15555550104
-
-      """
-    expect process.wait_for_exit(10s) is none
-    expect process.stderr().ends_with(
-      "Waiting 10 s to exit, since a request may still reach a service, and a restart before then "
-        + "could exceed its rate limit.\n"
-    )
-    expect process.wait_for_exit(1990ms) == 1
-    expect since.outgoing_calls("").is_empty() and not process.stderr().contains("failed")
-  })
-}
-
-test "a stop lets the requests under way be answered, and then exits without a wait" {
-  with_services(() => {
-    _ = enroll(30)
-    set_peer("text", :slow(900ms))
-    since = checkpoint()
-    process = start_command("notice roster")
-    wait(1100ms)
-    expect stop(process).size == 30
-    expect since.outgoing_calls("").size == 10 and not process.stderr().contains("Waiting")
-  })
-}
-
-test "a run that ends by itself reports at once and then waits, which takes two Ctrl-Cs to end" {
-  with_services(() => {
-    answer("text", enroll(1))
-
-    // Its first poll hangs, as the text service's brings the confirmation.
-    set_peer("voice", :stall)
-    process = start_command("notice roster")
-    wait(5500ms)
-    expect process.stdout() == "Every child is confirmed.\n"
-
-    process.signal(:int)
-    expect process.wait_for_exit(5s) is none and process.stderr().contains("Waiting 10 s")
-    if each(false, true) {
-      process.signal(:int)
-      expect process.wait_for_exit(10ms) is not none
-    } else {
-      expect process.wait_for_exit(5s) is none and process.wait_for_exit(1s) == 0
-    }
-  })
-}
-
-test "the exit waits only for what's left of a request's 10 s" {
-  with_services(() => {
-    set_peer("text", :status(500))
-    process = start_command("notice roster")
-    wait(2s)
-    set_peer("text", :ok)
-    wait(6s)
-    process.signal(:int)
-    expect process.wait_for_exit(3s) is none and process.wait_for_exit(100ms) == 1
-  })
-}
-
-test "the report gives every number that could confirm for each child" {
-  with_services(() => {
-    answer("text", [priya])
-    process = start_command("notice roster")
-    wait(10s)
-    _ = stop(process)
-    expect process.stdout() == """
-      Stopped with 3 children still unconfirmed:
-      Ana Lopez (14 Elm St): Maria Lopez {maria}, Maria Lopez {maria_at_work}
-      Ben Reed (14 Elm St): Tom Reed {tom}
-      Cleo Reed (14 Elm St): Maria Lopez {maria}, Tom Reed {tom}, Maria Lopez {maria_at_work}
-
-      """
-  })
-}
-
-test "if standard output has gone, the list goes to standard error" {
-  with_services(() => {
-    process = start_command("notice roster")
-    wait(3s)
-    process.close_output()
-    process.signal(:int)
-    expect process.wait_for_exit(1s) == 3
-    expect process.stderr().contains("Dev Shah (9 Oak Ave)")
-  })
 }
 
 // ## Rate limits
@@ -1000,39 +573,6 @@ test "a new record never takes the place of a file" {
   without_services(() => {
     if each(true, false) { make_record() } else { write_file("today", "") }
     expect_refusal(each("{recorded} --prepare", recorded), "--resume")
-  })
-}
-
-test "options that don't go together are refused" {
-  with_services(() => {
-    expect_refusal("{recorded} --prepare --check", "--check")
-    expect_refusal("notice roster {each("--resume", "--prepare", "--status")}", "--record")
-    expect_refusal("{recorded} {each("--resume", "--prepare")} --status", "one of")
-    expect_refusal("notice roster --confirm Tom --household a", "--record")
-    expect_refusal("{recorded} --prepare --confirm Tom --household a", "one of")
-    expect_refusal("{recorded} --confirm Tom", "--household")
-    expect_refusal("{recorded} --prepare --household a", "--confirm")
-    expect_refusal("notice roster --withdraw Tom --household a", "--record")
-    expect_refusal("{recorded} --withdraw Tom", "--household")
-    expect_refusal("{recorded} --withdraw Tom --household a --check", "--check")
-    for other in ["--resume", "--prepare", "--status", "--confirm Tom"] {
-      expect_refusal("{recorded} --withdraw Tom --household a {other}", "one of")
-    }
-  })
-}
-
-test "only the last of a repeated option counts" {
-  without_services(() => {
-    make_record()
-    expect run_command("{entering("Maria Lopez", elm)} --confirm 'Tom Reed'")
-      == CommandResult { stdout: "Confirmed for Ben Reed and Cleo Reed.\n" }
-  })
-}
-
-test "a record isn't sent as the notice" {
-  with_services(() => {
-    make_record()
-    expect_refusal("today roster", "looks like JSON")
   })
 }
 
@@ -2191,50 +1731,6 @@ test "a prepared record takes an entry, is resumed, and has the entry taken back
     expect run_command(withdrawing("Tom Reed", elm)) == CommandResult {
       stdout: "Took back Tom Reed's entry for Ana Lopez, Ben Reed and Cleo Reed.\n",
     }
-  })
-}
-
-// ## Going round the numbers
-
-// The numbers that this channel has tried at 14 Elm St, after so many messages in all.
-fn numbers_after(count: Size, channel: Str) -> List<Text> {
-  Peers.sent[count..]
-    .filter(sent => sent.channel == channel and sent.to != priya)
-    .map(sent => sent.to)
-}
-
-test "after a withdrawal, both guardians are tried in rotation" {
-  with_services(() => {
-    make_record()
-    enter("Maria Lopez", elm)
-    process = start_command("{resuming} --retry-wait 2s")
-    scenarios.wait_for(1m, () => tries_of(tom).size == 10)
-    take_back("Maria Lopez", elm)
-    count = Peers.sent.size
-    wait(1m)
-    _ = stop(process)
-    for channel in ["text", "voice"] {
-      expect numbers_after(count, channel)[..6]
-        == [maria, maria_at_work, tom, maria, maria_at_work, tom]
-    }
-  })
-}
-
-test "a corrected number is tried first, and then goes round with the others" {
-  with_services(() => {
-    answer("text", [priya])
-    first = start_command("{recorded} --retry-wait 2s")
-    scenarios.wait_for(2m, () => Peers.sent.count(sent => sent.to != priya) == 25)
-    halt(first, :ctrl_c)
-    count = Peers.sent.size
-
-    mended = "+15555550109"
-    mistype([(maria_at_work, mended)])
-    second = start_command("{resuming} --retry-wait 2s")
-    wait(1m)
-    _ = stop(second)
-    expect numbers_after(count, "text")[..6] == [mended, tom, maria, mended, tom, maria]
-    expect numbers_after(count, "voice")[..6] == [mended, maria, tom, mended, maria, tom]
   })
 }
 

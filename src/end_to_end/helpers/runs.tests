@@ -1,5 +1,5 @@
-// Stopping a run, having its families answer, and seeing what the services got.
-import server/scenarios { Checkpoint, HostProcess, Peers, wait }
+// Starting and stopping a run, having its families answer, and seeing what the services got.
+import server/scenarios { Checkpoint, CommandResult, HostProcess, Peers, wait }
 import ../../fakes { FakeServices }
 
 with scenarios, Peers = FakeServices {}
@@ -15,6 +15,10 @@ pub fn tries_of(phone: Str) -> List<fakes.Sent> { Peers.sent.filter(sent => sent
 
 pub fn messages_by(channel: Str) -> List<fakes.Sent> {
   Peers.sent.filter(sent => sent.channel == channel)
+}
+
+pub fn refused(problem: Str) -> CommandResult {
+  CommandResult { exit_code: 2, stderr: "closure-notice: {problem}\n" }
 }
 
 // Presses Ctrl-C, and returns the names in the report. The exit may be later than the report if a
