@@ -2,9 +2,8 @@
 import tasks
 import time
 import server/scenarios {
-  Behavior, Checkpoint, CommandResult, FakeResponse, Peers, checkpoint, peer_address, read_file,
-  read_file_bytes, run_command, set_disk_fault, set_peer, set_peer_behavior, set_peer_deadline,
-  start_command, wait, write_file,
+  CommandResult, FakeResponse, Peers, checkpoint, peer_address, read_file, read_file_bytes,
+  run_command, set_disk_fault, set_peer, set_peer_deadline, start_command, wait, write_file,
 }
 import ./fakes { FakeServices }
 import ./samples { elm, maria, maria_at_work, oak, priya, tom }
@@ -15,9 +14,7 @@ import ./end_to_end/helpers/records {
 import ./end_to_end/helpers/rosters {
   Child, Guardian, Household, enroll, lose_elm_street, mistype, restore_sample, write_roster,
 }
-import ./end_to_end/helpers/runs {
-  Halt, answer, halt, messages_by, peak_rate, stop, tries, tries_of,
-}
+import ./end_to_end/helpers/runs { Halt, answer, halt, stop, tries, tries_of }
 
 with scenarios, Peers = FakeServices {}
 
@@ -40,531 +37,6 @@ pub fn without_services(story: fn()) {
 
 fn sample_files() -> List<(Str, [u8])> {
   [("notice", "School closes at noon.\n"), ("roster", samples.roster_json)]
-}
-
-// ## Rate limits
-
-test "many households are contacted at once, at the limit and not above it" {
-  with_services(() => {
-    answer("voice", enroll(50))
-    since = checkpoint()
-    expect run_command("notice roster --voice-rate 5 --retry-wait 10s").exit_code == 0
-    expect Peers.sent.size == 100 and Peers.sent[49].at - Peers.sent[0].at < 6s
-    expect peak_rate("text", since) == 10 and peak_rate("voice", since) == 5
-  })
-}
-
-test "the limits hold while the services fail, stall and act late" {
-  with_services(() => {
-    _ = enroll(20)
-    trouble: scenarios.PeerResponse = each(:flaky(30), :drop, :stall, :late(9s), :status(400))
-    since = checkpoint()
-    process = start_command("notice roster --text-rate 3 --retry-wait 1s")
-    wait(8s)
-    for service in ["text", "voice"] { set_peer(service, trouble) }
-    wait(40s)
-    for service in ["text", "voice"] { set_peer(service, :ok) }
-    wait(30s)
-    expect stop(process).size == 20
-    expect peak_rate("text", since) == 3 and peak_rate("voice", since) == 2
-  })
-}
-
-test "a poll whose connection is dropped isn't resent behind the limit's back" {
-  with_services(() => {
-    since = checkpoint()
-    process = start_command("notice roster --text-rate 1")
-    wait(8s)
-    set_peer("text", :drop)
-    wait(10s)
-    _ = stop(process, is_in_doubt: true)
-    expect peak_rate("text", since) == 1
-  })
-}
-
-test "the limit holds when a run is stopped and started again at once" {
-  with_services(() => {
-    _ = enroll(30)
-    since = checkpoint()
-    for _ in 0..3 {
-      process = start_command("notice roster")
-      wait(1200ms)
-      process.signal(:kill)
-    }
-
-    expect peak_rate("text", since) == 10
-  })
-}
-
-test "the limit holds when a run is stopped beside a slow service, and started again as it exits" {
-  with_services(() => {
-    _ = enroll(200)
-    set_peer("text", :slow(3s))
-    since = checkpoint()
-    first = start_command("notice roster")
-    wait(2s)
-    expect stop(first, is_in_doubt: true).size == 200
-
-    set_peer("text", :ok)
-    second = start_command("notice roster")
-    wait(5s)
-    _ = stop(second)
-    expect peak_rate("text", since) == 10
-  })
-}
-
-type Tenths = Int where 0 <= it <= 99
-type Ending = signal(after: Tenths) | by_itself
-
-// A service that takes up to 10 s to act may answer then, or may answer at once with an error.
-test "however a run ends and however late a service acts, the next run keeps both limits" (
-  ending: Ending,
-  is_voice_late: Bool,
-  answers_first: Bool,
-  lateness: Tenths,
-) {
-  with_services(() => {
-    phones = enroll(3)
-    (late, quick) = if is_voice_late { ("voice", "text") } else { ("text", "voice") }
-    set_peer(late, if answers_first { :late(100ms * lateness) } else { :slow(100ms * lateness) })
-    if ending is :by_itself { answer(quick, phones) }
-    command = "notice roster --text-rate 3 --voice-rate 3 --retry-wait 1ms"
-    since = checkpoint()
-    first = start_command(command)
-    match ending {
-      :signal(after) => {
-        wait(500ms + 100ms * after)
-        _ = stop(first, is_in_doubt: true)
-      }
-      :by_itself => expect first.wait_for_exit(1m) == 0
-    }
-
-    // The next run makes every request that it may, so one more request would break a limit.
-    for service in [late, quick] { set_peer(service, :ok) }
-    Peers.answering.clear()
-    _ = enroll(12)
-    second = start_command(command)
-    wait(11s)
-    _ = stop(second)
-    expect peak_rate("text", since) == 3 and peak_rate("voice", since) == 3
-  })
-}
-
-test "a service that asks for a wait gets no requests until it's over" {
-  with_services(() => {
-    _ = enroll(30)
-    set_peer_behavior("text", Behavior { response: :status(429), headers: [("retry-after", "60")] })
-    process = start_command("notice roster")
-    wait(2s)
-    set_peer("text", :ok)
-    wait(58s)
-    expect not Peers.request_times.has("text")
-
-    wait(5s)
-    expect Peers.request_times.has("text")
-    _ = stop(process)
-  })
-}
-
-type RequestKind = message | poll
-
-// Has the text service answer one request in this way, and returns how long it then goes without
-// another. A message is always due by then, so only a rest or a pause holds it back.
-fn quiet_after(kind: RequestKind, behavior: Behavior) -> Duration {
-  _ = enroll(100)  // That's more than the voice service can take over meanwhile.
-  process = start_command("notice roster --text-rate 1")
-  wait(if kind is :poll { 5s } else { 500ms })
-  since = checkpoint()
-  set_peer_behavior("text", behavior)
-  wait(1s)
-  set_peer("text", :ok)
-  wait(62s)
-  _ = stop(process)
-
-  calls = since.outgoing_calls("").filter(call => call.peer == "text")
-  expect calls[0].text.starts_with(if kind is :poll { "GET" } else { "POST" })
-  1ms * (calls[1].at - calls[0].at)
-}
-
-test "a failed poll is followed by the same rest or pause as a failed message" {
-  with_services(() => {
-    (behavior, least) = each(
-      (Behavior { response: :status(400) }, 1s),
-      (Behavior { response: :status(429) }, 5s),
-      (Behavior { response: :status(500) }, 11s),
-      (Behavior { response: :drop }, 11s),
-      (Behavior { response: :stall }, 21s),  // That's the 10 s timeout, and then the long rest.
-      (Behavior { response: :status(429), headers: [("retry-after", "60")] }, 60s),
-      (Behavior { response: :status(503), headers: [("retry-after", "60")] }, 60s),
-    )
-    expect least < quiet_after(each(RequestKind.all), behavior) < least + 1200ms
-  })
-}
-
-test "a 429 is obeyed even if its body never arrives in full" {
-  with_services(() => {
-    trickle = Behavior {
-      response: :status(429),
-      headers: [("retry-after", "40")],
-      body: "Slow down. ".repeat(100),
-      send_duration: 30s,
-    }
-
-    // The wait runs from when the request gives up on the body.
-    expect 50s < quiet_after(each(RequestKind.all), trickle) < 51200ms
-  })
-}
-
-test "a wait that a poll is asked for holds back every lane" {
-  with_services(() => {
-    _ = enroll(100)
-    Peers.poll_failure = FakeResponse { status: 429, headers: [("retry-after", "60")] }
-    process = start_command("notice roster")
-    wait(6s)
-    requests = Peers.request_times["text"].size
-    wait(59s)
-    expect Peers.request_times["text"].size == requests
-
-    wait(2s)
-    expect Peers.request_times["text"].size > requests
-    _ = stop(process)
-  })
-}
-
-test "a request may take up to 10 s" {
-  with_services(() => {
-    answer("text", [maria, priya])
-    set_peer("text", :slow(9900ms))
-    process = start_command("notice roster")
-    wait(30s)
-    expect stop(process) == ["Ben Reed"]
-    expect not process.stderr().contains("failed")
-  })
-}
-
-// ## Failures
-
-test "either service gets the notice to everyone while the other is out" {
-  with_services(() => {
-    (broken, working) = each(("text", "voice"), ("voice", "text"))
-    set_peer(broken, each(:down, :stall, :drop, :status(500), :status(401)))
-    answer(working, [maria_at_work, tom, priya])
-    process = start_command("notice roster --retry-wait 20s")
-    expect process.wait_for_exit(5m) == 0
-    expect process.stderr().contains("{broken} service: ")
-  })
-}
-
-test "a stalled text service doesn't hold up a long line of first notices" {
-  with_services(() => {
-    answer("voice", enroll(60))
-    set_peer("text", :stall)
-    process = start_command("notice roster --text-rate 1 --voice-rate 5")
-    wait(50s)
-    expect Peers.sent.size >= 57  // Text has tried the other three, which may have gone out.
-    expect process.wait_for_exit(3m) == 0
-  })
-}
-
-test "a family that can't get texts is called ahead of those who have had one" {
-  with_services(() => {
-    landline = enroll(100)[99]
-    Peers.landlines.add(landline)
-    process = start_command("notice roster --voice-rate 1 --retry-wait 10s")
-    wait(25s)  // Its text is refused after 12 s, and its call is due 10 s later.
-    expect tries().has("voice {landline}")
-    _ = stop(process)
-  })
-}
-
-test "polls that keep failing don't stop the sending, and lose no confirmation" {
-  with_services(() => {
-    answer("text", enroll(12))
-    Peers.poll_failure = FakeResponse { status: 500 }
-    set_peer("voice", :down)
-    process = start_command("notice roster --text-rate 1")
-    wait(50s)
-    expect Peers.sent.size == 12 and process.exit_code() is none
-
-    Peers.poll_failure = none
-    expect process.wait_for_exit(30s) == 0
-  })
-}
-
-test "polls that keep asking for a wait don't stop the sending" {
-  with_services(() => {
-    _ = enroll(12)
-    Peers.poll_failure = FakeResponse { status: 503, headers: [("retry-after", "10")] }
-    set_peer("voice", :down)
-    process = start_command("notice roster --text-rate 1")
-    wait(60s)
-    expect Peers.sent.size == 12
-    _ = stop(process)
-  })
-}
-
-type Seconds = Int where 0 <= it <= 40
-type FewLanes = Int where 1 <= it <= 3
-
-table FailingStatus | code: u16 {
-  unreadable        | 200
-  unauthorized      | 401
-  too_many          | 429
-  broken            | 500
-  unavailable       | 503
-}
-
-test "however polls fail, a message goes between one and the next" (
-  status: FailingStatus,
-  retry_after: Seconds?,
-  rate: FewLanes,
-) {
-  with_services(() => {
-    _ = enroll(100)
-    headers: List<(Text, Text)> = if retry_after is some(seconds) {
-      [("retry-after", "{seconds}")]
-    } else {
-      []
-    }
-
-    Peers.poll_failure = FakeResponse { status: status.code, headers }
-    set_peer("voice", :down)
-    since = checkpoint()
-    process = start_command("notice roster --text-rate {rate} --retry-wait 1s")
-    wait(55s)
-    _ = stop(
-      process,
-      is_in_doubt: status is :broken or status is :unavailable and headers.is_empty(),
-    )
-
-    calls = since.outgoing_calls("").filter(call => call.peer == "text")
-    is_poll = calls.map(call => call.text.starts_with("GET"))
-    expect is_poll.count(each => each) >= 2
-    for at in 1..calls.size { expect not (is_poll[at - 1] and is_poll[at]) }
-  })
-}
-
-test "a poll that fails is made again 5 s after its lane has rested" {
-  with_services(() => {
-    (failure, least) = each(
-      (FakeResponse { status: 401 }, 6s),
-      (FakeResponse { body: "<html>" }, 6s),
-      (FakeResponse { status: 500 }, 16s),
-    )
-    Peers.poll_failure = failure
-    process = start_command("notice roster")
-    wait(25s)
-    _ = stop(process, is_in_doubt: failure.status == 500)
-
-    polls = Peers.request_times["voice"]  // It has no messages to send yet.
-    expect least < polls[1] - polls[0] < least + 1200ms
-  })
-}
-
-test "a message that goes out despite an error isn't followed early, and can still be confirmed" {
-  with_services(() => {
-    answer("text", [priya])
-    set_peer("text", :late(5s))
-    process = start_command("notice roster")
-    wait(3s)
-    set_peer("text", :ok)
-    wait(110s)
-    expect stop(process) == ["Ana Lopez", "Ben Reed", "Cleo Reed"]
-    expect Peers.sent.size == 2
-  })
-}
-
-test "a 408 or a 499, unlike a 400, counts as a message that may have gone out" {
-  with_services(() => {
-    (status, least): (u16, Duration) = each((400, 10s), (408, 2m), (499, 2m))
-    answer("voice", enroll(1))
-    set_peer("text", :status(status))
-    began = Clock.monotonic()
-    expect run_command("notice roster").exit_code == 0
-    expect least < Peers.sent[0].at - began < least + 3s
-  })
-}
-
-test "whatever the network does, only the right parent confirms and nobody is rushed" {
-  with_services(() => {
-    for channel in ["text", "voice"] { answer(channel, [maria, maria_at_work, priya]) }
-    since = checkpoint()
-    process = start_command("notice roster --text-rate 1 --voice-rate 1 --retry-wait 30s")
-    wait(500ms)  // The faults begin once it has set up its signals, before its first request.
-    simulate(except: [:crash, :process_crash, :power_loss, :torn_power_loss], () => wait(45s))
-    wait(100s)
-    expect stop(process) == ["Ben Reed"]
-    expect peak_rate("text", since) == 1 and peak_rate("voice", since) == 1
-
-    // A message that goes out late can be up to 10 s closer to the next.
-    times = Peers.sent.filter(sent => sent.to != priya).map(sent => sent.at)
-    for at in 1..times.size { expect times[at] - times[at - 1] >= 20s }
-  })
-}
-
-// ## First calls
-
-test "families who don't answer texts are all called within 6 minutes" {
-  set_time_limit(120s)
-  with_services(() => {
-    (count, rate, texts): (Int, Int, scenarios.PeerResponse) =
-      each((300, 10, :ok), (300, 100, :ok), (200, 100, :stall), (200, 100, :status(500)))
-    phones = enroll(count)
-    answer("voice", phones)
-    set_peer("text", texts)
-    process = start_command("notice roster --text-rate {rate}")
-    expect process.wait_for_exit(6m) == 0
-    expect messages_by("voice").map(sent => sent.to).sorted() == phones
-  })
-}
-
-test "texts take over a line for calls within 30 s of the voice service's breaking down" {
-  with_services(() => {
-    phones = enroll(100)
-    process = start_command("notice roster --text-rate 100 --voice-rate 1")
-    wait(each(110s, 150s))  // The calls begin at 121 s.
-    set_peer_behavior(
-      "voice",
-      each(
-        Behavior { response: :stall },
-        Behavior { response: :down },
-        Behavior { response: :status(500) },
-        Behavior { response: :status(401) },
-        Behavior { response: :status(429), headers: [("retry-after", "600")] },
-      ),
-    )
-    began = Peers.sent.size
-    wait(if began == phones.size { 45s } else { 33s })
-    expect Peers.sent.size >= 2 * phones.size - 10
-
-    // A refused call is followed by a text in 10 s. Up to three are in doubt, and have the whole
-    // wait.
-    wait(10s)
-    expect 2 * phones.size - 3 <= Peers.sent.size <= 2 * phones.size
-    process.signal(:kill)
-  })
-}
-
-test "a voice service that falters for a moment keeps its line" {
-  with_services(() => {
-    phones = enroll(200)
-    answer("voice", phones)
-    process = start_command("notice roster --text-rate 100")
-    wait(160s)
-    set_peer("voice", each(:status(500), :status(422), :status(429)))
-    wait(1100ms)
-    set_peer("voice", :ok)
-    wait(100s)
-    expect messages_by("text").size <= phones.size + 2  // A refused call is followed by a text.
-    process.signal(:kill)
-  })
-}
-
-test "texts still reach the families far down a long line for calls, who keep their whole wait" {
-  set_time_limit(120s)
-  with_services(() => {
-    phones = enroll(2000)
-    answer("voice", phones)
-    process = start_command("notice roster --text-rate 100")
-    wait(330s)
-    process.signal(:kill)
-
-    var times = Map<Text, List<MonotonicTime>>()
-    for sent in Peers.sent { times.get_or_insert(sent.to, []).push(sent.at) }
-    expect phones.all(phone => times[phone].size >= 2)
-    for _, each in times {
-      for n in 1..each.size { expect each[n] - each[n - 1] >= 2m }
-    }
-
-    calls = messages_by("voice")
-    for n in 1..calls.size { expect calls[n].at - calls[n - 1].at < 2s }
-  })
-}
-
-test "a family whose entry is taken back long after its text is left to an idle voice service" {
-  with_services(() => {
-    set_peer("voice", :slow(400ms))  // So that the two services' lanes don't keep in step.
-    process = start_command("{recorded} --text-rate 50 --voice-rate 1")
-    wait(2s)
-    enter("Priya Shah", oak)
-    wait(200s + 250ms * each(0..4))
-    take_back("Priya Shah", oak)
-    wait(4s)
-    expect tries_of(priya).map(sent => sent.channel) == ["text", "voice"]
-    process.signal(:kill)
-  })
-}
-
-// A request to send a message, whatever came of it. `at` is in ms.
-data Post { channel: Text, at: Int, to: Text }
-
-fn posts(since: Checkpoint) -> List<Post> {
-  since.outgoing_calls("").filter(call => call.text.starts_with("POST")).map(call => Post {
-    channel: call.peer,
-    at: call.at,
-    to: (call.body.cut_text(`"to":"`).1 else "").cut('"').0,
-  })
-}
-
-table TextService | response: scenarios.PeerResponse {
-  healthy         | :ok
-  stalling        | :stall
-  broken          | :status(500)
-}
-
-table Enrollment | count: Int {
-  small          | 20
-  medium         | 45
-  large          | 80
-}
-
-type Latency = Int where 0 <= it <= 3
-
-// The voice service works, however slowly, though it may begin by refusing every call.
-test "repeat texts never leave a working voice service idle while a family awaits its first call" (
-  enrollment: Enrollment,
-  texts: TextService,
-  are_texts_fast: Bool,
-  retry_wait: Seconds,
-  latency: Latency,
-  are_calls_answered: Bool,
-  begins_refusing: Bool,
-) {
-  set_time_limit(120s)
-  with_services(() => {
-    phones = enroll(enrollment.count)
-    if are_calls_answered { answer("voice", phones) }
-    set_peer("text", texts.response)
-    if begins_refusing { set_peer("voice", :status(401)) }
-    rates = "--text-rate {if are_texts_fast { 40 } else { 5 }} --voice-rate 1"
-    process = start_command("notice roster {rates} --retry-wait {retry_wait + 1}s")
-    if begins_refusing { wait(2m) }
-    var last_channels = Map.of(posts(Checkpoint {}), post => (post.to, post.channel))
-    set_peer("voice", :slow(1s * latency))
-    since = checkpoint()
-    for _ in 0..150 {
-      if Set.of(messages_by("voice").map(sent => sent.to)).size < phones.size { wait(10s) }
-    }
-
-    process.signal(:kill)
-    calls = posts(since).filter(post => post.channel == "voice")
-    first_calls = Map.of(calls.reversed(), call => (call.to, call.at))
-    expect first_calls.size == phones.size
-
-    // The one lane may make a poll between two calls.
-    pauses = List
-      .filled_by(calls.size - 1, n => (calls[n].at, calls[n + 1].at))
-      .filter(((from, to)) => to - from > 2 * (1000 * latency + 1100))
-    works_from = if begins_refusing { calls[0].at + 1000 * latency + 100 } else { 0 }
-    for post in posts(since) {
-      // A text that follows a call, even a refused one, is only taking its own turn.
-      is_repeat = post.channel == "text" and last_channels.get(post.to) == "text"
-      last_channels[post.to] = post.channel
-      if is_repeat and post.at >= works_from {
-        expect not pauses.any(((from, to)) => post.at < from and to <= first_calls[post.to])
-      }
-    }
-  })
 }
 
 // ## Making a record
@@ -934,58 +406,6 @@ test "a resumed run that can't save its start sends nothing" {
     make_record()
     set_disk_fault(:full)
     expect_refusal(resuming, "can't be saved")
-  })
-}
-
-test "however runs end and however late a service acts, resuming keeps both limits" (
-  how: Halt,
-  between: Halt?,
-  after: Tenths,
-  lateness: Tenths,
-) {
-  with_services(() => {
-    _ = enroll(40)
-    for service in ["text", "voice"] { set_peer(service, :slow(100ms * lateness), optional: true) }
-    options = "--text-rate 2 --retry-wait 1ms"
-    since = checkpoint()
-    first = start_command("{recorded} {options}")
-    wait(1100ms + 100ms * after)
-    halt(first, how)
-
-    for service in ["text", "voice"] { set_peer(service, :ok) }
-    if between is some(again) {
-      brief = start_command("{resuming} {options}")
-      wait(500ms)
-      halt(brief, again)
-    }
-
-    requests = since.outgoing_calls("").size
-    last = start_command("{resuming} {options}")
-    wait(if (between else how) is :kill { 11500ms } else { 1500ms })
-    expect since.outgoing_calls("").size > requests
-    wait(9s)
-    _ = stop(last)
-    expect peak_rate("text", since) == 2 and peak_rate("voice", since) <= 2
-  })
-}
-
-test "what's left of a Retry-After is kept, even if the date is set back" {
-  with_services(() => {
-    _ = enroll(100)
-    set_peer_behavior("text", Behavior { response: :status(429), headers: [("retry-after", "60")] })
-    first = start_command(recorded)
-    wait(21s)
-    halt(first, each(Halt.all))
-    set_peer("text", :ok)
-    (change, left) = each((0s, 40s), (0s - 24h, 60s))
-    scenarios.move_clock(change)
-    second = start_command(resuming)
-    wait(left - 100ms)
-    expect not Peers.request_times.has("text") and not Peers.sent.is_empty()
-
-    wait(1500ms)
-    expect Peers.request_times.has("text")
-    _ = stop(second)
   })
 }
 

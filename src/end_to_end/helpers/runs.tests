@@ -51,3 +51,6 @@ pub fn peak_rate(service: Str, since: Checkpoint) -> Int {
     most_in_a_second(Peers.request_times.get(service) else []),
   )
 }
+
+// The length of a drawn wait.
+pub type Seconds = Int where 0 <= it <= 40
