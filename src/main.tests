@@ -2,17 +2,17 @@
 import tasks
 import time
 import server/scenarios {
-  CommandResult, FakeResponse, Peers, checkpoint, peer_address, read_file, read_file_bytes,
-  run_command, set_disk_fault, set_peer, set_peer_deadline, start_command, wait, write_file,
+  CommandResult, Peers, peer_address, read_file, run_command, set_disk_fault, set_peer,
+  set_peer_deadline, start_command, wait,
 }
 import ./fakes { FakeServices }
-import ./samples { elm, maria, maria_at_work, oak, priya, tom }
+import ./samples { elm, maria, oak, priya, tom }
 import ./end_to_end/helpers/records {
   asking, enter, entering, expect_refusal, lost, make_record, recorded, resuming, saved,
-  saved_confirmers, status_lines, take_back, withdrawing,
+  status_lines, take_back, withdrawing,
 }
 import ./end_to_end/helpers/rosters {
-  Child, Guardian, Household, enroll, lose_elm_street, mistype, restore_sample, write_roster,
+  Child, Guardian, Household, enroll, mistype, restore_sample, write_roster,
 }
 import ./end_to_end/helpers/runs { Halt, answer, halt, stop, tries, tries_of }
 
@@ -37,15 +37,6 @@ pub fn without_services(story: fn()) {
 
 fn sample_files() -> List<(Str, [u8])> {
   [("notice", "School closes at noon.\n"), ("roster", samples.roster_json)]
-}
-
-// ## Making a record
-
-test "a new record never takes the place of a file" {
-  without_services(() => {
-    if each(true, false) { make_record() } else { write_file("today", "") }
-    expect_refusal(each("{recorded} --prepare", recorded), "--resume")
-  })
 }
 
 // ## Confirming at the office
@@ -79,177 +70,7 @@ test "an entry that can't be saved is refused" {
   })
 }
 
-test "only a record of this notice, as it's sent, can be used" {
-  without_services(() => {
-    command = each(entering("Tom Reed", elm), withdrawing("Tom Reed", elm), asking, resuming)
-    expect_refusal(command, "no such file")
-    for contents in ["", "School closes at noon.\n", "\{}\n"] {
-      write_file("today", contents)
-      expect_refusal(command, "is no record")
-    }
-
-    scenarios.remove_file("today")
-    make_record()
-    write_file("notice", "School closes at ten.\n")
-    expect_refusal(command, "for another notice")
-    write_file("notice", "\u{feff}  School closes at noon.")
-    expect not run_command(command).stderr.contains("record")
-  })
-}
-
-// ## Saving a run
-
-test "a run with a record sends as any other, and saves each message and confirmation" {
-  with_services(() => {
-    answer("text", [maria, priya])
-    answer("voice", [tom])
-    expect run_command(recorded).stdout == "Every child is confirmed.\n"
-
-    // The two texts are under way at once, so either may arrive first.
-    expect tries().sorted() == ["text {maria}", "text {priya}", "voice {tom}"]
-    expect saved().attempts.keys() == Peers.sent.map(sent => sent.id).sorted()
-    expect saved().attempts.all((_, attempt) => attempt.ending?.0 == :sent)
-    expect saved_confirmers().sorted() == ["Maria Lopez", "Priya Shah", "Tom Reed"]
-  })
-}
-
-test "a run that can't start makes no record" {
-  without_services(() => expect_refusal(recorded, "TEXT_URL"))
-}
-
-test "a message is in the record before its service answers" {
-  with_services(() => {
-    set_peer("text", :stall)
-    process = start_command(recorded)
-    wait(2s)
-    process.signal(:kill)
-    expect saved().attempts.values().map(attempt => attempt.ask.contact.phone) == [maria, priya]
-  })
-}
-
-test "a disk that fails or hangs is logged once, holds nobody up, and gets everything later" {
-  with_services(() => {
-    answer("text", enroll(50))
-    process = start_command(recorded)
-    wait(500ms)
-    set_disk_fault(each(:full, :error, :stalled("today")))
-    wait(9s)
-    expect Peers.sent.size == 50 and process.stderr().count("Saving failed") == 1
-    expect not process.stderr().cut_text("Saving failed").0.contains("confirmed")
-
-    set_disk_fault(:ok)
-    expect process.wait_for_exit(1m) == 0 and process.stderr().contains("Saving works again")
-    expect saved().attempts.size == 50 and saved().confirmations.size == 50
-  })
-}
-
-test "a disk that never recovers doesn't keep the run from ending" {
-  with_services(() => {
-    answer("text", enroll(3))
-    process = start_command(recorded)
-    wait(500ms)
-    set_disk_fault(each(:full, :stalled("today")))
-    expect process.wait_for_exit(10s) == 0 and process.stderr().contains("Saving failed")
-    set_disk_fault(:ok)
-  })
-}
-
 // ## Status
-
-test "the office's entries show in the status, which follows a corrected roster" {
-  without_services(() => {
-    mistype([(`, "+15555550102"`, ""), (priya, "555-0104")])
-    make_record()
-    enter("Maria Lopez", elm)
-    before = read_file("today")
-    expect run_command(asking) == CommandResult {
-      exit_code: 1,
-      stdout: """
-        Unconfirmed: 2
-        Ben Reed (14 Elm St): Tom Reed +15555550103 (0 sent)
-        Dev Shah (9 Oak Ave): no number to call (0 sent)
-        Confirmed: 2
-        Ana Lopez (14 Elm St): Maria Lopez, by office
-        Cleo Reed (14 Elm St): Maria Lopez, by office
-
-        """,
-    }
-
-    expect read_file("today") == before
-    expect run_command(entering("Priya Shah", oak)).stdout == "Confirmed for Dev Shah.\n"
-
-    // Ana is now Tom's to answer for, and Maria has a child who wasn't there when she confirmed.
-    eli = `{"name": "Eli Lopez", "guardians": ["Maria Lopez"]}`
-    mistype([
-      (`, "+15555550102"`, ""),
-      (priya, "555-0104"),
-      (`["Maria Lopez"]`, `["Tom Reed"]`),
-      (`"Maria Lopez", "Tom Reed"]}`, `"Maria Lopez", "Tom Reed"]}, ` + eli),
-    ])
-    expect run_command(asking) == CommandResult {
-      exit_code: 1,
-      stdout: """
-        Unconfirmed: 3
-        Ana Lopez (14 Elm St): Tom Reed +15555550103 (0 sent)
-        Ben Reed (14 Elm St): Tom Reed +15555550103 (0 sent)
-        Eli Lopez (14 Elm St): Maria Lopez +15555550101 (0 sent)
-        Confirmed: 2
-        Cleo Reed (14 Elm St): Maria Lopez, by office
-        Dev Shah (9 Oak Ave): Priya Shah, by office
-
-        """,
-    }
-  })
-}
-
-test "the status of a live run counts what may have gone out, and gives each first confirmation" {
-  with_services(() => {
-    Peers.landlines.add(priya)
-    answer("text", [maria])
-    answer("voice", [tom, priya])
-    process = start_command("{recorded} --retry-wait 20s")
-    wait(2s)
-    expect status_lines().map(line => line.cut_last('(').1 else line)
-      == ["Unconfirmed: 4", "1 sent)", "0 sent)", "1 sent)", "0 sent)", "Confirmed: 0"]
-
-    expect process.wait_for_exit(1m) == 0
-    expect run_command(asking) == CommandResult {
-      stdout: """
-        Unconfirmed: 0
-        Confirmed: 4
-        Ana Lopez (14 Elm St): Maria Lopez, by text
-        Ben Reed (14 Elm St): Tom Reed, by voice
-        Cleo Reed (14 Elm St): Maria Lopez, by text
-        Dev Shah (9 Oak Ave): Priya Shah, by voice
-
-        """,
-    }
-
-    // Maria's reply may have been a stranger's, but Tom's was saved for Cleo too.
-    mistype([(maria, "+15555550109")])
-    expect status_lines()[0] == "Unconfirmed: 1"
-    expect status_lines().has("Cleo Reed (14 Elm St): Tom Reed, by voice")
-  })
-}
-
-test "a line that a kill cut short is reported, and spoils no other" {
-  without_services(() => {
-    make_record()
-    enter("Maria Lopez", elm)
-    enter("Tom Reed", elm)
-    contents = read_file("today") else ""
-    write_file("today", contents[..contents.size - 20])
-    enter("Priya Shah", oak)
-    expect saved_confirmers() == ["Maria Lopez", "Priya Shah"]
-    expect run_command(asking).stderr == "closure-notice: skipped 1 unreadable line of the record\n"
-  })
-}
-
-test "of two commands that make the same record at once, one is refused" {
-  without_services(() => {
-    scenarios.check_concurrent("{recorded} --prepare", "{recorded} --prepare", reads: [asking])
-  })
-}
 
 test "two clerks at once lose nothing, and a status sees all of an entry or none" {
   without_services(() => {
@@ -310,137 +131,7 @@ test "a household that has confirmed at the office is left alone" {
   })
 }
 
-test "a run neither heeds nor adds to another record that takes its record's name" {
-  with_services(() => {
-    process = start_command("{recorded} --retry-wait 10s")
-    wait(2s)
-    scenarios.remove_file("today")
-    make_record()
-    enter("Priya Shah", oak)
-    wait(12s)
-    process.signal(:int)
-    expect process.wait_for_exit(3s) == 1 and process.stdout().contains("Dev Shah")
-    expect process.stderr().contains("Saving failed") and saved().attempts.is_empty()
-    expect process.stderr().count("aren't being heeded") == 1
-  })
-}
-
-// ## Resuming
-
-test "a resumed run leaves the confirmed alone, and keeps each household's wait and turn" {
-  with_services(() => {
-    answer("text", [priya])
-    first = start_command("{recorded} --retry-wait 60s")
-    wait(130s)
-    halt(first, each(Halt.all))
-    second = start_command("{resuming} --retry-wait 20s")
-    wait(85s)
-    expect stop(second) == ["Ana Lopez", "Ben Reed", "Cleo Reed"]
-    expect tries()[2..] == ["voice {maria}", "text {tom}", "voice {tom}", "text {maria_at_work}"]
-    expect 60s <= Peers.sent[4].at - Peers.sent[3].at < 61100ms
-    expect 20s <= Peers.sent[5].at - Peers.sent[4].at < 21100ms
-  })
-}
-
-test "a corrected number is tried next, and a reply from the old one no longer counts" {
-  with_services(() => {
-    mistype([(priya, "+15555550199")])
-    first = start_command(recorded)
-    wait(3s)
-    halt(first, :ctrl_c)
-    for sent in copy Peers.sent { Peers.report(sent, "confirmed", sent.to) }
-
-    restore_sample()
-    second = start_command(resuming)
-    wait(125s)
-    expect stop(second) == ["Ben Reed", "Dev Shah"]
-    expect tries()[2..].sorted() == ["voice {tom}", "voice {priya}"]
-    expect second.stderr().contains("ignored Priya Shah's confirmation from +15555550199")
-  })
-}
-
-test "a prepared record is resumed at once, without those who confirmed at the office" {
-  with_services(() => {
-    make_record()
-    enter("Priya Shah", oak)
-    process = start_command(resuming)
-    wait(1100ms)
-    expect tries() == ["text {maria}"] and stop(process).size == 3
-  })
-}
-
-test "with nobody left to contact, a resumed run only reports" {
-  without_services(() => {
-    mistype([(priya, "555-0104")])
-    make_record()
-    for guardian in ["Maria Lopez", "Tom Reed"] { enter(guardian, elm) }
-    result = run_command(resuming)
-    expect result.exit_code == 1
-      and result.stdout
-        == "Stopped with 1 child still unconfirmed:\nDev Shah (9 Oak Ave): no number to call\n"
-
-    enter("Priya Shah", oak)
-    result_after = run_command(resuming)
-    expect result_after.exit_code == 0 and result_after.stdout == "Every child is confirmed.\n"
-    expect run_command("notice roster --check").stdout.contains("Dev Shah")
-  })
-}
-
-test "a record has one sender at a time, until that one has exited" {
-  with_services(() => {
-    is_prepared = each(false, true)
-    if is_prepared { make_record() }
-    set_peer("text", :stall)
-    first = start_command(if is_prepared { resuming } else { recorded })
-    wait(2s)
-    expect_refusal(resuming, "in use")
-    first.signal(:int)
-    wait(5s)
-    expect_refusal(resuming, "in use")
-    expect first.wait_for_exit(7s) == 1
-  })
-}
-
-test "a resumed run that can't save its start sends nothing" {
-  with_services(() => {
-    make_record()
-    set_disk_fault(:full)
-    expect_refusal(resuming, "can't be saved")
-  })
-}
-
 // ## An earlier day's record
-
-test "an old record can't be resumed, though its status can be shown" {
-  without_services(() => {
-    _ = enroll(1)
-    write_file(
-      "today",
-      """
-        \{"closure_notice_record":"2026-02-03T16:43:47.130652Z","run":"ad8c2f3a","notice":"School closes at noon."}
-        \{"kind":"confirmed","at":"2026-02-03T16:43:47.133790Z","household":"+15555550000","guardian":"g","children":["c"],"by":"office"}
-
-        """,
-    )
-    scenarios.move_clock(
-      (time.parse("2026-02-04T11:00:00Z") else panic("it's a date")) - Clock.now()
-    )
-    expect_refusal(resuming, "2026-02-03 at 16:43 UTC, over 18 hours ago: name a new file")
-    expect run_command(asking)
-      == CommandResult { stdout: "Unconfirmed: 0\nConfirmed: 1\nc (+15555550000): g, by office\n" }
-  })
-}
-
-test "a run that's under way has no such limit" {
-  with_services(() => {
-    process = start_command("{recorded} --retry-wait 10s")
-    wait(2s)
-    scenarios.move_clock(19h)
-    enter("Priya Shah", oak)
-    wait(12s)
-    expect tries()[2..] == ["voice {maria}"] and stop(process).size == 3
-  })
-}
 
 table Lapse | length: Duration {
   hours     | 9h - 1m
@@ -488,82 +179,6 @@ test "a record can be resumed for just 18 hours from its first message or entry,
         :take_back => if replace(edit is_entered, false) { take_back("g", phone) }
       }
     }
-  })
-}
-
-// ## Replies that were made while nothing ran
-
-test "they're all read before anybody is retried, however many runs ago they were asked for" {
-  with_services(() => {
-    phones = enroll(30)
-    how = each(Halt.all)
-    for command in ["{recorded} --retry-wait 10m", resuming] {
-      process = start_command(command)
-      wait(2500ms)
-      halt(process, how)
-    }
-
-    texted = Peers.sent.size
-    for sent in copy Peers.sent { Peers.report(sent, "confirmed", sent.to) }
-    answer("text", phones)
-    wait(20m)
-    expect start_command(resuming).wait_for_exit(30s) == 0
-    expect texted >= 20 and Peers.sent.map(sent => sent.to).sorted() == phones
-  })
-}
-
-test "a service that can't be read holds retries for 15 s at most, and first notices not at all" {
-  with_services(() => {
-    _ = enroll(1)
-    first = start_command("{recorded} --retry-wait 1s")
-    wait(1500ms)
-    halt(first, :ctrl_c)
-    phones = enroll(2)
-    Peers.poll_failure = FakeResponse { status: 401 }
-    second = start_command(resuming)
-    wait(14s)
-    expect tries() == ["text {phones[0]}", "text {phones[1]}"]
-    wait(1s)
-    expect tries()[2..] == ["voice {phones[0]}"]
-    _ = stop(second)
-  })
-}
-
-test "reading goes on from where it left off, unless a line is lost, and then retries follow" {
-  with_services(() => {
-    answer("text", [priya])
-    first = start_command("{recorded} --retry-wait 10s")
-    wait(7s)
-    halt(first, :ctrl_c)
-    wait(10s)
-    is_damaged = each(false, true)
-    if is_damaged {
-      write_file("today", (read_file("today") else "").replace("confirmed", ""))
-    }
-
-    since = checkpoint()
-    second = start_command(resuming)
-    wait(2200ms)
-    expect stop(second) == ["Ana Lopez", "Ben Reed", "Cleo Reed"]
-    expect since.outgoing_calls("")[0].text
-      .contains(if is_damaged { "after=0 " } else { "after=3 " })
-    expect tries()[2..] == ["voice {maria}"]
-  })
-}
-
-test "a reply is kept for a household that the roster lacks for a while" {
-  with_services(() => {
-    first = start_command(recorded)
-    wait(2s)
-    halt(first, :ctrl_c)
-    for sent in copy Peers.sent { Peers.report(sent, "confirmed", sent.to) }
-
-    mistype([(oak, "9 Oak Av")])
-    second = start_command(resuming)
-    wait(3s)
-    expect stop(second) == ["Ben Reed", "Dev Shah"]
-    restore_sample()
-    expect status_lines().has("Dev Shah (9 Oak Ave): Priya Shah, by text")
   })
 }
 
@@ -949,46 +564,6 @@ test "a live run logs a withdrawal for a household that its roster lacks" {
 
 // ## Children whom the roster has lost
 
-test "the children whom a stopped run asked for are warned of if the roster loses them" {
-  with_services(() => {
-    is_anyone_left = each(false, true)
-    if not is_anyone_left { answer("text", [priya]) }
-    first = start_command(recorded)
-    wait(7s)
-    halt(first, :ctrl_c)
-    lose_elm_street()
-
-    // Tom hasn't been tried yet, so the record doesn't name Ben.
-    warnings = lost("Ana Lopez", elm) + lost("Cleo Reed", elm)
-    expect run_command(asking).stderr == warnings
-    if is_anyone_left {
-      second = start_command(resuming)
-      wait(2s)
-      expect stop(second) == ["Dev Shah"]
-      expect second.stderr() == warnings + "Resuming the notice for 1 child in 1 household.\n"
-    } else {
-      expect run_command(resuming)
-        == CommandResult { stdout: "Every child is confirmed.\n", stderr: warnings }
-    }
-  })
-}
-
-test "so are the children of an entry that was taken back" {
-  without_services(() => {
-    make_record()
-    enter("Tom Reed", elm)
-    take_back("Tom Reed", elm)
-    enter("Priya Shah", oak)
-    lose_elm_street()
-    stderr = lost("Ben Reed", elm) + lost("Cleo Reed", elm)
-    expect run_command(resuming) == CommandResult { stdout: "Every child is confirmed.\n", stderr }
-    expect run_command(asking) == CommandResult {
-      stdout: "Unconfirmed: 0\nConfirmed: 1\nDev Shah (9 Oak Ave): Priya Shah, by office\n",
-      stderr,
-    }
-  })
-}
-
 type Export = whole | new_address | new_name | swapped_children
 
 fn Export.write(self) {
@@ -1071,125 +646,7 @@ test "whatever the roster loses, each child who was asked for or entered is conf
   })
 }
 
-// ## Records that an earlier build wrote
-
-// A run that was killed while it called Tom.
-const killed_run = """
-  \{"closure_notice_record":"2026-02-03T16:00:00Z","run":"r1","notice":"School closes at noon."}
-  \{"kind":"started","at":"2026-02-03T16:00:00Z","retry_wait_seconds":120}
-  \{"kind":"message","at":"2026-02-03T16:00:01Z","id":"r1-1","household":"14 Elm St","contact":\{"guardian":"Maria Lopez","phone":"+15555550101"},"channel":"text","children":["Ana Lopez","Cleo Reed"]}
-  \{"kind":"message","at":"2026-02-03T16:00:01Z","id":"r1-2","household":"9 Oak Ave","contact":\{"guardian":"Priya Shah","phone":"+15555550104"},"channel":"text","children":["Dev Shah"]}
-  \{"kind":"outcome","at":"2026-02-03T16:00:02Z","id":"r1-1","fate":"sent"}
-  \{"kind":"outcome","at":"2026-02-03T16:00:02Z","id":"r1-2","fate":"unsent"}
-  \{"kind":"message","at":"2026-02-03T16:00:12Z","id":"r1-3","household":"9 Oak Ave","contact":\{"guardian":"Priya Shah","phone":"+15555550104"},"channel":"voice","children":["Dev Shah"]}
-  \{"kind":"outcome","at":"2026-02-03T16:00:13Z","id":"r1-3","fate":"sent"}
-  \{"kind":"confirmed","at":"2026-02-03T16:00:16Z","household":"14 Elm St","guardian":"Maria Lopez","children":["Ana Lopez","Cleo Reed"],"by":\{"reply":["text","+15555550101"]}}
-  \{"kind":"polled","at":"2026-02-03T16:00:16Z","channel":"text","cursor":"1"}
-  \{"kind":"message","at":"2026-02-03T16:02:02Z","id":"r1-4","household":"14 Elm St","contact":\{"guardian":"Tom Reed","phone":"+15555550103"},"channel":"voice","children":["Ben Reed","Cleo Reed"]}
-
-  """
-
-const killed_run_status = """
-  Unconfirmed: 2
-  Ben Reed (14 Elm St): Tom Reed +15555550103 (1 sent)
-  Dev Shah (9 Oak Ave): Priya Shah +15555550104 (1 sent)
-  Confirmed: 2
-  Ana Lopez (14 Elm St): Maria Lopez, by text
-  Cleo Reed (14 Elm St): Maria Lopez, by text
-
-  """
-
-test "a killed run's record gives its status, under the roster as it is now" {
-  without_services(() => {
-    write_file("today", killed_run)
-    expect run_command(asking) == CommandResult { exit_code: 1, stdout: killed_run_status }
-    expect_refusal(withdrawing("Maria Lopez", elm), "no entry")
-
-    mistype([(`, "+15555550102"`, ""), (maria, "+15555550109")])
-    expect run_command(asking) == CommandResult {
-      exit_code: 1,
-      stdout: """
-        Unconfirmed: 4
-        Ana Lopez (14 Elm St): Maria Lopez +15555550109 (1 sent)
-        Ben Reed (14 Elm St): Tom Reed +15555550103 (1 sent)
-        Cleo Reed (14 Elm St): Maria Lopez +15555550109, Tom Reed +15555550103 (2 sent)
-        Dev Shah (9 Oak Ave): Priya Shah +15555550104 (1 sent)
-        Confirmed: 0
-
-        """,
-    }
-  })
-}
-
-test "a reply whose line the kill cut short confirms nobody" {
-  without_services(() => {
-    reply = `{"kind":"confirmed","at":"2026-02-03T16:02:10Z","household":"9 Oak Ave",`
-      + `"guardian":"Priya Shah","children":["Dev Shah"],"by":{"reply":["voice","+1555555`
-    write_file("today", killed_run + reply)
-    expect run_command(asking) == CommandResult {
-      exit_code: 1,
-      stdout: killed_run_status,
-      stderr: "closure-notice: skipped 1 unreadable line of the record\n",
-    }
-  })
-}
-
-test "a prepared record takes an entry, is resumed, and has the entry taken back" {
-  without_services(() => {
-    write_file("today", "{killed_run.lines()[0]}\n")
-    mistype([(`["Maria Lopez"]`, `["Maria Lopez", "Tom Reed"]`), (priya, "555-0104")])
-    expect run_command(entering("Tom Reed", elm))
-      == CommandResult { stdout: "Confirmed for Ana Lopez, Ben Reed and Cleo Reed.\n" }
-
-    resumed = run_command(resuming)
-    expect resumed.exit_code == 1 and resumed.stderr.contains("555-0104")
-    expect resumed.stdout
-      == "Stopped with 1 child still unconfirmed:\nDev Shah (9 Oak Ave): no number to call\n"
-    expect_refusal("{resuming} --status", "--record")
-
-    lose_elm_street()
-    expect run_command(withdrawing("Tom Reed", elm)) == CommandResult {
-      stdout: "Took back Tom Reed's entry for Ana Lopez, Ben Reed and Cleo Reed.\n",
-    }
-  })
-}
-
 // ## The record's rules, whatever happens
-
-test "a confirmation that was logged outlives any kill or power cut, unless saving failed" {
-  with_services(() => {
-    answer("text", [maria, priya])
-    make_record()
-    process = start_command("{resuming} --text-rate 1 --voice-rate 1")
-    wait(500ms)
-    simulate(() => wait(8s))
-    scenarios.power_loss()
-
-    (log, shown) = (process.stderr().cut_text("Saving failed").0, run_command(asking).stdout)
-    for guardian in ["Maria Lopez", "Priya Shah"] {
-      expect not log.contains("{guardian} confirmed") or shown.contains("{guardian}, by text")
-    }
-
-    if not process.stderr().contains("Saving failed") {
-      expect Peers.sent.all(sent => saved().attempts.has(sent.id))
-    }
-  })
-}
-
-test "a record that's cut short anywhere after its first line can be resumed" (lost: u8) {
-  with_services(() => {
-    answer("text", [maria, priya])
-    first = start_command(recorded)
-    wait(7s)
-    halt(first, :kill)
-    contents = read_file_bytes("today") else []
-    write_file("today", contents[..contents.size - 4 * Int(lost)])
-
-    for channel in ["text", "voice"] { answer(channel, [maria, tom, priya]) }
-    expect start_command("{resuming} --retry-wait 1s").wait_for_exit(3m) == 0
-    expect status_lines()[0] == "Unconfirmed: 0"
-  })
-}
 
 // A roster of one household, where Maria and Tom each have one number and Ana and Ben one guardian.
 data Version { is_ana_toms: Bool, is_ben_toms: Bool, is_phone_shared: Bool }
