@@ -14,21 +14,42 @@ import ./helpers/runs { Halt, answer, halt, stop }
 
 with scenarios, Peers = FakeServices {}
 
+// What can happen in a day. Each test narrows this to the steps that its model knows, so that none
+// of its draws is wasted.
+type Step =
+  | resume(Halt, is_answered: Bool)
+  | enter(Parent)
+  | take_back(Parent)
+  | reply(which: u8)
+  | reassign(Custody)
+  | export(Export)
+  | move_clock(Lapse)
+  | pause
+
+table Parent | full_name: Str {
+  maria      | "Maria Lopez"
+  tom        | "Tom Reed"
+}
+
 // ## Who is confirmed
 
 // A roster of one household, where Maria and Tom each have one number and Ana and Ben one guardian.
-data Version { is_ana_toms: Bool, is_ben_toms: Bool, is_phone_shared: Bool }
+data Custody { is_ana_toms: Bool, is_ben_toms: Bool, is_phone_shared: Bool }
 
-fn Version.phone_of(self, guardian: Str) -> Text {
-  if guardian == "Tom" and not @is_phone_shared { tom } else { maria }
+fn Custody.phone_of(self, guardian: Str) -> Text {
+  if guardian == "Tom Reed" and not @is_phone_shared { tom } else { maria }
 }
 
-fn Version.guardian_of(self, child: Str) -> Text {
-  if (if child == "Ana" { @is_ana_toms } else { @is_ben_toms }) { "Tom" } else { "Maria" }
+fn Custody.guardian_of(self, child: Str) -> Text {
+  if (if child == "Ana" { @is_ana_toms } else { @is_ben_toms }) {
+    "Tom Reed"
+  } else {
+    "Maria Lopez"
+  }
 }
 
-fn Version.write(self) {
-  guardians = ["Maria", "Tom"].map(name => Guardian { name, phones: [@phone_of(name)] })
+fn Custody.write(self) {
+  guardians = ["Maria Lopez", "Tom Reed"].map(name => Guardian { name, phones: [@phone_of(name)] })
   children = ["Ana", "Ben"].map(name => Child { name, guardians: [@guardian_of(name)] })
   write_roster([Household { id: "h", guardians, children }])
 }
@@ -36,7 +57,7 @@ fn Version.write(self) {
 // What a parent said: who they are, the words that name their children, and any number they used.
 data Word { guardian: Text, children: Text, phone: Text? }
 
-fn Version.unconfirmed(self, words: [Word]) -> List<Text> {
+fn Custody.unconfirmed(self, words: [Word]) -> List<Text> {
   children: List<Text> = ["Ana", "Ben"]
   children.filter(
     child => not words.any(
@@ -47,55 +68,51 @@ fn Version.unconfirmed(self, words: [Word]) -> List<Text> {
   )
 }
 
-type Turn =
-  | run(Halt)
-  | correct(Version)
-  | reply(which: u8)
-  | at_the_door(is_tom: Bool)
-  | taken_back(is_tom: Bool)
+type CustodyStep = Step
+  where it is :resume(_, _) | :enter(_) | :take_back(_) | :reply(_) | :reassign(_)
 
-type Day = List<Turn> where it.size <= 8
+type CustodyDay = List<CustodyStep> where it.size <= 8
 
 test "whatever is resumed or corrected, a child is confirmed just by its guardian's word for it" (
-  first: Version,
-  day: Day,
+  first: Custody,
+  day: CustodyDay,
 ) {
   with_services(() => {
-    var version = first, words = List<Word>()
-    version.write()
+    var custody = first, words = List<Word>()
+    custody.write()
     make_record()
-    for turn in [Turn.run(:kill)] + day + [Turn.run(:ctrl_c)] {
-      match turn {
-        :run(how) => {
+    for step in [Step.resume(:kill, false)] + day + [Step.resume(:ctrl_c, false)] {
+      match step {
+        :resume(how, _) => {
           process = start_command("{resuming} --text-rate 1 --voice-rate 1 --retry-wait 5s")
           if process.wait_for_exit(14s) is none { halt(process, how) }
           listed = status_lines().filter(line => line.ends_with(" sent)"))
-          expect listed.map(line => copy line.cut_text(" (").0) == version.unconfirmed(words)
+          expect listed.map(line => copy line.cut_text(" (").0) == custody.unconfirmed(words)
         }
-        :correct(next) => {
-          version = next
-          version.write()
+        :reassign(next) => {
+          custody = next
+          custody.write()
         }
         :reply(which) => {
           sent = Peers.sent[Int(which) % Peers.sent.size]
           Peers.report(sent, "confirmed", sent.to)
           (opening, children) = sent.text.cut_text(", please confirm for ")
           words.push(Word {
-            guardian: opening.cut_last(' ').1 else "",
+            guardian: opening.cut_last('.').1?.trim() else "",
             children: children else "",
             phone: sent.to,
           })
         }
-        :at_the_door(is_tom) => {
-          guardian = if is_tom { "Tom" } else { "Maria" }
+        :enter(parent) => {
+          guardian = parent.full_name
           words.push(Word {
             guardian,
             children: run_command(entering(guardian, "h")).stdout,
             phone: none,
           })
         }
-        :taken_back(is_tom) => {
-          guardian = if is_tom { "Tom" } else { "Maria" }
+        :take_back(parent) => {
+          guardian = parent.full_name
           entered = words.filter(word => word.guardian == guardian and word.phone is none)
           words.retain(word => not entered.has(word))
           receipt = run_command(withdrawing(guardian, "h")).stdout
@@ -104,6 +121,7 @@ test "whatever is resumed or corrected, a child is confirmed just by its guardia
               == min(entered.count(word => word.children.contains(child)), 1)
           }
         }
+        else => panic("it isn't drawn")
       }
     }
   })
@@ -122,8 +140,8 @@ fn Export.write(self) {
   }
 }
 
-type Chore = export(Export) | run(is_answered: Bool) | enter(is_tom: Bool) | take_back(is_tom: Bool)
-type Chores = List<Chore> where it.size <= 8
+type ExportStep = Step where it is :resume(_, _) | :enter(_) | :take_back(_) | :export(_)
+type ExportDay = List<ExportStep> where it.size <= 8
 
 // The warning for each child whom these words name in this household.
 fn warnings_for(words: Str, household: Str) -> List<Text> {
@@ -133,20 +151,20 @@ fn warnings_for(words: Str, household: Str) -> List<Text> {
 }
 
 test "whatever the roster loses, each child who was asked for or entered is confirmed, listed or warned of" (
-  chores: Chores,
+  day: ExportDay,
   last: Export,
 ) {
   with_services(() => {
     make_record()
     var home: Text = elm, named = Set<Text>(), replied = Set<Text>()
     var entered = Map<(Text, Text), List<Text>>()
-    for chore in chores {
-      match chore {
+    for step in day {
+      match step {
         :export(export) => {
           export.write()
           home = if export is :new_address { "14 Elm Rd" } else { elm }
         }
-        :run(is_answered) => {
+        :resume(_, is_answered) => {
           if is_answered {
             for channel in ["text", "voice"] { answer(channel, [maria, priya]) }
           }
@@ -169,16 +187,17 @@ test "whatever the roster loses, each child who was asked for or entered is conf
             if answered.has(sent) { replied.extend(asked) }
           }
         }
-        :enter(is_tom) => {
-          guardian = if is_tom { "Tom Reed" } else { "Maria Lopez" }
+        :enter(parent) => {
+          guardian = parent.full_name
           children = warnings_for(run_command(entering(guardian, home)).stdout, home)
           named.extend(children)
           entered.get_or_insert((guardian, home), []).extend(children)
         }
-        :take_back(is_tom) => {
-          guardian = if is_tom { "Tom Reed" } else { "Maria Lopez" }
+        :take_back(parent) => {
+          guardian = parent.full_name
           if entered.swap_remove((guardian, home)) is not none { take_back(guardian, home) }
         }
+        else => panic("it isn't drawn")
       }
     }
 
@@ -202,11 +221,12 @@ table Lapse | length: Duration {
   set_back  | 0s - 7h
 }
 
-type Errand = pass(Lapse) | resume | enter | take_back
-type Errands = List<Errand> where it.size <= 8
+type AgeStep = Step where it is :resume(_, _) | :enter(_) | :take_back(_) | :move_clock(_)
+type AgeDay = List<AgeStep> where it.size <= 8
 
+// There's one guardian, who stands for either parent, and who never replies.
 test "a record can be resumed for just 18 hours from its first message or entry, and used after" (
-  errands: Errands,
+  day: AgeDay,
 ) {
   with_services(() => {
     phone = enroll(1)[0]
@@ -214,13 +234,13 @@ test "a record can be resumed for just 18 hours from its first message or entry,
 
     // The date is how far the clock has been moved. What the commands take adds under a minute.
     var date = 0s, first: Duration? = none, is_entered = false
-    for errand in errands + [Errand.resume] {
-      match errand {
-        :pass(lapse) => {
+    for step in day + [Step.resume(:ctrl_c, false)] {
+      match step {
+        :move_clock(lapse) => {
           scenarios.move_clock(lapse.length)
           date += lapse.length
         }
-        :resume => if first is some(began) and date - began > 18h {
+        :resume(_, _) => if first is some(began) and date - began > 18h {
           before = read_file("today")
           process = start_command(resuming)
           expect process.wait_for_exit(1s) == 2 and process.stderr().contains("name a new file")
@@ -234,11 +254,12 @@ test "a record can be resumed for just 18 hours from its first message or entry,
           expect stop(process) == ["c"]
           first = first else date
         }
-        :enter => {
+        :enter(_) => {
           enter("g", phone)
           (first, is_entered) = (first else date, true)
         }
-        :take_back => if replace(edit is_entered, false) { take_back("g", phone) }
+        :take_back(_) => if replace(edit is_entered, false) { take_back("g", phone) }
+        else => panic("it isn't drawn")
       }
     }
   })
@@ -246,32 +267,39 @@ test "a record can be resumed for just 18 hours from its first message or entry,
 
 // ## The log of the office's changes
 
-// The guardian's entry is made, or taken back if it stands.
-data Visit { is_tom: Bool, follows_at_once: Bool }
-type Visits = List<Visit> where it.size <= 8
+// Only about a third of these change anything, so there are more of them.
+type OfficeStep = Step where it is :enter(_) | :take_back(_) | :pause
+type OfficeDay = List<OfficeStep> where it.size <= 24
 
 test "however close together the office's changes are, the log gives them in the order saved" (
-  visits: Visits,
+  day: OfficeDay,
 ) {
   with_services(() => {
     process = start_command(recorded)
     wait(2s)
-    var entered = List<Text>(), expected = List<Text>()
-    for visit in visits {
-      if not visit.follows_at_once { wait(1s) }
-      guardian = if visit.is_tom { "Tom Reed" } else { "Maria Lopez" }
-      deed = if entered.has(guardian) {
-        take_back(guardian, elm)
-        entered.retain(each => each != guardian)
-        "'s entry was taken back"
-      } else {
-        enter(guardian, elm)
-        entered.push(guardian)
-        " confirmed at the office"
+    var entered = Set<Parent>(), expected = List<Text>()
+    for step in day {
+      deed: Text? = match step {
+        :enter(parent) => {
+          enter(parent.full_name, elm)
+          if entered.add(parent) { "{parent.full_name} confirmed at the office" } else { none }
+        }
+        :take_back(parent) => if entered.has(parent) {
+          take_back(parent.full_name, elm)
+          entered.swap_remove(parent)
+          "{parent.full_name}'s entry was taken back"
+        } else {
+          none
+        }
+        :pause => {
+          wait(1s)
+          none
+        }
+        else => panic("it isn't drawn")
       }
 
       left = ["3 children", "1 child", "0 children"][entered.size]
-      expected.push("{elm}: {guardian}{deed}, which leaves {left} there")
+      if deed is some(words) { expected.push("{elm}: {words}, which leaves {left} there") }
     }
 
     _ = stop(process)
