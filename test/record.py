@@ -2,32 +2,16 @@
 # Tries the built program, $PROGRAM, with a record on a real disk: its locks, a kill, many clerks at
 # once, and a file that can't grow.
 import asyncio
-import os
 import resource
-from asyncio.subprocess import DEVNULL, PIPE
+from asyncio.subprocess import DEVNULL
 
-from district import HOUSEHOLDS, RATES, SILENT, district, launch, listen, write_inputs
+from harness import (
+    HOUSEHOLDS, SILENT, check_rates, command, district, finish, listen, sender, wait_until,
+    write_inputs,
+)
 
 CLERKS = 20
-
-
-async def command(record, *options):
-    words = [os.environ["PROGRAM"], "notice.txt", "roster.json", "--record", record, *options]
-    program = await asyncio.create_subprocess_exec(*words, stdout=PIPE, stderr=PIPE)
-    report, log = await asyncio.wait_for(program.communicate(), 60)
-    return program.returncode, report.decode(), log.decode()
-
-
-async def wait_until(test):
-    async with asyncio.timeout(60 + HOUSEHOLDS / 100):
-        while not await test():
-            await asyncio.sleep(0.2)
-
-
-async def end(program):
-    if program.returncode is None:
-        program.kill()
-        await program.wait()
+PATIENCE = 60 + HOUSEHOLDS / 100  # In seconds.
 
 
 async def check_kill_and_resume():
@@ -39,35 +23,28 @@ async def check_kill_and_resume():
     write_inputs(households)
     texts, calls = services = await listen()
 
-    async def is_half_sent():
-        return len(texts.messages) >= HOUSEHOLDS // 2
-
     async def is_left_to_the_clerks():
-        return (await command("today", "--status"))[1].startswith(f"Unconfirmed: {CLERKS}\n")
+        return (await command("today", "--status")).report.startswith(f"Unconfirmed: {CLERKS}\n")
 
-    program = await launch(services, DEVNULL, extra=["--record", "today", "--retry-wait", "20s"])
-    try:
-        await wait_until(is_half_sent)
+    async with sender(services, "--record", "today", "--retry-wait", "20s", log=DEVNULL):
+        await wait_until(lambda: len(texts.messages) >= HOUSEHOLDS // 2, PATIENCE)
         code, _, log = await command("today", "--resume")
         assert code == 2 and "in use" in log, log
-        await end(program)
 
-        program = await launch(services, DEVNULL, extra=["--record", "today", "--resume"])
-        await wait_until(is_left_to_the_clerks)
+    # That run was killed as its block ended.
+    async with sender(services, "--record", "today", "--resume", log=DEVNULL) as program:
+        await wait_until(is_left_to_the_clerks, PATIENCE)
         entries = [["--confirm", "Tom", "--household", f"home {n}"] for n in range(CLERKS)]
         results = await asyncio.gather(*(command("today", *entry) for entry in entries))
         assert results == [(0, "Confirmed for Ben.\n", "")] * CLERKS, results
-        report, _ = await asyncio.wait_for(program.communicate(), 15)
-    finally:
-        await end(program)
+        code, report, _ = await finish(program, 15)
 
-    assert program.returncode == 0 and report == b"Every child is confirmed.\n", report
+    assert code == 0 and report == "Every child is confirmed.\n", report
     code, report, _ = await command("today", "--status")
     assert code == 0 and report.count("Tom, by office") == CLERKS
     phones = [each["to"] for each in texts.messages + calls.messages if each["to"] != SILENT]
     assert len(phones) == len(set(phones)) == HOUSEHOLDS, "nobody who answered is contacted again"
-    for service in services:
-        assert service.peak_rate() <= RATES[service.name], (service.name, service.peak_rate())
+    check_rates(services)
 
 
 async def check_taking_back():
@@ -75,42 +52,35 @@ async def check_taking_back():
     texts, _ = services = await listen()
     maria = ["Maria", "--household", "home 1"]
 
-    async def is_texted():
+    def is_texted():
         return any(each["to"] == "+15550000001" for each in texts.messages)
 
-    async def has_begun():
-        return bool(texts.messages)
-
-    assert (await command("mistaken", "--prepare"))[0] == 0
-    assert (await command("mistaken", "--confirm", *maria))[0] == 0
-    program = await launch(services, PIPE, extra=["--record", "mistaken", "--resume"])
-    try:
-        await wait_until(has_begun)
-        assert not await is_texted()
+    assert (await command("mistaken", "--prepare")).code == 0
+    assert (await command("mistaken", "--confirm", *maria)).code == 0
+    async with sender(services, "--record", "mistaken", "--resume") as program:
+        await wait_until(lambda: texts.messages)
+        assert not is_texted()
         clerks = (command("mistaken", "--withdraw", *maria) for _ in range(CLERKS))
         results = sorted(result[:2] for result in await asyncio.gather(*clerks))
         took = (0, "Took back Maria's entry for Ana and Cleo.\n")
         assert results == [took] + [(2, "")] * (CLERKS - 1), results
         await wait_until(is_texted)
-    finally:
-        await end(program)
+        program.kill()
+        log = (await finish(program)).log
 
-    assert (await program.stderr.read()).count(b"taken back") == 1
-    assert "by office" not in (await command("mistaken", "--status"))[1]
+    assert log.count("taken back") == 1
+    assert "by office" not in (await command("mistaken", "--status")).report
 
 
 async def check_file_that_cannot_grow():
     write_inputs(district()[1:301])
-    program = await launch(await listen(), PIPE, extra=["--record", "cramped"])
-    try:
+    async with sender(await listen(), "--record", "cramped") as program:
         resource.prlimit(program.pid, resource.RLIMIT_FSIZE, (4096, 4096))
-        report, log = await asyncio.wait_for(program.communicate(), 60)
-    finally:
-        await end(program)
+        code, report, log = await finish(program)
 
-    assert program.returncode == 0 and report == b"Every child is confirmed.\n", (report, log)
-    assert b"Saving failed" in log.split(b"Maria confirmed")[0], log
-    assert (await command("cramped", "--status"))[2] == "", "no part of a line is left"
+    assert code == 0 and report == "Every child is confirmed.\n", (report, log)
+    assert "Saving failed" in log.split("Maria confirmed")[0], log
+    assert (await command("cramped", "--status")).log == "", "no part of a line is left"
 
 
 for check in [check_kill_and_resume, check_taking_back, check_file_that_cannot_grow]:

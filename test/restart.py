@@ -3,13 +3,9 @@
 import asyncio
 import os
 import signal
+from asyncio.subprocess import DEVNULL
 
-from district import RATES, district, launch, listen, write_inputs
-
-
-async def wait_for_size(requests, size):
-    while len(requests) < size:
-        await asyncio.sleep(0.05)
+from harness import RATES, district, listen, sender, wait_until, write_inputs
 
 
 # Ctrl-C also ends the reader of both streams, as with `2>&1 | tee log`. That mustn't end the wait.
@@ -18,21 +14,16 @@ async def check_restart():
     texts, _ = services = await listen()
     texts.lateness = 4
     reader, pipe = os.pipe()
-    program = await launch(services, pipe, pipe)
-    try:
-        await asyncio.wait_for(wait_for_size(texts.sent, RATES["text"]), 60)
+    async with sender(services, log=pipe, report=pipe) as program:
+        await wait_until(lambda: len(texts.sent) >= RATES["text"])
         os.close(reader)
         program.send_signal(signal.SIGINT)
         assert await asyncio.wait_for(program.wait(), 12) == 3, program.returncode
         assert len(texts.arrivals) == RATES["text"], "its requests arrive before it exits"
 
-        texts.lateness = 0
-        program = await launch(services, asyncio.subprocess.DEVNULL)
-        await asyncio.wait_for(wait_for_size(texts.arrivals, 4 * RATES["text"]), 60)
-    finally:
-        if program.returncode is None:
-            program.kill()
-            await program.wait()
+    texts.lateness = 0
+    async with sender(services, log=DEVNULL):
+        await wait_until(lambda: len(texts.arrivals) >= 4 * RATES["text"])
 
     assert texts.peak_rate() <= RATES["text"], texts.peak_rate()
 
