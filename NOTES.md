@@ -9,7 +9,8 @@
 3. My household gets one message at a time, which names all our children, and we get time to answer
    it before the next.
 4. Neither service is ever sent more requests than its rate limit allows, counting retries and polls.
-   That holds when I resume a record, and when I start again after letting the command exit.
+   That holds when I resume a record, and when I start again after letting the command exit. Nobody
+   may replace a live record, though, since that lets in a second sender.
 5. A service that stalls or fails doesn't keep the other from reaching us.
 6. When a run is stopped or ends, the office is told of every child who is still unconfirmed, even
    an unreachable one.

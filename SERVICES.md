@@ -17,6 +17,7 @@ confirm that very message: a code to reply with, or a key to press.
 |-|-|
 | 2xx | The message will be sent. |
 | 429 | It won't be, as the rate limit was exceeded. `Retry-After` may say how long to wait. |
+| 408 or 499 | It may or may not be sent. |
 | another 4xx, or 503 with `Retry-After` | It won't be, as for a wrong token or a number that can't be reached. |
 | another 5xx, or no answer | It may or may not be sent. |
 
@@ -38,4 +39,6 @@ event that it can't read.
 
 - Each service takes a set number of requests in any one second, counting sends and polls together.
 - A service gets and acts on a request within 10 seconds of its being sent, or never.
+- A cursor means something only to the service that gave it, so a record can't be resumed with
+  different services.
 - A page of events is under 16 MB, which is the most that the sender reads.
