@@ -19,29 +19,16 @@ import ./setup { CannotStart, Setup }
 import ./shutdown { Shutdown }
 import ./worker { Notices, Route }
 
-// A run that's ready to begin. Until `last_arrival`, an earlier run's requests may reach a service.
-pub type Run {
-  pub readonly campaign: Campaign,
-  routes: List<Route>,
-  voice_pace: pace.State,
-  last_arrival: MonotonicTime,
-}
+// A run that's ready to be given its campaign. Until `last_arrival`, an earlier run's requests may
+// reach a service.
+pub type Run { routes: List<Route>, voice_pace: pace.State, last_arrival: MonotonicTime }
 
 // Names a run's messages and events at the services. A run that resumes a record has that one's id.
 pub fn new_id() -> Text { "{uuid.v4(Random.bytes(16))}" }
 
 // `saved` is what the earlier runs did, if there were any. This fails if a service isn't set up.
-pub fn Run.new(
-  setup: Setup,
-  take campaign: Campaign,
-  run_id: Str,
-  saved: History,
-  now: Now,
-) -> Run {
-  claim if succeeds { identical(result.campaign, old campaign) }
-
+pub fn Run.new(setup: Setup, run_id: Str, saved: History, now: Now) -> Run {
   Run {
-    campaign,
     routes: connect(setup, run_id, saved, now),
     voice_pace: pace.State.new(setup.voice_rate, setup.retry_wait),
     last_arrival: resume.last_arrival(saved, now),
@@ -72,8 +59,8 @@ fn connect(setup: Setup, run_id: Str, saved: History, now: Now) -> List<Route> {
 
 // Returns the exit code. `opening` goes through the logbook, since printing it could hold up the
 // notice.
-pub fn launch(take ready: Run, kept: Record?, opening: [Text]) -> u8 {
-  claim before carry_out(given, _) { identical(given.campaign, (old ready).campaign) }
+pub fn launch(take ready: Run, take campaign: Campaign, kept: Record?, opening: [Text]) -> u8 {
+  claim before carry_out(_, given, _) { identical(given, old campaign) }
   claim last carry_out returned code and result == code
 
   // The worker logs failed requests itself, and says whose message each was.
@@ -82,13 +69,13 @@ pub fn launch(take ready: Run, kept: Record?, opening: [Text]) -> u8 {
 
     // There's no limit on the grace, since the list's reader may be as slow as a pager.
     (exit_code, _) =
-      sockets.until_signal([:int, :term, :hup], forever, () => carry_out(ready, kept))
+      sockets.until_signal([:int, :term, :hup], forever, () => carry_out(ready, campaign, kept))
     exit_code
   }
 }
 
 // Reports as soon as the run ends, but returns only once a restart would keep the rate limits.
-fn carry_out(take ready: Run, kept: Record?) -> u8 {
+fn carry_out(take ready: Run, take campaign: Campaign, kept: Record?) -> u8 {
   claim before output.conclude(outstanding) {
     last worker.outstanding_at_stop returned left and outstanding == left
   }
@@ -100,7 +87,7 @@ fn carry_out(take ready: Run, kept: Record?) -> u8 {
   // The record only says that the run has ended after that wait.
   claim before journal.close() { shutdown.wait_out_doubt returned _ }
 
-  Run { campaign, routes, voice_pace, last_arrival } = take ready
+  Run { routes, voice_pace, last_arrival } = take ready
   with Notices = take campaign,
       Pace = take voice_pace,
       Shutdown = shutdown.State.new(last_arrival),
