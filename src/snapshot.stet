@@ -18,6 +18,11 @@ pub spec fn Snapshot.is_faithful(self, setup: Setup) -> Bool {
   @campaign.is_for(setup.households) and resume.has_just(@campaign, @saved.confirmations)
 }
 
+// It has the confirmations that the record had when it was last read.
+spec fn Snapshot.is_latest(self) -> Bool {
+  last history.read(_) returned found and @saved.confirmations == found.confirmations
+}
+
 pub fn Snapshot.new(setup: Setup, take kept: Record, take saved: History, now: Now) -> Snapshot {
   claim result.is_faithful(setup) and identical(result.saved, old saved)
 
@@ -30,6 +35,8 @@ pub fn Snapshot.new(setup: Setup, take kept: Record, take saved: History, now: N
 }
 
 pub fn Snapshot.read(setup: Setup, path: Path) -> Snapshot {
+  claim if succeeds { result.is_faithful(setup) and result.is_latest() }
+
   (kept, saved) = record.read(path, setup.notice)
   Snapshot.new(setup, kept, saved, resume.read_clocks())
 }
@@ -51,6 +58,9 @@ pub fn Snapshot.log_warnings(take self, setup: Setup) -> Snapshot {
   proved require @is_faithful(setup)
 
   claim if succeeds { result.is_faithful(setup) }
+  claim if succeeds {
+    if history.read called { result.is_latest() } else { identical(result, old self) }
+  }
 
   // The log can be held up for any time, so the record is read again after it.
   claim after output.log_all(_) returned _ { Record.lines_since called }
@@ -58,6 +68,9 @@ pub fn Snapshot.log_warnings(take self, setup: Setup) -> Snapshot {
 
   var latest = self, logged = Set<Text>()
   loop {
+    invariant latest.is_faithful(setup)
+    invariant if history.read called { latest.is_latest() } else { identical(latest, old self) }
+
     warnings = latest.warnings(setup).filter(line => not logged.has(line))
     output.log_all(warnings)
     logged.extend(warnings)
