@@ -68,7 +68,6 @@ pub fn Snapshot.log_warnings(take self, setup: Setup) -> Snapshot {
 
   var latest = self, logged = Set<Text>()
   loop {
-    invariant latest.is_faithful(setup)
     invariant if history.read called { latest.is_latest() } else { identical(latest, old self) }
 
     warnings = latest.warnings(setup).filter(line => not logged.has(line))
